@@ -1,0 +1,43 @@
+# Notes
+
+## Open questions
+The brief is silent on these. Each line says what the app does today.
+
+- **What ends a round?** Only a trial run tests the stack, or moves would be free trials. A run that gives the answer wins, and a fifth miss loses. There's no sixth, final run.
+- **Must a player move?** No. They may leave the stack as it is, and still spend a run. Otherwise someone whose cards are right would have to spoil them.
+- **Do cards stay secret after a round?** No. Once it's over, the whole room sees every card, every number and the original order.
+- **What may friends tell each other?** Whatever they like. The page suggests a house rule, "don't name your cards", and nothing enforces it.
+
+## Rules that must always hold
+**The cards**
+1. Everyone who is dealt in holds exactly two cards, and a deal never changes.
+2. Every deal has an order that works, and the tray never lands in one.
+3. While a round is in play, I can read only my own cards, and see only the numbers that entered them. The host sees no more than anyone else.
+4. Only I can move my cards, one card in a turn, and only on my turn. No card is ever lost or doubled.
+
+**The runs**
+
+5. We share five runs, and nobody gets a sixth. Only the player whose turn it is can spend one.
+6. A run tells the truth about the stack as it lay, and is never changed or taken back.
+7. Any run that gives the exact answer wins, whether or not its order is the original.
+8. A round that's over never changes.
+9. A turn counts once, even if it's sent twice, and one from a screen that's out of date is refused.
+
+**The room**
+
+10. Only the people in a room can see it or do anything in it. The only way in is its invitation, which shows just the room's name and who is there.
+11. Only the host can spill the tray or show someone out.
+12. Nobody can speak in my name, flag my cards, or read my pencil notes.
+
+## Other rules
+- Anyone can create an account, and open a room, of which they're the host. Nobody is in charge of the whole site.
+- A room seats up to five, and a round needs at least two. A person can be in up to 20 rooms.
+- The host plays too. The first turn goes round the room from one round to the next.
+- There's no limit on turns.
+- Someone who joins during a round watches it, sees no cards, and is dealt into the next.
+- If a turn has lasted two minutes, any other player in the round can skip it. That moves nothing and spends nothing.
+- The host can call a round off. It's also called off if someone who holds cards leaves or is shown out, since nobody else may move them. It then counts as neither won nor lost.
+- Showing someone out replaces the invitation, so the old link stops working.
+- If the host leaves, whoever has been there longest takes over. When the last person leaves, the room and all its history are deleted.
+- A player can flag their own cards "earlier", "stay" or "later" at any time in a round, for all to see. Moving a card takes its flag off.
+- A room keeps the last 100 lines of its talk and moves. A newcomer can read those, and its past rounds.
