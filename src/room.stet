@@ -1,0 +1,26 @@
+// A room is a group of friends who play one round after another.
+import server/store
+import ../share/limits { max_players }
+
+pub type RoomName = Text
+  where not it.is_blank() and it.char_count() <= 40, "Enter a name of up to 40 characters."
+
+// `people` has their ids in the order that they came. The first is the host.
+pub data Room { name: RoomName, people: List<Text> } where 1 <= people.size <= max_players
+
+pub fn Room.host(self) -> Str { @people[0] }
+
+pub data RoomIndexes { person: store.Index<Text> }
+
+pub RoomIndexes is store.Indexes<Text, Room> {
+  fn add_keys(edit self, _id: Text, room: Room) {
+    for person in room.people { @person.add(person) }
+  }
+}
+
+// Whether `user` may change a room's people in this way. A room that doesn't exist has nobody.
+pub fn is_fair_change(before: [Text], after: [Text], user: Str) -> Bool {
+  is_host = before.first() == user
+  after.all(person => person == user or before.has(person))
+    and before.all(person => person == user or is_host or after.has(person))
+}

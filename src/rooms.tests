@@ -1,0 +1,44 @@
+import test_tabs { css, open_tab }
+import server/scenarios { anonymous, kill, start }
+import ./account { join_by_form, joined }
+import ./main { play }
+
+with scenarios
+
+test "a newcomer opens a room, and finds it listed" with test_tabs {
+  play(() => {
+    tab = open_tab("/")
+    join_by_form(tab, "Ann")
+    expect tab.is_visible("You aren't in any rooms yet.")
+    tab.type("Room name", " ")
+    tab.click("Open a room")
+    expect tab.is_visible("Enter a name of up to 40 characters.")
+    tab.type("Room name", "Night shift")
+    tab.click("Open a room")
+    tab.visit("/")
+    expect tab.texts(css(".rooms h3")) == ["Night shift"]
+  })
+}
+
+test "a room is opened once, even if that's sent again after a crash" {
+  play(() => {
+    ann = joined("Ann")
+    same_call = ann.with_header("idempotency-key", "k1")
+    id = same_call.send(Server.rooms.open("Night shift"))
+    kill()
+    start([])
+    expect same_call.send(Server.rooms.open("Night shift")) == id
+    expect ann.send(Server.rooms.mine()).size == 1
+    expect joined("Bo").send(Server.rooms.mine()).is_empty()
+    expect anonymous().send(Server.rooms.mine()) fails e and e.kind is :signed_out
+  })
+}
+
+test "nobody is in more than 20 rooms, and the newest is listed first" {
+  play(() => {
+    ann = joined("Ann")
+    for number in 1..=20 { _ = ann.send(Server.rooms.open("Room {number}")) }
+    expect ann.send(Server.rooms.open("One more")) fails e and e.message.contains("in 20 rooms")
+    expect ann.send(Server.rooms.mine())[0].name == "Room 20"
+  })
+}
