@@ -2,3 +2,6 @@
 pub const min_players = 2
 pub const max_players = 5
 pub const max_rooms_each = 20
+pub const cards_each = 2
+pub const max_cards = max_players * cards_each
+pub const max_runs = 5
