@@ -1,0 +1,23 @@
+// A deal is the secret half of a round: what each card says, and the order that they fell out of.
+import ../share/cards { Card }
+import ../share/limits { max_cards }
+import ../share/machine { Instruction }
+
+// `faces` has each card's instruction, by its number. A Deal can't be made, or read from the disk,
+// unless its original order works.
+pub data Deal { start: Int, answer: Int, faces: List<Instruction>, original: List<Card> }
+  where faces.size <= max_cards
+    and cards.is_full_stack(original, faces.size)
+    and machine.run(start, program(faces, original)) == answer
+
+// The instructions that the machine reads from a stack.
+pub fn program(faces: [Instruction], stack: [Card]) -> List<Instruction> {
+  stack.map(card => faces[card])
+}
+
+pub fn Deal.result_of(self, stack: [Card]) -> Int { machine.run(@start, program(@faces, stack)) }
+
+// The number that enters each card of the stack, from the top down.
+pub fn Deal.inputs_of(self, stack: [Card]) -> List<Int> {
+  machine.inputs(@start, program(@faces, stack))
+}
