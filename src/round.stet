@@ -1,0 +1,71 @@
+// A round is the part of a game that the whole room can see. What the cards say is in its Deal.
+import calls
+import ../share/cards { Card }
+import ../share/limits { cards_each, max_players, max_runs, min_players }
+import ../share/trays { Tray }
+
+pub type Outcome = in_play | won | lost | called_off
+
+// `seat` is the player who spent it.
+pub data Run { seat: Int, stack: List<Card>, result: Int }
+
+// Sliding a card to a place in the stack, where 0 is the top.
+pub data Move { card: Card, place: Int }
+
+pub data Round {
+  players: List<Text>,  // Their ids, by seat.
+  tray: Tray,
+  start: Int,
+  answer: Int,
+  stack: List<Card>,
+  runs: List<Run> = [],
+  seat_to_play: Int,
+  turns_taken: Int = 0,
+  turn_began: Moment,
+  is_called_off: Bool = false,
+}
+  where min_players <= players.size <= max_players
+    and 0 <= seat_to_play < players.size
+    and cards.is_full_stack(stack, players.size * cards_each)
+    and runs.size <= max_runs
+
+// This is worked out and not saved, so it can't disagree with the runs.
+pub fn Round.outcome(self) -> Outcome {
+  claim (result is :won) == any run in @runs { run.result == @answer }
+  claim if result is :lost { @runs.size == 5 }
+  claim (result is :in_play)
+    == (@runs.size < 5 and not @is_called_off and every run in @runs { run.result != @answer })
+
+  if @runs.any(run => run.result == @answer) { return :won }
+  if @runs.size >= max_runs { return :lost }
+  if @is_called_off { :called_off } else { :in_play }
+}
+
+pub fn Round.is_in_play(self) -> Bool { @outcome() is :in_play }
+
+pub fn Round.player_to_play(self) -> Str { @players[@seat_to_play] }
+
+// The stack after the player whose turn it is makes this move, or none.
+pub fn Round.stack_after(self, move: Move?) -> List<Card> {
+  Move { card, place } = move else return @stack
+  if cards.holder(card) != @seat_to_play {
+    fail calls.forbidden("You can only move your own cards.")
+  }
+
+  cards.moved(@stack, card, place) else fail calls.invalid("There's no such place in the stack.")
+}
+
+// Ends the turn with the cards lying as in `stack`. If they were run, pass what came out.
+pub fn Round.after_turn(self, stack: List<Card>, result_of_run: Int?, now: Moment) -> Round {
+  var runs = copy @runs
+  if result_of_run is some(result) { runs.push(Run { seat: @seat_to_play, stack, result }) }
+
+  Round {
+    ..self,
+    stack,
+    runs,
+    seat_to_play: (@seat_to_play + 1) % @players.size,
+    turns_taken: @turns_taken + 1,
+    turn_began: now,
+  }
+}
