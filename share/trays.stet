@@ -2,10 +2,10 @@
 import ./machine { Instruction }
 
 // A twist is a card that does more than add or subtract. Twists are what make the order matter.
-pub table Tray | title: Str | level: Str | twist_count: Int | summary: Str {
-  payroll | "Mill payroll" | "Gentle" | 1 | "One card doubles or triples. The rest add or subtract."
-  tides | "Tide tables" | "Tricky" | 2 | "Two cards double, triple or halve. The rest add or subtract."
-  comet | "Comet's orbit" | "Fiendish" | 3 | "Three cards twist the number, and may even reverse its digits."
+pub table Tray | title: Str      | level: Str | twist_count: Int | summary: Str {
+  payroll      | "Mill payroll"  | "Gentle"   | 1                | "One card doubles or triples. The rest add or subtract."
+  tides        | "Tide tables"   | "Tricky"   | 2                | "Two cards double, triple or halve. The rest add or subtract."
+  comet        | "Comet's orbit" | "Fiendish" | 3                | "Three cards twist the number, and may even reverse its digits."
 }
 
 // The twists that a tray's are drawn from.

@@ -1,10 +1,37 @@
 // Who may see and do what. Queries and mutations get their rows from these functions, and don't
 // test the user themselves.
+import calls
 import server/backend { User }
+import ../share/invitation_code
 import ./room { Room }
 import ./state { State }
 
 // The rooms that the user is in, with their ids, newest first.
 pub fn rooms(db: State, user: User) -> List<(Text, Room)> {
   db.rooms.all_with_key(it => it.person, user.id).to_list().reversed()
+}
+
+// Someone who is in a room. Only this module can make one, so no export can skip the check.
+pub check Member { pub readonly id: Text, pub readonly room_id: Text, pub readonly room: Room }
+
+// A stranger can't tell a room that they're not in from one that doesn't exist.
+pub fn member(db: State, user: User, room_id: Str) -> Member {
+  claim succeeds == (db.rooms.row(room_id) is some(saved) and saved.people.has(user.id))
+  claim if succeeds {
+    result.id == user.id and result.room_id == room_id and db.rooms.row(room_id) == result.room
+  }
+
+  if db.rooms.get(room_id) is some(room) and room.people.has(user.id) {
+    return Member { id: user.id, room_id, room }
+  }
+
+  fail calls.not_found("You aren't in that room. Ask someone there for an invitation.")
+}
+
+pub fn Member.is_host(self) -> Bool { @room.host() == @id }
+
+// The room that a code invites anyone to, and its id.
+pub fn invited_room(db: State, typed_code: Str) -> (Text, Room) {
+  db.rooms.find(it => it.invitation, invitation_code.tidied(typed_code))
+    else fail calls.not_found("That invitation doesn't work. Check the code, or ask for a new one.")
 }

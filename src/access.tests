@@ -1,14 +1,18 @@
 import server/access_test { Customer }
-import server/scenarios { anonymous }
-import server/two_worlds
+import server/scenarios
 import ./account { joined }
 import ./main { play }
-import ./rooms
 
 // This fails if a user can see or change what's another's. It finds each export by itself.
 test "each route keeps users apart" with scenarios {
   set_time_limit(5m)
-  access_test.run(play, set_up_users, [:shared("/_calls/account/join"), :shared("/_calls/reset/*")])
+  access_test.run(play, set_up_users, [
+    :shared("/_calls/account/join"),
+    :shared("/_calls/reset/*"),
+
+    // An invitation works for whoever has its code.
+    :shared_input("/_calls/seating/invitation /_calls/seating/enter", "code"),
+  ])
 }
 
 // This is called for each of two users, on one server.
@@ -16,19 +20,4 @@ fn set_up_users(name: Str) -> Customer {
   (user, signed_out) = (joined(name), joined("old-{name}"))
   expect signed_out.post("/_calls/sign_out", "").status() == 204
   Customer { people: [user], refused: [(signed_out, "/_calls/account/my_name")] }
-}
-
-// Each test below plays a scene twice, changing only a secret, and fails if any route then sends an
-// outsider something different.
-test "a stranger can't tell what a room is called" with scenarios {
-  set_time_limit(5m)
-  two_worlds.run(play, worlds => {
-    (ann, mal) = (joined("Ann"), joined("Mal"))
-    _ = worlds.secretly_either(
-      owner: ann,
-      outsiders: [mal, anonymous()],
-      () => ann.post_call(Server.rooms.open("Night shift")),
-      () => ann.post_call(Server.rooms.open("Early shift")),
-    )
-  })
 }

@@ -5,15 +5,18 @@ import ../share/limits { max_players }
 pub type RoomName = Text
   where not it.is_blank() and it.char_count() <= 40, "Enter a name of up to 40 characters."
 
-// `people` has their ids in the order that they came. The first is the host.
-pub data Room { name: RoomName, people: List<Text> } where 1 <= people.size <= max_players
+// `people` has their ids in the order that they came. The first is the host. Whoever knows the
+// `invitation` code can come in.
+pub data Room { name: RoomName, people: List<Text>, invitation: Text }
+  where 1 <= people.size <= max_players
 
 pub fn Room.host(self) -> Str { @people[0] }
 
-pub data RoomIndexes { person: store.Index<Text> }
+pub data RoomIndexes { person: store.Index<Text>, invitation: store.Index<Text> }
 
 pub RoomIndexes is store.Indexes<Text, Room> {
   fn add_keys(edit self, _id: Text, room: Room) {
+    @invitation.add_unique(room.invitation)
     for person in room.people { @person.add(person) }
   }
 }

@@ -1,13 +1,8 @@
-// Opening a room, and listing a person's rooms.
-import calls
-import server/backend { Tx, User }
-import ../share/limits { max_rooms_each }
+// A person's rooms, and who is in each.
+import server/backend { User }
 import ./access
 import ./account
-import ./room { Room }
 import ./state { State }
-
-pub type RoomName = room.RoomName
 
 pub data ListedRoom { key id: Text, name: Text, people: List<Text> }
 
@@ -19,16 +14,24 @@ export query mine(user: User, db: State) -> List<ListedRoom> {
   })
 }
 
-// Returns the new room's id.
-export mutation open(user: User, edit db: State, edit tx: Tx, name: RoomName) -> Text {
-  check_room_allowance(db, user)
-  id = tx.new_id()
-  db.rooms.insert(id, Room { name, people: [user.id] })
-  id
-}
+pub data Person { key id: Text, name: Text, is_host: Bool, is_me: Bool }
 
-fn check_room_allowance(db: State, user: User) {
-  if access.rooms(db, user).size >= max_rooms_each {
-    fail calls.invalid("You're in {max_rooms_each} rooms already. Leave one of them first.")
+pub data ShownRoom { id: Text, name: Text, invitation: Text, people: List<Person>, is_host: Bool }
+
+export query show(user: User, db: State, id: Text) -> ShownRoom {
+  member = access.member(db, user, id)
+  people = member.room.people.map(person => Person {
+    id: person,
+    name: account.name_of(db, person),
+    is_host: person == member.room.host(),
+    is_me: person == member.id,
+  })
+
+  ShownRoom {
+    id,
+    name: member.room.name,
+    invitation: member.room.invitation,
+    people,
+    is_host: member.is_host(),
   }
 }

@@ -2,6 +2,7 @@ import test_tabs { css, open_tab }
 import server/scenarios { anonymous, kill, start }
 import ./account { join_by_form, joined }
 import ./main { play }
+import ./seating
 
 with scenarios
 
@@ -24,10 +25,10 @@ test "a room is opened once, even if that's sent again after a crash" {
   play(() => {
     ann = joined("Ann")
     same_call = ann.with_header("idempotency-key", "k1")
-    id = same_call.send(Server.rooms.open("Night shift"))
+    id = same_call.send(Server.seating.open("Night shift"))
     kill()
     start([])
-    expect same_call.send(Server.rooms.open("Night shift")) == id
+    expect same_call.send(Server.seating.open("Night shift")) == id
     expect ann.send(Server.rooms.mine()).size == 1
     expect joined("Bo").send(Server.rooms.mine()).is_empty()
     expect anonymous().send(Server.rooms.mine()) fails e and e.kind is :signed_out
@@ -37,8 +38,8 @@ test "a room is opened once, even if that's sent again after a crash" {
 test "nobody is in more than 20 rooms, and the newest is listed first" {
   play(() => {
     ann = joined("Ann")
-    for number in 1..=20 { _ = ann.send(Server.rooms.open("Room {number}")) }
-    expect ann.send(Server.rooms.open("One more")) fails e and e.message.contains("in 20 rooms")
+    for number in 1..=20 { _ = ann.send(Server.seating.open("Room {number}")) }
+    expect ann.send(Server.seating.open("One more")) fails e and e.message.contains("in 20 rooms")
     expect ann.send(Server.rooms.mine())[0].name == "Room 20"
   })
 }

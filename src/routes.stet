@@ -5,6 +5,7 @@ import ./account
 import ./account_mail
 import ./reset
 import ./rooms
+import ./seating
 import ./state { database }
 
 // To keep one user from filling the server, add `calls_per_tenant` (`stet doc OVERLOAD`).
@@ -19,6 +20,7 @@ pub fn add(edit router: backend.Router) {
   account.add_routes(edit router)
   reset.add_routes(edit router)
   rooms.add_routes(edit router)
+  seating.add_routes(edit router)
   backend.add_sign_out(edit router, database)
   router.background(() => account_mail.send_codes(database))
   router.background(() => account_mail.send_links(database))

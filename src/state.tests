@@ -9,7 +9,7 @@ fn sample_state() -> State {
 }
 
 fn seat(edit db: State, people: List<Text>) {
-  db.rooms.put("room", Room { name: "Night shift", people })
+  db.rooms.put("room", Room { name: "Night shift", people, invitation: "code" })
 }
 
 fn is_allowed(user_id: Str, make_edit: fn(edit State)) -> Bool {

@@ -4,7 +4,9 @@ import site
 import ./layout { Layout }
 import ./account_screen
 import ./home_screen
+import ./invitation_screen
 import ./reset_screens
+import ./room_screen
 import ./sign_in { SignInForm }
 
 const config = site.Config {}

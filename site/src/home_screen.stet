@@ -1,5 +1,10 @@
-// The first screen lists a person's rooms, and opens a new one.
+// The first screen lists a person's rooms, and gets them into another.
+import avatar { Avatar }
+import calls
+import router
+import ../../share/invitation_code
 import ../../src/rooms { ListedRoom }
+import ../../src/seating
 import ./layout { Field, Shell }
 
 view HomeScreen() at "/" in Shell {
@@ -7,18 +12,29 @@ view HomeScreen() at "/" in Shell {
 
   <main class="flow">
     <h1>"Your rooms"</h1>
-    if @my_rooms.is_empty() { <p class="empty">"You aren't in any rooms yet."</p> }
-    <ul class="rooms">
-      for listed in @my_rooms { <RoomTile listed={listed}/> }
-    </ul>
-    <NewRoomForm/>
+    if @my_rooms.is_empty() {
+      <p class="empty">"You aren't in any rooms yet."</p>
+    } else {
+      <ul class="rooms">
+        for listed in @my_rooms { <RoomTile listed={listed}/> }
+      </ul>
+    }
+    <div class="columns">
+      <NewRoomForm/>
+      <CodeForm/>
+    </div>
   </main>
 }
 
 view RoomTile(listed: ListedRoom) {
   <li>
-    <h3>{listed.name}</h3>
-    <p>{listed.people.join(", ")}</p>
+    <a href="/rooms/{listed.id}" aria-label={listed.name}>
+      <h3>{listed.name}</h3>
+      <div class="faces">
+        for i, name in listed.people key i { <Avatar name={name}/> }
+      </div>
+      <p class="names">{listed.people.join(", ")}</p>
+    </a>
   </li>
 }
 
@@ -26,11 +42,35 @@ view NewRoomForm() {
   <form
     class="card"
     on.submit={
-      _ = await Server.rooms.open(form)
-      form.reset()
+      id = await Server.seating.open(form)
+      router.push("/rooms/{id}")
     }
   >
+    <hgroup><h2>"Host a game"</h2><p>"You'll get a link to send to your friends."</p></hgroup>
     <Field label="Room name" name="name" placeholder="Friday night shift" required/>
     <button class="primary">"Open a room"</button>
+  </form>
+}
+
+view CodeForm() {
+  fn look_up(code: Text) {
+    tidied = invitation_code.tidied(code)
+    if tidied.is_empty() {
+      fail calls.invalid("Enter the code's letters and digits.", field: "code")
+    }
+
+    router.push("/join/{tidied}")
+  }
+
+  <form class="card" on.submit={look_up(form)}>
+    <hgroup><h2>"Join your friends"</h2><p>"Open their link, or type its code here."</p></hgroup>
+    <Field
+      label="Invitation code"
+      name="code"
+      placeholder="K7QM2-X9DHT"
+      autocomplete="off"
+      required
+    />
+    <button>"Find the room"</button>
   </form>
 }

@@ -1,0 +1,18 @@
+// A room's code, such as K7QM2-X9DHT. It can be read aloud, and is too long to guess.
+
+// This leaves out 0, O, 1 and I, which are mistaken for each other.
+const alphabet = "23456789ABCDEFGHJKLMNPQRSTUVWXYZ"
+
+pub fn random() -> Text {
+  tidied(Random.bytes(10).map(byte => alphabet[byte % 32]).utf8_lossy())
+}
+
+// Forgives small letters, spaces and a missing hyphen, and takes a whole link too.
+pub fn tidied(typed: Str) -> Text {
+  ending = typed.cut_last('/').1 else typed
+  symbols = ending.upper_ascii().bytes.filter(byte => byte is 'A'..='Z' | '0'..='9')
+  symbols.chunks(5).map(group => group.utf8_lossy()).join("-")
+}
+
+expect tidied(each("K7QM2-X9DHT", " k7qm2 x9dht\n", "https://app.example/join/K7QM2-X9DHT"))
+  == "K7QM2-X9DHT"

@@ -1,0 +1,59 @@
+// Opening a room, and coming into one.
+import calls
+import server/backend { After, Tx, User }
+import ../share/invitation_code
+import ../share/limits { max_players, max_rooms_each }
+import ./access
+import ./account
+import ./room { Room }
+import ./state { State }
+
+pub type RoomName = room.RoomName
+
+// Returns the new room's id. A transaction can't draw random numbers, so the code is drawn first.
+export mutation open(_user: User, name: RoomName) -> After<Opening, Text> {
+  After(Opening { name, invitation: invitation_code.random() })
+}
+
+data Opening { name: RoomName, invitation: Text }
+
+Opening is backend.Change {
+  fn save(self, user: User, edit db: State, edit tx: Tx) -> Text {
+    check_room_allowance(db, user)
+    id = tx.new_id()
+    db.rooms.insert(id, Room { name: @name, people: [user.id], invitation: @invitation })
+    id
+  }
+}
+
+// `my_room_id` is there if the user is in the room already.
+pub data Invitation { room_name: Text, people: List<Text>, is_full: Bool, my_room_id: Text? }
+
+export query invitation(user: User, db: State, code: Text) -> Invitation {
+  (id, invited) = access.invited_room(db, code)
+  Invitation {
+    room_name: invited.name,
+    people: invited.people.map(person => account.name_of(db, person)),
+    is_full: invited.people.size >= max_players,
+    my_room_id: if invited.people.has(user.id) { id } else { none },
+  }
+}
+
+// Returns the room's id.
+export mutation enter(user: User, edit db: State, code: Text) -> Text {
+  (id, invited) = access.invited_room(db, code)
+  if invited.people.has(user.id) { return id }
+  if invited.people.size >= max_players {
+    fail calls.invalid("That room is full. It seats {max_players}.")
+  }
+
+  check_room_allowance(db, user)
+  db.rooms.put(id, Room { ..invited, people: invited.people + [user.id] })
+  id
+}
+
+fn check_room_allowance(db: State, user: User) {
+  if access.rooms(db, user).size >= max_rooms_each {
+    fail calls.invalid("You're in {max_rooms_each} rooms already. Leave one of them first.")
+  }
+}

@@ -1,0 +1,73 @@
+import tasks
+import test_tabs { css, open_tab }
+import server/scenarios { TestClient, becomes_true }
+import ./account { join_by_form, joined }
+import ./main { play }
+import ./rooms
+
+with scenarios
+
+// Has the first of these people open a room, and the rest come in. Returns its id, and them.
+pub fn gathered(names: [Str]) -> (Text, List<TestClient>) {
+  people = names.map(name => joined(name))
+  id = people[0].send(Server.seating.open("Night shift"))
+  for guest in people[1..] { _ = guest.send(Server.seating.enter(code_of(people[0], id))) }
+  (id, people)
+}
+
+pub fn code_of(member: TestClient, id: Str) -> Text {
+  member.send(Server.rooms.show(id)).invitation
+}
+
+test "a friend with no account follows the copied link, and appears in the room" with test_tabs {
+  play(() => {
+    (id, people) = gathered(["Ann"])
+    ann = people[0].open_tab("/rooms/{id}")
+    ann.click("Copy link")
+    link: Text = "/join/{code_of(people[0], id)}"
+    expect ann.copied() is some(copied) and copied.starts_with("http") and copied.ends_with(link)
+
+    bo = open_tab(link, browser: "phone")
+    join_by_form(bo, "Bo")
+    expect bo.is_visible("In the room: Ann")
+    bo.click("Take a seat")
+    expect bo.texts(css(".people .name")) == ["Ann", "Bo (you)"]
+    expect becomes_true(5s, () => ann.texts(css(".people .name")) == ["Ann (you)", "Bo"])
+    expect ann.is_visible("2 of 5")
+  })
+}
+
+test "a code can be typed loosely, and a wrong one is explained" with test_tabs {
+  play(() => {
+    (id, people) = gathered(["Ann"])
+    bo = joined("Bo").open_tab("/")
+    bo.type("Invitation code", "22222-22222")
+    bo.click("Find the room")
+    expect bo.is_visible("That invitation doesn't work. Check the code, or ask for a new one.")
+    bo.visit("/")
+    bo.type("Invitation code", code_of(people[0], id).lower_ascii().replace("-", " "))
+    bo.click("Find the room")
+    bo.click("Take a seat")
+    expect bo.address() == "/rooms/{id}"
+  })
+}
+
+test "coming in twice takes one seat, and a stranger can't look in" {
+  play(() => {
+    (id, people) = gathered(["Ann", "Bo"])
+    expect people[1].send(Server.seating.enter(code_of(people[0], id))) == id
+    expect people[0].send(Server.rooms.show(id)).people.size == 2
+    expect joined("Mal").send(Server.rooms.show(id)) fails e and e.kind is :not_found
+  })
+}
+
+test "of three people who race for the last seat, one gets it" {
+  play(() => {
+    (id, people) = gathered(["Ann", "Bo", "Cy", "Di"])
+    (code, racers) = (code_of(people[0], id), ["Ed", "Flo", "Gus"].map(name => joined(name)))
+    replies = tasks.map_index(3, i => racers[i].post_call(Server.seating.enter(code)))
+    expect replies.count(reply => reply.status() == 200) == 1
+    expect replies.count(reply => reply.contains("That room is full.")) == 2
+    expect racers[0].send(Server.seating.invitation(code)).is_full
+  })
+}
