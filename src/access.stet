@@ -2,8 +2,11 @@
 // test the user themselves.
 import calls
 import server/backend { User }
+import server/private_rows
 import ../share/invitation_code
 import ./room { Room }
+import ./round { Round }
+import ./sight { Sight }
 import ./state { State }
 
 // The rooms that the user is in, with their ids, newest first.
@@ -30,8 +33,36 @@ pub fn member(db: State, user: User, room_id: Str) -> Member {
 
 pub fn Member.is_host(self) -> Bool { @room.host() == @id }
 
+// `action` completes the refusal, "Only the host can …".
+pub fn host(db: State, user: User, room_id: Str, action: Str) -> Member {
+  found = member(db, user, room_id)
+  if not found.is_host() { fail calls.forbidden("Only the host can {action}.") }
+  found
+}
+
 // The room that a code invites anyone to, and its id.
 pub fn invited_room(db: State, typed_code: Str) -> (Text, Room) {
   db.rooms.find(it => it.invitation, invitation_code.tidied(typed_code))
     else fail calls.not_found("That invitation doesn't work. Check the code, or ask for a new one.")
+}
+
+// ## Rounds
+
+// The number of the room's latest round, or 0 before the first.
+pub fn round_count(db: State, viewer: Member) -> Int { db.rounds.count_under(viewer.room_id) }
+
+pub fn latest_round(db: State, viewer: Member) -> Round? {
+  db.rounds.get((viewer.room_id, round_count(db, viewer)))
+}
+
+pub fn numbered_round(db: State, viewer: Member, number: Int) -> Round {
+  db.rounds.get((viewer.room_id, number)) else fail calls.not_found("There's no such round.")
+}
+
+// All that the viewer may know of a round's deal. No query can get the deal itself.
+pub fn sight_of(db: State, viewer: Member, number: Int) -> Sight {
+  played = numbered_round(db, viewer, number)
+  stored = db.deals.get((viewer.room_id, number)) else panic("a round is saved with its deal")
+  dealt = stored.read(private_rows.read_as(viewer.room_id)) else panic("a room owns its deals")
+  sight.of(played, dealt, viewer.id)
 }

@@ -2,6 +2,8 @@ import server/access_test { Customer }
 import server/scenarios
 import ./account { joined }
 import ./main { play }
+import ./seating { code_of }
+import ./spilling
 
 // This fails if a user can see or change what's another's. It finds each export by itself.
 test "each route keeps users apart" with scenarios {
@@ -18,6 +20,11 @@ test "each route keeps users apart" with scenarios {
 // This is called for each of two users, on one server.
 fn set_up_users(name: Str) -> Customer {
   (user, signed_out) = (joined(name), joined("old-{name}"))
+  friend = joined("friend-{name}")
+  id = user.send(Server.seating.open("{name}'s room"))
+  _ = friend.send(Server.seating.enter(code_of(user, id)))
+  user.send(Server.spilling.spill(id, :payroll, 2))
+
   expect signed_out.post("/_calls/sign_out", "").status() == 204
-  Customer { people: [user], refused: [(signed_out, "/_calls/account/my_name")] }
+  Customer { people: [user, friend], refused: [(signed_out, "/_calls/account/my_name")] }
 }

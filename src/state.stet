@@ -1,17 +1,27 @@
 // What the server saves, and the rules that every change has to follow.
 import server/members
+import server/private_rows { Private }
 import server/saved_state
 import server/store
+import ./deal { Deal }
 import ./room { Room, RoomIndexes }
+import ./round { Round }
 
 // A form shows the message that follows each `where`.
 pub type UserName = Text
   where not it.is_blank() and it.char_count() <= 24, "Enter a name of up to 24 characters."
 
+// A room's id, and the round's number there. The first is 1.
+pub type RoundKey = (Text, Int)
+
 pub type State {
   // By user id. Others are shown these, and never an email address.
   pub names: store.Table<Text, UserName> = store.Table(),
   pub rooms: store.Table<Text, Room, store.InMemory, RoomIndexes> = store.Table(),  // by id
+  pub rounds: store.Table<RoundKey, Round> = store.Table(),
+
+  // Each is owned by its room. main.stet lists the only code that can look inside one.
+  pub deals: store.Table<RoundKey, Private<Deal>> = store.Table(),
 }
 
 pub State is store.Tables
@@ -30,7 +40,7 @@ pub State is saved_state.Stored {
   // This runs after every change, whichever mutation made it. If a rule is broken, nothing is
   // saved.
   fn rules(before: State, after: State, edit tx: saved_state.Tx) {
-    State { names, rooms } = after
+    State { names, rooms, rounds, deals } = after
 
     only_own_name = names.all_changes(before.names, (id, _, _) => id == tx.user_id)
     tx.guard_rule("nobody sets someone else's name", only_own_name)
@@ -40,5 +50,23 @@ pub State is saved_state.Stored {
     })
 
     tx.guard_rule("people seat only themselves, and only the host unseats others", is_fair_seating)
+
+    is_hosts_spill = rounds.all_changes(before.rounds, (key, old_round, new_round) => {
+      if old_round is not none { return true }
+      spilled = new_round else return true
+      before.rooms.get(key.0) is some(spilled_in)
+        and spilled_in.host() == tx.user_id
+        and spilled.players == spilled_in.people
+        and spilled.runs.is_empty()
+        and deals.has(key)
+    })
+
+    tx.guard_rule("only the host spills the tray, and everyone is dealt in", is_hosts_spill)
+
+    deals_are_fixed = deals.all_changes(before.deals, (key, old_deal, _) => {
+      old_deal is none or not rooms.has(key.0)
+    })
+
+    tx.guard_rule("a deal never changes while its room lasts", deals_are_fixed)
   }
 }

@@ -1,11 +1,28 @@
 // These tests break each rule in `State.rules` on purpose. The mutations never do, so nothing else
 // would notice if a rule were weakened or removed.
+import ./round { after_runs, sample_round }
 
-// Ann hosts a room, and Bo is in it.
+// Ann hosts a room, and has spilled the tray for herself and Bo.
 fn sample_state() -> State {
   var sample = State {}
   seat(edit sample, ["ann", "bo"])
+  spill(edit sample, 1, sample_round())
   sample
+}
+
+// 3 becomes 10, 20, 19 and 21.
+pub fn sample_deal() -> Deal {
+  Deal {
+    start: 3,
+    answer: 21,
+    faces: [:add(7), :subtract(1), :add(2), :double],
+    original: [0, 3, 1, 2],
+  }
+}
+
+fn spill(edit db: State, number: Int, spilled: Round) {
+  db.rounds.put(("room", number), spilled)
+  db.deals.put(("room", number), Private("room", sample_deal()))
 }
 
 fn seat(edit db: State, people: List<Text>) {
@@ -31,4 +48,19 @@ test "people seat only themselves, and only the host unseats others" {
   expect is_allowed(each("ann", "bo"), db => seat(edit db, ["ann"]))
   expect not is_allowed("bo", db => seat(edit db, ["bo"]))
   expect not is_allowed("bo", db => db.rooms.remove("room"))
+}
+
+test "only the host spills the tray, and everyone is dealt in" {
+  expect is_allowed("ann", db => spill(edit db, 2, sample_round()))
+  expect not is_allowed("bo", db => spill(edit db, 2, sample_round()))
+  expect not is_allowed("ann", db => spill(edit db, 2, after_runs([21])))
+  expect not is_allowed("ann", db => db.rounds.put(("room", 2), sample_round()))
+  without_bo = Round { ..sample_round(), players: ["ann", "cy"] }
+  expect not is_allowed("ann", db => spill(edit db, 2, without_bo))
+}
+
+test "a deal never changes while its room lasts" {
+  other = Private("room", Deal { ..sample_deal(), original: [0, 3, 2, 1] })
+  expect not is_allowed("ann", db => db.deals.put(("room", 1), other))
+  expect not is_allowed("ann", db => db.deals.remove(("room", 1)))
 }

@@ -1,0 +1,71 @@
+// A round, as it looks to one person.
+import server/backend { User }
+import ../share/cards { Card }
+import ../share/machine { Instruction }
+import ../share/trays { Tray }
+import ./access { Member }
+import ./account
+import ./round { Outcome }
+import ./sight { Step }
+import ./state { State }
+
+// `face` is none for a card that the viewer can't read.
+pub data ShownCard { key card: Card, holder: Text, is_mine: Bool, face: Instruction? }
+
+pub data ShownRun { key number: Int, spent_by: Text, steps: List<Step>, result: Int }
+
+// Names one turn of one round, so that a screen that's out of date can't play a later one.
+pub data Turn { room_id: Text, round: Int, count: Int }
+
+pub data Board {
+  turn: Turn,
+  tray: Tray,
+  outcome: Outcome,
+  start: Int,
+  answer: Int,
+  players: List<Text>,  // Their names, by seat.
+  my_seat: Int?,        // This is none for someone who is only watching.
+  seat_to_play: Int,
+  cards: List<ShownCard>,  // By their numbers.
+  stack: List<Card>,
+  runs: List<ShownRun>,
+  original: List<Step>?,
+}
+
+// Gives none until the room's first spill.
+export query latest(user: User, db: State, id: Text) -> Board? {
+  viewer = access.member(db, user, id)
+  number = access.round_count(db, viewer)
+  if number == 0 { none } else { board(db, viewer, number) }
+}
+
+fn board(db: State, viewer: Member, number: Int) -> Board {
+  played = access.numbered_round(db, viewer, number)
+  seen = access.sight_of(db, viewer, number)
+  players = played.players.map(player => account.name_of(db, player))
+  my_seat = played.players.find(viewer.id)
+
+  Board {
+    turn: Turn { room_id: viewer.room_id, round: number, count: played.turns_taken },
+    tray: played.tray,
+    outcome: played.outcome(),
+    start: played.start,
+    answer: played.answer,
+    my_seat,
+    seat_to_play: played.seat_to_play,
+    cards: List.filled_by(seen.faces.size, index => {
+      card = Card(index)
+      seat = cards.holder(card)
+      ShownCard { card, holder: players[seat], is_mine: my_seat == seat, face: seen.faces[card] }
+    }),
+    stack: played.stack,
+    runs: List.filled_by(played.runs.size, index => ShownRun {
+      number: index + 1,
+      spent_by: players[played.runs[index].seat],
+      steps: seen.runs[index],
+      result: played.runs[index].result,
+    }),
+    original: seen.original,
+    players,
+  }
+}

@@ -1,0 +1,46 @@
+// The host begins a round by spilling the tray.
+import calls
+import server/backend { After, Tx, User }
+import server/private_rows { Private }
+import ../share/limits { max_players, min_players }
+import ../share/trays { Tray }
+import ./access
+import ./dealer { PlayerCount, Spill }
+import ./round { Round }
+import ./state { State }
+
+// A transaction can't draw random numbers. So the cards are dealt first, for as many people as the
+// host saw, and are only kept if that's still how many there are.
+export mutation spill(_user: User, id: Text, tray: Tray, people: Int) -> After<NewRound, ()> {
+  player_count = PlayerCount.of(people)
+    else fail calls.invalid("A round is for {min_players} to {max_players} players.")
+  After(NewRound { room_id: id, tray, spill: dealer.spill(tray, player_count), player_count })
+}
+
+data NewRound { room_id: Text, tray: Tray, spill: Spill, player_count: Int }
+
+NewRound is backend.Change {
+  fn save(self, user: User, edit db: State, edit tx: Tx) {
+    host = access.host(db, user, @room_id, "spill the tray")
+    if access.latest_round(db, host)?.is_in_play() == true {
+      fail calls.invalid("A round is already in play.")
+    }
+
+    if host.room.people.size != @player_count {
+      fail calls.invalid("Someone has just come or gone. Check who's here, and spill it again.")
+    }
+
+    earlier_rounds = access.round_count(db, host)
+    key = (@room_id, earlier_rounds + 1)
+    db.deals.insert(key, Private(@room_id, @spill.deal))
+    db.rounds.insert(key, Round {
+      players: host.room.people,
+      tray: @tray,
+      start: @spill.deal.start,
+      answer: @spill.deal.answer,
+      stack: @spill.stack,
+      seat_to_play: earlier_rounds % @player_count,
+      turn_began: tx.now,
+    })
+  }
+}

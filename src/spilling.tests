@@ -1,0 +1,59 @@
+import server/scenarios { TestClient }
+import ./account { joined }
+import ./boards { Board }
+import ./main { play }
+import ./seating { code_of, gathered }
+
+with scenarios
+
+// Gathers these people, and has the first spill the tray. Returns the room's id, and them.
+pub fn dealt_in(names: [Str], tray: Tray = :payroll) -> (Text, List<TestClient>) {
+  (id, people) = gathered(names)
+  people[0].send(Server.spilling.spill(id, tray, people.size))
+  (id, people)
+}
+
+pub fn board_of(person: TestClient, id: Str) -> Board {
+  person.send(Server.boards.latest(id)) else panic("the tray hasn't been spilled")
+}
+
+test "everyone picks up two cards, and shares the start, the answer and the stack" {
+  play(() => {
+    (id, people) = dealt_in(["Ann", "Bo", "Cy"], :tides)
+    hosts = board_of(people[0], id)
+    for seat, person in people {
+      seen = board_of(person, id)
+      expect (seen.start, seen.answer, seen.stack) == (hosts.start, hosts.answer, hosts.stack)
+      expect seen.cards.filter(it => it.face is not none).map(it => Int(it.card))
+        == [2 * seat, 2 * seat + 1]
+      expect seen.cards.all(it => it.is_mine == (it.face is not none))
+      expect seen.original is none and seen.seat_to_play == 0 and seen.tray is :tides
+    }
+  })
+}
+
+test "only the host can spill, for two or more, and not during a round" {
+  play(() => {
+    (id, people) = gathered(["Ann", "Bo"])
+    spill = Server.spilling.spill(id, :payroll, 2)
+    expect people[1].send(spill) fails e and e.message == "Only the host can spill the tray."
+    expect joined("Mal").send(spill) fails e and e.kind is :not_found
+    expect people[0].send(Server.spilling.spill(id, :payroll, 1)) fails e
+      and e.message.contains("players")
+    expect people[0].send(Server.spilling.spill(id, :payroll, 3)) fails e
+      and e.message.contains("just come or gone")
+    expect people[0].send(Server.boards.latest(id)) is none
+    people[0].send(spill)
+    expect people[0].send(spill) fails e and e.message == "A round is already in play."
+  })
+}
+
+test "someone who comes in during a round watches it, and reads no cards" {
+  play(() => {
+    ((id, people), cy) = (dealt_in(["Ann", "Bo"]), joined("Cy"))
+    _ = cy.send(Server.seating.enter(code_of(people[0], id)))
+    seen = board_of(cy, id)
+    expect seen.my_seat is none and seen.players == ["Ann", "Bo"]
+    expect seen.cards.all(it => it.face is none and not it.is_mine)
+  })
+}
