@@ -3,7 +3,9 @@
 import calls
 import server/backend { User }
 import server/private_rows
+import ../share/cards { Card }
 import ../share/invitation_code
+import ./deal { Deal }
 import ./room { Room }
 import ./round { Round }
 import ./sight { Sight }
@@ -62,7 +64,20 @@ pub fn numbered_round(db: State, viewer: Member, number: Int) -> Round {
 // All that the viewer may know of a round's deal. No query can get the deal itself.
 pub fn sight_of(db: State, viewer: Member, number: Int) -> Sight {
   played = numbered_round(db, viewer, number)
+  sight.of(played, deal_of(db, viewer, number), viewer.id)
+}
+
+pub fn check_is_to_play(played: Round, viewer: Member) {
+  if not played.players.has(viewer.id) { fail calls.forbidden("You're only watching this round.") }
+  if played.player_to_play() != viewer.id { fail calls.forbidden("It isn't your turn.") }
+}
+
+// What comes out of the machine for this stack. The caller has to record it as one of the runs.
+pub fn trial_run(db: State, viewer: Member, number: Int, stack: [Card]) -> Int {
+  deal_of(db, viewer, number).result_of(stack)
+}
+
+fn deal_of(db: State, viewer: Member, number: Int) -> Deal {
   stored = db.deals.get((viewer.room_id, number)) else panic("a round is saved with its deal")
-  dealt = stored.read(private_rows.read_as(viewer.room_id)) else panic("a room owns its deals")
-  sight.of(played, dealt, viewer.id)
+  stored.read(private_rows.read_as(viewer.room_id)) else panic("a room owns its deals")
 }

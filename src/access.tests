@@ -2,8 +2,10 @@ import server/access_test { Customer }
 import server/scenarios
 import ./account { joined }
 import ./main { play }
+import ./round { Move }
 import ./seating { code_of }
 import ./spilling
+import ./turns { play_turn }
 
 // This fails if a user can see or change what's another's. It finds each export by itself.
 test "each route keeps users apart" with scenarios {
@@ -24,6 +26,8 @@ fn set_up_users(name: Str) -> Customer {
   id = user.send(Server.seating.open("{name}'s room"))
   _ = friend.send(Server.seating.enter(code_of(user, id)))
   user.send(Server.spilling.spill(id, :payroll, 2))
+  play_turn([user, friend], id, Move { card: 0, place: 1 })
+  play_turn([user, friend], id, spends_run: true)
 
   expect signed_out.post("/_calls/sign_out", "").status() == 204
   Customer { people: [user, friend], refused: [(signed_out, "/_calls/account/my_name")] }

@@ -9,6 +9,7 @@ import ./rooms
 import ./seating
 import ./spilling
 import ./state { database }
+import ./turns
 
 // To keep one user from filling the server, add `calls_per_tenant` (`stet doc OVERLOAD`).
 pub fn config() -> http.Config {
@@ -25,6 +26,7 @@ pub fn add(edit router: backend.Router) {
   rooms.add_routes(edit router)
   seating.add_routes(edit router)
   spilling.add_routes(edit router)
+  turns.add_routes(edit router)
   backend.add_sign_out(edit router, database)
   router.background(() => account_mail.send_codes(database))
   router.background(() => account_mail.send_links(database))

@@ -4,6 +4,7 @@ import server/private_rows { Private }
 import server/saved_state
 import server/store
 import ./deal { Deal }
+import ./fair_play
 import ./room { Room, RoomIndexes }
 import ./round { Round }
 
@@ -68,5 +69,31 @@ pub State is saved_state.Stored {
     })
 
     tx.guard_rule("a deal never changes while its room lasts", deals_are_fixed)
+
+    is_settled = rounds.all_changes(before.rounds, (key, old_round, new_round) => {
+      was = old_round else return true
+      now = new_round else return not rooms.has(key.0)
+      was.is_in_play() and fair_play.keeps_the_puzzle(was, now)
+    })
+
+    tx.guard_rule("a round keeps its puzzle, and never changes once it's over", is_settled)
+
+    is_own_move = rounds.all_changes(before.rounds, (_, old_round, new_round) => {
+      (some(was), some(now)) = (old_round, new_round) else return true
+      fair_play.moves_own_card(was, now, tx.user_id)
+        and fair_play.acts_in_turn(was, now, tx.user_id)
+    })
+
+    tx.guard_rule("players act only in turn, and move one card of their own", is_own_move)
+
+    runs_are_true = rounds.all_changes(before.rounds, (key, old_round, new_round) => {
+      (some(was), some(now)) = (old_round, new_round) else return true
+      if now.runs == was.runs { return true }
+      stored = deals.get(key) else return false
+      dealt = stored.read(private_rows.read_as(key.0)) else return false
+      fair_play.adds_true_run(was, now, dealt)
+    })
+
+    tx.guard_rule("a run tells the truth, and is never taken back", runs_are_true)
   }
 }

@@ -1,5 +1,6 @@
 // These tests break each rule in `State.rules` on purpose. The mutations never do, so nothing else
 // would notice if a rule were weakened or removed.
+import ../share/cards { Card }
 import ./round { after_runs, sample_round }
 
 // Ann hosts a room, and has spilled the tray for herself and Bo.
@@ -29,8 +30,7 @@ fn seat(edit db: State, people: List<Text>) {
   db.rooms.put("room", Room { name: "Night shift", people, invitation: "code" })
 }
 
-fn is_allowed(user_id: Str, make_edit: fn(edit State)) -> Bool {
-  before = sample_state()
+fn is_allowed(user_id: Str, before: State = sample_state(), make_edit: fn(edit State)) -> Bool {
   var after = copy before, tx = saved_state.fake_tx(user_id, Moment.epoch())
   make_edit(edit after)
   saved_state.run_rules(before, after, edit tx)
@@ -63,4 +63,42 @@ test "a deal never changes while its room lasts" {
   other = Private("room", Deal { ..sample_deal(), original: [0, 3, 2, 1] })
   expect not is_allowed("ann", db => db.deals.put(("room", 1), other))
   expect not is_allowed("ann", db => db.deals.remove(("room", 1)))
+}
+
+fn may_change(user_id: Str, was: Round, now: Round) -> Bool {
+  var before = sample_state()
+  before.rounds.put(("room", 1), was)
+  is_allowed(user_id, before, db => db.rounds.put(("room", 1), now))
+}
+
+// The sample round after Ann's turn. Its stack began as [2, 0, 3, 1], which gives 23.
+fn played(stack: List<Card>, output: Int? = none) -> Round {
+  sample_round().after_turn(stack, output, Moment.epoch())
+}
+
+test "a round keeps its puzzle, and never changes once it's over" {
+  expect not may_change("ann", sample_round(), Round { ..sample_round(), answer: 23 })
+  expect not may_change("ann", sample_round(), Round { ..sample_round(), players: ["bo", "ann"] })
+  expect not is_allowed("ann", db => db.rounds.remove(("room", 1)))
+
+  won = after_runs([21])
+  expect not may_change("bo", won, won.after_turn([0, 2, 3, 1], none, Moment.epoch()))
+}
+
+test "players act only in turn, and move one card of their own" {
+  expect may_change("ann", sample_round(), played([1, 2, 0, 3]))
+  expect not may_change("ann", sample_round(), played([0, 3, 1, 2]))  // Bo's card
+  expect not may_change("ann", sample_round(), played([0, 1, 2, 3]))  // both of hers
+  expect not may_change("bo", sample_round(), played([0, 3, 1, 2]))   // out of turn
+  expect not may_change("bo", sample_round(), played([2, 0, 3, 1], 23))
+  expect not may_change("ann", sample_round(), Round { ..played([1, 2, 0, 3]), seat_to_play: 0 })
+}
+
+test "a run tells the truth, and is never taken back" {
+  expect may_change("ann", sample_round(), played([2, 0, 3, 1], 23))
+  expect not may_change("ann", sample_round(), played([2, 0, 3, 1], 21))
+
+  once = played([2, 0, 3, 1], 23)
+  next_turn = once.after_turn(once.stack, none, Moment.epoch())
+  expect not may_change("bo", once, Round { ..next_turn, runs: [] })
 }

@@ -1,0 +1,168 @@
+import tasks
+import server/scenarios { TestClient, kill, start }
+import ../share/cards { Card }
+import ../share/trays { Tray }
+import ./account { joined }
+import ./dealer { by_hand }
+import ./main { play }
+import ./seating { code_of }
+import ./spilling { board_of, dealt_in }
+
+with scenarios
+
+// What a test knows by looking over every player's shoulder.
+pub data Puzzle { start: Int, answer: Int, wordings: List<Text> }
+
+pub fn puzzle_of(players: [TestClient], id: Str) -> Puzzle {
+  faces = players.flat_map(player => board_of(player, id).cards.filter_map(shown => shown.face))
+  seen = board_of(players[0], id)
+  Puzzle { start: seen.start, answer: seen.answer, wordings: faces.map(face => face.wording()) }
+}
+
+// The number that enters each card, and then the one that comes out.
+pub fn Puzzle.numbers(self, stack: [Card]) -> List<Int> {
+  var numbers: List<Int> = [@start]
+  for place, card in stack { numbers.push(by_hand(@wordings[card], numbers[place])) }
+  numbers
+}
+
+pub fn Puzzle.solutions(self) -> List<List<Card>> {
+  orders_of(@wordings.size).filter(stack => @numbers(stack).last() == @answer)
+}
+
+fn orders_of(count: Int) -> List<List<Card>> {
+  var orders: List<List<Card>> = [[]]
+  for card in 0..count {
+    orders = orders.flat_map(order => {
+      List.filled_by(card + 1, place => order[..place] + [Card(card)] + order[place..])
+    })
+  }
+
+  orders
+}
+
+// Has whoever's turn it is play it.
+pub fn play_turn(players: [TestClient], id: Str, move: Move? = none, spends_run: Bool = false) {
+  seen = board_of(players[0], id)
+  players[seen.seat_to_play].send(Server.turns.finish(Seen.of(seen.turn), move, spends_run))
+}
+
+// Puts the stack in this order from the top down, with each card moved by its holder.
+pub fn arrange(players: [TestClient], id: Str, order: [Card]) {
+  for place, card in order {
+    while board_of(players[0], id).seat_to_play != card / 2 { play_turn(players, id) }
+    play_turn(players, id, Move { card, place })
+  }
+}
+
+pub fn win(players: [TestClient], id: Str) {
+  arrange(players, id, puzzle_of(players, id).solutions()[0])
+  play_turn(players, id, spends_run: true)
+}
+
+test "a run shows everyone the result, and each player only their own cards' inputs" {
+  play(() => {
+    (id, players) = dealt_in(["Ann", "Bo", "Cy"], each(Tray.all))
+    (puzzle, stack) = (puzzle_of(players, id), board_of(players[0], id).stack)
+    numbers = puzzle.numbers(stack)
+    play_turn(players, id, spends_run: true)
+
+    for seat, player in players {
+      run = board_of(player, id).runs[0]
+      expect run.result == numbers[6] and run.spent_by == "Ann"
+      for place, step in run.steps {
+        expect step.card == stack[place]
+        expect step.input == if step.card / 2 == seat { some(numbers[place]) } else { none }
+      }
+    }
+  })
+}
+
+test "an order that isn't the original wins, but only once it's run" {
+  play(() => {
+    (id, players) = dealt_in(["Ann", "Bo"])
+
+    // Three of the four cards add or subtract, so two of those lie together and can be swapped.
+    solutions = puzzle_of(players, id).solutions()
+    arrange(players, id, solutions[each(0, 1)])
+    expect board_of(players[0], id).outcome is :in_play
+
+    play_turn(players, id, spends_run: true)
+    seen = board_of(players[1], id)
+    expect seen.outcome is :won and seen.cards.all(shown => shown.face is not none)
+    expect solutions.has((seen.original else []).map(step => step.card))
+  })
+}
+
+test "the fifth miss loses, there's no sixth run, and the next round starts one seat on" {
+  play(() => {
+    (id, players) = dealt_in(["Ann", "Bo"])
+    for _ in 0..5 { play_turn(players, id, spends_run: true) }
+    expect board_of(players[0], id).outcome is :lost
+    expect play_turn(players, id, spends_run: true) fails e and e.message == "That round is over."
+
+    players[0].send(Server.spilling.spill(id, :comet, 2))
+    next = board_of(players[0], id)
+    expect next.turn.round == 2 and next.seat_to_play == 1 and next.runs.is_empty()
+  })
+}
+
+test "the server refuses another's card, another's turn, a watcher and a stranger" {
+  play(() => {
+    ((id, players), cy) = (dealt_in(["Ann", "Bo"]), joined("Cy"))
+    _ = cy.send(Server.seating.enter(code_of(players[0], id)))
+    before = board_of(players[0], id)
+    move_bos = Server.turns.finish(Seen.of(before.turn), Move { card: 2, place: 0 }, true)
+
+    expect players[0].send(move_bos) fails e and e.message == "You can only move your own cards."
+    expect players[1].send(move_bos) fails e and e.message == "It isn't your turn."
+    expect cy.send(move_bos) fails e and e.message == "You're only watching this round."
+    expect joined("Mal").send(move_bos) fails e and e.kind is :not_found
+    expect board_of(players[0], id) == before
+  })
+}
+
+test "a turn from an old screen is refused, even when it's that player's turn again" {
+  play(() => {
+    (id, players) = dealt_in(["Ann", "Bo"])
+    old_turn = board_of(players[0], id).turn
+    for _ in 0..2 { play_turn(players, id) }
+    expect players[0].send(Server.turns.finish(Seen.of(old_turn), none, true)) fails e
+      and e.message.contains("already ended")
+  })
+}
+
+test "when everyone presses Run twice at once, one run is spent" {
+  play(() => {
+    (id, players) = dealt_in(["Ann", "Bo", "Cy"])
+    run = Server.turns.finish(Seen.of(board_of(players[0], id).turn), none, true)
+    replies = tasks.map_index(6, i => players[i % 3].post_call(run))
+    expect replies.count(reply => reply.status() == 200) == 1
+    expect board_of(players[0], id).runs.size == 1
+  })
+}
+
+test "a run is spent once, even if the server crashes or its disk fails" {
+  play(() => {
+    (id, players) = dealt_in(["Ann", "Bo"])
+    run = Server.turns.finish(Seen.of(board_of(players[0], id).turn), none, true)
+    same_call = players[0].with_header("idempotency-key", "first-run")
+    _ = simulate(() => same_call.post_call(run))
+    same_call.send(run)
+    expect board_of(players[0], id).runs.size == 1
+  })
+}
+
+test "a round carries on after a restart and a week away" {
+  play(() => {
+    (id, players) = dealt_in(["Ann", "Bo"], :comet)
+    play_turn(players, id, spends_run: true)
+    before = board_of(players[1], id)
+    kill()
+    scenarios.wait(168h)
+    start([])
+    expect board_of(players[1], id) == before
+    win(players, id)
+    expect board_of(players[1], id).outcome is :won
+  })
+}
