@@ -1,7 +1,32 @@
 @import "stet/look";
 
-/* The build works out the page's colors from this one. `stet doc PAGE-PARTS.look` has the other settings, and the classes. */
+/* The blue of an old machine room. A view's own styles are in the .css file beside it. */
 @palette { color: #1f4e79; gray: warm }
+
+:root {
+  --font-heading: "Iowan Old Style", "Palatino Linotype", Palatino, Georgia, serif;
+  --typewriter: ui-monospace, "SF Mono", Menlo, Consolas, "DejaVu Sans Mono", monospace;
+  --background: light-dark(#faf7f0, #171512);
+}
+
+/* Each seat has a color, which is dark enough for white letters. */
+.seat-0 { --seat: #2563a8 }
+.seat-1 { --seat: #b8432c }
+.seat-2 { --seat: #2b7a4b }
+.seat-3 { --seat: #7d4bb0 }
+.seat-4 { --seat: #8f6300 }
+
+.brand { font-family: var(--font-heading) }
+.faces { display: flex; gap: 0.25rem }
+
+.room { display: grid; grid-template-columns: minmax(0, 1fr); align-content: start; gap: 1rem; width: 100%; max-width: 78rem; margin-inline: auto; padding: 1.25rem 1rem 3rem }
+.room > header { display: flex; flex-wrap: wrap; align-items: center; justify-content: space-between; gap: 0.5rem 1rem }
+.room h1 { overflow-wrap: anywhere }
+.play-area { display: grid; grid-template-columns: minmax(0, 1fr); align-items: start; gap: 1rem }
+
+@media (min-width: 60rem) {
+  .play-area { grid-template-columns: 28rem minmax(0, 1fr) }
+}
 
 .sign-in { width: 100%; max-width: 24rem; margin-inline: auto }
 .signed-out { visibility: hidden }

@@ -1,14 +1,43 @@
 // A room, where the game is played.
-import ../../src/rooms
+import ../../src/boards { Board }
+import ../../src/rooms { ShownRoom }
 import ./layout { Shell }
 import ./people { People }
+import ./spill_form { SpillForm }
+import ./stack { Stack }
+import ./status_bar { StatusBar }
 
 view RoomScreen(id: Text) at "/rooms/{id}" in Shell {
   live room = await Server.rooms.show(id)
+  live latest = await Server.boards.latest(id)
 
   <title>{@room.name}</title>
   <main class="room">
-    <h1>{@room.name}</h1>
-    <People room={@room}/>
+    <header>
+      <hgroup>
+        <h1>{@room.name}</h1>
+        if @latest is some(board) { <p>"Round {board.turn.round} · {board.tray.title}"</p> }
+      </hgroup>
+    </header>
+    if @latest is some(board) {
+      <RoundView key={board.turn.round} room={@room} board={board}/>
+    } else {
+      <SpillForm room={@room}/>
+      <People room={@room}/>
+    }
   </main>
+}
+
+view RoundView(room: ShownRoom, board: Board) {
+  if board.outcome is :in_play {
+    <StatusBar board={board}/>
+  } else {
+    <SpillForm room={room} last_tray={board.tray}/>
+  }
+  <div class="play-area">
+    <Stack board={board}/>
+    <div class="stack">
+      <People room={room}/>
+    </div>
+  </div>
 }

@@ -1,0 +1,19 @@
+.rooms { display: grid; grid-template-columns: repeat(auto-fill, minmax(16rem, 1fr)); gap: 1rem; padding: 0; list-style: none }
+.rooms li { display: grid; margin: 0 }
+
+.rooms a {
+  display: grid;
+  align-content: start;
+  gap: 0.6rem;
+  padding: 1rem 1.2rem;
+  border-radius: 0.3rem;
+  clip-path: polygon(1rem 0, 100% 0, 100% 100%, 0 100%, 0 1.3rem);
+  color: #33290f;
+  background: #f1dfae;
+  text-decoration: none;
+  outline-offset: -4px;
+}
+
+.rooms a:hover { background: #f6e8c1 }
+.rooms h3 { color: inherit; font-size: 1.2rem; overflow-wrap: anywhere }
+.names { font-size: 0.875rem }

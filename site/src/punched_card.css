@@ -1,0 +1,36 @@
+/* A card is paper, so its face is the same manila in the dark. */
+.punched-card {
+  display: flex;
+  flex: 1;
+  align-items: center;
+  gap: 0.7rem;
+  min-width: 0;
+  min-height: 3.4rem;
+  padding: 0.3rem 0.6rem 0.3rem 0.9rem;
+  border-radius: 0.3rem;
+  clip-path: polygon(0.7rem 0, 100% 0, 100% 100%, 0 100%, 0 0.9rem);
+  color: var(--foreground);
+  background:
+    repeating-linear-gradient(135deg, transparent 0 7px, color-mix(in srgb, var(--seat) 9%, transparent) 7px 8px),
+    color-mix(in srgb, var(--seat) 17%, var(--card));
+}
+
+.face-up { color: #33290f; background: #f1dfae; box-shadow: inset 0 -3px var(--seat) }
+.words { display: grid; flex: 1 1 auto; min-width: 0; line-height: 1.25 }
+.words strong { font-family: var(--typewriter); font-size: 1rem; letter-spacing: -0.02em }
+.words small { overflow: hidden; color: inherit; text-overflow: ellipsis; white-space: nowrap }
+.holes { flex: 0 1000 6.2rem; min-width: 0; height: 2.4rem; fill: #6b592b }
+
+.letter {
+  display: inline-grid;
+  flex: none;
+  place-items: center;
+  width: 1.75em;
+  height: 1.75em;
+  border-radius: 0.25em;
+  color: #fff;
+  background: var(--seat);
+  font-family: var(--typewriter);
+  font-weight: 700;
+  line-height: 1;
+}

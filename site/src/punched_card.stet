@@ -1,0 +1,46 @@
+// A punched card, face up or face down.
+import ../../share/cards { Card }
+import ../../share/machine { Instruction }
+
+// `children` go at the card's right-hand end.
+pub view PunchedCard(card: Card, face: Instruction?, caption: Str, children: view()) {
+  <div class="punched-card seat-{cards.holder(card)}" class.face-up={face is not none}>
+    <Letter card={card}/>
+    <div class="words">
+      if face is some(instruction) { <strong>{instruction.wording()}</strong> }
+      <small>{caption}</small>
+    </div>
+
+    // The holes spell out the instruction, so a card's back has none.
+    if face is some(instruction) { <Holes text={instruction.wording()}/> }
+    children()
+  </div>
+}
+
+pub view Letter(card: Card) {
+  <span class="letter seat-{cards.holder(card)}">{cards.letter(card)}</span>
+}
+
+view Holes(text: Str) {
+  <svg class="holes" viewBox="0 0 120 48" preserveAspectRatio="xMaxYMid meet" aria-hidden="true">
+    for column, symbol in text.upper_ascii().bytes key column {
+      for row in punched_rows(symbol) key row {
+        <rect x={column * 6} y={row * 4} width="2.5" height="3.5"/>
+      }
+    }
+  </svg>
+}
+
+// Hollerith's code, as rows counted from the top. The digit rows 0 to 9 lie under two zone rows.
+fn punched_rows(symbol: u8) -> List<Int> {
+  code = Int(symbol)
+  match symbol {
+    '0'..='9' => [2 + code - '0']
+    'A'..='I' => [0, 3 + code - 'A']
+    'J'..='R' => [1, 3 + code - 'J']
+    'S'..='Z' => [2, 4 + code - 'S']
+    else => []
+  }
+}
+
+expect "AJSZ07 ".bytes.map(punched_rows) == [[0, 3], [1, 3], [2, 4], [2, 11], [2], [9], []]

@@ -1,0 +1,20 @@
+.status-bar {
+  display: flex;
+  flex-wrap: wrap;
+  align-items: center;
+  gap: 0.6rem 1.5rem;
+  padding: 0.7rem 1rem;
+  border: 1px solid var(--border);
+  border-radius: var(--radius);
+  background: var(--card);
+}
+
+.my-turn { border-color: var(--primary-text); background: var(--selected) }
+h2 { min-width: 8rem; font-size: 1.3rem }
+.turn-order { display: flex; flex: 1 1 auto; flex-wrap: wrap; gap: 0.4rem; margin: 0; padding: 0; list-style: none }
+.turn-order li { margin: 0; padding: 0.1rem 0.7rem; border: 2px solid var(--seat); border-radius: 1rem; font-size: 0.875rem }
+.turn-order [aria-current] { color: #fff; background: var(--seat); font-weight: 600 }
+.lamps { display: flex; align-items: center; gap: 0.35rem; font-weight: 600 }
+.lamps span { margin-inline-start: 0.3rem }
+.lamps i { width: 0.95rem; height: 0.95rem; border: 1px solid var(--input); border-radius: 50%; background: var(--muted) }
+.lamps .lit { border-color: #b7791f; background: radial-gradient(circle at 35% 35%, #ffeeb0, #f2a516); box-shadow: 0 0 6px #f2a51699 }

@@ -1,0 +1,31 @@
+// Whose turn it is, and how many runs are left.
+import ../../share/limits { max_runs }
+import ../../src/boards { Board }
+
+pub view StatusBar(board: Board) {
+  live is_my_turn = board.my_seat == board.seat_to_play
+
+  <section class="status-bar" class.my-turn={@is_my_turn}>
+    <div>
+      <h2 role="status">
+        if @is_my_turn { "Your turn" } else { "{board.players[board.seat_to_play]}'s turn" }
+      </h2>
+      if board.my_seat is none {
+        <p class="muted">"You're watching, and will be dealt into the next round."</p>
+      }
+    </div>
+    <ol class="turn-order" aria-label="Order of play">
+      for seat, name in board.players key seat {
+        <li class="seat-{seat}" aria-current={if seat == board.seat_to_play { "true" }}>{name}</li>
+      }
+    </ol>
+    <RunLamps left={max_runs - board.runs.size}/>
+  </section>
+}
+
+view RunLamps(left: Int) {
+  <div class="lamps">
+    for lamp in 0..max_runs { <i class.lit={lamp < left}></i> }
+    <span>"{left.with_noun("run", "runs")} left"</span>
+  </div>
+}
