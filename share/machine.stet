@@ -60,8 +60,9 @@ pub fn Instruction.symbol(self) -> Text {
 
 // The number that comes out when `start` goes through each instruction in turn.
 pub fn run(start: Int, program: [Instruction]) -> Int {
-  last = program.last() else return start
-  last.apply(run(start, program[..program.size - 1]))
+  var number = start
+  for instruction in program { number = instruction.apply(number) }
+  number
 }
 
 // The number that enters each instruction.

@@ -1,9 +1,10 @@
 // These scenes read a round back from the page, and compare it with what a test works out by hand.
 import test_tabs { BrowserTab, css }
-import server/scenarios { becomes_true }
+import server/scenarios { TestClient, becomes_true }
 import ./main { play }
+import ./round { Move }
 import ./seating { gathered }
-import ./spilling { board_of }
+import ./spilling { board_of, dealt_in }
 import ./turns { play_turn, puzzle_of }
 
 with scenarios, test_tabs
@@ -49,5 +50,101 @@ test "the host spills a tray, and a friend sees the stack with only their own ca
     expect becomes_true(5s, () => bo.is_visible("Your turn"))
     expect bo.is_visible("4 runs left") and bo.count(css(".lamps .lit")) == 4
     expect bo.texts(css(".turn-order [aria-current]")) == ["Bo"]
+  })
+}
+
+// ## Taking a turn
+
+// Has Ann put card A on top, and Bo pass. Returns the stack, with Ann to play again.
+fn with_a_on_top(people: [TestClient], id: Str) -> List<Card> {
+  play_turn(people, id, Move { card: 0, place: 0 })
+  play_turn(people, id)
+  board_of(people[0], id).stack
+}
+
+test "a player tries a move in private, puts it back, and then makes one" {
+  play(() => {
+    (id, people) = dealt_in(["Ann", "Bo"])
+    [_, second, third, fourth] = letters_of(with_a_on_top(people, id)) else panic("not four")
+    (ann, bo) = (people[0].open_tab("/rooms/{id}"), people[1].open_tab("/rooms/{id}"))
+    expect ann.count(css(".arrows")) == 2 and ann.is_disabled("Move A up")
+    expect bo.count(css(".arrows")) == 0 and not bo.is_visible("Pass")
+
+    ann.click("Move A down")
+    expect stack_on(ann) == [second, "A", third, fourth] and ann.count(css(".arrows")) == 1
+    ann.click("Put it back")
+    expect stack_on(ann) == ["A", second, third, fourth] and ann.is_visible("Pass")
+
+    for _ in 0..2 { ann.click("Move A down") }
+    expect ann.is_visible("You're moving A from 1st to 3rd.")
+    expect stack_on(bo) == ["A", second, third, fourth]
+    ann.click("Move only")
+    expect becomes_true(5s, () => stack_on(bo) == [second, third, "A", fourth])
+    expect stack_on(ann) == stack_on(bo) and bo.is_visible("5 runs left")
+  })
+}
+
+test "a card can be moved by its handle, and others' cards have none" {
+  play(() => {
+    (id, people) = dealt_in(["Ann", "Bo"])
+    _ = with_a_on_top(people, id)
+    ann = people[0].open_tab("/rooms/{id}")
+    expect ann.is_visible("Move card B") and not ann.is_visible("Move card C")
+    ann.focus("Move card A")
+    for key in ["space", "down", "down", "down", "space"] { ann.press(key) }
+    ann.click("Move and run")
+    expect board_of(people[1], id).runs[0].steps[3].card == 0
+  })
+}
+
+test "a run is spent once, whatever the network does" {
+  play(() => {
+    (id, people) = dealt_in(["Ann", "Bo"])
+    ann = people[0].open_tab("/rooms/{id}")
+    ann.set_network(each(:lost_request(1), :lost_reply(1), :repeat(5s)))
+    ann.click("Run as it is")
+    scenarios.wait(45s)
+    expect ann.is_visible("4 runs left") and ann.is_visible("Bo's turn")
+  })
+}
+
+test "a run that arrives after its turn was played on another device is refused" {
+  play(() => {
+    (id, people) = dealt_in(["Ann", "Bo"])
+    ann = people[0].open_tab("/rooms/{id}")
+    ann.set_network(:late_request(5s))
+    ann.click("Run as it is")
+    for _ in 0..2 { play_turn(people, id) }
+    expect becomes_true(20s, () => ann.has_text(css("body"), "That turn has already ended."))
+    scenarios.wait(10s)
+    expect board_of(people[0], id).runs.is_empty()
+  })
+}
+
+test "running an order again takes a second press" {
+  play(() => {
+    (id, people) = dealt_in(["Ann", "Bo"])
+    play_turn(people, id, spends_run: true)
+    bo = people[1].open_tab("/rooms/{id}")
+    bo.click("Run as it is")
+    result = board_of(people[0], id).runs[0].result
+    expect bo.is_visible("Run 1 had this very order, and gave {result}.")
+    bo.click("Not yet")
+    expect bo.is_visible("4 runs left")
+    bo.click("Run as it is")
+    bo.click("Run it")
+    expect bo.is_visible("3 runs left")
+  })
+}
+
+test "the last run takes a second press" {
+  play(() => {
+    (id, people) = dealt_in(["Ann", "Bo"])
+    for _ in 0..4 { play_turn(people, id, spends_run: true) }
+    ann = people[0].open_tab("/rooms/{id}")
+    expect ann.is_visible("1 run left")
+    ann.click(if stack_on(ann)[0] == "A" { "Move A down" } else { "Move A up" })
+    ann.click("Move and run")
+    expect ann.is_visible("It's the last one. If it misses, the round is lost.")
   })
 }

@@ -6,7 +6,7 @@
   gap: 0.7rem;
   min-width: 0;
   min-height: 3.4rem;
-  padding: 0.3rem 0.6rem 0.3rem 0.9rem;
+  padding: 0.3rem 0.6rem 0.3rem 1.6rem;
   border-radius: 0.3rem;
   clip-path: polygon(0.7rem 0, 100% 0, 100% 100%, 0 100%, 0 0.9rem);
   color: var(--foreground);
@@ -19,7 +19,8 @@
 .words { display: grid; flex: 1 1 auto; min-width: 0; line-height: 1.25 }
 .words strong { font-family: var(--typewriter); font-size: 1rem; letter-spacing: -0.02em }
 .words small { overflow: hidden; color: inherit; text-overflow: ellipsis; white-space: nowrap }
-.holes { flex: 0 1000 6.2rem; min-width: 0; height: 2.4rem; fill: #6b592b }
+.holes { flex: 0 1000 6.2rem; min-width: 0; height: 2.4rem; fill: #4d3f1b }
+.holes line { stroke: #cdb77b; stroke-width: 1.5; stroke-dasharray: 2.5 3.5 }
 
 .letter {
   display: inline-grid;

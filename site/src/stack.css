@@ -1,5 +1,12 @@
-.stack-panel { display: grid; gap: 0.5rem; padding: 0.9rem; border: 1px solid var(--border); border-radius: var(--radius); background: var(--card) }
-.pile { display: grid; gap: 0.3rem; margin: 0; padding: 0; list-style: none }
+.stack-panel { display: grid; grid-template-columns: minmax(0, 1fr); gap: 0.5rem; padding: 0.9rem; border: 1px solid var(--border); border-radius: var(--radius); background: var(--card) }
+.pile { display: grid; grid-template-columns: minmax(0, 1fr); gap: 0.3rem; margin: 0; padding: 0; list-style: none }
+.pile :global(.sortable-row) { position: relative; margin: 0; padding: 0; border: 0; background: none; box-shadow: none }
+
+/* The handle lies over the card's left end, so that it can be picked up by its letter. */
+.pile :global(.sortable-handle) { position: absolute; z-index: 1; inset: 0 auto 0 0; display: flex; align-items: center; justify-content: start; width: 3.6rem; height: auto; margin: 0; padding: 0 0 0 0.2rem; color: #6b592b; background: none }
+.pile :global(.sortable-row:not(:has(.arrows)) .sortable-handle) { display: none }
+
+.stack-panel > *, .stack-end { margin: 0 }
 
 .stack-end {
   display: flex;
@@ -12,3 +19,6 @@
 }
 
 .stack-end strong { color: #ffc457; font: 700 1.5rem / 1.3 var(--typewriter) }
+
+.arrows { display: flex; flex: none; gap: 0.25rem }
+.arrows button { width: 2.2rem; min-height: 2.2rem; padding: 0; border-color: #b59f63; color: #33290f; background: #fbf3d9 }

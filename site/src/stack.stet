@@ -1,24 +1,102 @@
-// The stack of cards, between the starting number and the answer.
-import ../../src/boards { Board, ShownCard }
+// The stack of cards, between the starting number and the answer. On their turn, a player tries a
+// move here, and nobody else sees it until they end the turn.
+import icons { Icon }
+import extra/sortable { Sortable }
+import ../../share/cards { Card }
+import ../../src/boards { Board, ShownCard, Turn }
+import ../../src/round { Move }
 import ./punched_card { PunchedCard }
+import ./turn_buttons { TurnButtons }
+
+// A plan is only for the turn that it was made in.
+data Plan { turn: Turn, move: Move }
 
 pub view Stack(board: Board) {
+  var plan: Plan? = none
+  live is_my_turn = board.outcome is :in_play and board.my_seat == board.seat_to_play
+  live move: Move? = if @plan is some(plan) and plan.turn == board.turn { plan.move } else { none }
+  live order = after_move(board.stack, @move)
+
+  fn slide(card: Card, place: Int) {
+    if not may_move(board.cards[card], @is_my_turn, @move) { return }
+    is_back = board.stack.find(card) == place
+    @plan = if is_back { none } else { Plan { turn: board.turn, move: Move { card, place } } }
+  }
+
   <section class="stack-panel" aria-label="The stack">
     <Ends start={board.start} answer={board.answer}>
-      <ul class="pile">
-        for card in board.stack key card { <li><StackedCard shown={board.cards[card]}/></li> }
-      </ul>
+      <Pile order={@order} on.slide={slide(value.card, value.place)}>
+        view row(card) {
+          shown = board.cards[card]
+          <PunchedCard card={card} face={shown.face} caption={caption(shown)}>
+            if may_move(shown, @is_my_turn, @move) {
+              <Arrows card={card} order={@order} on.slide={slide(card, value)}/>
+            }
+          </PunchedCard>
+        }
+      </Pile>
     </Ends>
+    if @is_my_turn {
+      <TurnButtons
+        key={board.turn.count}
+        board={board}
+        move={@move}
+        order={@order}
+        on.undo={@plan = none}
+      />
+    }
   </section>
 }
 
-pub view Ends(start: Int, answer: Int, children: view()) {
-  <p class="stack-end start">"Start with " <strong>{start}</strong></p>
-  children()
-  <p class="stack-end answer">"The answer should be " <strong>{answer}</strong></p>
+fn after_move(stack: List<Card>, move: Move?) -> List<Card> {
+  Move { card, place } = move else return stack
+  cards.moved(stack, card, place) else stack
 }
 
-view StackedCard(shown: ShownCard) {
-  caption = if shown.is_mine { "Yours" } else { shown.holder }
-  <PunchedCard card={shown.card} face={shown.face} caption={caption}/>
+// Once one card has moved, the other has to stay.
+fn may_move(shown: ShownCard, is_my_turn: Bool, move: Move?) -> Bool {
+  is_my_turn and shown.is_mine and (move is none or move?.card == shown.card)
+}
+
+fn caption(shown: ShownCard) -> Text {
+  if shown.is_mine { "Yours" } else { shown.holder }
+}
+
+pub view Ends(start: Int, answer: Int, children: view()) {
+  <p class="stack-end">"Start with " <strong>{start}</strong></p>
+  children()
+  <p class="stack-end">"The answer should be " <strong>{answer}</strong></p>
+}
+
+// Only a row that has Arrows in it shows a handle to drag it by (stack.css).
+pub view Pile(order: List<Card>, row: view(Card), on.slide: Move) {
+  <Sortable
+    class="pile"
+    label="Cards, from the top"
+    items={order}
+    id={card => card}
+    name={card => "card {cards.letter(card)}"}
+    row={row}
+    by_handle_only
+    on.move={on.slide(Move { card: value.id, place: value.to.index })}
+  />
+}
+
+// `on.slide` is given the card's new place.
+pub view Arrows(card: Card, order: List<Card>, on.slide: Int) {
+  live place = order.find(card) else 0
+  live letter = cards.letter(card)
+
+  <div class="arrows">
+    <button aria-label="Move {@letter} up" disabled={@place == 0} on.click={on.slide(@place - 1)}>
+      <Icon name={icons.arrow_up}/>
+    </button>
+    <button
+      aria-label="Move {@letter} down"
+      disabled={@place == order.size - 1}
+      on.click={on.slide(@place + 1)}
+    >
+      <Icon name={icons.arrow_down}/>
+    </button>
+  </div>
 }

@@ -10,6 +10,7 @@
 }
 
 .my-turn { border-color: var(--primary-text); background: var(--selected) }
+h2, p { margin: 0 }
 h2 { min-width: 8rem; font-size: 1.3rem }
 .turn-order { display: flex; flex: 1 1 auto; flex-wrap: wrap; gap: 0.4rem; margin: 0; padding: 0; list-style: none }
 .turn-order li { margin: 0; padding: 0.1rem 0.7rem; border: 2px solid var(--seat); border-radius: 1rem; font-size: 0.875rem }

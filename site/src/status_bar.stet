@@ -16,7 +16,9 @@ pub view StatusBar(board: Board) {
     </div>
     <ol class="turn-order" aria-label="Order of play">
       for seat, name in board.players key seat {
-        <li class="seat-{seat}" aria-current={if seat == board.seat_to_play { "true" }}>{name}</li>
+        <li class="seat-{seat}" aria-current={if seat == board.seat_to_play { "true" }}>
+          {name}
+        </li>
       }
     </ol>
     <RunLamps left={max_runs - board.runs.size}/>

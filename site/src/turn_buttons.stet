@@ -1,0 +1,61 @@
+// The two ways to end a turn: with a trial run, or without.
+import calls
+import icons { Icon }
+import widgets/dialog
+import ../../share/cards { Card }
+import ../../share/limits { max_runs }
+import ../../share/wording
+import ../../src/boards { Board }
+import ../../src/round { Move }
+import ../../src/turns
+
+// `order` is the stack after `move`.
+pub view TurnButtons(board: Board, move: Move?, order: List<Card>, on.undo) {
+  live decision = calls.deciding_on(board.turn)
+
+  fn end_with_run() {
+    if run_warning(board, order) is some(warning) {
+      is_sure = await dialog.confirm(
+        "Spend this run?",
+        detail: warning,
+        accept: "Run it",
+        decline: "Not yet",
+      )
+      if not is_sure { return }
+    }
+
+    await Server.turns.finish(@decision.seen, move, true)
+  }
+
+  <div class="turn-buttons">
+    <div class="plan">
+      if move is some(planned) {
+        from = board.stack.find(planned.card) else 0
+        <p>"You're moving {wording.slide(planned.card, from, planned.place)}."</p>
+        <button class="link" on.click={on.undo()}>"Put it back"</button>
+      } else {
+        <p>"Move one of your cards, or leave the stack as it is."</p>
+      }
+    </div>
+    <button on.click={await Server.turns.finish(@decision.seen, move, false)}>
+      if move is none { "Pass" } else { "Move only" }
+    </button>
+    <button class="primary" on.click={await end_with_run()}>
+      <Icon name={icons.play}/>
+      if move is none { "Run as it is" } else { "Move and run" }
+    </button>
+  </div>
+}
+
+// The runs are everyone's, so it takes a second press to waste one or to risk the last.
+fn run_warning(board: Board, order: List<Card>) -> Text? {
+  if board.runs.first_where(run => run.steps.map(step => step.card) == order) is some(same) {
+    return "Run {same.number} had this very order, and gave {same.result}."
+  }
+
+  if board.runs.size == max_runs - 1 {
+    "It's the last one. If it misses, the round is lost."
+  } else {
+    none
+  }
+}
