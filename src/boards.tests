@@ -5,7 +5,7 @@ import ./main { play }
 import ./round { Move }
 import ./seating { gathered }
 import ./spilling { board_of, dealt_in }
-import ./turns { play_turn, puzzle_of }
+import ./turns { Puzzle, arrange, play_turn, puzzle_of }
 
 with scenarios, test_tabs
 
@@ -146,5 +146,78 @@ test "the last run takes a second press" {
     ann.click(if stack_on(ann)[0] == "A" { "Move A down" } else { "Move A up" })
     ann.click("Move and run")
     expect ann.is_visible("It's the last one. If it misses, the round is lost.")
+  })
+}
+
+// ## Printouts
+
+fn on_printout(tab: BrowserTab, title: Str, selector: Str) -> List<Text> {
+  tab.texts(css(".printout[aria-label='{title}'] {selector}"))
+}
+
+// The lines that a printout should have for someone who can read the cards of these seats.
+fn expected_lines(puzzle: Puzzle, stack: [Card], seats: [Int]) -> List<Text> {
+  numbers = puzzle.numbers(stack)
+  List.filled_by(stack.size, place => {
+    if seats.has(stack[place] / 2) { "{numbers[place]}→{numbers[place + 1]}" } else { Text("···") }
+  })
+}
+
+test "each printout keeps its own order, and has only the reader's numbers" {
+  play(() => {
+    (id, people) = dealt_in(["Ann", "Bo", "Cy"], :comet)
+    (puzzle, first) = (puzzle_of(people, id), board_of(people[0], id).stack)
+    play_turn(people, id, spends_run: true)
+    play_turn(people, id, Move { card: 2, place: if first[0] == 2 { 5 } else { 0 } })
+    expect board_of(people[0], id).stack != first
+
+    for seat, person in people {
+      tab = person.open_tab("/rooms/{id}")
+      expect on_printout(tab, "Run 1", "header small") == ["Ann"]
+      expect on_printout(tab, "Run 1", ".start") == ["Start {puzzle.start}"]
+      expect on_printout(tab, "Run 1", ".letter") == letters_of(first)
+      expect on_printout(tab, "Run 1", ".numbers") == expected_lines(puzzle, first, [seat])
+      result = puzzle.numbers(first)[6]
+      side = if result > puzzle.answer { "high" } else { "low" }
+      expect on_printout(tab, "Run 1", "footer > *")
+        == ["{result}", "{(result - puzzle.answer).abs()} too {side}"]
+      expect tab.texts(css(".unspent")) == ["Run 2", "Run 3", "Run 4", "Run 5"]
+    }
+  })
+}
+
+test "a win turns every card over, and says whether the order was the original" {
+  play(() => {
+    (id, people) = dealt_in(["Ann", "Bo"])
+    (puzzle, bo) = (puzzle_of(people, id), people[1].open_tab("/rooms/{id}"))
+    play_turn(people, id, spends_run: true)
+    order = puzzle.solutions()[each(0..puzzle.solutions().size)]
+    arrange(people, id, order)
+    play_turn(people, id, spends_run: true)
+
+    expect becomes_true(5s, () => bo.is_visible("The deck gives {puzzle.answer} again!"))
+    expect bo.texts(css(".pile .words strong")) == order.map(card => puzzle.wordings[card])
+    expect on_printout(bo, "Run 2", ".numbers") == expected_lines(puzzle, order, [0, 1])
+    was_original = on_printout(bo, "Original", ".letter") == letters_of(order)
+    expect bo.is_visible("You found the original order, in 2 runs.") == was_original
+    expect bo.has_text(css(".ending"), "an order of your own, in 2 runs") == not was_original
+  })
+}
+
+test "a loss shows an order that would have worked, and the host can spill again" {
+  play(() => {
+    (id, people) = dealt_in(["Ann", "Bo"], :tides)
+    puzzle = puzzle_of(people, id)
+    for _ in 0..5 { play_turn(people, id, spends_run: true) }
+    ann = people[0].open_tab("/rooms/{id}")
+    expect ann.is_visible("Out of runs") and ann.count(css(".arrows")) == 0
+
+    shown = on_printout(ann, "Original", ".letter")
+    original = puzzle.solutions().first_where(order => letters_of(order) == shown)
+      else panic("that order doesn't work")
+    expect on_printout(ann, "Original", ".numbers") == expected_lines(puzzle, original, [0, 1])
+
+    ann.click("Spill the tray")
+    expect ann.is_visible("Round 2 · Tide tables") and ann.count(css(".printout")) == 0
   })
 }

@@ -1,8 +1,10 @@
 // A room, where the game is played.
 import ../../src/boards { Board }
 import ../../src/rooms { ShownRoom }
+import ./ending { Ending }
 import ./layout { Shell }
 import ./people { People }
+import ./printouts { Printouts }
 import ./spill_form { SpillForm }
 import ./stack { Stack }
 import ./status_bar { StatusBar }
@@ -32,11 +34,13 @@ view RoundView(room: ShownRoom, board: Board) {
   if board.outcome is :in_play {
     <StatusBar board={board}/>
   } else {
-    <SpillForm room={room} last_tray={board.tray}/>
+    <Ending board={board}/>
   }
   <div class="play-area">
     <Stack board={board}/>
     <div class="stack">
+      <Printouts board={board}/>
+      if board.outcome is not :in_play { <SpillForm room={room} last_tray={board.tray}/> }
       <People room={room}/>
     </div>
   </div>
