@@ -6,6 +6,7 @@ import server/private_rows
 import ../share/cards { Card }
 import ../share/invitation_code
 import ./deal { Deal }
+import ./line { Line }
 import ./room { Room }
 import ./round { Round }
 import ./sight { Sight }
@@ -46,6 +47,10 @@ pub fn host(db: State, user: User, room_id: Str, action: Str) -> Member {
 pub fn invited_room(db: State, typed_code: Str) -> (Text, Room) {
   db.rooms.find(it => it.invitation, invitation_code.tidied(typed_code))
     else fail calls.not_found("That invitation doesn't work. Check the code, or ask for a new one.")
+}
+
+pub fn lines(db: State, viewer: Member) -> List<((Text, Int), Line)> {
+  db.lines.all().under(viewer.room_id).to_list()
 }
 
 // ## Rounds

@@ -9,6 +9,7 @@ import ./rooms
 import ./seating
 import ./spilling
 import ./state { database }
+import ./talk
 import ./turns
 
 // To keep one user from filling the server, add `calls_per_tenant` (`stet doc OVERLOAD`).
@@ -26,6 +27,7 @@ pub fn add(edit router: backend.Router) {
   rooms.add_routes(edit router)
   seating.add_routes(edit router)
   spilling.add_routes(edit router)
+  talk.add_routes(edit router)
   turns.add_routes(edit router)
   backend.add_sign_out(edit router, database)
   router.background(() => account_mail.send_codes(database))

@@ -7,6 +7,7 @@ import ./access
 import ./account
 import ./room { Room }
 import ./state { State }
+import ./talk
 
 pub type RoomName = room.RoomName
 
@@ -40,7 +41,7 @@ export query invitation(user: User, db: State, code: Text) -> Invitation {
 }
 
 // Returns the room's id.
-export mutation enter(user: User, edit db: State, code: Text) -> Text {
+export mutation enter(user: User, edit db: State, edit tx: Tx, code: Text) -> Text {
   (id, invited) = access.invited_room(db, code)
   if invited.people.has(user.id) { return id }
   if invited.people.size >= max_players {
@@ -49,6 +50,7 @@ export mutation enter(user: User, edit db: State, code: Text) -> Text {
 
   check_room_allowance(db, user)
   db.rooms.put(id, Room { ..invited, people: invited.people + [user.id] })
+  talk.record(edit db, tx, id, :came_in)
   id
 }
 

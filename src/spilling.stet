@@ -8,6 +8,7 @@ import ./access
 import ./dealer { PlayerCount, Spill }
 import ./round { Round }
 import ./state { State }
+import ./talk
 
 // A transaction can't draw random numbers. So the cards are dealt first, for as many people as the
 // host saw, and are only kept if that's still how many there are.
@@ -42,5 +43,7 @@ NewRound is backend.Change {
       seat_to_play: earlier_rounds % @player_count,
       turn_began: tx.now,
     })
+
+    talk.record(edit db, tx, @room_id, :spilled(@tray, key.1))
   }
 }

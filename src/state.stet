@@ -5,6 +5,7 @@ import server/saved_state
 import server/store
 import ./deal { Deal }
 import ./fair_play
+import ./line { Line }
 import ./room { Room, RoomIndexes }
 import ./round { Round }
 
@@ -23,6 +24,7 @@ pub type State {
 
   // Each is owned by its room. main.stet lists the only code that can look inside one.
   pub deals: store.Table<RoundKey, Private<Deal>> = store.Table(),
+  pub lines: store.Table<(Text, Int), Line> = store.Table(),  // by room and number
 }
 
 pub State is store.Tables
@@ -41,7 +43,7 @@ pub State is saved_state.Stored {
   // This runs after every change, whichever mutation made it. If a rule is broken, nothing is
   // saved.
   fn rules(before: State, after: State, edit tx: saved_state.Tx) {
-    State { names, rooms, rounds, deals } = after
+    State { names, rooms, rounds, deals, lines } = after
 
     only_own_name = names.all_changes(before.names, (id, _, _) => id == tx.user_id)
     tx.guard_rule("nobody sets someone else's name", only_own_name)
@@ -95,5 +97,12 @@ pub State is saved_state.Stored {
     })
 
     tx.guard_rule("a run tells the truth, and is never taken back", runs_are_true)
+
+    is_own_line = lines.all_changes(before.lines, (_, old_line, new_line) => {
+      added = new_line else return true
+      old_line is none and added.author_id == tx.user_id
+    })
+
+    tx.guard_rule("nobody speaks in another's name, or rewrites a line", is_own_line)
   }
 }

@@ -102,3 +102,16 @@ test "a run tells the truth, and is never taken back" {
   next_turn = once.after_turn(once.stack, none, Moment.epoch())
   expect not may_change("bo", once, Round { ..next_turn, runs: [] })
 }
+
+test "nobody speaks in another's name, or rewrites a line" {
+  hello = Line { author_id: "ann", at: Moment.epoch(), event: :said("Hello") }
+  expect is_allowed("ann", db => db.lines.put(("room", 1), hello))
+  expect not is_allowed("bo", db => db.lines.put(("room", 1), hello))
+
+  var spoken = sample_state()
+  spoken.lines.put(("room", 1), hello)
+  expect not is_allowed("ann", spoken, db => db.lines.put(("room", 1), Line {
+    ..hello,
+    event: :passed,
+  }))
+}

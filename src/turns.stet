@@ -3,8 +3,10 @@ import calls { Seen }
 import server/backend { Tx, User }
 import ./access { Member }
 import ./boards { Turn }
+import ./line { Event }
 import ./round { Move, Round }
 import ./state { State }
+import ./talk
 
 // The move and the run are one change, so a run is always of the stack that its player saw.
 export mutation finish(
@@ -23,6 +25,21 @@ export mutation finish(
   stack = current.stack_after(move)
   output = if spends_run { some(access.trial_run(db, player, turn.round, stack)) } else { none }
   db.rounds.put((turn.room_id, turn.round), current.after_turn(stack, output, tx.now))
+  for event in events(current, move, output) { talk.record(edit db, tx, turn.room_id, event) }
+}
+
+// What the room is told of a turn. Putting a card back where it was isn't a move.
+fn events(before: Round, move: Move?, output: Int?) -> List<Event> {
+  var told = List<Event>()
+  if move is some(Move { card, place })
+      and before.stack.find(card) is some(from)
+      and from != place {
+    told.push(:moved(card, from, place))
+  }
+
+  if output is some(number) { told.push(:ran(before.runs.size + 1, number)) }
+  if told.is_empty() { told.push(:passed) }
+  told
 }
 
 // Returns the round, if it's still at the turn that the viewer saw.

@@ -23,7 +23,9 @@ pub view Letter(card: Card) {
 
 view Holes(text: Str) {
   <svg class="holes" viewBox="0 0 120 48" preserveAspectRatio="xMinYMid slice" aria-hidden="true">
-    for row in 2..12 { <line x1="0" x2="120" y1={row * 4 + 2} y2={row * 4 + 2}/> }
+    for row in 2..12 {
+      <line x1="0" x2="120" y1={row * 4 + 2} y2={row * 4 + 2}/>
+    }
     for column, symbol in text.upper_ascii().bytes key column {
       for row in punched_rows(symbol) key row {
         <rect x={column * 6} y={row * 4} width="2.5" height="3.5"/>

@@ -1,6 +1,7 @@
 // A room, where the game is played.
 import ../../src/boards { Board }
 import ../../src/rooms { ShownRoom }
+import ../../src/talk { ShownLine }
 import ./ending { Ending }
 import ./layout { Shell }
 import ./people { People }
@@ -8,10 +9,12 @@ import ./printouts { Printouts }
 import ./spill_form { SpillForm }
 import ./stack { Stack }
 import ./status_bar { StatusBar }
+import ./table_talk { TableTalk }
 
 view RoomScreen(id: Text) at "/rooms/{id}" in Shell {
   live room = await Server.rooms.show(id)
   live latest = await Server.boards.latest(id)
+  live lines = await Server.talk.recent(id)
 
   <title>{@room.name}</title>
   <main class="room">
@@ -22,17 +25,17 @@ view RoomScreen(id: Text) at "/rooms/{id}" in Shell {
       </hgroup>
     </header>
     if @latest is some(board) {
-      <RoundView key={board.turn.round} room={@room} board={board}/>
+      <RoundView key={board.turn.round} room={@room} board={board} lines={@lines}/>
     } else {
       <SpillForm room={@room}/>
-      <People room={@room}/>
+      <Company room={@room} lines={@lines}/>
     }
   </main>
 }
 
-view RoundView(room: ShownRoom, board: Board) {
+view RoundView(room: ShownRoom, board: Board, lines: List<ShownLine>) {
   if board.outcome is :in_play {
-    <StatusBar board={board}/>
+    <StatusBar board={board} news={lines.last()}/>
   } else {
     <Ending board={board}/>
   }
@@ -41,7 +44,14 @@ view RoundView(room: ShownRoom, board: Board) {
     <div class="stack">
       <Printouts board={board}/>
       if board.outcome is not :in_play { <SpillForm room={room} last_tray={board.tray}/> }
-      <People room={room}/>
+      <Company room={room} lines={lines}/>
     </div>
+  </div>
+}
+
+view Company(room: ShownRoom, lines: List<ShownLine>) {
+  <div class="company">
+    <TableTalk room_id={room.id} lines={lines}/>
+    <People room={room}/>
   </div>
 }

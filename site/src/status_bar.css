@@ -11,8 +11,11 @@
 
 .my-turn { border-color: var(--primary-text); background: var(--selected) }
 h2, p { margin: 0 }
-h2 { min-width: 8rem; font-size: 1.3rem }
-.turn-order { display: flex; flex: 1 1 auto; flex-wrap: wrap; gap: 0.4rem; margin: 0; padding: 0; list-style: none }
+h2 { font: 700 1.35rem / 1.3 var(--font-heading) }
+.headline { flex: 1 1 18rem; min-width: 0 }
+.news { color: var(--muted-foreground) }
+.news :global(p) { overflow: hidden; text-overflow: ellipsis; white-space: nowrap }
+.turn-order { display: flex; flex-wrap: wrap; gap: 0.4rem; margin: 0; padding: 0; list-style: none }
 .turn-order li { margin: 0; padding: 0.1rem 0.7rem; border: 2px solid var(--seat); border-radius: 1rem; font-size: 0.875rem }
 .turn-order [aria-current] { color: #fff; background: var(--seat); font-weight: 600 }
 .lamps { display: flex; align-items: center; gap: 0.35rem; font-weight: 600 }

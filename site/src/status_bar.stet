@@ -1,15 +1,19 @@
 // Whose turn it is, and how many runs are left.
 import ../../share/limits { max_runs }
 import ../../src/boards { Board }
+import ../../src/talk { ShownLine }
+import ./table_talk { LineText }
 
-pub view StatusBar(board: Board) {
+// `news` is the newest line of the log, which may be far down the page.
+pub view StatusBar(board: Board, news: ShownLine?) {
   live is_my_turn = board.my_seat == board.seat_to_play
 
   <section class="status-bar" class.my-turn={@is_my_turn}>
-    <div>
+    <div class="headline">
       <h2 role="status">
         if @is_my_turn { "Your turn" } else { "{board.players[board.seat_to_play]}'s turn" }
       </h2>
+      if news is some(shown) { <div class="news"><LineText shown={shown}/></div> }
       if board.my_seat is none {
         <p class="muted">"You're watching, and will be dealt into the next round."</p>
       }

@@ -1,0 +1,35 @@
+// Reading a room's log, and adding to it.
+import server/backend { Tx, User }
+import ./access
+import ./account
+import ./line { Event, Line }
+import ./state { State }
+
+pub type Message = line.Message
+
+const lines_kept = 100
+
+pub data ShownLine { key number: Int, author: Text, words: Text, is_speech: Bool, at: Moment }
+
+// Gives the oldest first.
+export query recent(user: User, db: State, id: Text) -> List<ShownLine> {
+  access.lines(db, access.member(db, user, id)).map(((key, saved)) => ShownLine {
+    number: key.1,
+    author: account.name_of(db, saved.author_id),
+    words: saved.event.words(),
+    is_speech: saved.event is :said(_),
+    at: saved.at,
+  })
+}
+
+export mutation say(user: User, edit db: State, edit tx: Tx, id: Text, message: Message) {
+  record(edit db, tx, access.member(db, user, id).room_id, :said(message))
+}
+
+// Adds a line in the name of whoever is making this change, and drops the oldest if need be.
+pub fn record(edit db: State, tx: Tx, room_id: Str, event: Event) {
+  newest = db.lines.all().under(room_id).reversed().limit(1).keys().first()
+  number = (newest?.1 else 0) + 1
+  db.lines.insert((room_id, number), Line { author_id: tx.user_id, at: tx.now, event })
+  db.lines.remove((room_id, number - lines_kept))
+}

@@ -1,0 +1,72 @@
+import tasks
+import test_tabs { css }
+import server/scenarios { becomes_true }
+import ./account { joined }
+import ./main { play }
+import ./round { Move }
+import ./seating { gathered }
+import ./spilling { board_of, dealt_in }
+import ./turns { play_turn, puzzle_of }
+
+with scenarios
+
+test "the log has what people say and do, in order" with test_tabs {
+  play(() => {
+    (id, people) = dealt_in(["Ann", "Bo"])
+    (ann, bo) = (people[0].open_tab("/rooms/{id}"), people[1].open_tab("/rooms/{id}"))
+    play_turn(people, id, Move { card: 0, place: 0 })
+    play_turn(people, id)
+    play_turn(people, id, Move { card: 0, place: 2 })
+    bo.type("Message", "<b>Now</b> run it?")
+    bo.click("Send")
+    expect bo.value("Message") == ""
+
+    stack = board_of(people[0], id).stack
+    output = puzzle_of(people, id).numbers(stack)[4]
+    place = stack.find(2) else panic("card C is in the stack")
+    play_turn(people, id, Move { card: 2, place }, spends_run: true)
+
+    expect becomes_true(5s, () => ann.count(css(".line")) == 7)
+    lines = ann.texts(css(".line p"))
+    expect lines[..2] == ["Bo came in.", "Ann spilled the tray for round 1: Mill payroll."]
+    expect lines[3..] == [
+      "Bo passed.",
+      "Ann moved A from 1st to 3rd.",
+      "Bo: <b>Now</b> run it?",
+      "Bo spent run 1, and got {output}.",
+    ]
+  })
+}
+
+test "a message that's too long is refused, and stays to be mended" with test_tabs {
+  play(() => {
+    (id, people) = gathered(["Ann"])
+    (ann, speech) = (people[0].open_tab("/rooms/{id}"), "a".repeat(281))
+    ann.type("Message", speech)
+    ann.click("Send")
+    expect ann.is_visible("Say something, in up to 280 characters.")
+    expect ann.value("Message") == speech
+  })
+}
+
+test "people who speak at once are all heard, and a stranger isn't" {
+  play(() => {
+    (id, people) = gathered(["Ann", "Bo", "Cy"])
+    _ = tasks.map_index(3, i => people[i].post_call(Server.talk.say(id, "Hello")))
+    mal = joined("Mal")
+    expect mal.send(Server.talk.say(id, "Hello")) fails e and e.kind is :not_found
+    expect mal.send(Server.talk.recent(id)) fails e and e.kind is :not_found
+
+    heard = people[0].send(Server.talk.recent(id)).filter(it => it.is_speech)
+    expect heard.map(it => it.author).sorted() == ["Ann", "Bo", "Cy"]
+  })
+}
+
+test "a room keeps its last 100 lines" {
+  play(() => {
+    (id, people) = gathered(["Ann"])
+    for number in 1..=103 { people[0].send(Server.talk.say(id, "{number}")) }
+    kept = people[0].send(Server.talk.recent(id))
+    expect kept.size == 100 and kept[0].words == "4" and kept[99].words == "103"
+  })
+}
