@@ -72,8 +72,12 @@ pub fn sight_of(db: State, viewer: Member, number: Int) -> Sight {
   sight.of(played, deal_of(db, viewer, number), viewer.id)
 }
 
-pub fn check_is_to_play(played: Round, viewer: Member) {
+pub fn check_is_playing(played: Round, viewer: Member) {
   if not played.players.has(viewer.id) { fail calls.forbidden("You're only watching this round.") }
+}
+
+pub fn check_is_to_play(played: Round, viewer: Member) {
+  check_is_playing(played, viewer)
   if played.player_to_play() != viewer.id { fail calls.forbidden("It isn't your turn.") }
 }
 

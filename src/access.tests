@@ -1,3 +1,4 @@
+import calls { Seen }
 import server/access_test { Customer }
 import server/scenarios { anonymous }
 import server/two_worlds
@@ -5,7 +6,7 @@ import ./account { joined }
 import ./main { play }
 import ./round { Move }
 import ./seating { code_of, gathered }
-import ./spilling
+import ./spilling { board_of }
 import ./talk
 import ./turns { play_turn }
 
@@ -28,7 +29,11 @@ fn set_up_users(name: Str) -> Customer {
   id = user.send(Server.seating.open("{name}'s room"))
   _ = friend.send(Server.seating.enter(code_of(user, id)))
   user.send(Server.spilling.spill(id, :payroll, 2))
-  play_turn([user, friend], id, Move { card: 0, place: 1 })
+  scenarios.wait(3m)
+  friend.send(Server.turns.skip(Seen.of(board_of(friend, id).turn)))
+  user.send(Server.turns.call_off(id, 1))
+  user.send(Server.spilling.spill(id, :payroll, 2))
+  play_turn([user, friend], id, Move { card: 2, place: 1 })
   play_turn([user, friend], id, spends_run: true)
   user.send(Server.talk.say(id, "Hello from {name}"))
 

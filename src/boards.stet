@@ -26,6 +26,7 @@ pub data Board {
   players: List<Text>,  // Their names, by seat.
   my_seat: Int?,        // This is none for someone who is only watching.
   seat_to_play: Int,
+  turn_began: Moment,
   cards: List<ShownCard>,  // By their numbers.
   stack: List<Card>,
   runs: List<ShownRun>,
@@ -53,6 +54,7 @@ fn board(db: State, viewer: Member, number: Int) -> Board {
     answer: played.answer,
     my_seat,
     seat_to_play: played.seat_to_play,
+    turn_began: played.turn_began,
     cards: List.filled_by(seen.faces.size, index => {
       card = Card(index)
       seat = cards.holder(card)

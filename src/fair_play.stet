@@ -1,6 +1,7 @@
 // How a round may change, whichever mutation changes it. `State.rules` holds every change to these,
 // so they're written apart from the code that plays a turn.
 import ../share/cards
+import ../share/limits { patience }
 import ./deal { Deal }
 import ./round { Round }
 
@@ -24,6 +25,13 @@ pub fn acts_in_turn(before: Round, after: Round, user: Str) -> Bool {
     or (before.players[before.seat_to_play] == user
       and after.seat_to_play == (before.seat_to_play + 1) % before.players.size
       and after.turns_taken == before.turns_taken + 1)
+}
+
+// A turn is only taken from someone once they've had their time, and only by another player.
+pub fn waits_for_the_player(before: Round, after: Round, user: Str, now: Moment) -> Bool {
+  after.seat_to_play == before.seat_to_play
+    or before.players[before.seat_to_play] == user
+    or (before.players.has(user) and now >= before.turn_began + patience)
 }
 
 // One run was added, with the true result for the stack as it now lies.

@@ -14,6 +14,8 @@ pub type Event =
   | moved(card: Card, from: Int, to: Int)
   | passed
   | ran(number: Int, output: Int)
+  | skipped(name: Text)
+  | called_off
 
 pub data Line { author_id: Text, at: Moment, event: Event }
 
@@ -26,5 +28,7 @@ pub fn Event.words(self) -> Text {
     :moved(card, from, to) => "moved {wording.slide(card, from, to)}."
     :passed => "passed."
     :ran(number, output) => "spent run {number}, and got {output}."
+    :skipped(name) => "skipped {name}'s turn."
+    :called_off => "called the round off."
   }
 }

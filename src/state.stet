@@ -84,6 +84,7 @@ pub State is saved_state.Stored {
       (some(was), some(now)) = (old_round, new_round) else return true
       fair_play.moves_own_card(was, now, tx.user_id)
         and fair_play.acts_in_turn(was, now, tx.user_id)
+        and fair_play.waits_for_the_player(was, now, tx.user_id, tx.now)
     })
 
     tx.guard_rule("players act only in turn, and move one card of their own", is_own_move)

@@ -91,6 +91,7 @@ test "players act only in turn, and move one card of their own" {
   expect not may_change("ann", sample_round(), played([0, 1, 2, 3]))  // both of hers
   expect not may_change("bo", sample_round(), played([0, 3, 1, 2]))   // out of turn
   expect not may_change("bo", sample_round(), played([2, 0, 3, 1], 23))
+  expect not may_change("bo", sample_round(), played([2, 0, 3, 1]))  // a skip that's too soon
   expect not may_change("ann", sample_round(), Round { ..played([1, 2, 0, 3]), seat_to_play: 0 })
 }
 

@@ -1,7 +1,9 @@
-// Playing a turn.
+// Playing a turn, and getting past one that nobody is playing.
 import calls { Seen }
 import server/backend { Tx, User }
+import ../share/limits { patience }
 import ./access { Member }
+import ./account
 import ./boards { Turn }
 import ./line { Event }
 import ./round { Move, Round }
@@ -42,10 +44,42 @@ fn events(before: Round, move: Move?, output: Int?) -> List<Event> {
   told
 }
 
+// Passes for a player who has wandered off.
+export mutation skip(user: User, edit db: State, edit tx: Tx, seen: Seen<Turn>) {
+  turn = seen.value
+  player = access.member(db, user, turn.room_id)
+  current = round_at(db, player, seen)
+  access.check_is_playing(current, player)
+
+  name = account.name_of(db, current.player_to_play())
+  if tx.now < current.turn_began + patience {
+    fail calls.invalid("Give {name} a little longer. A turn can be skipped after two minutes.")
+  }
+
+  db.rounds.put((turn.room_id, turn.round), current.after_turn(current.stack, none, tx.now))
+  talk.record(edit db, tx, turn.room_id, :skipped(name))
+}
+
+// This names the round, so that a late call can't end the next one.
+export mutation call_off(user: User, edit db: State, edit tx: Tx, id: Text, number: Int) {
+  end_early(edit db, tx, access.host(db, user, id, "call a round off"), number)
+}
+
+pub fn end_early(edit db: State, tx: Tx, caller: Member, number: Int) {
+  current = round_in_play(db, caller, number)
+  db.rounds.put((caller.room_id, number), Round { ..current, is_called_off: true })
+  talk.record(edit db, tx, caller.room_id, :called_off)
+}
+
+fn round_in_play(db: State, viewer: Member, number: Int) -> Round {
+  current = access.numbered_round(db, viewer, number)
+  if not current.is_in_play() { fail calls.invalid("That round is over.") }
+  current
+}
+
 // Returns the round, if it's still at the turn that the viewer saw.
 fn round_at(db: State, viewer: Member, seen: Seen<Turn>) -> Round {
-  current = access.numbered_round(db, viewer, seen.value.round)
-  if not current.is_in_play() { fail calls.invalid("That round is over.") }
+  current = round_in_play(db, viewer, seen.value.round)
   seen.check_unchanged(
     Turn { ..seen.value, count: current.turns_taken },
     message: "That turn has already ended. Have another look at the stack.",

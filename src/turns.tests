@@ -1,5 +1,6 @@
 import tasks
-import server/scenarios { TestClient, kill, start }
+import test_tabs
+import server/scenarios { TestClient, becomes_true, kill, start }
 import ../share/cards { Card }
 import ../share/trays { Tray }
 import ./account { joined }
@@ -164,5 +165,49 @@ test "a round carries on after a restart and a week away" {
     expect board_of(players[1], id) == before
     win(players, id)
     expect board_of(players[1], id).outcome is :won
+  })
+}
+
+// ## When someone has wandered off
+
+test "another player can skip a turn after two minutes, which changes nothing else" with test_tabs {
+  play(() => {
+    ((id, players), cy) = (dealt_in(["Ann", "Bo"]), joined("Cy"))
+    _ = cy.send(Server.seating.enter(code_of(players[0], id)))
+    (before, bo) = (board_of(players[1], id), players[1].open_tab("/rooms/{id}"))
+    skipping = Server.turns.skip(Seen.of(before.turn))
+
+    scenarios.wait(110s)
+    expect not bo.is_visible("Skip Ann's turn")
+    expect players[1].send(skipping) fails e and e.message.contains("Give Ann a little longer.")
+    scenarios.wait(15s)
+    expect cy.send(skipping) fails e and e.message == "You're only watching this round."
+    bo.click("Skip Ann's turn")
+    expect bo.is_visible("Your turn") and bo.is_visible("5 runs left")
+    expect board_of(players[1], id).stack == before.stack
+
+    // A second press can't skip Bo too, and he gets two minutes of his own.
+    expect players[0].send(skipping) fails e and e.message.contains("already ended")
+    expect players[0].send(Server.turns.skip(Seen.of(board_of(players[0], id).turn))) fails e
+      and e.message.contains("Give Bo a little longer.")
+  })
+}
+
+test "only the host can call a round off, and a late call doesn't end the next" with test_tabs {
+  play(() => {
+    (id, players) = dealt_in(["Ann", "Bo"])
+    (ann, bo) = (players[0].open_tab("/rooms/{id}"), players[1].open_tab("/rooms/{id}"))
+    expect not bo.is_visible("Call off the round")
+    expect players[1].send(Server.turns.call_off(id, 1)) fails e
+      and e.message == "Only the host can call a round off."
+
+    ann.click("Call off the round")
+    ann.click("Call it off")
+    expect becomes_true(5s, () => bo.is_visible("This round was called off"))
+
+    ann.click("Spill the tray")
+    expect players[0].send(Server.turns.call_off(id, 1)) fails e
+      and e.message == "That round is over."
+    expect board_of(players[0], id).outcome is :in_play
   })
 }

@@ -1,7 +1,9 @@
 // A room, where the game is played.
+import widgets/dialog
 import ../../src/boards { Board }
 import ../../src/rooms { ShownRoom }
 import ../../src/talk { ShownLine }
+import ../../src/turns
 import ./ending { Ending }
 import ./layout { Shell }
 import ./people { People }
@@ -23,6 +25,9 @@ view RoomScreen(id: Text) at "/rooms/{id}" in Shell {
         <h1>{@room.name}</h1>
         if @latest is some(board) { <p>"Round {board.turn.round} · {board.tray.title}"</p> }
       </hgroup>
+      if @room.is_host and @latest is some(board) and board.outcome is :in_play {
+        <CallOffButton key={board.turn.round} room_id={id} number={board.turn.round}/>
+      }
     </header>
     if @latest is some(board) {
       <RoundView key={board.turn.round} room={@room} board={board} lines={@lines}/>
@@ -54,4 +59,20 @@ view Company(room: ShownRoom, lines: List<ShownLine>) {
     <TableTalk room_id={room.id} lines={lines}/>
     <People room={room}/>
   </div>
+}
+
+view CallOffButton(room_id: Text, number: Int) {
+  fn call_off() {
+    is_sure = await dialog.confirm(
+      "Call this round off?",
+      detail: "It ends for everyone, and all the cards are turned face up.",
+      accept: "Call it off",
+      decline: "Keep playing",
+      is_destructive: true,
+    )
+
+    if is_sure { await Server.turns.call_off(room_id, number) }
+  }
+
+  <button class="ghost" on.click={await call_off()}>"Call off the round"</button>
 }

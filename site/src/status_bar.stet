@@ -1,7 +1,9 @@
 // Whose turn it is, and how many runs are left.
-import ../../share/limits { max_runs }
+import calls
+import ../../share/limits { max_runs, patience }
 import ../../src/boards { Board }
 import ../../src/talk { ShownLine }
+import ../../src/turns
 import ./table_talk { LineText }
 
 // `news` is the newest line of the log, which may be far down the page.
@@ -18,6 +20,9 @@ pub view StatusBar(board: Board, news: ShownLine?) {
         <p class="muted">"You're watching, and will be dealt into the next round."</p>
       }
     </div>
+    if board.my_seat is not none and not @is_my_turn {
+      <SkipButton key={board.turn.count} board={board}/>
+    }
     <ol class="turn-order" aria-label="Order of play">
       for seat, name in board.players key seat {
         <li class="seat-{seat}" aria-current={if seat == board.seat_to_play { "true" }}>
@@ -34,4 +39,22 @@ view RunLamps(left: Int) {
     for lamp in 0..max_runs { <i class.lit={lamp < left}></i> }
     <span>"{left.with_noun("run", "runs")} left"</span>
   </div>
+}
+
+// This appears once the turn has gone on long enough.
+view SkipButton(board: Board) {
+  live decision = calls.deciding_on(board.turn)
+  var is_overdue = false
+
+  task wait_for_player {
+    left = board.turn_began + patience - Clock.now()
+    await sleep(left.clamp(0s, patience))
+    @is_overdue = true
+  }
+
+  if @is_overdue {
+    <button class="small" on.click={await Server.turns.skip(@decision.seen)}>
+      "Skip {board.players[board.seat_to_play]}'s turn"
+    </button>
+  }
 }
