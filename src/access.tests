@@ -1,8 +1,9 @@
 import calls { Seen }
 import server/access_test { Customer }
-import server/scenarios { anonymous }
+import server/scenarios { TestClient, anonymous }
 import server/two_worlds
 import ./account { joined }
+import ./leaving { id_in }
 import ./main { play }
 import ./round { Move }
 import ./seating { code_of, gathered }
@@ -19,26 +20,44 @@ test "each route keeps users apart" with scenarios {
 
     // An invitation works for whoever has its code.
     :shared_input("/_calls/seating/invitation /_calls/seating/enter", "code"),
+
+    // Being shown out of one room doesn't end the invitations to its host's others. leaving.tests
+    // checks that this room's own code stops working.
+    :outlives_removal("/_calls/seating/invitation /_calls/seating/enter"),
   ])
 }
 
-// This is called for each of two users, on one server.
+// This is called for each of two hosts, on one server.
 fn set_up_users(name: Str) -> Customer {
-  (user, signed_out) = (joined(name), joined("old-{name}"))
-  friend = joined("friend-{name}")
-  id = user.send(Server.seating.open("{name}'s room"))
-  _ = friend.send(Server.seating.enter(code_of(user, id)))
-  user.send(Server.spilling.spill(id, :payroll, 2))
+  (host, friend, guest) = (joined(name), joined("friend-{name}"), joined("guest-{name}"))
+  id = host.send(Server.seating.open("{name}'s room"))
+  for person in [copy friend, copy guest] {
+    _ = person.send(Server.seating.enter(code_of(host, id)))
+  }
+
+  showing_out = host.new_call(Server.leaving.show_out(id, id_in(guest, id)))
+  try_everything([copy host, copy friend, copy guest], id, name)
+
+  signed_out = joined("old-{name}")
+  expect signed_out.post("/_calls/sign_out", "").status() == 204
+  Customer {
+    people: [host, friend],
+    refused: [(signed_out, "/_calls/account/my_name")],
+    leavers: [(guest, showing_out)],
+  }
+}
+
+// Sends each call that the test couldn't make up by itself, and leaves a round in play.
+fn try_everything(players: [TestClient], id: Str, name: Str) {
+  [host, friend, _] = players else panic("there are three")
+  host.send(Server.spilling.spill(id, :payroll, 3))
+  play_turn(players, id, Move { card: 0, place: 1 })
+  play_turn(players, id, spends_run: true)
   scenarios.wait(3m)
   friend.send(Server.turns.skip(Seen.of(board_of(friend, id).turn)))
-  user.send(Server.turns.call_off(id, 1))
-  user.send(Server.spilling.spill(id, :payroll, 2))
-  play_turn([user, friend], id, Move { card: 2, place: 1 })
-  play_turn([user, friend], id, spends_run: true)
-  user.send(Server.talk.say(id, "Hello from {name}"))
-
-  expect signed_out.post("/_calls/sign_out", "").status() == 204
-  Customer { people: [user, friend], refused: [(signed_out, "/_calls/account/my_name")] }
+  host.send(Server.turns.call_off(id, 1))
+  host.send(Server.spilling.spill(id, :payroll, 3))
+  host.send(Server.talk.say(id, "Hello from {name}"))
 }
 
 // Each test below plays a scene twice, changing only a secret, and fails if any route then sends an
@@ -52,5 +71,9 @@ test "someone who hasn't come in can't tell what's said in a room" with scenario
       outsiders: [mal, anonymous()],
       () => people[0].post_call(Server.talk.say(id, "Mine goes last")),
     )
+
+    for outsider in [mal, anonymous()] {
+      _ = outsider.post_call(Server.spilling.spill(id, :payroll, 2))
+    }
   })
 }

@@ -10,6 +10,8 @@ pub type Message = Text
 pub type Event =
   | said(Message)
   | came_in
+  | left
+  | showed_out(name: Text)
   | spilled(tray: Tray, round: Int)
   | moved(card: Card, from: Int, to: Int)
   | passed
@@ -24,6 +26,8 @@ pub fn Event.words(self) -> Text {
   match self {
     :said(message) => message
     :came_in => "came in."
+    :left => "left."
+    :showed_out(name) => "showed {name} out."
     :spilled(tray, round) => "spilled the tray for round {round}: {tray.title}."
     :moved(card, from, to) => "moved {wording.slide(card, from, to)}."
     :passed => "passed."

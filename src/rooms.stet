@@ -14,17 +14,19 @@ export query mine(user: User, db: State) -> List<ListedRoom> {
   })
 }
 
-pub data Person { key id: Text, name: Text, is_host: Bool, is_me: Bool }
+pub data Person { key id: Text, name: Text, is_host: Bool, is_me: Bool, holds_cards: Bool }
 
 pub data ShownRoom { id: Text, name: Text, invitation: Text, people: List<Person>, is_host: Bool }
 
 export query show(user: User, db: State, id: Text) -> ShownRoom {
   member = access.member(db, user, id)
+  current = access.latest_round(db, member)
   people = member.room.people.map(person => Person {
     id: person,
     name: account.name_of(db, person),
     is_host: person == member.room.host(),
     is_me: person == member.id,
+    holds_cards: current is some(played) and played.is_in_play() and played.players.has(person),
   })
 
   ShownRoom {

@@ -4,6 +4,7 @@ import server/http
 import ./account
 import ./account_mail
 import ./boards
+import ./leaving
 import ./reset
 import ./rooms
 import ./seating
@@ -23,6 +24,7 @@ pub fn config() -> http.Config {
 pub fn add(edit router: backend.Router) {
   account.add_routes(edit router)
   boards.add_routes(edit router)
+  leaving.add_routes(edit router)
   reset.add_routes(edit router)
   rooms.add_routes(edit router)
   seating.add_routes(edit router)

@@ -2,28 +2,82 @@
 import avatar { Avatar }
 import browser
 import icons { Icon }
+import router
+import widgets/dialog
 import widgets/toasts
 import ../../share/limits { max_players }
+import ../../src/leaving
 import ../../src/rooms { Person, ShownRoom }
 
 pub view People(room: ShownRoom) {
   <section class="card stack people">
     <h2>"In the room " <small class="muted">"{room.people.size} of {max_players}"</small></h2>
     <ul class="list">
-      for person in room.people { <PersonRow person={person}/> }
+      for person in room.people { <PersonRow room={room} person={person}/> }
     </ul>
     if room.people.size < max_players { <InvitationCode code={room.invitation}/> }
   </section>
 }
 
-view PersonRow(person: Person) {
+view PersonRow(room: ShownRoom, person: Person) {
   <li>
     <Avatar name={person.name}/>
     <div class="name">
       {person.name} if person.is_me { " (you)" }
     </div>
     if person.is_host { <span class="badge">"Host"</span> }
+    if person.is_me {
+      <button
+        class="ghost icon small"
+        aria-label="Leave the room"
+        title="Leave the room"
+        on.click={await leave(room, person)}
+      >
+        <Icon name={icons.log_out}/>
+      </button>
+    } else if room.is_host {
+      <button
+        class="ghost icon small"
+        aria-label="Show {person.name} out"
+        title="Show them out"
+        on.click={await show_out(room, person)}
+      >
+        <Icon name={icons.user_x}/>
+      </button>
+    }
   </li>
+}
+
+fn leave(room: ShownRoom, me: Person) {
+  detail = if room.people.size == 1 {
+    "You're the last one here, so the room and its past rounds will be deleted."
+  } else if me.holds_cards {
+    "You hold two of the cards, so this round will be called off."
+  } else {
+    "You'll need its invitation to come back."
+  }
+
+  if await dialog.confirm(
+    "Leave {room.name}?",
+    detail: detail,
+    accept: "Leave",
+    is_destructive: true,
+  ) {
+    await Server.leaving.leave(room.id)
+    router.replace("/")
+  }
+}
+
+fn show_out(room: ShownRoom, person: Person) {
+  ending = if person.holds_cards { "This round will be called off. " } else { "" }
+  is_sure = await dialog.confirm(
+    "Show {person.name} out?",
+    detail: "{ending}The room will get a new invitation, so that they can't use the old one.",
+    accept: "Show them out",
+    is_destructive: true,
+  )
+
+  if is_sure { await Server.leaving.show_out(room.id, person.id) }
 }
 
 view InvitationCode(code: Str) {

@@ -1,0 +1,55 @@
+// Leaving a room, or being shown out of it.
+import calls
+import server/backend { After, Tx, User }
+import ../share/invitation_code
+import ./access { Member }
+import ./account
+import ./room { Room }
+import ./state { State }
+import ./talk
+import ./turns
+
+export mutation leave(user: User, edit db: State, edit tx: Tx, id: Text) {
+  leaver = access.member(db, user, id)
+  others = leaver.room.people.filter(person => person != leaver.id)
+  if others.is_empty() { return delete_room(edit db, id) }
+
+  talk.record(edit db, tx, id, :left)
+  end_round_of(edit db, tx, leaver, leaver.id)
+  db.rooms.put(id, Room { ..leaver.room, people: others })
+}
+
+// The room gets a new invitation, or they could walk straight back in.
+export mutation show_out(_user: User, id: Text, person_id: Text) -> After<ShowingOut, ()> {
+  After(ShowingOut { room_id: id, person_id, invitation: invitation_code.random() })
+}
+
+data ShowingOut { room_id: Text, person_id: Text, invitation: Text }
+
+ShowingOut is backend.Change {
+  fn save(self, user: User, edit db: State, edit tx: Tx) {
+    host = access.host(db, user, @room_id, "show someone out")
+    if @person_id == host.id { fail calls.invalid("To go yourself, leave the room.") }
+    if not host.room.people.has(@person_id) { fail calls.not_found("They've already left.") }
+
+    talk.record(edit db, tx, @room_id, :showed_out(account.name_of(db, @person_id)))
+    end_round_of(edit db, tx, host, @person_id)
+    others = host.room.people.filter(person => person != @person_id)
+    db.rooms.put(@room_id, Room { ..host.room, people: others, invitation: @invitation })
+  }
+}
+
+// Nobody else may move a player's cards, so their round can't go on without them.
+fn end_round_of(edit db: State, tx: Tx, caller: Member, person_id: Str) {
+  current = access.latest_round(db, caller) else return
+  if current.is_in_play() and current.players.has(person_id) {
+    turns.end_early(edit db, tx, caller, access.round_count(db, caller))
+  }
+}
+
+fn delete_room(edit db: State, id: Str) {
+  db.rooms.remove(id)
+  for key in db.rounds.all().under(id).keys() { db.rounds.remove(key) }
+  for key in db.deals.all().under(id).keys() { db.deals.remove(key) }
+  for key in db.lines.all().under(id).keys() { db.lines.remove(key) }
+}

@@ -1,0 +1,100 @@
+import calls { Seen }
+import test_tabs { css }
+import server/scenarios { TestClient, becomes_true }
+import ./account { joined }
+import ./main { play }
+import ./rooms
+import ./seating { code_of, gathered }
+import ./spilling { board_of, dealt_in }
+import ./boards
+
+with scenarios
+
+pub fn id_in(person: TestClient, room_id: Str) -> Text {
+  everyone = person.send(Server.rooms.show(room_id)).people
+  copy (everyone.first_where(it => it.is_me) else panic("they're in the room")).id
+}
+
+test "when the host leaves mid-round, it's called off and the next to have come hosts"
+    with test_tabs {
+  play(() => {
+    (id, people) = dealt_in(["Ann", "Bo", "Cy"])
+    (ann, bo) = (people[0].open_tab("/rooms/{id}"), people[1].open_tab("/rooms/{id}"))
+    ann.click("Leave the room")
+    expect ann.has_text(css("dialog"), "called off")
+    ann.click("Leave")
+    expect ann.is_visible("You aren't in any rooms yet.")
+
+    expect becomes_true(5s, () => bo.is_visible("This round was called off"))
+    bo.click("Spill the tray")
+    expect board_of(people[2], id).players == ["Bo", "Cy"]
+    expect people[0].send(Server.boards.latest(id)) fails e and e.kind is :not_found
+  })
+}
+
+test "a watcher can come and go without ending the round" {
+  play(() => {
+    ((id, people), cy) = (dealt_in(["Ann", "Bo"]), joined("Cy"))
+    _ = cy.send(Server.seating.enter(code_of(people[0], id)))
+    cy.send(Server.leaving.leave(id))
+    expect board_of(people[0], id).outcome is :in_play
+  })
+}
+
+test "someone who is shown out loses the room at once, and their link stops working"
+    with test_tabs {
+  play(() => {
+    (id, people) = dealt_in(["Ann", "Bo"])
+    old_code = code_of(people[1], id)
+    (ann, bo) = (people[0].open_tab("/rooms/{id}"), people[1].open_tab("/rooms/{id}"))
+    ann.click("Show Bo out")
+    ann.click("Show them out")
+    expect ann.texts(css(".people .name")) == ["Ann (you)"]
+    expect ann.is_visible("This round was called off")
+    expect becomes_true(5s, () => bo.has_text(css("body"), "You aren't in that room."))
+    expect people[1].send(Server.seating.enter(old_code)) fails e and e.kind is :not_found
+  })
+}
+
+test "someone who was shown out can't act in the next round" {
+  play(() => {
+    (id, people) = dealt_in(["Ann", "Bo", "Cy"])
+    people[0].send(Server.leaving.show_out(id, id_in(people[1], id)))
+    people[0].send(Server.spilling.spill(id, :payroll, 2))
+    turn = Seen.of(board_of(people[0], id).turn)
+    scenarios.wait(3m)
+    for call in [
+      Server.turns.finish(turn, none, true),
+      Server.turns.skip(turn),
+      Server.turns.call_off(id, 2),
+      Server.spilling.spill(id, :payroll, 2),
+    ] {
+      expect people[1].send(call) fails e and e.kind is :not_found
+    }
+  })
+}
+
+test "only the host can show someone out, and only someone else who is there" with test_tabs {
+  play(() => {
+    (id, people) = gathered(["Ann", "Bo", "Cy"])
+    showing_cy_out = Server.leaving.show_out(id, id_in(people[2], id))
+    expect not people[1].open_tab("/rooms/{id}").is_visible("Show Cy out")
+    expect people[1].send(showing_cy_out) fails e and e.kind is :forbidden
+    expect people[0].send(Server.leaving.show_out(id, id_in(people[0], id))) fails e
+      and e.message == "To go yourself, leave the room."
+    people[2].send(Server.leaving.leave(id))
+    expect people[0].send(showing_cy_out) fails e and e.message == "They've already left."
+  })
+}
+
+test "when the last person leaves, the room is gone and their other rooms aren't" {
+  play(() => {
+    (id, people) = dealt_in(["Ann", "Bo"])
+    code = code_of(people[0], id)
+    other = people[0].send(Server.seating.open("Early shift"))
+    people[0].send(Server.talk.say(other, "Still here"))
+    for person in people { person.send(Server.leaving.leave(id)) }
+    expect people[0].send(Server.seating.enter(code)) fails e and e.kind is :not_found
+    expect people[0].send(Server.talk.recent(other)).size == 1
+  })
+}
