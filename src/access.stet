@@ -4,6 +4,7 @@ import calls
 import server/backend { User }
 import server/private_rows
 import ../share/cards { Card }
+import ../share/flag { Flag }
 import ../share/invitation_code
 import ./deal { Deal }
 import ./line { Line }
@@ -66,6 +67,12 @@ pub fn numbered_round(db: State, viewer: Member, number: Int) -> Round {
   db.rounds.get((viewer.room_id, number)) else fail calls.not_found("There's no such round.")
 }
 
+pub fn round_in_play(db: State, viewer: Member, number: Int) -> Round {
+  current = numbered_round(db, viewer, number)
+  if not current.is_in_play() { fail calls.invalid("That round is over.") }
+  current
+}
+
 // All that the viewer may know of a round's deal. No query can get the deal itself.
 pub fn sight_of(db: State, viewer: Member, number: Int) -> Sight {
   played = numbered_round(db, viewer, number)
@@ -89,4 +96,22 @@ pub fn trial_run(db: State, viewer: Member, number: Int, stack: [Card]) -> Int {
 fn deal_of(db: State, viewer: Member, number: Int) -> Deal {
   stored = db.deals.get((viewer.room_id, number)) else panic("a round is saved with its deal")
   stored.read(private_rows.read_as(viewer.room_id)) else panic("a room owns its deals")
+}
+
+// ## Flags and pencil notes
+
+pub fn check_holds(played: Round, viewer: Member, card: Card) {
+  if played.players.get(cards.holder(card)) != viewer.id {
+    fail calls.forbidden("You can only flag your own cards.")
+  }
+}
+
+pub fn flag_on(db: State, viewer: Member, number: Int, card: Card) -> Flag? {
+  db.flags.get((viewer.room_id, number, Int(card)))
+}
+
+// The viewer's own note, which is blank if they haven't made one.
+pub fn note_on(db: State, viewer: Member, number: Int, card: Card) -> Text {
+  stored = db.notes.get((viewer.room_id, number, Int(card), viewer.id)) else return ""
+  stored.read(private_rows.read_as(viewer.id)) else panic("a note is saved under its writer")
 }

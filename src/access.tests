@@ -5,9 +5,10 @@ import server/two_worlds
 import ./account { joined }
 import ./leaving { id_in }
 import ./main { play }
+import ./markings { CardName }
 import ./round { Move }
 import ./seating { code_of, gathered }
-import ./spilling { board_of }
+import ./spilling { board_of, dealt_in }
 import ./talk
 import ./turns { play_turn }
 
@@ -57,6 +58,8 @@ fn try_everything(players: [TestClient], id: Str, name: Str) {
   friend.send(Server.turns.skip(Seen.of(board_of(friend, id).turn)))
   host.send(Server.turns.call_off(id, 1))
   host.send(Server.spilling.spill(id, :payroll, 3))
+  host.send(Server.markings.set_flag(CardName { room_id: id, round: 2, card: 0 }, :later))
+  host.send(Server.markings.set_note(CardName { room_id: id, round: 2, card: 2 }, "by {name}"))
   host.send(Server.talk.say(id, "Hello from {name}"))
 }
 
@@ -75,5 +78,18 @@ test "someone who hasn't come in can't tell what's said in a room" with scenario
     for outsider in [mal, anonymous()] {
       _ = outsider.post_call(Server.spilling.spill(id, :payroll, 2))
     }
+  })
+}
+
+test "the host can't tell that another player has made a pencil note" with scenarios {
+  set_time_limit(5m)
+  two_worlds.run(play, worlds => {
+    (id, people) = dealt_in(["Ann", "Bo"])
+    name = CardName { room_id: id, round: 1, card: 0 }
+    _ = worlds.secretly(
+      owner: people[1],
+      outsiders: [copy people[0]],
+      () => people[1].post_call(Server.markings.set_note(name, "doubles?")),
+    )
   })
 }

@@ -1,6 +1,7 @@
 // A round, as it looks to one person.
 import server/backend { User }
 import ../share/cards { Card }
+import ../share/flag { Flag }
 import ../share/machine { Instruction }
 import ../share/trays { Tray }
 import ./access { Member }
@@ -9,8 +10,15 @@ import ./round { Outcome }
 import ./sight { Step }
 import ./state { State }
 
-// `face` is none for a card that the viewer can't read.
-pub data ShownCard { key card: Card, holder: Text, is_mine: Bool, face: Instruction? }
+// `face` is none for a card that the viewer can't read. `note` is the viewer's own.
+pub data ShownCard {
+  key card: Card,
+  holder: Text,
+  is_mine: Bool,
+  face: Instruction?,
+  flag: Flag?,
+  note: Text,
+}
 
 pub data ShownRun { key number: Int, spent_by: Text, steps: List<Step>, result: Int }
 
@@ -58,7 +66,14 @@ fn board(db: State, viewer: Member, number: Int) -> Board {
     cards: List.filled_by(seen.faces.size, index => {
       card = Card(index)
       seat = cards.holder(card)
-      ShownCard { card, holder: players[seat], is_mine: my_seat == seat, face: seen.faces[card] }
+      ShownCard {
+        card,
+        holder: players[seat],
+        is_mine: my_seat == seat,
+        face: seen.faces[card],
+        flag: access.flag_on(db, viewer, number, card),
+        note: access.note_on(db, viewer, number, card),
+      }
     }),
     stack: played.stack,
     runs: List.filled_by(played.runs.size, index => ShownRun {

@@ -52,4 +52,6 @@ fn delete_room(edit db: State, id: Str) {
   for key in db.rounds.all().under(id).keys() { db.rounds.remove(key) }
   for key in db.deals.all().under(id).keys() { db.deals.remove(key) }
   for key in db.lines.all().under(id).keys() { db.lines.remove(key) }
+  for key in db.flags.all().under(id).keys() { db.flags.remove(key) }
+  for key in db.notes.all().under(id).keys() { db.notes.remove(key) }
 }

@@ -3,6 +3,7 @@ import test_tabs { css }
 import server/scenarios { TestClient, becomes_true }
 import ./account { joined }
 import ./main { play }
+import ./markings { CardName }
 import ./rooms
 import ./seating { code_of, gathered }
 import ./spilling { board_of, dealt_in }
@@ -93,6 +94,9 @@ test "when the last person leaves, the room is gone and their other rooms aren't
     code = code_of(people[0], id)
     other = people[0].send(Server.seating.open("Early shift"))
     people[0].send(Server.talk.say(other, "Still here"))
+    name = CardName { room_id: id, round: 1, card: 0 }
+    people[0].send(Server.markings.set_flag(name, :later))
+    people[0].send(Server.markings.set_note(name, "mine"))
     for person in people { person.send(Server.leaving.leave(id)) }
     expect people[0].send(Server.seating.enter(code)) fails e and e.kind is :not_found
     expect people[0].send(Server.talk.recent(other)).size == 1

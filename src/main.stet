@@ -16,8 +16,13 @@ import ./access
 import ./routes
 import ./state { database }
 
-// Only these functions can look inside a saved deal.
-claim never uses private_rows.read_as except [access.sight_of, access.trial_run, state.State.rules]
+// Only these functions can look inside a saved deal or pencil note.
+claim never uses private_rows.read_as except [
+  access.sight_of,
+  access.trial_run,
+  access.note_on,
+  state.State.rules,
+]
 
 fn main() {
   system.private_file_modes()  // so that this machine's other users can't read what it saves

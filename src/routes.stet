@@ -5,6 +5,7 @@ import ./account
 import ./account_mail
 import ./boards
 import ./leaving
+import ./markings
 import ./reset
 import ./rooms
 import ./seating
@@ -25,6 +26,7 @@ pub fn add(edit router: backend.Router) {
   account.add_routes(edit router)
   boards.add_routes(edit router)
   leaving.add_routes(edit router)
+  markings.add_routes(edit router)
   reset.add_routes(edit router)
   rooms.add_routes(edit router)
   seating.add_routes(edit router)

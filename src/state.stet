@@ -3,6 +3,8 @@ import server/members
 import server/private_rows { Private }
 import server/saved_state
 import server/store
+import ../share/flag { Flag }
+import ../share/limits { cards_each }
 import ./deal { Deal }
 import ./fair_play
 import ./line { Line }
@@ -12,6 +14,8 @@ import ./round { Round }
 // A form shows the message that follows each `where`.
 pub type UserName = Text
   where not it.is_blank() and it.char_count() <= 24, "Enter a name of up to 24 characters."
+
+pub type Note = Text where it.char_count() <= 40, "Keep a note to 40 characters."
 
 // A room's id, and the round's number there. The first is 1.
 pub type RoundKey = (Text, Int)
@@ -24,7 +28,11 @@ pub type State {
 
   // Each is owned by its room. main.stet lists the only code that can look inside one.
   pub deals: store.Table<RoundKey, Private<Deal>> = store.Table(),
-  pub lines: store.Table<(Text, Int), Line> = store.Table(),  // by room and number
+  pub lines: store.Table<(Text, Int), Line> = store.Table(),       // by room and number
+  pub flags: store.Table<(Text, Int, Int), Flag> = store.Table(),  // by room, round and card
+
+  // By room, round, card and writer. Each is owned by its writer.
+  pub notes: store.Table<(Text, Int, Int, Text), Private<Note>> = store.Table(),
 }
 
 pub State is store.Tables
@@ -43,7 +51,7 @@ pub State is saved_state.Stored {
   // This runs after every change, whichever mutation made it. If a rule is broken, nothing is
   // saved.
   fn rules(before: State, after: State, edit tx: saved_state.Tx) {
-    State { names, rooms, rounds, deals, lines } = after
+    State { names, rooms, rounds, deals, lines, flags, notes } = after
 
     only_own_name = names.all_changes(before.names, (id, _, _) => id == tx.user_id)
     tx.guard_rule("nobody sets someone else's name", only_own_name)
@@ -105,5 +113,22 @@ pub State is saved_state.Stored {
     })
 
     tx.guard_rule("nobody speaks in another's name, or rewrites a line", is_own_line)
+
+    is_own_flag = flags.all_changes(before.flags, ((room_id, number, card), _, _) => {
+      played = rounds.get((room_id, number)) else return not rooms.has(room_id)
+      played.players.get(card / cards_each) == tx.user_id
+    })
+
+    tx.guard_rule("only its holder flags a card", is_own_flag)
+
+    is_own_note = notes.all_changes(before.notes, ((room_id, _, _, writer), _, note) => {
+      if note is some(written) {
+        written.owner == writer and writer == tx.user_id
+      } else {
+        writer == tx.user_id or not rooms.has(room_id)
+      }
+    })
+
+    tx.guard_rule("only its writer changes a pencil note", is_own_note)
   }
 }

@@ -116,3 +116,19 @@ test "nobody speaks in another's name, or rewrites a line" {
     event: :passed,
   }))
 }
+
+test "only its holder flags a card" {
+  expect is_allowed("bo", db => db.flags.put(("room", 1, 2), :later))
+  expect not is_allowed(each("ann", "cy"), db => db.flags.put(("room", 1, 2), :later))
+}
+
+test "only its writer changes a pencil note" {
+  key: (Text, Int, Int, Text) = ("room", 1, 2, "ann")
+  note = Private<Note>("ann", "doubles?")
+  expect is_allowed("ann", db => db.notes.put(key, note))
+  expect not is_allowed("bo", db => db.notes.put(key, note))
+
+  var noted = sample_state()
+  noted.notes.put(key, note)
+  expect not is_allowed("bo", noted, db => db.notes.remove(key))
+}

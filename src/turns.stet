@@ -28,6 +28,11 @@ export mutation finish(
   output = if spends_run { some(access.trial_run(db, player, turn.round, stack)) } else { none }
   db.rounds.put((turn.room_id, turn.round), current.after_turn(stack, output, tx.now))
   for event in events(current, move, output) { talk.record(edit db, tx, turn.room_id, event) }
+
+  // A flag was about the place that its card has left.
+  if move is some(Move { card, .. }) and stack != current.stack {
+    db.flags.remove((turn.room_id, turn.round, Int(card)))
+  }
 }
 
 // What the room is told of a turn. Putting a card back where it was isn't a move.
@@ -66,20 +71,14 @@ export mutation call_off(user: User, edit db: State, edit tx: Tx, id: Text, numb
 }
 
 pub fn end_early(edit db: State, tx: Tx, caller: Member, number: Int) {
-  current = round_in_play(db, caller, number)
+  current = access.round_in_play(db, caller, number)
   db.rounds.put((caller.room_id, number), Round { ..current, is_called_off: true })
   talk.record(edit db, tx, caller.room_id, :called_off)
 }
 
-fn round_in_play(db: State, viewer: Member, number: Int) -> Round {
-  current = access.numbered_round(db, viewer, number)
-  if not current.is_in_play() { fail calls.invalid("That round is over.") }
-  current
-}
-
 // Returns the round, if it's still at the turn that the viewer saw.
 fn round_at(db: State, viewer: Member, seen: Seen<Turn>) -> Round {
-  current = round_in_play(db, viewer, seen.value.round)
+  current = access.round_in_play(db, viewer, seen.value.round)
   seen.check_unchanged(
     Turn { ..seen.value, count: current.turns_taken },
     message: "That turn has already ended. Have another look at the stack.",

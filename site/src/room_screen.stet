@@ -6,6 +6,7 @@ import ../../src/talk { ShownLine }
 import ../../src/turns
 import ./ending { Ending }
 import ./layout { Shell }
+import ./markings { FlagPanel }
 import ./people { People }
 import ./printouts { Printouts }
 import ./spill_form { SpillForm }
@@ -48,6 +49,7 @@ view RoundView(room: ShownRoom, board: Board, lines: List<ShownLine>) {
     <Stack board={board}/>
     <div class="stack">
       <Printouts board={board}/>
+      if board.outcome is :in_play and board.my_seat is not none { <FlagPanel board={board}/> }
       if board.outcome is not :in_play { <SpillForm room={room} last_tray={board.tray}/> }
       <Company room={room} lines={lines}/>
     </div>

@@ -5,6 +5,7 @@ import extra/sortable { Sortable }
 import ../../share/cards { Card }
 import ../../src/boards { Board, ShownCard, Turn }
 import ../../src/round { Move }
+import ./markings { FlagTag, PencilNote }
 import ./punched_card { PunchedCard }
 import ./turn_buttons { TurnButtons }
 
@@ -29,6 +30,10 @@ pub view Stack(board: Board) {
         view row(card) {
           shown = board.cards[card]
           <PunchedCard card={card} face={shown.face} caption={caption(shown)}>
+            if board.outcome is :in_play {
+              if shown.flag is some(flag) { <FlagTag flag={flag}/> }
+              if not shown.is_mine { <PencilNote board={board} shown={shown}/> }
+            }
             if may_move(shown, @is_my_turn, @move) {
               <Arrows card={card} order={@order} on.slide={slide(card, value)}/>
             }
@@ -58,8 +63,11 @@ fn may_move(shown: ShownCard, is_my_turn: Bool, move: Move?) -> Bool {
   is_my_turn and shown.is_mine and (move is none or move?.card == shown.card)
 }
 
+// Once a card is face up, its caption has the viewer's guess, to compare with the truth.
 fn caption(shown: ShownCard) -> Text {
-  if shown.is_mine { "Yours" } else { shown.holder }
+  if shown.is_mine { return "Yours" }
+  if shown.face is none or shown.note.is_empty() { return shown.holder }
+  "{shown.holder} · you guessed “{shown.note}”"
 }
 
 pub view Ends(start: Int, answer: Int, children: view()) {

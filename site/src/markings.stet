@@ -1,0 +1,66 @@
+// Flags on a player's own cards, and pencil notes on other people's.
+import calls
+import icons { Icon }
+import ../../share/cards { Card }
+import ../../share/flag { Flag }
+import ../../src/boards { Board, ShownCard }
+import ../../src/markings { CardName, Note }
+import ./punched_card { Letter }
+
+fn name_in(board: Board, card: Card) -> CardName {
+  CardName { room_id: board.turn.room_id, round: board.turn.round, card }
+}
+
+pub view FlagPanel(board: Board) {
+  <section class="card flag-panel">
+    <hgroup><h2>"Flag your cards"</h2><p>"Show everyone which way they want to go."</p></hgroup>
+    for shown in board.cards if shown.is_mine {
+      <FlagChoice name={name_in(board, shown.card)} chosen={shown.flag}/>
+    }
+  </section>
+}
+
+view FlagChoice(name: CardName, chosen: Flag?) {
+  <div class="choice">
+    <Letter card={name.card}/>
+    <div class="segmented">
+      for flag in Flag.all {
+        <button
+          class="small"
+          aria-label="Flag {cards.letter(name.card)} {flag.name}"
+          aria-pressed={chosen == flag}
+          on.click={await Server.markings.set_flag(name, if chosen == flag { none } else { flag })}
+        >
+          {flag.label}
+        </button>
+      }
+    </div>
+  </div>
+}
+
+pub view FlagTag(flag: Flag) {
+  icon = match flag {
+    :earlier => icons.chevrons_up
+    :stay => icons.pin
+    :later => icons.chevrons_down
+  }
+
+  <span class="flag"><Icon name={icon}/>{flag.label}</span>
+}
+
+pub view PencilNote(board: Board, shown: ShownCard) {
+  fn save(typed: Str) {
+    note = Note.of(typed) else fail calls.invalid("Keep a note to 40 characters.")
+    await Server.markings.set_note(name_in(board, shown.card), note)
+  }
+
+  <input
+    class="pencil"
+    aria-label="Your private note on {cards.letter(shown.card)}"
+    placeholder="your guess…"
+    maxlength="40"
+    autocomplete="off"
+    value={shown.note}
+    on.change={await save(value)}
+  />
+}

@@ -1,0 +1,33 @@
+// What players put on the backs of cards: flags on their own, and pencil notes on other people's.
+import calls
+import server/backend { User }
+import server/private_rows { Private }
+import ../share/cards { Card }
+import ../share/flag { Flag }
+import ./access
+import ./state { State }
+
+pub type Note = state.Note
+
+// One card in one round.
+pub data CardName { room_id: Text, round: Int, card: Card }
+
+// Passing none takes the flag off.
+export mutation set_flag(user: User, edit db: State, name: CardName, flag: Flag?) {
+  player = access.member(db, user, name.room_id)
+  access.check_holds(access.round_in_play(db, player, name.round), player, name.card)
+
+  key = (name.room_id, name.round, Int(name.card))
+  if flag is some(chosen) { db.flags.put(key, chosen) } else { db.flags.remove(key) }
+}
+
+// Anyone in the room can keep notes, even if they're only watching.
+export mutation set_note(user: User, edit db: State, name: CardName, note: Note) {
+  writer = access.member(db, user, name.room_id)
+  if not access.round_in_play(db, writer, name.round).stack.has(name.card) {
+    fail calls.not_found("There's no such card.")
+  }
+
+  key = (name.room_id, name.round, Int(name.card), writer.id)
+  if note.is_blank() { db.notes.remove(key) } else { db.notes.put(key, Private(writer.id, note)) }
+}

@@ -1,0 +1,67 @@
+import test_tabs { css }
+import server/scenarios { becomes_true }
+import ./main { play }
+import ./round { Move }
+import ./spilling { board_of, dealt_in }
+import ./turns { play_turn }
+
+with scenarios
+
+test "a flag shows for everyone, until it's taken off or its card moves" with test_tabs {
+  play(() => {
+    (id, people) = dealt_in(["Ann", "Bo"])
+    (ann, bo) = (people[0].open_tab("/rooms/{id}"), people[1].open_tab("/rooms/{id}"))
+    (on_anns, on_bos) = (css(".punched-card.seat-0 .flag"), css(".punched-card.seat-1 .flag"))
+    bo.click("Flag C earlier")
+    bo.click("Flag C later")
+    expect becomes_true(5s, () => ann.texts(on_bos) == ["Later"]) and ann.count(on_anns) == 0
+    bo.click("Flag C later")
+    expect becomes_true(5s, () => ann.count(on_bos) == 0)
+
+    ann.click("Flag A earlier")
+    ann.click("Flag B stay")
+    was_on_top = board_of(people[0], id).stack[0] == 0
+    play_turn(people, id, Move { card: 0, place: if was_on_top { 1 } else { 0 } })
+    expect becomes_true(5s, () => bo.texts(on_anns) == ["Stay"])
+  })
+}
+
+test "a pencil note lasts through a reload, and is only its writer's" with test_tabs {
+  play(() => {
+    (id, people) = dealt_in(["Ann", "Bo", "Cy"])
+    ann = people[0].open_tab("/rooms/{id}")
+    ann.type("Your private note on E", "doubles?")
+    ann.press("tab")
+    ann.reload()
+    expect ann.value("Your private note on E") == "doubles?"
+    expect board_of(people[0], id).cards.map(it => it.note) == ["", "", "", "", "doubles?", ""]
+    expect board_of(people[each(1, 2)], id).cards.all(it => it.note == "")
+  })
+}
+
+test "a note that's being typed outlasts another player's move" with test_tabs {
+  play(() => {
+    (id, people) = dealt_in(["Ann", "Bo"])
+    bo = people[1].open_tab("/rooms/{id}")
+    bo.focus("Your private note on B")
+    for key in ["a", "d", "d"] { bo.press(key) }
+    play_turn(people, id, Move { card: 0, place: 2 }, spends_run: true)
+    scenarios.wait(3s)
+    expect bo.value("Your private note on B") == "add"
+  })
+}
+
+test "nobody flags another's card, or marks one that isn't in play" {
+  play(() => {
+    (id, people) = dealt_in(["Ann", "Bo"])
+    bos = CardName { room_id: id, round: 1, card: 2 }
+    missing = CardName { ..bos, card: 4 }
+    expect people[0].send(Server.markings.set_flag(each(bos, missing), :later)) fails e
+      and e.message == "You can only flag your own cards."
+    expect people[0].send(Server.markings.set_note(missing, "?")) fails e
+      and e.message == "There's no such card."
+    people[0].send(Server.turns.call_off(id, 1))
+    expect people[1].send(Server.markings.set_flag(bos, :later)) fails e
+      and e.message == "That round is over."
+  })
+}
