@@ -16,6 +16,9 @@
 .seat-3 { --seat: #7d4bb0 }
 .seat-4 { --seat: #8f6300 }
 
+/* A round needs more width than the look gives a page, so the bar and the other screens match it. */
+.shell > header { padding-inline: max(1rem, (100% - 76rem) / 2) }
+.shell > .flow:not(.narrow) { max-width: 78rem; padding-inline: 1rem }
 .brand { font-family: var(--font-heading) }
 .faces { display: flex; gap: 0.25rem }
 

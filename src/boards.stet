@@ -34,6 +34,7 @@ pub data Board {
   players: List<Text>,  // Their names, by seat.
   my_seat: Int?,        // This is none for someone who is only watching.
   seat_to_play: Int,
+  is_my_turn: Bool,
   turn_began: Moment,
   cards: List<ShownCard>,  // By their numbers.
   stack: List<Card>,
@@ -62,6 +63,7 @@ fn board(db: State, viewer: Member, number: Int) -> Board {
     answer: played.answer,
     my_seat,
     seat_to_play: played.seat_to_play,
+    is_my_turn: played.is_waiting_for(viewer.id),
     turn_began: played.turn_began,
     cards: List.filled_by(seen.faces.size, index => {
       card = Card(index)

@@ -45,6 +45,7 @@ test "the host spills a tray, and a friend sees the stack with only their own ca
     expect bo.count(css(".pile .holes")) == 2
 
     expect ann.is_visible("Your turn") and bo.is_visible("Ann's turn")
+    expect ann.title() == "Your turn · Night shift" and bo.title() == "Night shift"
     expect bo.is_visible("5 runs left")
     play_turn(people, id, spends_run: true)
     expect becomes_true(5s, () => bo.is_visible("Your turn"))

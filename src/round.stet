@@ -45,6 +45,10 @@ pub fn Round.is_in_play(self) -> Bool { @outcome() is :in_play }
 
 pub fn Round.player_to_play(self) -> Str { @players[@seat_to_play] }
 
+pub fn Round.is_waiting_for(self, player: Str) -> Bool {
+  @is_in_play() and @player_to_play() == player
+}
+
 // The stack after the player whose turn it is makes this move, or none.
 pub fn Round.stack_after(self, move: Move?) -> List<Card> {
   Move { card, place } = move else return @stack

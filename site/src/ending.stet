@@ -22,7 +22,7 @@ fn headline(board: Board) -> Text {
 
 fn explanation(board: Board) -> Text {
   if board.outcome is not :won {
-    return "The cards are face up now, and the original order is printed with the runs."
+    return "The cards are face up now, and the original order is printed below them."
   }
 
   runs = board.runs.size.with_noun("run", "runs")

@@ -4,6 +4,8 @@
 .choice { display: flex; align-items: center; gap: 0.4rem; margin: 0 }
 .choice [aria-pressed="true"] { color: var(--primary-foreground); background: var(--primary) }
 
+.pencil::placeholder { opacity: 0.7 }
+
 .flag {
   display: inline-flex;
   flex: none;
@@ -18,8 +20,8 @@
 }
 
 .pencil {
-  flex: 0 1 10rem;
-  width: auto;
+  flex: none;
+  width: 32%;
   min-width: 0;
   padding-inline: 0.3rem;
   border: 0;

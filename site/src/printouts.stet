@@ -11,6 +11,8 @@ pub view Printouts(board: Board) {
       <h2>"Trial runs"</h2>
       if board.outcome is :in_play {
         <p>"Everyone sees each result. Only you see the numbers that pass through your cards."</p>
+      } else if board.runs.is_empty() {
+        <p>"None were spent."</p>
       }
     </hgroup>
     <div class="printouts">
@@ -23,19 +25,17 @@ pub view Printouts(board: Board) {
           result={run.result}
         />
       }
-      if board.original is some(steps) {
-        <Printout
-          title="Original"
-          subtitle={board.tray.title}
-          board={board}
-          steps={steps}
-          result={board.answer}
-        />
-      } else {
+      if board.outcome is :in_play {
         for number in board.runs.size + 1..=max_runs { <p class="unspent">"Run {number}"</p> }
       }
     </div>
   </section>
+}
+
+// This is only sent once the round is over.
+pub view OriginalPrintout(board: Board) {
+  steps = board.original else return
+  <Printout title="Original" subtitle="as it was before the spill" board={board} steps={steps} result={board.answer}/>
 }
 
 view Printout(title: Str, subtitle: Str, board: Board, steps: List<Step>, result: Int) {

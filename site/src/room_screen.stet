@@ -8,7 +8,7 @@ import ./ending { Ending }
 import ./layout { Shell }
 import ./markings { FlagPanel }
 import ./people { People }
-import ./printouts { Printouts }
+import ./printouts { OriginalPrintout, Printouts }
 import ./spill_form { SpillForm }
 import ./stack { Stack }
 import ./status_bar { StatusBar }
@@ -19,7 +19,8 @@ view RoomScreen(id: Text) at "/rooms/{id}" in Shell {
   live latest = await Server.boards.latest(id)
   live lines = await Server.talk.recent(id)
 
-  <title>{@room.name}</title>
+  // A tab that's in the background still shows when it's needed.
+  <title>if @latest?.is_my_turn == true { "Your turn · {@room.name}" } else { "{@room.name}" }</title>
   <main class="room">
     <header>
       <hgroup>
@@ -46,7 +47,10 @@ view RoundView(room: ShownRoom, board: Board, lines: List<ShownLine>) {
     <Ending board={board}/>
   }
   <div class="play-area">
-    <Stack board={board}/>
+    <div class="stack">
+      <Stack board={board}/>
+      <OriginalPrintout board={board}/>
+    </div>
     <div class="stack">
       <Printouts board={board}/>
       if board.outcome is :in_play and board.my_seat is not none { <FlagPanel board={board}/> }

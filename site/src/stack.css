@@ -3,7 +3,7 @@
 .pile :global(.sortable-row) { position: relative; margin: 0; padding: 0; border: 0; background: none; box-shadow: none }
 
 /* The handle lies over the card's left end, so that it can be picked up by its letter. */
-.pile :global(.sortable-handle) { position: absolute; z-index: 1; inset: 0 auto 0 0; display: flex; align-items: center; justify-content: start; width: 3.6rem; height: auto; margin: 0; padding: 0 0 0 0.2rem; color: #6b592b; background: none }
+.pile :global(.sortable-handle) { position: absolute; z-index: 1; inset: 0 auto 0 0; display: flex; align-items: center; justify-content: start; place-content: center start; width: 3.6rem; height: auto; margin: 0; padding: 0 0 0 0.2rem; color: #6b592b; background-color: transparent; opacity: 1 }
 .pile :global(.sortable-row:not(:has(.arrows)) .sortable-handle) { display: none }
 
 .stack-panel > *, .stack-end { margin: 0 }

@@ -14,12 +14,11 @@ data Plan { turn: Turn, move: Move }
 
 pub view Stack(board: Board) {
   var plan: Plan? = none
-  live is_my_turn = board.outcome is :in_play and board.my_seat == board.seat_to_play
   live move: Move? = if @plan is some(plan) and plan.turn == board.turn { plan.move } else { none }
   live order = after_move(board.stack, @move)
 
   fn slide(card: Card, place: Int) {
-    if not may_move(board.cards[card], @is_my_turn, @move) { return }
+    if not may_move(board.cards[card], board.is_my_turn, @move) { return }
     is_back = board.stack.find(card) == place
     @plan = if is_back { none } else { Plan { turn: board.turn, move: Move { card, place } } }
   }
@@ -34,14 +33,14 @@ pub view Stack(board: Board) {
               if shown.flag is some(flag) { <FlagTag flag={flag}/> }
               if not shown.is_mine { <PencilNote board={board} shown={shown}/> }
             }
-            if may_move(shown, @is_my_turn, @move) {
+            if may_move(shown, board.is_my_turn, @move) {
               <Arrows card={card} order={@order} on.slide={slide(card, value)}/>
             }
           </PunchedCard>
         }
       </Pile>
     </Ends>
-    if @is_my_turn {
+    if board.is_my_turn {
       <TurnButtons
         key={board.turn.count}
         board={board}

@@ -8,19 +8,17 @@ import ./table_talk { LineText }
 
 // `news` is the newest line of the log, which may be far down the page.
 pub view StatusBar(board: Board, news: ShownLine?) {
-  live is_my_turn = board.my_seat == board.seat_to_play
-
-  <section class="status-bar" class.my-turn={@is_my_turn}>
+  <section class="status-bar" class.my-turn={board.is_my_turn}>
     <div class="headline">
       <h2 role="status">
-        if @is_my_turn { "Your turn" } else { "{board.players[board.seat_to_play]}'s turn" }
+        if board.is_my_turn { "Your turn" } else { "{board.players[board.seat_to_play]}'s turn" }
       </h2>
       if news is some(shown) { <div class="news"><LineText shown={shown}/></div> }
       if board.my_seat is none {
         <p class="muted">"You're watching, and will be dealt into the next round."</p>
       }
     </div>
-    if board.my_seat is not none and not @is_my_turn {
+    if board.my_seat is not none and not board.is_my_turn {
       <SkipButton key={board.turn.count} board={board}/>
     }
     <ol class="turn-order" aria-label="Order of play">
