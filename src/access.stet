@@ -11,7 +11,7 @@ import ./line { Line }
 import ./room { Room }
 import ./round { Round }
 import ./sight { Sight }
-import ./state { State }
+import ./state { RoundKey, State }
 
 // The rooms that the user is in, with their ids, newest first.
 pub fn rooms(db: State, user: User) -> List<(Text, Room)> {
@@ -61,6 +61,10 @@ pub fn round_count(db: State, viewer: Member) -> Int { db.rounds.count_under(vie
 
 pub fn latest_round(db: State, viewer: Member) -> Round? {
   db.rounds.get((viewer.room_id, round_count(db, viewer)))
+}
+
+pub fn rounds(db: State, viewer: Member) -> List<(RoundKey, Round)> {
+  db.rounds.all().under(viewer.room_id).to_list()
 }
 
 pub fn numbered_round(db: State, viewer: Member, number: Int) -> Round {

@@ -1,4 +1,5 @@
 // A round, as it looks to one person.
+import calls
 import server/backend { User }
 import ../share/cards { Card }
 import ../share/flag { Flag }
@@ -47,6 +48,12 @@ export query latest(user: User, db: State, id: Text) -> Board? {
   viewer = access.member(db, user, id)
   number = access.round_count(db, viewer)
   if number == 0 { none } else { board(db, viewer, number) }
+}
+
+export query past(user: User, db: State, id: Text, number: Int) -> Board {
+  shown = board(db, access.member(db, user, id), number)
+  if shown.outcome is :in_play { fail calls.not_found("That round is still being played.") }
+  shown
 }
 
 fn board(db: State, viewer: Member, number: Int) -> Board {

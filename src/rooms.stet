@@ -1,17 +1,27 @@
 // A person's rooms, and who is in each.
 import server/backend { User }
-import ./access
+import ./access { Member }
 import ./account
 import ./state { State }
 
-pub data ListedRoom { key id: Text, name: Text, people: List<Text> }
+pub type Activity = between_rounds | my_turn | waiting_for(name: Text)
+
+pub data ListedRoom { key id: Text, name: Text, people: List<Text>, activity: Activity }
 
 export query mine(user: User, db: State) -> List<ListedRoom> {
   access.rooms(db, user).map(((id, saved)) => ListedRoom {
     id,
     name: saved.name,
     people: saved.people.map(person => account.name_of(db, person)),
+    activity: activity_in(db, access.member(db, user, id)),
   })
+}
+
+fn activity_in(db: State, viewer: Member) -> Activity {
+  current = access.latest_round(db, viewer) else return :between_rounds
+  if not current.is_in_play() { return :between_rounds }
+  if current.is_waiting_for(viewer.id) { return :my_turn }
+  :waiting_for(account.name_of(db, current.player_to_play()))
 }
 
 pub data Person { key id: Text, name: Text, is_host: Bool, is_me: Bool, holds_cards: Bool }

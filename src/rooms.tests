@@ -1,8 +1,10 @@
 import test_tabs { css, open_tab }
-import server/scenarios { anonymous, kill, start }
+import server/scenarios { anonymous, becomes_true, kill, start }
 import ./account { join_by_form, joined }
 import ./main { play }
 import ./seating
+import ./spilling { dealt_in }
+import ./turns { play_turn }
 
 with scenarios
 
@@ -41,5 +43,19 @@ test "nobody is in more than 20 rooms, and the newest is listed first" {
     for number in 1..=20 { _ = ann.send(Server.seating.open("Room {number}")) }
     expect ann.send(Server.seating.open("One more")) fails e and e.message.contains("in 20 rooms")
     expect ann.send(Server.rooms.mine())[0].name == "Room 20"
+  })
+}
+
+test "the list says who is in each room, and whose turn it is" with test_tabs {
+  play(() => {
+    (id, people) = dealt_in(["Ann", "Bo"])
+    _ = people[1].send(Server.seating.open("Early shift"))
+    bo = people[1].open_tab("/")
+    expect bo.texts(css(".rooms .names")) == ["Bo", "Ann, Bo"]
+    expect bo.texts(css(".activity")) == ["Between rounds", "Ann's turn"]
+    play_turn(people, id)
+    expect becomes_true(5s, () => bo.texts(css(".activity"))[1] == "Your turn")
+    people[0].send(Server.turns.call_off(id, 1))
+    expect becomes_true(5s, () => bo.texts(css(".activity"))[1] == "Between rounds")
   })
 }

@@ -4,6 +4,7 @@ import server/http
 import ./account
 import ./account_mail
 import ./boards
+import ./history
 import ./leaving
 import ./markings
 import ./reset
@@ -25,6 +26,7 @@ pub fn config() -> http.Config {
 pub fn add(edit router: backend.Router) {
   account.add_routes(edit router)
   boards.add_routes(edit router)
+  history.add_routes(edit router)
   leaving.add_routes(edit router)
   markings.add_routes(edit router)
   reset.add_routes(edit router)

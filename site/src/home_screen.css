@@ -17,3 +17,6 @@
 .rooms a:hover { background: #f6e8c1 }
 .rooms h3 { color: inherit; font-size: 1.2rem; overflow-wrap: anywhere }
 .names { font-size: 0.875rem }
+.rooms :is(h3, p) { margin: 0 }
+.activity { justify-self: start; padding: 0.1rem 0.7rem; border: 1px solid #b59f63; border-radius: 1rem; font-size: 0.8125rem; font-weight: 600 }
+.my-turn { border-color: #1f4e79; color: #fff; background: #1f4e79 }

@@ -28,12 +28,17 @@ view HomeScreen() at "/" in Shell {
 
 view RoomTile(listed: ListedRoom) {
   <li>
-    <a href="/rooms/{listed.id}" aria-label={listed.name}>
+    <a href="/rooms/{listed.id}">
       <h3>{listed.name}</h3>
       <div class="faces">
         for i, name in listed.people key i { <Avatar name={name}/> }
       </div>
       <p class="names">{listed.people.join(", ")}</p>
+      match listed.activity {
+        :between_rounds => <p class="activity">"Between rounds"</p>
+        :my_turn => <p class="activity my-turn">"Your turn"</p>
+        :waiting_for(name) => <p class="activity">"{name}'s turn"</p>
+      }
     </a>
   </li>
 }

@@ -35,7 +35,14 @@ pub view Printouts(board: Board) {
 // This is only sent once the round is over.
 pub view OriginalPrintout(board: Board) {
   steps = board.original else return
-  <Printout title="Original" subtitle="as it was before the spill" board={board} steps={steps} result={board.answer}/>
+
+  <Printout
+    title="Original"
+    subtitle="as it was before the spill"
+    board={board}
+    steps={steps}
+    result={board.answer}
+  />
 }
 
 view Printout(title: Str, subtitle: Str, board: Board, steps: List<Step>, result: Int) {

@@ -20,15 +20,22 @@ view RoomScreen(id: Text) at "/rooms/{id}" in Shell {
   live lines = await Server.talk.recent(id)
 
   // A tab that's in the background still shows when it's needed.
-  <title>if @latest?.is_my_turn == true { "Your turn · {@room.name}" } else { "{@room.name}" }</title>
+  <title>
+    if @latest?.is_my_turn == true { "Your turn · {@room.name}" } else { "{@room.name}" }
+  </title>
   <main class="room">
     <header>
       <hgroup>
         <h1>{@room.name}</h1>
         if @latest is some(board) { <p>"Round {board.turn.round} · {board.tray.title}"</p> }
       </hgroup>
-      if @room.is_host and @latest is some(board) and board.outcome is :in_play {
-        <CallOffButton key={board.turn.round} room_id={id} number={board.turn.round}/>
+      if @latest is some(board) {
+        <div class="row">
+          if @room.is_host and board.outcome is :in_play {
+            <CallOffButton key={board.turn.round} room_id={id} number={board.turn.round}/>
+          }
+          <a class="button" href="/rooms/{id}/rounds">"Past rounds"</a>
+        </div>
       }
     </header>
     if @latest is some(board) {

@@ -1,0 +1,32 @@
+// A room's record of the rounds that it has played.
+import fields
+import server/backend { User }
+import ../share/trays { Tray }
+import ./access
+import ./round { Outcome }
+import ./state { State }
+
+pub data PastRound {
+  key number: Int,
+  tray: Tray,
+  players: Int,
+  outcome: Outcome,
+  runs: Int,
+  turns: Int,
+}
+
+pub PastRound is fields.Fields
+
+// Gives the rounds that are over, oldest first.
+export query rounds(user: User, db: State, id: Text) -> List<PastRound> {
+  access.rounds(db, access.member(db, user, id))
+    .filter(((_, played)) => not played.is_in_play())
+    .map(((key, played)) => PastRound {
+      number: key.1,
+      tray: played.tray,
+      players: played.players.size,
+      outcome: played.outcome(),
+      runs: played.runs.size,
+      turns: played.turns_taken,
+    })
+}
