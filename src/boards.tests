@@ -222,3 +222,17 @@ test "a loss shows an order that would have worked, and the host can spill again
     expect ann.is_visible("Round 2 · Tide tables") and ann.count(css(".printout")) == 0
   })
 }
+
+// ## Practice
+
+test "a visitor can solve the practice tray without an account" {
+  play(() => {
+    tab = test_tabs.open_tab("/")
+    captions = css(".practice .words small")
+    expect tab.texts(captions) == ["4 → 11", "11 → 22", "22 → 19", "19 → 57"]
+    expect tab.is_visible("This order gives 57, which is 37 too high.")
+    for card in ["C", "C", "D", "D"] { tab.click("Move {card} up") }
+    expect tab.texts(captions) == ["4 → 1", "1 → 3", "3 → 10", "10 → 20"]
+    expect tab.is_visible("This order gives 20, which is exactly right.")
+  })
+}

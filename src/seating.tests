@@ -28,6 +28,7 @@ test "a friend with no account follows the copied link, and appears in the room"
     expect ann.copied() is some(copied) and copied.starts_with("http") and copied.ends_with(link)
 
     bo = open_tab(link, browser: "phone")
+    expect bo.has_text(css("body"), "You've been invited to a room.")
     join_by_form(bo, "Bo")
     expect bo.is_visible("In the room: Ann")
     bo.click("Take a seat")

@@ -36,6 +36,10 @@ pub view Shell(children: view()) in Layout {
           <Icon name={icons.door_open}/>
           "Rooms"
         </a>
+        <a href="/how-to-play" aria-current={if router.url == "/how-to-play" { "page" }}>
+          <Icon name={icons.book_open}/>
+          "How to play"
+        </a>
       </nav>
       <div class="row">
         <a href="/account" aria-label="Your account"><Avatar name={@name}/></a>
