@@ -39,7 +39,7 @@ view Tally(past: List<PastRound>) {
 
 view RoundTable(room_id: Text, past: List<PastRound>) {
   live columns = [
-    data_table.column("number", "Round", numeric: false),
+    data_table.column("number", "Round", width: 110),
     data_table.column("tray", "Tray"),
     data_table.column("outcome", "Outcome"),
     data_table.column("players", "Players"),
@@ -49,7 +49,12 @@ view RoundTable(room_id: Text, past: List<PastRound>) {
 
   live table = data_table.table(past, it => "{it.number}", @columns, default_sort: "-number")
 
-  <data_table.Table table={@table} label="Past rounds" empty="No round has ended yet.">
+  <data_table.Table
+    class="record"
+    table={@table}
+    label="Past rounds"
+    empty="No round has ended yet."
+  >
     view cell(row, field) {
       match field {
         "number" => <a class="row-link" href="/rooms/{room_id}/rounds/{row.number}">

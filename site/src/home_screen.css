@@ -3,7 +3,7 @@
 
 .rooms a {
   display: grid;
-  align-content: start;
+  grid-template-rows: auto auto 1fr auto;
   gap: 0.6rem;
   padding: 1rem 1.2rem;
   border-radius: 0.3rem;
@@ -20,3 +20,4 @@
 .rooms :is(h3, p) { margin: 0 }
 .activity { justify-self: start; padding: 0.1rem 0.7rem; border: 1px solid #b59f63; border-radius: 1rem; font-size: 0.8125rem; font-weight: 600 }
 .my-turn { border-color: #1f4e79; color: #fff; background: #1f4e79 }
+.columns { margin-top: 1.5rem }

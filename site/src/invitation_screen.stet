@@ -9,7 +9,7 @@ view InvitationScreen(code: Text) at "/join/{code}" in Shell {
 
   <title>"Join {@invitation.room_name}"</title>
   <main class="flow narrow">
-    <div class="card stack invitation">
+    <div class="invitation">
       <hgroup><p>"You're invited to"</p><h1>{@invitation.room_name}</h1></hgroup>
       <div class="faces">
         for i, name in @invitation.people key i { <Avatar name={name}/> }

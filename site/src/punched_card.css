@@ -36,3 +36,6 @@
   font-weight: 700;
   line-height: 1;
 }
+
+/* On a phone, the words need the room more than the holes do. */
+@media (max-width: 30rem) { .punched-card:has(:global(.arrows)) .holes { display: none } }

@@ -3,7 +3,17 @@
 .pile :global(.sortable-row) { position: relative; margin: 0; padding: 0; border: 0; background: none; box-shadow: none }
 
 /* The handle lies over the card's left end, so that it can be picked up by its letter. */
-.pile :global(.sortable-handle) { position: absolute; z-index: 1; inset: 0 auto 0 0; display: flex; align-items: center; justify-content: start; place-content: center start; width: 3.6rem; height: auto; margin: 0; padding: 0 0 0 0.2rem; color: #6b592b; background-color: transparent; opacity: 1 }
+.pile :global(.sortable-handle) {
+  position: absolute;
+  z-index: 1;
+  inset: 0 auto 0 0;
+  width: 3.6rem;
+  height: auto;
+  margin: 0;
+  padding: 1.1rem 2.4rem 1.2rem 0.45rem;
+  background: radial-gradient(circle, #6b592b 1.2px, transparent 1.6px) 0 0 / 5px 5px space content-box;
+}
+
 .pile :global(.sortable-row:not(:has(.arrows)) .sortable-handle) { display: none }
 
 .stack-panel > *, .stack-end { margin: 0 }

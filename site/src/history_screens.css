@@ -1,0 +1,1 @@
+.record { margin-top: 1.5rem }
