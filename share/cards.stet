@@ -25,13 +25,28 @@ pub fn moved(stack: [Card], card: Card, place: Int) -> List<Card>? {
     after[place] == card and is_permutation(after, stack) and moves_only(card, stack, after)
   }
 
+  // Nobody else's cards change their order.
+  claim if result is some(after) {
+    others_cards(after, card / 2) == others_cards(stack, card / 2)
+  }
+
   from = try stack.find(card)
   if not (0 <= place < stack.size) { return none }
   var after = List<Card>()
   after.extend(stack)
   _ = after.remove(from)
+  spec rest = after
+  prove stack == rest[..from] + [card] + rest[from..]
+  prove moves_only(card, stack, rest)
+  prove others_cards(stack, card / 2) == others_cards(rest, card / 2)
   after.insert(place, card)
+  prove after == rest[..place] + [card] + rest[place..]
+  prove moves_only(card, rest, after)
   after
+}
+
+pub spec fn others_cards(stack: [Card], seat: Int) -> [Card] {
+  stack.filter(card => card / 2 != seat)
 }
 
 // Whether all the other cards are still in the same order.

@@ -51,11 +51,26 @@ pub fn Round.is_waiting_for(self, player: Str) -> Bool {
 
 // The stack after the player whose turn it is makes this move, or none.
 pub fn Round.stack_after(self, move: Move?) -> List<Card> {
+  // Any move of the player's own card is allowed, and no other.
+  claim if move is some(wanted) {
+    succeeds == (wanted.card / 2 == @seat_to_play and 0 <= wanted.place < @stack.size)
+  } else {
+    succeeds and result == @stack
+  }
+
+  // No card is lost, and nobody else's cards change their order.
+  claim if succeeds { is_permutation(result, @stack) }
+  claim if succeeds {
+    cards.others_cards(result, @seat_to_play) == cards.others_cards(@stack, @seat_to_play)
+  }
+
   Move { card, place } = move else return @stack
   if cards.holder(card) != @seat_to_play {
     fail calls.forbidden("You can only move your own cards.")
   }
 
+  prove card < @players.size * cards_each
+  prove @stack.any(other => other == card)
   cards.moved(@stack, card, place) else fail calls.invalid("There's no such place in the stack.")
 }
 

@@ -11,6 +11,20 @@ pub data Step { card: Card, input: Int? }
 pub data Sight { faces: List<Instruction?>, runs: List<List<Step>>, original: List<Step>? }
 
 pub fn of(played: Round, dealt: Deal, viewer: Str) -> Sight {
+  // A card can be read exactly when it's the viewer's or the round is over.
+  claim result.faces.size == dealt.faces.size
+  claim every card in 0..dealt.faces.size {
+    result.faces[card]
+      == if is_hidden(played, viewer, card) { none } else { some(dealt.faces[card]) }
+  }
+
+  // The same goes for the number that entered it, in every run.
+  claim every seen in result.runs {
+    every step in seen { (step.input is none) == is_hidden(played, viewer, step.card) }
+  }
+
+  claim (result.original is none) == played.is_in_play()
+
   Sight {
     faces: List.filled_by(dealt.faces.size, card => {
       if may_read(played, viewer, Card(card)) { some(dealt.faces[card]) } else { none }
@@ -30,4 +44,9 @@ fn steps(played: Round, dealt: Deal, viewer: Str, stack: [Card]) -> List<Step> {
 
 fn may_read(played: Round, viewer: Str, card: Card) -> Bool {
   not played.is_in_play() or played.players[cards.holder(card)] == viewer
+}
+
+// The claims use this and not `may_read`, so that a slip in one is noticed.
+spec fn is_hidden(played: Round, viewer: Str, card: Int) -> Bool {
+  played.is_in_play() and played.players[card / 2] != viewer
 }
