@@ -3,12 +3,9 @@ import ../share/cards { Card }
 import ../share/limits { max_cards }
 import ../share/machine { Instruction }
 
-// `faces` has each card's instruction, by its number. A Deal can't be made, or read from the disk,
-// unless its original order works.
+// `faces` has each card's instruction, by its number.
 pub data Deal { start: Int, answer: Int, faces: List<Instruction>, original: List<Card> }
-  where faces.size <= max_cards
-    and cards.is_full_stack(original, faces.size)
-    and machine.run(start, program(faces, original)) == answer
+  where faces.size <= max_cards and cards.is_full_stack(original, faces.size)
 
 // The instructions that the machine reads from a stack.
 pub fn program(faces: [Instruction], stack: [Card]) -> List<Instruction> {

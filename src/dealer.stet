@@ -7,12 +7,14 @@ import ./deal { Deal }
 
 pub type PlayerCount = Int where min_players <= it <= max_players
 
-// A deal, and the order that its cards landed in, which never gives the answer.
+// A deal, and the order that its cards landed in.
 pub data Spill { deal: Deal, stack: List<Card> }
-  where cards.is_full_stack(stack, deal.faces.size) and deal.result_of(stack) != deal.answer
 
 // Most proposals are fit to play, so this seldom needs more than a few.
 pub fn spill(tray: Tray, player_count: PlayerCount) -> Spill {
+  claim result.deal.result_of(result.deal.original) == result.deal.answer
+  claim result.deal.result_of(result.stack) != result.deal.answer
+
   card_count = player_count * cards_each
   loop {
     proposed = propose(tray, card_count)

@@ -49,9 +49,9 @@ fn end_round_of(edit db: State, tx: Tx, caller: Member, person_id: Str) {
 
 fn delete_room(edit db: State, id: Str) {
   db.rooms.remove(id)
-  for key in db.rounds.all().under(id).keys() { db.rounds.remove(key) }
-  for key in db.deals.all().under(id).keys() { db.deals.remove(key) }
-  for key in db.lines.all().under(id).keys() { db.lines.remove(key) }
-  for key in db.flags.all().under(id).keys() { db.flags.remove(key) }
-  for key in db.notes.all().under(id).keys() { db.notes.remove(key) }
+  _ = db.rounds.remove_range(:under(id))
+  _ = db.deals.remove_range(:under(id))
+  _ = db.lines.remove_range(:under(id))
+  _ = db.flags.remove_range(:under(id))
+  _ = db.notes.remove_range(:under(id))
 }

@@ -20,10 +20,3 @@ pub RoomIndexes is store.Indexes<Text, Room> {
     for person in room.people { @person.add(person) }
   }
 }
-
-// Whether `user` may change a room's people in this way. A room that doesn't exist has nobody.
-pub fn is_fair_change(before: [Text], after: [Text], user: Str) -> Bool {
-  is_host = before.first() == user
-  after.all(person => person == user or before.has(person))
-    and before.all(person => person == user or is_host or after.has(person))
-}

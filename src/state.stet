@@ -4,11 +4,11 @@ import server/private_rows { Private }
 import server/saved_state
 import server/store
 import ../share/flag { Flag }
-import ../share/limits { cards_each }
 import ./deal { Deal }
 import ./fair_play
 import ./line { Line }
 import ./room { Room, RoomIndexes }
+import ./room_rules
 import ./round { Round }
 
 // A form shows the message that follows each `where`.
@@ -48,54 +48,76 @@ pub State is saved_state.Stored {
   keeps_members = true
   keeps_jobs = true
 
-  // This runs after every change, whichever mutation made it. If a rule is broken, nothing is
-  // saved.
+  // This runs after every change, and nothing is saved if a rule is broken. Each `proved require`
+  // has `stet prove` show that no mutation breaks its rule.
   fn rules(before: State, after: State, edit tx: saved_state.Tx) {
-    State { names, rooms, rounds, deals, lines, flags, notes } = after
+    // A new table won't compile until it's listed here, as a reminder to give it a rule.
+    State { names: _, rooms: _, rounds, deals, lines: _, flags: _, notes: _ } = after
+    user = copy tx.user_id
 
-    only_own_name = names.all_changes(before.names, (id, _, _) => id == tx.user_id)
-    tx.guard_rule("nobody sets someone else's name", only_own_name)
+    kept_names = tx.keeps_rule(
+      "nobody sets someone else's name",
+      room_rules.sets_own_name(before, after, user),
+    )
+    proved require kept_names
 
-    is_fair_seating = rooms.all_changes(before.rooms, (_, old_room, new_room) => {
-      room.is_fair_change(old_room?.people else [], new_room?.people else [], tx.user_id)
+    kept_seats = tx.keeps_rule(
+      "people seat only themselves, and only the host unseats others",
+      room_rules.seats_fairly(before, after, user),
+    )
+    proved require kept_seats
+
+    kept_lines = tx.keeps_rule(
+      "nobody speaks in another's name",
+      room_rules.writes_own_lines(before, after, user),
+    )
+    proved require kept_lines
+
+    tx.guard_rule("a line is never rewritten", room_rules.rewrites_no_line(before, after))
+
+    kept_flags =
+      tx.keeps_rule("only its holder flags a card", room_rules.flags_own_cards(before, after, user))
+    proved require kept_flags
+
+    kept_notes = tx.keeps_rule(
+      "only its writer changes a pencil note",
+      room_rules.changes_own_notes(before, after, user),
+    )
+    proved require kept_notes
+
+    kept_spills = tx.keeps_rule(
+      "only the host spills the tray, and everyone is dealt in",
+      fair_play.is_spilled_by_host(before, after, user),
+    )
+    proved require kept_spills
+
+    kept_deals = tx.keeps_rule(
+      "a deal never changes while its room lasts",
+      fair_play.keeps_deals(before, after),
+    )
+    proved require kept_deals
+
+    kept_rounds = tx.keeps_rule(
+      "a round keeps its puzzle, and never changes once it's over",
+      fair_play.keeps_rounds(before, after),
+    )
+    proved require kept_rounds
+
+    kept_turns = tx.keeps_rule(
+      "players act only in turn, and move one card of their own",
+      fair_play.takes_fair_turns(before, after, user, tx.now),
+    )
+    proved require kept_turns
+
+    // The last two are written out here, since they have to look inside a deal.
+    can_be_won = rounds.all_changes(before.rounds, (key, old_round, new_round) => {
+      (none, some(spilled)) = (old_round, new_round) else return true
+      stored = deals.get(key) else return false
+      dealt = stored.read(private_rows.read_as(key.0)) else return false
+      fair_play.is_fair_puzzle(spilled, dealt)
     })
 
-    tx.guard_rule("people seat only themselves, and only the host unseats others", is_fair_seating)
-
-    is_hosts_spill = rounds.all_changes(before.rounds, (key, old_round, new_round) => {
-      if old_round is not none { return true }
-      spilled = new_round else return true
-      before.rooms.get(key.0) is some(spilled_in)
-        and spilled_in.host() == tx.user_id
-        and spilled.players == spilled_in.people
-        and spilled.runs.is_empty()
-        and deals.has(key)
-    })
-
-    tx.guard_rule("only the host spills the tray, and everyone is dealt in", is_hosts_spill)
-
-    deals_are_fixed = deals.all_changes(before.deals, (key, old_deal, _) => {
-      old_deal is none or not rooms.has(key.0)
-    })
-
-    tx.guard_rule("a deal never changes while its room lasts", deals_are_fixed)
-
-    is_settled = rounds.all_changes(before.rounds, (key, old_round, new_round) => {
-      was = old_round else return true
-      now = new_round else return not rooms.has(key.0)
-      was.is_in_play() and fair_play.keeps_the_puzzle(was, now)
-    })
-
-    tx.guard_rule("a round keeps its puzzle, and never changes once it's over", is_settled)
-
-    is_own_move = rounds.all_changes(before.rounds, (_, old_round, new_round) => {
-      (some(was), some(now)) = (old_round, new_round) else return true
-      fair_play.moves_own_card(was, now, tx.user_id)
-        and fair_play.acts_in_turn(was, now, tx.user_id)
-        and fair_play.waits_for_the_player(was, now, tx.user_id, tx.now)
-    })
-
-    tx.guard_rule("players act only in turn, and move one card of their own", is_own_move)
+    tx.guard_rule("every deal has an order that works, and doesn't land in one", can_be_won)
 
     runs_are_true = rounds.all_changes(before.rounds, (key, old_round, new_round) => {
       (some(was), some(now)) = (old_round, new_round) else return true
@@ -105,30 +127,7 @@ pub State is saved_state.Stored {
       fair_play.adds_true_run(was, now, dealt)
     })
 
-    tx.guard_rule("a run tells the truth, and is never taken back", runs_are_true)
-
-    is_own_line = lines.all_changes(before.lines, (_, old_line, new_line) => {
-      added = new_line else return true
-      old_line is none and added.author_id == tx.user_id
-    })
-
-    tx.guard_rule("nobody speaks in another's name, or rewrites a line", is_own_line)
-
-    is_own_flag = flags.all_changes(before.flags, ((room_id, number, card), _, _) => {
-      played = rounds.get((room_id, number)) else return not rooms.has(room_id)
-      played.players.get(card / cards_each) == tx.user_id
-    })
-
-    tx.guard_rule("only its holder flags a card", is_own_flag)
-
-    is_own_note = notes.all_changes(before.notes, ((room_id, _, _, writer), _, note) => {
-      if note is some(written) {
-        written.owner == writer and writer == tx.user_id
-      } else {
-        writer == tx.user_id or not rooms.has(room_id)
-      }
-    })
-
-    tx.guard_rule("only its writer changes a pencil note", is_own_note)
+    kept_runs = tx.keeps_rule("a run tells the truth, and is never taken back", runs_are_true)
+    proved require kept_runs
   }
 }

@@ -59,6 +59,16 @@ test "only the host spills the tray, and everyone is dealt in" {
   expect not is_allowed("ann", db => spill(edit db, 2, without_bo))
 }
 
+test "every deal has an order that works, and doesn't land in one" {
+  unfair = each(
+    Round { ..sample_round(), answer: 1_000 },
+    Round { ..sample_round(), start: 4 },
+    Round { ..sample_round(), stack: [0, 3, 2, 1] },
+  )
+
+  expect not is_allowed("ann", db => spill(edit db, 2, unfair))
+}
+
 test "a deal never changes while its room lasts" {
   other = Private("room", Deal { ..sample_deal(), original: [0, 3, 2, 1] })
   expect not is_allowed("ann", db => db.deals.put(("room", 1), other))

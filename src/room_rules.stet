@@ -1,0 +1,44 @@
+// How a room, and what people write in it, may change. `State.rules` holds every change to these.
+import ../share/limits { cards_each }
+import ./state { State }
+
+pub fn sets_own_name(before: State, after: State, user: Str) -> Bool {
+  after.names.all_changes(before.names, (id, _, _) => id == user)
+}
+
+// A room that doesn't exist has nobody in it.
+pub fn seats_fairly(before: State, after: State, user: Str) -> Bool {
+  after.rooms.all_changes(before.rooms, (_, old_room, new_room) => {
+    is_fair_seating(old_room?.people else [], new_room?.people else [], user)
+  })
+}
+
+fn is_fair_seating(before: [Text], after: [Text], user: Str) -> Bool {
+  is_host = before.first() == user
+  after.all(person => person == user or before.has(person))
+    and before.all(person => person == user or is_host or after.has(person))
+}
+
+pub fn writes_own_lines(before: State, after: State, user: Str) -> Bool {
+  after.lines.all_changes(before.lines, (_, _, line) => line is none or line?.author_id == user)
+}
+
+// A line may be removed, since a room keeps only its newest.
+pub fn rewrites_no_line(before: State, after: State) -> Bool {
+  after.lines.all_changes(before.lines, (_, old_line, line) => old_line is none or line is none)
+}
+
+pub fn flags_own_cards(before: State, after: State, user: Str) -> Bool {
+  after.flags.all_changes(before.flags, ((room_id, number, card), _, _) => {
+    not after.rooms.has(room_id)
+      or (after.rounds.get((room_id, number)) is some(played)
+        and played.players.get(card / cards_each) == user)
+  })
+}
+
+pub fn changes_own_notes(before: State, after: State, user: Str) -> Bool {
+  after.notes.all_changes(before.notes, ((room_id, _, _, writer), _, note) => {
+    written = note else return writer == user or not after.rooms.has(room_id)
+    writer == user and written.owner == user
+  })
+}
