@@ -98,6 +98,23 @@ test "a card can be moved by its handle, and others' cards have none" {
   })
 }
 
+test "a card can be dragged, even in a full room on a phone" {
+  play(() => {
+    (id, people) = dealt_in(["Ann", "Bo", "Cy", "Di", "Maximilian-Alexander-III"], :comet)
+    play_turn(people, id, Move { card: 0, place: 0 })
+    for _ in 0..4 { play_turn(people, id) }
+    ann = people[0].open_tab("/rooms/{id}")
+    ann.resize(360, 900)
+    expect not ann.overflows_horizontally(css("html"))
+
+    ann.drag("Move card A", css(".pile > li:nth-child(4)"))
+    place = stack_on(ann).find("A") else panic("A is in the stack")
+    expect place > 0
+    ann.click("Move only")
+    expect board_of(people[1], id).stack[place] == 0
+  })
+}
+
 test "a run is spent once, whatever the network does" {
   play(() => {
     (id, people) = dealt_in(["Ann", "Bo"])

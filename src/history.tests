@@ -1,5 +1,6 @@
 import test_tabs { css }
 import server/scenarios
+import ./account { joined }
 import ./boards { letters_of, stack_on }
 import ./main { play }
 import ./spilling { board_of, dealt_in }
@@ -50,5 +51,14 @@ test "a round that's in play, or isn't there, can't be opened as a past one" {
     expect bo.is_visible("That round is still being played.")
     bo.visit("/rooms/{id}/rounds/2")
     expect bo.is_visible("There's no such round.")
+  })
+}
+
+test "a stranger can't read a room's record" {
+  play(() => {
+    ((id, people), mal) = (dealt_in(["Ann", "Bo"]), joined("Mal"))
+    people[0].send(Server.turns.call_off(id, 1))
+    expect mal.send(Server.history.rounds(id)) fails e and e.kind is :not_found
+    expect mal.send(Server.boards.past(id, 1)) fails e and e.kind is :not_found
   })
 }

@@ -44,10 +44,10 @@ test "a note that's being typed outlasts another player's move" with test_tabs {
     (id, people) = dealt_in(["Ann", "Bo"])
     bo = people[1].open_tab("/rooms/{id}")
     bo.focus("Your private note on B")
-    for key in ["a", "d", "d"] { bo.press(key) }
+    for key in ["a", "d", "d", "space", "7"] { bo.press(key) }
     play_turn(people, id, Move { card: 0, place: 2 }, spends_run: true)
     scenarios.wait(3s)
-    expect bo.value("Your private note on B") == "add"
+    expect bo.value("Your private note on B") == "add 7"
   })
 }
 
