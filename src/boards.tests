@@ -85,6 +85,22 @@ test "a player tries a move in private, puts it back, and then makes one" {
   })
 }
 
+test "a move that was only tried is dropped when its turn or its round ends" {
+  play(() => {
+    (id, people) = dealt_in(["Ann", "Bo"])
+    stack = with_a_on_top(people, id)
+    ann = people[0].open_tab("/rooms/{id}")
+    ann.click("Move A down")
+    if each(true, false) {
+      people[0].send(Server.turns.call_off(id, 1))
+    } else {
+      for _ in 0..2 { play_turn(people, id) }
+    }
+
+    expect becomes_true(5s, () => stack_on(ann) == letters_of(stack))
+  })
+}
+
 test "a card can be moved by its handle, and others' cards have none" {
   play(() => {
     (id, people) = dealt_in(["Ann", "Bo"])
