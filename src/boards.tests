@@ -1,9 +1,10 @@
 // These scenes read a round back from the page, and compare it with what a test works out by hand.
 import test_tabs { BrowserTab, css }
 import server/scenarios { TestClient, becomes_true }
+import ./account { joined }
 import ./main { play }
 import ./round { Move }
-import ./seating { gathered }
+import ./seating { code_of, gathered }
 import ./spilling { board_of, dealt_in }
 import ./turns { Puzzle, arrange, play_turn, puzzle_of }
 
@@ -51,6 +52,17 @@ test "the host spills a tray, and a friend sees the stack with only their own ca
     expect becomes_true(5s, () => bo.is_visible("Your turn"))
     expect bo.is_visible("4 runs left") and bo.count(css(".lamps .lit")) == 4
     expect bo.texts(css(".turn-order [aria-current]")) == ["Bo"]
+  })
+}
+
+test "a latecomer is told that they're watching, and sees only backs" {
+  play(() => {
+    ((id, people), cy) = (dealt_in(["Ann", "Bo"]), joined("Cy"))
+    _ = cy.send(Server.seating.enter(code_of(people[0], id)))
+    (tab, notice) =
+      (cy.open_tab("/rooms/{id}"), "You're watching, and will be dealt into the next round.")
+    expect tab.is_visible(notice) and not people[1].open_tab("/rooms/{id}").is_visible(notice)
+    expect tab.count(css(".face-up")) == 0 and not tab.is_visible("Flag your cards")
   })
 }
 
@@ -211,6 +223,9 @@ test "each printout keeps its own order, and has only the reader's numbers" {
       expect on_printout(tab, "Run 1", ".start") == ["Start {puzzle.start}"]
       expect on_printout(tab, "Run 1", ".letter") == letters_of(first)
       expect on_printout(tab, "Run 1", ".numbers") == expected_lines(puzzle, first, [seat])
+      own_cards = board_of(person, id).cards
+      expect on_printout(tab, "Run 1", ".symbol")
+        == first.filter_map(card => own_cards[card].face?.symbol())
       result = puzzle.numbers(first)[6]
       side = if result > puzzle.answer { "high" } else { "low" }
       expect on_printout(tab, "Run 1", "footer > *")
@@ -232,6 +247,7 @@ test "a win turns every card over, and says whether the order was the original" 
     expect becomes_true(5s, () => bo.is_visible("The deck gives {puzzle.answer} again!"))
     expect bo.texts(css(".pile .words strong")) == order.map(card => puzzle.wordings[card])
     expect on_printout(bo, "Run 2", ".numbers") == expected_lines(puzzle, order, [0, 1])
+    expect bo.texts(css(".exact h3")) == ["Original", "Run 2"]
     was_original = on_printout(bo, "Original", ".letter") == letters_of(order)
     expect bo.is_visible("You found the original order, in 2 runs.") == was_original
     expect bo.has_text(css(".ending"), "an order of your own, in 2 runs") == not was_original

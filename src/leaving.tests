@@ -1,12 +1,16 @@
 import calls { Seen }
 import test_tabs { css }
+import server/private_rows { Private }
 import server/scenarios { TestClient, becomes_true }
 import ./account { joined }
+import ./line { Line }
 import ./main { play }
 import ./markings { CardName }
 import ./rooms
+import ./round { sample_round }
 import ./seating { code_of, gathered }
 import ./spilling { board_of, dealt_in }
+import ./state { Note, sample_deal }
 import ./boards
 
 with scenarios
@@ -101,4 +105,21 @@ test "when the last person leaves, the room is gone and their other rooms aren't
     expect people[0].send(Server.seating.enter(code)) fails e and e.kind is :not_found
     expect people[0].send(Server.talk.recent(other)).size == 1
   })
+}
+
+test "deleting a room leaves none of its rows, and all of another's" {
+  var db = State {}
+  for id in ["gone", "kept"] {
+    db.rooms.put(id, Room { name: "Night shift", people: ["ann"], invitation: id })
+    db.rounds.put((id, 1), sample_round())
+    db.deals.put((id, 1), Private(id, sample_deal()))
+    db.lines.put((id, 1), Line { author_id: "ann", at: Moment.epoch(), event: :passed })
+    db.flags.put((id, 1, 0), :stay)
+    db.notes.put((id, 1, 2, "ann"), Private<Note>("ann", "doubles?"))
+  }
+
+  delete_room(edit db, "gone")
+  State { names: _, rooms: rooms_left, rounds, deals, lines, flags, notes } = db
+  expect rooms_left.all().keys() == ["kept"]
+  expect [rounds.size(), deals.size(), lines.size(), flags.size(), notes.size()] == [1; 5]
 }

@@ -36,6 +36,9 @@ test "a pencil note lasts through a reload, and is only its writer's" with test_
     expect ann.value("Your private note on E") == "doubles?"
     expect board_of(people[0], id).cards.map(it => it.note) == ["", "", "", "", "doubles?", ""]
     expect board_of(people[each(1, 2)], id).cards.all(it => it.note == "")
+
+    people[0].send(Server.turns.call_off(id, 1))
+    expect becomes_true(5s, () => ann.is_visible("Cy · you guessed “doubles?”"))
   })
 }
 

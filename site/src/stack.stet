@@ -14,7 +14,12 @@ data Plan { turn: Turn, move: Move }
 
 pub view Stack(board: Board) {
   var plan: Plan? = none
-  live move: Move? = if @plan is some(plan) and board.is_my_turn and plan.turn == board.turn { plan.move } else { none }
+  live move: Move? = if @plan is some(plan) and board.is_my_turn and plan.turn == board.turn {
+    plan.move
+  } else {
+    none
+  }
+
   live order = after_move(board.stack, @move)
 
   fn slide(card: Card, place: Int) {
