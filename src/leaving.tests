@@ -1,5 +1,5 @@
 import calls { Seen }
-import test_tabs { css }
+import test_tabs { css, role }
 import server/private_rows { Private }
 import server/scenarios { TestClient, becomes_true }
 import ./account { joined }
@@ -25,7 +25,9 @@ test "when the host leaves mid-round, it's called off and the next to have come 
   play(() => {
     (id, people) = dealt_in(["Ann", "Bo", "Cy"])
     (ann, bo) = (people[0].open_tab("/rooms/{id}"), people[1].open_tab("/rooms/{id}"))
-    ann.click("Leave the room")
+    ann.hover("Leave the room")
+    expect becomes_true(2s, () => ann.texts(css("[role=tooltip]")) == ["Leave the room"])
+    ann.click(role(:button, "Leave the room"))
     expect ann.has_text(css("dialog"), "called off")
     ann.click("Leave")
     expect ann.is_visible("You aren't in any rooms yet.")

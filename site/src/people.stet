@@ -30,7 +30,7 @@ view PersonRow(room: ShownRoom, person: Person) {
       <button
         class="ghost icon small"
         aria-label="Leave the room"
-        title="Leave the room"
+        data-tip="Leave the room"
         on.click={await leave(room, person)}
       >
         <Icon name={icons.log_out}/>
@@ -39,7 +39,7 @@ view PersonRow(room: ShownRoom, person: Person) {
       <button
         class="ghost icon small"
         aria-label="Show {person.name} out"
-        title="Show them out"
+        data-tip="Show them out"
         on.click={await show_out(room, person)}
       >
         <Icon name={icons.user_x}/>

@@ -63,7 +63,7 @@ view StepLine(step: Step, face: Instruction?) {
   <li>
     <Letter card={step.card}/>
     if step.input is some(input) and face is some(instruction) {
-      <span class="symbol" title={instruction.wording()}>{instruction.symbol()}</span>
+      <span class="symbol" data-tip={instruction.wording()}>{instruction.symbol()}</span>
       <span class="numbers"><b>{input}</b>"→{instruction.apply(input)}"</span>
     } else {
       <span class="numbers hidden" role="img" aria-label="hidden">"···"</span>
