@@ -33,11 +33,14 @@ The brief is silent on these. Each line says what the app does today.
 - Anyone can create an account, and open a room, of which they're the host. Nobody is in charge of the whole site.
 - A room seats up to five, and a round needs at least two. A person can be in up to 20 rooms.
 - The host plays too. The first turn goes round the room from one round to the next.
-- There's no limit on turns.
+- There's no limit on turns. A move that you're still trying is private until you end the turn.
+- No deal has two cards alike. The original order stays between 1 and 200, but other orders may go higher, or below zero. Halving rounds down, and reversing keeps a minus sign.
+- The page asks before it spends the last run, or runs an order again.
 - Someone who joins during a round watches it, sees no cards, and is dealt into the next.
 - If a turn has lasted two minutes, any other player in the round can skip it. That moves nothing and spends nothing.
 - The host can call a round off. It's also called off if someone who holds cards leaves or is shown out, since nobody else may move them. It then counts as neither won nor lost.
 - Showing someone out replaces the invitation, so the old link stops working.
 - If the host leaves, whoever has been there longest takes over. When the last person leaves, the room and all its history are deleted.
 - A player can flag their own cards "earlier", "stay" or "later" at any time in a round, for all to see. Moving a card takes its flag off.
+- Anyone in the room can pencil a private note of up to 40 characters on another's card, during a round.
 - A room keeps the last 100 lines of its talk and moves. A newcomer can read those, and its past rounds.
