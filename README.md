@@ -30,6 +30,7 @@ The dealer tries deals until it has one that doesn't land solved, and the store 
 ## What's only tested
 - The machine's arithmetic, which the proofs take as given, and the inputs that a run shows. Tests work both out from the cards' wording.
 - That talk and pencil notes stay private, that only an invitation gets you in, and that only the host or a leaving player calls a round off.
+- That each turn's two minutes start afresh.
 - Stale screens, lost replies, races, crashes and restarts.
 - Accounts, and everything on the page.
 
