@@ -1,5 +1,6 @@
 // These tests break each rule in `State.rules` on purpose. The mutations never do, so nothing else
-// would notice if a rule were weakened or removed.
+// would notice if a rule were weakened or removed. Each names the rule that should refuse, since
+// another one may refuse the same change.
 import ../share/cards { Card }
 import ./round { after_runs, sample_round }
 
@@ -30,33 +31,36 @@ fn seat(edit db: State, people: List<Text>) {
   db.rooms.put("room", Room { name: "Night shift", people, invitation: "code" })
 }
 
-fn is_allowed(user_id: Str, before: State = sample_state(), make_edit: fn(edit State)) -> Bool {
+// The name of the first rule that a change breaks, or none if it's allowed.
+fn broken_by(user_id: Str, before: State = sample_state(), make_edit: fn(edit State)) -> Text? {
   var after = copy before, tx = saved_state.fake_tx(user_id, Moment.epoch())
   make_edit(edit after)
   saved_state.run_rules(before, after, edit tx)
-  tx.broken_rule is none
+  tx.broken_rule.map(broken => "{broken}")
 }
 
 test "nobody sets someone else's name" {
-  expect is_allowed("ann", db => db.names.put("ann", "Ann"))
-  expect not is_allowed("bo", db => db.names.put("ann", "Ann"))
+  expect broken_by("ann", db => db.names.put("ann", "Ann")) is none
+  expect broken_by("bo", db => db.names.put("ann", "Ann")) == "nobody sets someone else's name"
 }
 
 test "people seat only themselves, and only the host unseats others" {
-  expect is_allowed("cy", db => seat(edit db, ["ann", "bo", "cy"]))
-  expect not is_allowed("ann", db => seat(edit db, ["ann", "bo", "cy"]))
-  expect is_allowed(each("ann", "bo"), db => seat(edit db, ["ann"]))
-  expect not is_allowed("bo", db => seat(edit db, ["bo"]))
-  expect not is_allowed("bo", db => db.rooms.remove("room"))
+  rule = "people seat only themselves, and only the host unseats others"
+  expect broken_by("cy", db => seat(edit db, ["ann", "bo", "cy"])) is none
+  expect broken_by("ann", db => seat(edit db, ["ann", "bo", "cy"])) == rule
+  expect broken_by(each("ann", "bo"), db => seat(edit db, ["ann"])) is none
+  expect broken_by("bo", db => seat(edit db, ["bo"])) == rule
+  expect broken_by("bo", db => db.rooms.remove("room")) == rule
 }
 
 test "only the host spills the tray, and everyone is dealt in" {
-  expect is_allowed("ann", db => spill(edit db, 2, sample_round()))
-  expect not is_allowed("bo", db => spill(edit db, 2, sample_round()))
-  expect not is_allowed("ann", db => spill(edit db, 2, after_runs([21])))
-  expect not is_allowed("ann", db => db.rounds.put(("room", 2), sample_round()))
+  rule = "only the host spills the tray, and everyone is dealt in"
+  expect broken_by("ann", db => spill(edit db, 2, sample_round())) is none
+  expect broken_by("bo", db => spill(edit db, 2, sample_round())) == rule
+  expect broken_by("ann", db => spill(edit db, 2, after_runs([21]))) == rule
+  expect broken_by("ann", db => db.rounds.put(("room", 2), sample_round())) == rule
   without_bo = Round { ..sample_round(), players: ["ann", "cy"] }
-  expect not is_allowed("ann", db => spill(edit db, 2, without_bo))
+  expect broken_by("ann", db => spill(edit db, 2, without_bo)) == rule
 }
 
 test "every deal has an order that works, and doesn't land in one" {
@@ -66,19 +70,25 @@ test "every deal has an order that works, and doesn't land in one" {
     Round { ..sample_round(), stack: [0, 3, 2, 1] },
   )
 
-  expect not is_allowed("ann", db => spill(edit db, 2, unfair))
+  expect broken_by("ann", db => spill(edit db, 2, unfair))
+    == "every deal has an order that works, and doesn't land in one"
 }
 
 test "a deal never changes while its room lasts" {
+  rule = "a deal never changes while its room lasts"
   other = Private("room", Deal { ..sample_deal(), original: [0, 3, 2, 1] })
-  expect not is_allowed("ann", db => db.deals.put(("room", 1), other))
-  expect not is_allowed("ann", db => db.deals.remove(("room", 1)))
+  expect broken_by("ann", db => db.deals.put(("room", 1), other)) == rule
+  expect broken_by("ann", db => db.deals.remove(("room", 1))) == rule
 }
 
-fn may_change(user_id: Str, was: Round, now: Round) -> Bool {
-  var before = sample_state()
-  before.rounds.put(("room", 1), was)
-  is_allowed(user_id, before, db => db.rounds.put(("room", 1), now))
+fn with_round(current: Round) -> State {
+  var sample = sample_state()
+  sample.rounds.put(("room", 1), current)
+  sample
+}
+
+fn broken_by_round(user_id: Str, was: Round, now: Round) -> Text? {
+  broken_by(user_id, with_round(was), db => db.rounds.put(("room", 1), now))
 }
 
 // The sample round after Ann's turn. Its stack began as [2, 0, 3, 1], which gives 23.
@@ -87,58 +97,69 @@ fn played(stack: List<Card>, output: Int? = none) -> Round {
 }
 
 test "a round keeps its puzzle, and never changes once it's over" {
-  expect not may_change("ann", sample_round(), Round { ..sample_round(), answer: 23 })
-  expect not may_change("ann", sample_round(), Round { ..sample_round(), players: ["bo", "ann"] })
-  expect not is_allowed("ann", db => db.rounds.remove(("room", 1)))
+  (rule, was) = ("a round keeps its puzzle, and never changes once it's over", sample_round())
+  other_puzzle = each(
+    Round { ..was, answer: 23 },
+    Round { ..was, start: 4 },
+    Round { ..was, tray: :comet },
+    Round { ..was, players: ["bo", "ann"] },
+  )
+
+  expect broken_by_round("ann", was, other_puzzle) == rule
+  expect broken_by("ann", db => db.rounds.remove(("room", 1))) == rule
 
   won = after_runs([21])
-  expect not may_change("bo", won, won.after_turn([0, 2, 3, 1], none, Moment.epoch()))
+  expect broken_by_round("bo", won, won.after_turn([0, 2, 3, 1], none, Moment.epoch())) == rule
 }
 
 test "players act only in turn, and move one card of their own" {
-  expect may_change("ann", sample_round(), played([1, 2, 0, 3]))
-  expect not may_change("ann", sample_round(), played([0, 3, 1, 2]))  // Bo's card
-  expect not may_change("ann", sample_round(), played([0, 1, 2, 3]))  // both of hers
-  expect not may_change("bo", sample_round(), played([0, 3, 1, 2]))   // out of turn
-  expect not may_change("bo", sample_round(), played([2, 0, 3, 1], 23))
-  expect not may_change("bo", sample_round(), played([2, 0, 3, 1]))  // a skip that's too soon
-  expect not may_change("ann", sample_round(), Round { ..played([1, 2, 0, 3]), seat_to_play: 0 })
+  (rule, was) = ("players act only in turn, and move one card of their own", sample_round())
+  expect broken_by_round("ann", was, played([1, 2, 0, 3])) is none
+  expect broken_by_round("ann", was, played([0, 3, 1, 2])) == rule  // Bo's card
+  expect broken_by_round("ann", was, played([0, 1, 2, 3])) == rule  // both of hers
+  expect broken_by_round("bo", was, played([0, 3, 1, 2])) == rule   // out of turn
+  expect broken_by_round("bo", was, played([2, 0, 3, 1], 23)) == rule
+  expect broken_by_round("bo", was, played([2, 0, 3, 1])) == rule  // a skip that's too soon
+  expect broken_by_round("ann", was, Round { ..played([1, 2, 0, 3]), seat_to_play: 0 }) == rule
 }
 
 test "a run tells the truth, and is never taken back" {
-  expect may_change("ann", sample_round(), played([2, 0, 3, 1], 23))
-  expect not may_change("ann", sample_round(), played([2, 0, 3, 1], 21))
+  rule = "a run tells the truth, and is never taken back"
+  expect broken_by_round("ann", sample_round(), played([2, 0, 3, 1], 23)) is none
+  expect broken_by_round("ann", sample_round(), played([2, 0, 3, 1], 21)) == rule
 
   once = played([2, 0, 3, 1], 23)
   next_turn = once.after_turn(once.stack, none, Moment.epoch())
-  expect not may_change("bo", once, Round { ..next_turn, runs: [] })
+  expect broken_by_round("bo", once, Round { ..next_turn, runs: [] }) == rule
 }
 
 test "nobody speaks in another's name, or rewrites a line" {
   hello = Line { author_id: "ann", at: Moment.epoch(), event: :said("Hello") }
-  expect is_allowed("ann", db => db.lines.put(("room", 1), hello))
-  expect not is_allowed("bo", db => db.lines.put(("room", 1), hello))
+  expect broken_by("ann", db => db.lines.put(("room", 1), hello)) is none
+  expect broken_by("bo", db => db.lines.put(("room", 1), hello))
+    == "nobody speaks in another's name"
 
   var spoken = sample_state()
   spoken.lines.put(("room", 1), hello)
-  expect not is_allowed("ann", spoken, db => db.lines.put(("room", 1), Line {
-    ..hello,
-    event: :passed,
-  }))
+  expect broken_by("ann", spoken, db => db.lines.put(("room", 1), Line { ..hello, event: :passed }))
+    == "a line is never rewritten"
 }
 
 test "only its holder flags a card" {
-  expect is_allowed("bo", db => db.flags.put(("room", 1, 2), :later))
-  expect not is_allowed(each("ann", "cy"), db => db.flags.put(("room", 1, 2), :later))
+  expect broken_by("bo", db => db.flags.put(("room", 1, 2), :later)) is none
+  expect broken_by(each("ann", "cy"), db => db.flags.put(("room", 1, 2), :later))
+    == "only its holder flags a card"
 }
 
 test "only its writer changes a pencil note" {
+  rule = "only its writer changes a pencil note"
   key: (Text, Int, Int, Text) = ("room", 1, 2, "ann")
   note = Private<Note>("ann", "doubles?")
-  expect is_allowed("ann", db => db.notes.put(key, note))
-  expect not is_allowed("bo", db => db.notes.put(key, note))
+  expect broken_by("ann", db => db.notes.put(key, note)) is none
+  expect broken_by("bo", db => db.notes.put(key, note)) == rule
+  expect broken_by("ann", db => db.notes.put(key, Private<Note>("bo", "doubles?"))) == rule
 
   var noted = sample_state()
   noted.notes.put(key, note)
-  expect not is_allowed("bo", noted, db => db.notes.remove(key))
+  expect broken_by("bo", noted, db => db.notes.remove(key)) == rule
 }
