@@ -34,9 +34,9 @@ pub fn keeps_rounds(before: State, after: State) -> Bool {
 pub fn takes_fair_turns(before: State, after: State, user: Str, time: Moment) -> Bool {
   after.rounds.all_changes(before.rounds, (_, old_round, new_round) => {
     (some(was), some(now)) = (old_round, new_round) else return true
-    moves_own_card(was, now, user)
-      and acts_in_turn(was, now, user)
-      and waits_for_the_player(was, now, user, time)
+    is_same_turn(was, now)
+      or (begins_next_turn(was, now, time)
+        and (is_own_turn(was, now, user) or is_fair_skip(was, now, user, time)))
   })
 }
 
@@ -57,32 +57,46 @@ fn keeps_the_puzzle(before: Round, after: Round) -> Bool {
     and after.answer == before.answer
 }
 
-// The stack is as it was, or else the user moved one card that they hold.
-fn moves_own_card(before: Round, after: Round, user: Str) -> Bool {
-  after.stack == before.stack or before.stack.any(card => {
-    before.players[cards.holder(card)] == user and cards.moves_only(card, before.stack, after.stack)
-  })
+// Nothing of a turn can change by itself, not even its clock.
+fn is_same_turn(before: Round, after: Round) -> Bool {
+  after.stack == before.stack
+    and after.runs == before.runs
+    and after.seat_to_play == before.seat_to_play
+    and after.turns_taken == before.turns_taken
+    and after.turn_began == before.turn_began
 }
 
-// A move or a run takes the user's own turn, which then passes to the next seat.
-fn acts_in_turn(before: Round, after: Round, user: Str) -> Bool {
-  (after.stack == before.stack and after.runs == before.runs)
-    or (before.players[before.seat_to_play] == user
-      and after.seat_to_play == (before.seat_to_play + 1) % before.players.size
-      and after.turns_taken == before.turns_taken + 1)
+// The turn goes to the next seat, whose time starts now.
+fn begins_next_turn(before: Round, after: Round, time: Moment) -> Bool {
+  after.seat_to_play == (before.seat_to_play + 1) % before.players.size
+    and after.turns_taken == before.turns_taken + 1
+    and after.turn_began == time
 }
 
-// A turn is only taken from someone once they've had their time, and only by another player.
-fn waits_for_the_player(before: Round, after: Round, user: Str, now: Moment) -> Bool {
-  after.seat_to_play == before.seat_to_play
-    or before.players[before.seat_to_play] == user
-    or (before.players.has(user) and now >= before.turn_began + patience)
+// It was the user's turn, and they left the stack as it was, or moved one card that they hold.
+fn is_own_turn(before: Round, after: Round, user: Str) -> Bool {
+  before.players[before.seat_to_play] == user
+    and (after.stack == before.stack or before.stack.any(card => {
+      before.players[cards.holder(card)] == user
+        and cards.moves_only(card, before.stack, after.stack)
+    }))
 }
 
-// One run was added, with the true result for the stack as it now lies.
+// A turn is only taken from someone once they've had their time, and only by another player. That
+// moves nothing and spends nothing.
+fn is_fair_skip(before: Round, after: Round, user: Str, time: Moment) -> Bool {
+  before.players.has(user)
+    and time >= before.turn_began + patience
+    and after.stack == before.stack
+    and after.runs == before.runs
+}
+
+// One run was added, in the name of whoever's turn it was, with the true result for the stack as it
+// now lies.
 pub fn adds_true_run(before: Round, after: Round, dealt: Deal) -> Bool {
   newest = after.runs.last() else return false
   after.runs[..after.runs.size - 1] == before.runs
+    and newest.seat == before.seat_to_play
     and newest.stack == after.stack
     and newest.result == dealt.result_of(after.stack)
 }

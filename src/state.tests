@@ -2,7 +2,7 @@
 // would notice if a rule were weakened or removed. Each names the rule that should refuse, since
 // another one may refuse the same change.
 import ../share/cards { Card }
-import ./round { after_runs, sample_round }
+import ./round { Run, after_runs, sample_round }
 
 // Ann hosts a room, and has spilled the tray for herself and Bo.
 fn sample_state() -> State {
@@ -112,15 +112,64 @@ test "a round keeps its puzzle, and never changes once it's over" {
   expect broken_by_round("bo", won, won.after_turn([0, 2, 3, 1], none, Moment.epoch())) == rule
 }
 
+const fair_turns = "players act only in turn, and move one card of their own"
+
 test "players act only in turn, and move one card of their own" {
-  (rule, was) = ("players act only in turn, and move one card of their own", sample_round())
+  was = sample_round()
   expect broken_by_round("ann", was, played([1, 2, 0, 3])) is none
-  expect broken_by_round("ann", was, played([0, 3, 1, 2])) == rule  // Bo's card
-  expect broken_by_round("ann", was, played([0, 1, 2, 3])) == rule  // both of hers
-  expect broken_by_round("bo", was, played([0, 3, 1, 2])) == rule   // out of turn
-  expect broken_by_round("bo", was, played([2, 0, 3, 1], 23)) == rule
-  expect broken_by_round("bo", was, played([2, 0, 3, 1])) == rule  // a skip that's too soon
-  expect broken_by_round("ann", was, Round { ..played([1, 2, 0, 3]), seat_to_play: 0 }) == rule
+  expect broken_by_round("ann", was, played([0, 3, 1, 2])) == fair_turns  // Bo's card
+  expect broken_by_round("ann", was, played([0, 1, 2, 3])) == fair_turns  // both of hers
+  expect broken_by_round("bo", was, played([0, 3, 1, 2])) == fair_turns   // out of turn
+  expect broken_by_round("bo", was, played([2, 0, 3, 1], 23)) == fair_turns
+  expect broken_by_round("bo", was, played([2, 0, 3, 1])) == fair_turns  // a skip that's too soon
+  expect broken_by_round("ann", was, Round { ..played([1, 2, 0, 3]), seat_to_play: 0 })
+    == fair_turns
+}
+
+// Ann, Bo and Cy are playing, and it has been Ann's turn for this long.
+fn round_of_three(waited: Duration) -> Round {
+  Round {
+    ..sample_round(),
+    players: ["ann", "bo", "cy"],
+    stack: [0, 1, 2, 3, 4, 5],
+    turn_began: Moment.epoch() - waited,
+  }
+}
+
+test "a pass or a skip gives the next seat a fresh turn, and counts once" {
+  (user, was) = (each("ann", "cy"), round_of_three(2m))
+  next = Round { ..was, seat_to_play: 1, turns_taken: 1, turn_began: Moment.epoch() }
+  expect broken_by_round(user, was, next) is none
+
+  unfair = each(
+    Round { ..next, seat_to_play: each(0, 2) },
+    Round { ..next, turns_taken: each(0, 2) },
+    Round { ..next, turn_began: each(was.turn_began, Moment.epoch() + 1h) },
+  )
+
+  expect broken_by_round(user, was, unfair) == fair_turns
+}
+
+test "nobody changes a turn's clock or its count" {
+  was = round_of_three(1m)
+  tampered = each(
+    Round { ..was, turn_began: was.turn_began + each(-1m, 1m) },
+    Round { ..was, turns_taken: each(-1, 1) },
+  )
+
+  expect broken_by_round(each("ann", "bo"), was, tampered) == fair_turns
+}
+
+test "a skip is by a player, after two minutes, and moves and spends nothing" {
+  (early, due) = (round_of_three(119_999ms), round_of_three(2m))
+  skipped = due.after_turn(due.stack, none, Moment.epoch())
+  expect broken_by_round("bo", due, skipped) is none
+  expect broken_by_round("bo", early, skipped) == fair_turns
+  expect broken_by_round("di", due, skipped) == fair_turns
+  expect broken_by_round("bo", due, Round { ..skipped, stack: [2, 0, 1, 3, 4, 5] }) == fair_turns
+
+  was = Round { ..sample_round(), turn_began: due.turn_began }
+  expect broken_by_round("bo", was, played(was.stack, 23)) == fair_turns
 }
 
 test "a run tells the truth, and is never taken back" {
@@ -129,6 +178,12 @@ test "a run tells the truth, and is never taken back" {
   expect broken_by_round("ann", sample_round(), played([2, 0, 3, 1], 21)) == rule
 
   once = played([2, 0, 3, 1], 23)
+  untrue = each(Run { ..once.runs[0], seat: 1 }, Run { ..once.runs[0], stack: [0, 2, 3, 1] })
+
+  expect broken_by_round("ann", sample_round(), Round { ..once, runs: [untrue] }) == rule
+  expect broken_by_round("ann", sample_round(), Round { ..once, runs: once.runs + once.runs })
+    == rule
+
   next_turn = once.after_turn(once.stack, none, Moment.epoch())
   expect broken_by_round("bo", once, Round { ..next_turn, runs: [] }) == rule
 }
