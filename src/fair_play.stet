@@ -12,8 +12,21 @@ pub fn is_spilled_by_host(before: State, after: State, user: Str) -> Bool {
     before.rooms.get(key.0) is some(spilled_in)
       and spilled_in.host() == user
       and spilled.players == spilled_in.people
-      and spilled.runs.is_empty()
       and after.deals.has(key)
+  })
+}
+
+// A round is untouched when it's spilled, and the first turn goes round the room.
+pub fn spills_in_order(before: State, after: State, time: Moment) -> Bool {
+  after.rounds.all_changes(before.rounds, ((room_id, number), old_round, new_round) => {
+    (none, some(spilled)) = (old_round, new_round) else return true
+    number == before.rounds.count_under(room_id) + 1
+      and before.rounds.get((room_id, number - 1))?.is_in_play() != true
+      and spilled.runs.is_empty()
+      and not spilled.is_called_off
+      and spilled.seat_to_play == (number - 1) % spilled.players.size
+      and spilled.turns_taken == 0
+      and spilled.turn_began == time
   })
 }
 
@@ -37,6 +50,26 @@ pub fn takes_fair_turns(before: State, after: State, user: Str, time: Moment) ->
     is_same_turn(was, now)
       or (begins_next_turn(was, now, time)
         and (is_own_turn(was, now, user) or is_fair_skip(was, now, user, time)))
+  })
+}
+
+// Calling a round off turns every card over, so it's a way to look at them.
+pub fn calls_off_fairly(before: State, after: State, user: Str) -> Bool {
+  after.rounds.all_changes(before.rounds, ((room_id, _), old_round, new_round) => {
+    (some(was), some(now)) = (old_round, new_round) else return true
+    now.is_called_off == was.is_called_off
+      or before.rooms.get(room_id)?.host() == user
+      or (was.players.has(user) and after.rooms.get(room_id)?.people.has(user) != true)
+  })
+}
+
+// A round can't go on without one of its players, since nobody else may move their cards.
+pub fn ends_when_a_player_goes(before: State, after: State) -> Bool {
+  after.rooms.all_changes(before.rooms, (id, old_room, new_room) => {
+    (some(was), some(now)) = (old_room, new_room) else return true
+    latest = after.rounds.get((id, after.rounds.count_under(id))) else return true
+    not latest.is_in_play()
+      or latest.players.all(player => now.people.has(player) or not was.people.has(player))
   })
 }
 

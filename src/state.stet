@@ -91,6 +91,12 @@ pub State is saved_state.Stored {
     )
     proved require kept_spills
 
+    kept_order = tx.keeps_rule(
+      "a round starts afresh, once the one before it is over",
+      fair_play.spills_in_order(before, after, tx.now),
+    )
+    proved require kept_order
+
     kept_deals = tx.keeps_rule(
       "a deal never changes while its room lasts",
       fair_play.keeps_deals(before, after),
@@ -108,6 +114,18 @@ pub State is saved_state.Stored {
       fair_play.takes_fair_turns(before, after, user, tx.now),
     )
     proved require kept_turns
+
+    kept_calling_off = tx.keeps_rule(
+      "only the host, or a player who is leaving, calls a round off",
+      fair_play.calls_off_fairly(before, after, user),
+    )
+    proved require kept_calling_off
+
+    kept_players = tx.keeps_rule(
+      "a round ends when one of its players goes",
+      fair_play.ends_when_a_player_goes(before, after),
+    )
+    proved require kept_players
 
     // The last two are written out here, since they have to look inside a deal.
     can_be_won = rounds.all_changes(before.rounds, (key, old_round, new_round) => {

@@ -12,6 +12,14 @@ fn sample_state() -> State {
   sample
 }
 
+fn with_round(current: Round) -> State {
+  var sample = sample_state()
+  sample.rounds.put(("room", 1), current)
+  sample
+}
+
+fn between_rounds() -> State { with_round(after_runs([21])) }
+
 // 3 becomes 10, 20, 19 and 21.
 pub fn sample_deal() -> Deal {
   Deal {
@@ -48,29 +56,50 @@ test "people seat only themselves, and only the host unseats others" {
   rule = "people seat only themselves, and only the host unseats others"
   expect broken_by("cy", db => seat(edit db, ["ann", "bo", "cy"])) is none
   expect broken_by("ann", db => seat(edit db, ["ann", "bo", "cy"])) == rule
-  expect broken_by(each("ann", "bo"), db => seat(edit db, ["ann"])) is none
+  expect broken_by(each("ann", "bo"), between_rounds(), db => seat(edit db, ["ann"])) is none
   expect broken_by("bo", db => seat(edit db, ["bo"])) == rule
   expect broken_by("bo", db => db.rooms.remove("room")) == rule
 }
 
+fn second_round() -> Round { Round { ..sample_round(), seat_to_play: 1 } }
+
+fn broken_by_spill(user_id: Str, spilled: Round) -> Text? {
+  broken_by(user_id, between_rounds(), db => spill(edit db, 2, spilled))
+}
+
 test "only the host spills the tray, and everyone is dealt in" {
   rule = "only the host spills the tray, and everyone is dealt in"
-  expect broken_by("ann", db => spill(edit db, 2, sample_round())) is none
-  expect broken_by("bo", db => spill(edit db, 2, sample_round())) == rule
-  expect broken_by("ann", db => spill(edit db, 2, after_runs([21]))) == rule
-  expect broken_by("ann", db => db.rounds.put(("room", 2), sample_round())) == rule
-  without_bo = Round { ..sample_round(), players: ["ann", "cy"] }
-  expect broken_by("ann", db => spill(edit db, 2, without_bo)) == rule
+  expect broken_by_spill("ann", second_round()) is none
+  expect broken_by_spill("bo", second_round()) == rule
+  expect broken_by_spill("ann", Round { ..second_round(), players: ["ann", "cy"] }) == rule
+  expect broken_by("ann", between_rounds(), db => db.rounds.put(("room", 2), second_round()))
+    == rule
+}
+
+test "a round starts afresh, once the one before it is over" {
+  rule = "a round starts afresh, once the one before it is over"
+  expect broken_by("ann", db => spill(edit db, 2, second_round())) == rule
+  expect broken_by("ann", between_rounds(), db => spill(edit db, 4, second_round())) == rule
+
+  begun = each(
+    Round { ..second_round(), runs: after_runs([21]).runs },
+    Round { ..second_round(), is_called_off: true },
+    Round { ..second_round(), seat_to_play: 0 },
+    Round { ..second_round(), turns_taken: 1 },
+    Round { ..second_round(), turn_began: Moment.epoch() - 2m },
+  )
+
+  expect broken_by_spill("ann", begun) == rule
 }
 
 test "every deal has an order that works, and doesn't land in one" {
   unfair = each(
-    Round { ..sample_round(), answer: 1_000 },
-    Round { ..sample_round(), start: 4 },
-    Round { ..sample_round(), stack: [0, 3, 2, 1] },
+    Round { ..second_round(), answer: 1_000 },
+    Round { ..second_round(), start: 4 },
+    Round { ..second_round(), stack: [0, 3, 2, 1] },
   )
 
-  expect broken_by("ann", db => spill(edit db, 2, unfair))
+  expect broken_by_spill("ann", unfair)
     == "every deal has an order that works, and doesn't land in one"
 }
 
@@ -79,12 +108,6 @@ test "a deal never changes while its room lasts" {
   other = Private("room", Deal { ..sample_deal(), original: [0, 3, 2, 1] })
   expect broken_by("ann", db => db.deals.put(("room", 1), other)) == rule
   expect broken_by("ann", db => db.deals.remove(("room", 1))) == rule
-}
-
-fn with_round(current: Round) -> State {
-  var sample = sample_state()
-  sample.rounds.put(("room", 1), current)
-  sample
 }
 
 fn broken_by_round(user_id: Str, was: Round, now: Round) -> Text? {
@@ -170,6 +193,29 @@ test "a skip is by a player, after two minutes, and moves and spends nothing" {
 
   was = Round { ..sample_round(), turn_began: due.turn_began }
   expect broken_by_round("bo", was, played(was.stack, 23)) == fair_turns
+}
+
+// The user calls the round off, and these people are then in the room. Cy was only watching.
+fn broken_by_calling_off(user_id: Str, people: List<Text>) -> Text? {
+  var watched = sample_state()
+  seat(edit watched, ["ann", "bo", "cy"])
+  broken_by(user_id, watched, db => {
+    db.rounds.put(("room", 1), Round { ..sample_round(), is_called_off: true })
+    seat(edit db, people)
+  })
+}
+
+test "only the host, or a player who is leaving, calls a round off" {
+  rule = "only the host, or a player who is leaving, calls a round off"
+  expect broken_by_calling_off("ann", ["ann", "bo", "cy"]) is none
+  expect broken_by_calling_off("bo", ["ann", "cy"]) is none
+  expect broken_by_calling_off(each("bo", "cy"), ["ann", "bo", "cy"]) == rule
+  expect broken_by_calling_off("cy", ["ann", "bo"]) == rule
+}
+
+test "a round ends when one of its players goes" {
+  expect broken_by(each("ann", "bo"), db => seat(edit db, ["ann"]))
+    == "a round ends when one of its players goes"
 }
 
 test "a run tells the truth, and is never taken back" {
