@@ -19,6 +19,44 @@ fn is_fair_seating(before: [Text], after: [Text], user: Str) -> Bool {
     and before.all(person => person == user or is_host or after.has(person))
 }
 
+// The first in a room is its host, so whoever could change the order could take the room.
+pub fn keeps_seats_in_order(before: State, after: State, user: Str) -> Bool {
+  after.rooms.all_changes(before.rooms, (_, old_room, new_room) => {
+    now = new_room else return true
+    was = old_room?.people else []
+    stayed = was.filter(person => now.people.has(person))
+    now.people == stayed or (now.people == stayed + [Text(user)] and not was.has(user))
+  })
+}
+
+pub fn is_run_by_host(before: State, after: State, user: Str) -> Bool {
+  after.rooms.all_changes(before.rooms, (_, old_room, new_room) => {
+    (some(was), some(now)) = (old_room, new_room) else return true
+    was.people[0] == user or (now.name == was.name and now.invitation == was.invitation)
+  })
+}
+
+pub fn replaces_invitation(before: State, after: State, user: Str) -> Bool {
+  after.rooms.all_changes(before.rooms, (_, old_room, new_room) => {
+    (some(was), some(now)) = (old_room, new_room) else return true
+    now.invitation != was.invitation
+      or was.people.all(person => person == user or now.people.has(person))
+  })
+}
+
+pub fn deletes_rooms_whole(before: State, after: State, user: Str) -> Bool {
+  State { names: _, rooms, rounds, deals, lines, flags, notes } = after
+  rooms.all_changes(before.rooms, (id, old_room, new_room) => {
+    (some(was), none) = (old_room, new_room) else return true
+    was.people.all(person => person == user)
+      and rounds.count_under(id) == 0
+      and deals.count_under(id) == 0
+      and lines.count_under(id) == 0
+      and flags.count_under(id) == 0
+      and notes.count_under(id) == 0
+  })
+}
+
 pub fn writes_own_lines(before: State, after: State, user: Str) -> Bool {
   after.lines.all_changes(before.lines, (_, _, line) => line is none or line?.author_id == user)
 }

@@ -67,6 +67,30 @@ pub State is saved_state.Stored {
     )
     proved require kept_seats
 
+    kept_seat_order = tx.keeps_rule(
+      "people stay in the order that they came",
+      room_rules.keeps_seats_in_order(before, after, user),
+    )
+    proved require kept_seat_order
+
+    kept_rooms = tx.keeps_rule(
+      "only the host changes a room's name or invitation",
+      room_rules.is_run_by_host(before, after, user),
+    )
+    proved require kept_rooms
+
+    // This can't be proved, since a new code is drawn at random and could be the old one.
+    tx.guard_rule(
+      "showing someone out replaces the invitation",
+      room_rules.replaces_invitation(before, after, user),
+    )
+
+    kept_deleting = tx.keeps_rule(
+      "only the last to leave deletes a room, and all its history goes too",
+      room_rules.deletes_rooms_whole(before, after, user),
+    )
+    proved require kept_deleting
+
     kept_lines = tx.keeps_rule(
       "nobody speaks in another's name",
       room_rules.writes_own_lines(before, after, user),

@@ -35,8 +35,8 @@ fn spill(edit db: State, number: Int, spilled: Round) {
   db.deals.put(("room", number), Private("room", sample_deal()))
 }
 
-fn seat(edit db: State, people: List<Text>) {
-  db.rooms.put("room", Room { name: "Night shift", people, invitation: "code" })
+fn seat(edit db: State, people: List<Text>, invitation: Str = "code") {
+  db.rooms.put("room", Room { name: "Night shift", people, invitation })
 }
 
 // The name of the first rule that a change breaks, or none if it's allowed.
@@ -56,9 +56,63 @@ test "people seat only themselves, and only the host unseats others" {
   rule = "people seat only themselves, and only the host unseats others"
   expect broken_by("cy", db => seat(edit db, ["ann", "bo", "cy"])) is none
   expect broken_by("ann", db => seat(edit db, ["ann", "bo", "cy"])) == rule
-  expect broken_by(each("ann", "bo"), between_rounds(), db => seat(edit db, ["ann"])) is none
+  expect broken_by("bo", between_rounds(), db => seat(edit db, ["ann"])) is none
+  expect broken_by("ann", between_rounds(), db => seat(edit db, ["ann"], "new code")) is none
   expect broken_by("bo", db => seat(edit db, ["bo"])) == rule
   expect broken_by("bo", db => db.rooms.remove("room")) == rule
+}
+
+test "people stay in the order that they came" {
+  rule = "people stay in the order that they came"
+  expect broken_by("cy", db => seat(edit db, ["cy", "ann", "bo"])) == rule
+  expect broken_by("cy", db => seat(edit db, ["ann", "cy", "bo"])) == rule
+  expect broken_by(each("ann", "bo", "mal"), db => seat(edit db, ["bo", "ann"])) == rule
+  expect broken_by("bo", db => seat(edit db, ["ann", "bo", "bo"])) == rule
+
+  // When the host leaves, it's Bo who takes over, and not Cy.
+  var three = between_rounds()
+  seat(edit three, ["ann", "bo", "cy"])
+  expect broken_by("ann", three, db => seat(edit db, ["bo", "cy"])) is none
+  expect broken_by("ann", three, db => seat(edit db, ["cy", "bo"])) == rule
+}
+
+test "only the host changes a room's name or invitation" {
+  (name, invitation) =
+    each((room.RoomName("Day shift"), "code"), (room.RoomName("Night shift"), "new code"))
+  changed = Room { name, people: ["ann", "bo"], invitation }
+  expect broken_by("ann", db => db.rooms.put("room", changed)) is none
+  expect broken_by(each("bo", "mal"), db => db.rooms.put("room", changed))
+    == "only the host changes a room's name or invitation"
+}
+
+test "showing someone out replaces the invitation" {
+  expect broken_by("ann", between_rounds(), db => seat(edit db, ["ann"]))
+    == "showing someone out replaces the invitation"
+}
+
+// Deletes the room, and its rows in every table but one.
+fn delete_room(edit db: State, kept_table: Str = "") {
+  db.rooms.remove("room")
+  if kept_table != "rounds" { db.rounds.clear() }
+  if kept_table != "deals" { db.deals.clear() }
+  if kept_table != "lines" { db.lines.clear() }
+  if kept_table != "flags" { db.flags.clear() }
+  if kept_table != "notes" { db.notes.clear() }
+}
+
+test "only the last to leave deletes a room, and all its history goes too" {
+  rule = "only the last to leave deletes a room, and all its history goes too"
+  expect broken_by("ann", db => delete_room(edit db)) == rule
+
+  var alone = between_rounds()
+  seat(edit alone, ["ann"])
+  alone.lines.put(("room", 1), Line { author_id: "bo", at: Moment.epoch(), event: :left })
+  alone.flags.put(("room", 1, 2), :stay)
+  alone.notes.put(("room", 1, 0, "bo"), Private<Note>("bo", "doubles?"))
+  expect broken_by("ann", alone, db => delete_room(edit db)) is none
+
+  kept_table = each("rounds", "deals", "lines", "flags", "notes")
+  expect broken_by("ann", alone, db => delete_room(edit db, kept_table)) == rule
 }
 
 fn second_round() -> Round { Round { ..sample_round(), seat_to_play: 1 } }
@@ -214,8 +268,9 @@ test "only the host, or a player who is leaving, calls a round off" {
 }
 
 test "a round ends when one of its players goes" {
-  expect broken_by(each("ann", "bo"), db => seat(edit db, ["ann"]))
-    == "a round ends when one of its players goes"
+  rule = "a round ends when one of its players goes"
+  expect broken_by("bo", db => seat(edit db, ["ann"])) == rule
+  expect broken_by("ann", db => seat(edit db, ["ann"], "new code")) == rule
 }
 
 test "a run tells the truth, and is never taken back" {
