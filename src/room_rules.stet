@@ -1,5 +1,5 @@
 // How a room, and what people write in it, may change. `State.rules` holds every change to these.
-import ../share/limits { cards_each }
+import ../share/limits { cards_each, lines_kept }
 import ./state { State }
 
 pub fn sets_own_name(before: State, after: State, user: Str) -> Bool {
@@ -61,9 +61,13 @@ pub fn writes_own_lines(before: State, after: State, user: Str) -> Bool {
   after.lines.all_changes(before.lines, (_, _, line) => line is none or line?.author_id == user)
 }
 
-// A line may be removed, since a room keeps only its newest.
-pub fn rewrites_no_line(before: State, after: State) -> Bool {
-  after.lines.all_changes(before.lines, (_, old_line, line) => old_line is none or line is none)
+// A line only goes to make way for a newer one, or with its room.
+pub fn keeps_lines(before: State, after: State) -> Bool {
+  after.lines.all_changes(before.lines, ((room_id, number), old_line, line) => {
+    old_line is none
+      or (line is none
+        and (after.lines.has((room_id, number + lines_kept)) or not after.rooms.has(room_id)))
+  })
 }
 
 pub fn flags_own_cards(before: State, after: State, user: Str) -> Bool {
@@ -79,4 +83,30 @@ pub fn changes_own_notes(before: State, after: State, user: Str) -> Bool {
     written = note else return writer == user or not after.rooms.has(room_id)
     writer == user and written.owner == user
   })
+}
+
+// A round's flags and notes are part of its record once it's over.
+pub fn marks_only_in_play(before: State, after: State) -> Bool {
+  after.flags.all_changes(before.flags, (key, _, _) => may_mark(before, after, key.0, key.1))
+    and after.notes.all_changes(before.notes, (key, _, _) => may_mark(before, after, key.0, key.1))
+}
+
+fn may_mark(before: State, after: State, room_id: Str, number: Int) -> Bool {
+  before.rounds.get((room_id, number))?.is_in_play() == true or not after.rooms.has(room_id)
+}
+
+pub fn keeps_strangers_out(before: State, after: State, user: Str) -> Bool {
+  State { names: _, rooms: _, rounds, deals, lines, flags, notes } = after
+  rounds.all_changes(before.rounds, (key, _, _) => is_in(before, key.0, user))
+    and deals.all_changes(before.deals, (key, _, _) => is_in(before, key.0, user))
+    and flags.all_changes(before.flags, (key, _, _) => is_in(before, key.0, user))
+    and notes.all_changes(before.notes, (key, _, _) => is_in(before, key.0, user))
+    // Coming in adds a line.
+    and lines.all_changes(before.lines, (key, _, _) => {
+      is_in(before, key.0, user) or is_in(after, key.0, user)
+    })
+}
+
+fn is_in(db: State, room_id: Str, user: Str) -> Bool {
+  db.rooms.get(room_id)?.people.has(user) == true
 }

@@ -97,7 +97,11 @@ pub State is saved_state.Stored {
     )
     proved require kept_lines
 
-    tx.guard_rule("a line is never rewritten", room_rules.rewrites_no_line(before, after))
+    kept_log = tx.keeps_rule(
+      "a line is never rewritten, and only the oldest is dropped",
+      room_rules.keeps_lines(before, after),
+    )
+    proved require kept_log
 
     kept_flags =
       tx.keeps_rule("only its holder flags a card", room_rules.flags_own_cards(before, after, user))
@@ -108,6 +112,18 @@ pub State is saved_state.Stored {
       room_rules.changes_own_notes(before, after, user),
     )
     proved require kept_notes
+
+    kept_markings = tx.keeps_rule(
+      "cards are only marked during their round",
+      room_rules.marks_only_in_play(before, after),
+    )
+    proved require kept_markings
+
+    kept_out = tx.keeps_rule(
+      "only the people in a room do anything in it",
+      room_rules.keeps_strangers_out(before, after, user),
+    )
+    proved require kept_out
 
     kept_spills = tx.keeps_rule(
       "only the host spills the tray, and everyone is dealt in",

@@ -164,8 +164,11 @@ test "a deal never changes while its room lasts" {
   expect broken_by("ann", db => db.deals.remove(("room", 1))) == rule
 }
 
+// Whoever of the four isn't one of the round's players is watching it.
 fn broken_by_round(user_id: Str, was: Round, now: Round) -> Text? {
-  broken_by(user_id, with_round(was), db => db.rounds.put(("room", 1), now))
+  var before = with_round(was)
+  seat(edit before, ["ann", "bo", "cy", "di"])
+  broken_by(user_id, before, db => db.rounds.put(("room", 1), now))
 }
 
 // The sample round after Ann's turn. Its stack began as [2, 0, 3, 1], which gives 23.
@@ -289,16 +292,29 @@ test "a run tells the truth, and is never taken back" {
   expect broken_by_round("bo", once, Round { ..next_turn, runs: [] }) == rule
 }
 
-test "nobody speaks in another's name, or rewrites a line" {
-  hello = Line { author_id: "ann", at: Moment.epoch(), event: :said("Hello") }
-  expect broken_by("ann", db => db.lines.put(("room", 1), hello)) is none
-  expect broken_by("bo", db => db.lines.put(("room", 1), hello))
-    == "nobody speaks in another's name"
+fn hello_from(author_id: Str) -> Line {
+  Line { author_id, at: Moment.epoch(), event: :said("Hello") }
+}
 
+test "nobody speaks in another's name" {
+  expect broken_by("ann", db => db.lines.put(("room", 1), hello_from("ann"))) is none
+  expect broken_by("bo", db => db.lines.put(("room", 1), hello_from("ann")))
+    == "nobody speaks in another's name"
+}
+
+test "a line is never rewritten, and only the oldest is dropped" {
+  rule = "a line is never rewritten, and only the oldest is dropped"
   var spoken = sample_state()
-  spoken.lines.put(("room", 1), hello)
-  expect broken_by("ann", spoken, db => db.lines.put(("room", 1), Line { ..hello, event: :passed }))
-    == "a line is never rewritten"
+  for number in 1..=100 { spoken.lines.put(("room", number), hello_from("ann")) }
+  rewritten = Line { ..hello_from("ann"), event: :passed }
+  expect broken_by("ann", spoken, db => db.lines.put(("room", 1), rewritten)) == rule
+  expect broken_by(each("ann", "bo"), spoken, db => db.lines.remove(("room", 1))) == rule
+
+  (dropped, broken) = each((1, none), (2, some(Text(rule))))
+  expect broken == broken_by("bo", spoken, db => {
+    db.lines.put(("room", 101), hello_from("bo"))
+    db.lines.remove(("room", dropped))
+  })
 }
 
 test "only its holder flags a card" {
@@ -318,4 +334,27 @@ test "only its writer changes a pencil note" {
   var noted = sample_state()
   noted.notes.put(key, note)
   expect broken_by("bo", noted, db => db.notes.remove(key)) == rule
+}
+
+test "cards are only marked during their round" {
+  (rule, number) = ("cards are only marked during their round", each(1, 2))
+  note = Private<Note>("bo", "doubles?")
+  expect broken_by("bo", between_rounds(), db => db.flags.put(("room", 1, 2), :later)) == rule
+  expect broken_by("bo", between_rounds(), db => db.notes.put(("room", number, 0, "bo"), note))
+    == rule
+}
+
+test "only the people in a room do anything in it" {
+  rule = "only the people in a room do anything in it"
+  note = Private<Note>("mal", "doubles?")
+  expect broken_by("mal", db => db.lines.put(("room", 1), hello_from("mal"))) == rule
+  expect broken_by("mal", db => db.notes.put(("room", 1, 0, "mal"), note)) == rule
+  expect broken_by("mal", db => db.deals.put(("room", 2), Private("room", sample_deal()))) == rule
+
+  // Holding cards isn't enough.
+  var without_ann = sample_state()
+  seat(edit without_ann, ["bo"])
+  expect broken_by("ann", without_ann, db => db.flags.put(("room", 1, 0), :later)) == rule
+  expect broken_by("ann", without_ann, db => db.rounds.put(("room", 1), played([1, 2, 0, 3])))
+    == rule
 }

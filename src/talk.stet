@@ -1,13 +1,12 @@
 // Reading a room's log, and adding to it.
 import server/backend { Tx, User }
+import ../share/limits { lines_kept }
 import ./access
 import ./account
 import ./line { Event, Line }
 import ./state { State }
 
 pub type Message = line.Message
-
-const lines_kept = 100
 
 pub data ShownLine { key number: Int, author: Text, words: Text, is_speech: Bool, at: Moment }
 

@@ -27,26 +27,24 @@ export mutation finish(
   stack = current.stack_after(move)
   output = if spends_run { some(access.trial_run(db, player, turn.round, stack)) } else { none }
   db.rounds.put((turn.room_id, turn.round), current.after_turn(stack, output, tx.now))
-  for event in events(current, move, output) { talk.record(edit db, tx, turn.room_id, event) }
+
+  slide = slide_in(current, move)
+  if slide is some(event) { talk.record(edit db, tx, turn.room_id, event) }
+  if output is some(number) {
+    talk.record(edit db, tx, turn.room_id, :ran(current.runs.size + 1, number))
+  } else if slide is none {
+    talk.record(edit db, tx, turn.room_id, :passed)
+  }
 
   // A flag was about the place that its card has left.
-  if move is some(Move { card, .. }) and stack != current.stack {
-    db.flags.remove((turn.room_id, turn.round, Int(card)))
-  }
+  if slide is some(:moved(card, _, _)) { db.flags.remove((turn.room_id, turn.round, Int(card))) }
 }
 
-// What the room is told of a turn. Putting a card back where it was isn't a move.
-fn events(before: Round, move: Move?, output: Int?) -> List<Event> {
-  var told = List<Event>()
-  if move is some(Move { card, place })
-      and before.stack.find(card) is some(from)
-      and from != place {
-    told.push(:moved(card, from, place))
-  }
-
-  if output is some(number) { told.push(:ran(before.runs.size + 1, number)) }
-  if told.is_empty() { told.push(:passed) }
-  told
+// What the room is told of a move. Putting a card back where it was isn't one.
+fn slide_in(before: Round, move: Move?) -> Event? {
+  Move { card, place } = try move
+  from = try before.stack.find(card)
+  if from == place { none } else { some(:moved(card, from, place)) }
 }
 
 // Passes for a player who has wandered off.
