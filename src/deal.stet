@@ -12,9 +12,21 @@ pub fn program(faces: [Instruction], stack: [Card]) -> List<Instruction> {
   stack.map(card => faces[card])
 }
 
-pub fn Deal.result_of(self, stack: [Card]) -> Int { machine.run(@start, program(@faces, stack)) }
+pub fn Deal.result_of(self, stack: [Card]) -> Int {
+  claim result == @number_after(stack)
+
+  machine.run(@start, program(@faces, stack))
+}
 
 // The number that enters each card of the stack, from the top down.
 pub fn Deal.inputs_of(self, stack: [Card]) -> List<Int> {
+  claim result.size == stack.size
+  claim every place in 0..stack.size { result[place] == @number_after(stack[..place]) }
+
   machine.inputs(@start, program(@faces, stack))
+}
+
+// What the start becomes when these cards each do what they say, from the top down.
+pub spec fn Deal.number_after(self, stack: [Card]) -> Int {
+  machine.worked_out(@start, stack.map(card => @faces[card]))
 }

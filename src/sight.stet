@@ -18,12 +18,16 @@ pub fn of(played: Round, dealt: Deal, viewer: Str) -> Sight {
       == if is_hidden(played, viewer, card) { none } else { some(dealt.faces[card]) }
   }
 
-  // The same goes for the number that entered it, in every run.
-  claim every seen in result.runs {
-    every step in seen { (step.input is none) == is_hidden(played, viewer, step.card) }
+  // Each run has a printout of its own stack.
+  claim result.runs.size == played.runs.size
+  claim every number in 0..played.runs.size {
+    is_printout(result.runs[number], played.runs[number].stack, played, dealt, viewer)
   }
 
   claim (result.original is none) == played.is_in_play()
+  claim if result.original is some(seen) {
+    is_printout(seen, dealt.original, played, dealt, viewer)
+  }
 
   Sight {
     faces: List.filled_by(dealt.faces.size, card => {
@@ -35,6 +39,8 @@ pub fn of(played: Round, dealt: Deal, viewer: Str) -> Sight {
 }
 
 fn steps(played: Round, dealt: Deal, viewer: Str, stack: [Card]) -> List<Step> {
+  claim is_printout(result, stack, played, dealt, viewer)
+
   inputs = dealt.inputs_of(stack)
   List.filled_by(stack.size, place => Step {
     card: stack[place],
@@ -46,7 +52,26 @@ fn may_read(played: Round, viewer: Str, card: Card) -> Bool {
   not played.is_in_play() or played.players[cards.holder(card)] == viewer
 }
 
+// It lists the stack's cards in order. Each has the number that the cards above it left, unless
+// it's hidden from the viewer.
+pub spec fn is_printout(
+  seen: [Step],
+  stack: [Card],
+  played: Round,
+  dealt: Deal,
+  viewer: Str,
+) -> Bool {
+  seen.size == stack.size and every place in 0..stack.size {
+    seen[place].card == stack[place]
+      and if is_hidden(played, viewer, stack[place]) {
+        seen[place].input is none
+      } else {
+        seen[place].input is some(input) and input == dealt.number_after(stack[..place])
+      }
+  }
+}
+
 // The claims use this and not `may_read`, so that a slip in one is noticed.
-spec fn is_hidden(played: Round, viewer: Str, card: Int) -> Bool {
+pub spec fn is_hidden(played: Round, viewer: Str, card: Int) -> Bool {
   played.is_in_play() and played.players[card / 2] != viewer
 }
