@@ -102,6 +102,12 @@ fn deal_of(db: State, viewer: Member, number: Int) -> Deal {
   stored.read(private_rows.read_as(viewer.room_id)) else panic("a room owns its deals")
 }
 
+// This is for claims, so no code can call it.
+pub spec fn saved_deal(db: State, room_id: Str, number: Int) -> Deal? {
+  stored = try db.deals.row((room_id, number))
+  stored.read(private_rows.read_as(room_id))
+}
+
 // ## Flags and pencil notes
 
 pub fn check_holds(played: Round, viewer: Member, card: Card) {

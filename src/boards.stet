@@ -45,18 +45,27 @@ pub data Board {
 
 // Gives none until the room's first spill.
 export query latest(user: User, db: State, id: Text) -> Board? {
+  spec newest = db.rounds.count_in(:under(id))
+  claim if succeeds {
+    if result is some(shown) { is_true_board(shown, db, user.id, id, newest) } else { newest == 0 }
+  }
+
   viewer = access.member(db, user, id)
   number = access.round_count(db, viewer)
   if number == 0 { none } else { board(db, viewer, number) }
 }
 
 export query past(user: User, db: State, id: Text, number: Int) -> Board {
+  claim if succeeds { is_true_board(result, db, user.id, id, number) }
+
   shown = board(db, access.member(db, user, id), number)
   if shown.outcome is :in_play { fail calls.not_found("That round is still being played.") }
   shown
 }
 
 fn board(db: State, viewer: Member, number: Int) -> Board {
+  claim if succeeds { is_true_board(result, db, viewer.id, viewer.room_id, number) }
+
   played = access.numbered_round(db, viewer, number)
   seen = access.sight_of(db, viewer, number)
   players = played.players.map(player => account.name_of(db, player))
@@ -94,4 +103,37 @@ fn board(db: State, viewer: Member, number: Int) -> Board {
     original: seen.original,
     players,
   }
+}
+
+// The board has the saved round's puzzle and runs, with the faces and inputs that the viewer may
+// see.
+spec fn is_true_board(shown: Board, db: State, viewer: Str, room_id: Str, number: Int) -> Bool {
+  played = db.rounds.row((room_id, number)) else return false
+  dealt = access.saved_deal(db, room_id, number) else return false
+  shown.start == played.start
+    and shown.answer == played.answer
+    and shown.stack == played.stack
+    and shown.outcome == played.outcome()
+    and shown.cards.size == dealt.faces.size
+    and (every card in 0..dealt.faces.size {
+      shown.cards[card].card == card
+        and shown.cards[card].face
+          == if sight.is_hidden(played, viewer, card) { none } else { some(dealt.faces[card]) }
+    })
+    and shown.runs.size == played.runs.size
+    and (every index in 0..played.runs.size {
+      shown.runs[index].result == played.runs[index].result
+        and sight.is_printout(
+          shown.runs[index].steps,
+          played.runs[index].stack,
+          played,
+          dealt,
+          viewer,
+        )
+    })
+    and if shown.original is some(steps) {
+      not played.is_in_play() and sight.is_printout(steps, dealt.original, played, dealt, viewer)
+    } else {
+      played.is_in_play()
+    }
 }
