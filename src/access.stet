@@ -92,7 +92,7 @@ pub fn check_is_to_play(played: Round, viewer: Member) {
   if played.player_to_play() != viewer.id { fail calls.forbidden("It isn't your turn.") }
 }
 
-// What comes out of the machine for this stack. The caller has to record it as one of the runs.
+// What comes out of the machine for this stack. main.stet lets only `turns.finish` ask.
 pub fn trial_run(db: State, viewer: Member, number: Int, stack: [Card]) -> Int {
   deal_of(db, viewer, number).result_of(stack)
 }

@@ -15,6 +15,7 @@ import server/saved_state
 import ./access
 import ./routes
 import ./state { database }
+import ./turns
 
 // Only these functions can look inside a saved deal or pencil note.
 claim never uses private_rows.read_as except [
@@ -23,6 +24,9 @@ claim never uses private_rows.read_as except [
   access.note_on,
   state.State.rules,
 ]
+
+// There are no free trials. The claims on `finish` say that it saves each one as a run.
+claim never uses access.trial_run except [turns.finish]
 
 fn main() {
   system.private_file_modes()  // so that this machine's other users can't read what it saves

@@ -9,6 +9,7 @@ import ./line { Event }
 import ./round { Move, Round }
 import ./state { State }
 import ./talk
+import ../share/cards
 
 // The move and the run are one change, so a run is always of the stack that its player saw.
 export mutation finish(
@@ -19,6 +20,42 @@ export mutation finish(
   move: Move?,
   spends_run: Bool,
 ) {
+  spec key = (seen.value.room_id, seen.value.round)
+
+  // Every fair turn is accepted, and no other. A repeat isn't, since the count has moved on.
+  claim succeeds
+    == (round_as_seen(old db, user.id, seen.value) is some(was)
+      and was.players[was.seat_to_play] == user.id
+      and if move is some(wanted) {
+        wanted.card / 2 == was.seat_to_play and 0 <= wanted.place < was.stack.size
+      })
+
+  // It does what was asked.
+  claim if succeeds {
+    (old db).rounds.row(key) is some(was)
+      and db.rounds.row(key) is some(now)
+      and now.turns_taken == seen.value.count + 1
+      and now.runs.size == was.runs.size + (if spends_run { 1 } else { 0 })
+      and not now.is_called_off
+      and if move is some(wanted) {
+        now.stack[wanted.place] == wanted.card
+          and cards.moves_only(wanted.card, was.stack, now.stack)
+      } else {
+        now.stack == was.stack
+      }
+  }
+
+  // The machine is tried at most once, never for a turn that's refused, and always as a run.
+  claim access.trial_run.calls.size <= 1
+  claim every access.trial_run(_, viewer, number, tried) returned output {
+    succeeds
+      and spends_run
+      and (viewer.room_id, number) == key
+      and db.rounds.row(key)?.runs.last() is some(run)
+      and run.stack == tried
+      and run.result == output
+  }
+
   turn = seen.value
   player = access.member(db, user, turn.room_id)
   current = round_at(db, player, seen)
@@ -49,6 +86,11 @@ fn slide_in(before: Round, move: Move?) -> Event? {
 
 // Passes for a player who has wandered off.
 export mutation skip(user: User, edit db: State, edit tx: Tx, seen: Seen<Turn>) {
+  claim succeeds
+    == (round_as_seen(old db, user.id, seen.value) is some(was)
+      and was.players.has(user.id)
+      and (old tx.now) >= was.turn_began + 2m)
+
   turn = seen.value
   player = access.member(db, user, turn.room_id)
   current = round_at(db, player, seen)
@@ -65,6 +107,10 @@ export mutation skip(user: User, edit db: State, edit tx: Tx, seen: Seen<Turn>) 
 
 // This names the round, so that a late call can't end the next one.
 export mutation call_off(user: User, edit db: State, edit tx: Tx, id: Text, number: Int) {
+  claim succeeds
+    == ((old db).rooms.row(id)?.people.first() == user.id
+      and (old db).rounds.row((id, number))?.is_in_play() == true)
+
   end_early(edit db, tx, access.host(db, user, id, "call a round off"), number)
 }
 
@@ -83,4 +129,15 @@ fn round_at(db: State, viewer: Member, seen: Seen<Turn>) -> Round {
   )
 
   current
+}
+
+// The round, if the user is in its room, and it's in play and still at this turn.
+spec fn round_as_seen(db: State, user_id: Str, turn: Turn) -> Round? {
+  current = try db.rounds.row((turn.room_id, turn.round))
+  is_in_room = db.rooms.row(turn.room_id)?.people.has(user_id) == true
+  if is_in_room and current.is_in_play() and current.turns_taken == turn.count {
+    current
+  } else {
+    none
+  }
 }
