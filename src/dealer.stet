@@ -8,12 +8,16 @@ import ./deal { Deal }
 pub type PlayerCount = Int where min_players <= it <= max_players
 
 // A deal, and the order that its cards landed in.
-pub data Spill { deal: Deal, stack: List<Card> }
+pub type Spill { pub readonly deal: Deal, pub readonly stack: List<Card> }
+  // The original order works, and the one that they landed in doesn't. These are on the type so
+  // that they reach the change that saves it, and prove the store's rule.
+  claim @stack.size == @deal.faces.size and @stack.all(card => card < @deal.faces.size)
+  claim @deal.number_after(@deal.original) == @deal.answer
+  claim @deal.number_after(@stack) != @deal.answer
 
 // Most proposals are fit to play, so this seldom needs more than a few.
 pub fn spill(tray: Tray, player_count: PlayerCount) -> Spill {
-  claim result.deal.result_of(result.deal.original) == result.deal.answer
-  claim result.deal.result_of(result.stack) != result.deal.answer
+  claim result.deal.faces.size == 2 * player_count
 
   card_count = player_count * cards_each
   loop {

@@ -175,7 +175,9 @@ pub State is saved_state.Stored {
       fair_play.is_fair_puzzle(spilled, dealt)
     })
 
-    tx.guard_rule("every deal has an order that works, and doesn't land in one", can_be_won)
+    kept_puzzles =
+      tx.keeps_rule("every deal has an order that works, and doesn't land in one", can_be_won)
+    proved require kept_puzzles
 
     runs_are_true = rounds.all_changes(before.rounds, (key, old_round, new_round) => {
       (some(was), some(now)) = (old_round, new_round) else return true
