@@ -46,6 +46,10 @@ pub fn host(db: State, user: User, room_id: Str, action: Str) -> Member {
 
 // The room that a code invites anyone to, and its id.
 pub fn invited_room(db: State, typed_code: Str) -> (Text, Room) {
+  claim if succeeds {
+    db.rooms.row(result.0) == result.1 and result.1.invitation == invitation_code.tidied(typed_code)
+  }
+
   db.rooms.find(it => it.invitation, invitation_code.tidied(typed_code))
     else fail calls.not_found("That invitation doesn't work. Check the code, or ask for a new one.")
 }

@@ -10,6 +10,10 @@ import ./talk
 import ./turns
 
 export mutation leave(user: User, edit db: State, edit tx: Tx, id: Text) {
+  // Nobody is kept in a room.
+  claim succeeds == ((old db).rooms.row(id)?.people.has(user.id) == true)
+  claim db.rooms.row(id)?.people.has(user.id) != true
+
   leaver = access.member(db, user, id)
   others = leaver.room.people.filter(person => person != leaver.id)
   if others.is_empty() { return delete_room(edit db, id) }
@@ -28,6 +32,17 @@ data ShowingOut { room_id: Text, person_id: Text, invitation: Text }
 
 ShowingOut is backend.Change {
   fn save(self, user: User, edit db: State, edit tx: Tx) {
+    claim succeeds
+      == ((old db).rooms.row(@room_id) is some(was)
+        and was.people[0] == user.id
+        and @person_id != user.id
+        and was.people.has(@person_id))
+    claim if succeeds {
+      (old db).rooms.row(@room_id) is some(was)
+        and db.rooms.row(@room_id) is some(now)
+        and now.people == was.people.filter(person => person != @person_id)
+    }
+
     host = access.host(db, user, @room_id, "show someone out")
     if @person_id == host.id { fail calls.invalid("To go yourself, leave the room.") }
     if not host.room.people.has(@person_id) { fail calls.not_found("They've already left.") }

@@ -16,6 +16,10 @@ pub data RoomIndexes { person: store.Index<Text>, invitation: store.Index<Text> 
 
 pub RoomIndexes is store.Indexes<Text, Room> {
   fn add_keys(edit self, _id: Text, room: Room) {
+    claim every code: Text {
+      @invitation.has(code) == (code == room.invitation or (old @invitation).has(code))
+    }
+
     @invitation.add_unique(room.invitation)
     for person in room.people { @person.add(person) }
   }

@@ -2,7 +2,7 @@ import test_tabs { css, open_tab }
 import server/scenarios { anonymous, becomes_true, kill, start }
 import ./account { join_by_form, joined }
 import ./main { play }
-import ./seating
+import ./seating { code_of, gathered }
 import ./spilling { dealt_in }
 import ./turns { play_turn }
 
@@ -43,6 +43,10 @@ test "nobody is in more than 20 rooms, and the newest is listed first" {
     for number in 1..=20 { _ = ann.send(Server.seating.open("Room {number}")) }
     expect ann.send(Server.seating.open("One more")) fails e and e.message.contains("in 20 rooms")
     expect ann.send(Server.rooms.mine())[0].name == "Room 20"
+
+    (id, people) = gathered(["Bo"])
+    expect ann.send(Server.seating.enter(code_of(people[0], id))) fails e
+      and e.message.contains("in 20 rooms")
   })
 }
 

@@ -42,6 +42,13 @@ export query invitation(user: User, db: State, code: Text) -> Invitation {
 
 // Returns the room's id.
 export mutation enter(user: User, edit db: State, edit tx: Tx, code: Text) -> Text {
+  // Coming in seats the user in the room that has this invitation, and touches no other.
+  claim if succeeds {
+    (old db).rooms.row(result)?.invitation == invitation_code.tidied(code)
+      and db.rooms.row(result)?.people.has(user.id) == true
+      and db.rooms.differs_only_at(old db.rooms, result)
+  }
+
   (id, invited) = access.invited_room(db, code)
   if invited.people.has(user.id) { return id }
   if invited.people.size >= max_players {

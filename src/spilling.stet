@@ -22,6 +22,13 @@ data NewRound { room_id: Text, tray: Tray, spill: Spill, player_count: Int }
 
 NewRound is backend.Change {
   fn save(self, user: User, edit db: State, edit tx: Tx) {
+    spec count = (old db).rounds.count_in(:under(@room_id))
+    claim succeeds
+      == ((old db).rooms.row(@room_id) is some(spilled_in)
+        and spilled_in.people[0] == user.id
+        and spilled_in.people.size == @player_count
+        and (old db).rounds.row((@room_id, count))?.is_in_play() != true)
+
     host = access.host(db, user, @room_id, "spill the tray")
     if access.latest_round(db, host)?.is_in_play() == true {
       fail calls.invalid("A round is already in play.")
