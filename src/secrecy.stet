@@ -1,0 +1,138 @@
+// Proves that what someone is sent doesn't depend on a secret. Each proof makes a call in two
+// worlds that differ only in that secret, and compares what comes of it. Nothing calls this code.
+import server/backend { User }
+import server/private_rows { Private }
+import ./access
+import ./account
+import ./boards { Board }
+import ./deal { Deal }
+import ./history { PastRound }
+import ./rooms { ListedRoom, ShownRoom }
+import ./round { Round }
+import ./seating { Invitation }
+import ./state { RoundKey, State }
+import ./talk { ShownLine }
+
+// Every query, with its arguments. Add a case for each new one.
+pub type Query =
+  | my_name
+  | my_rooms
+  | room(id: Text)
+  | invitation(code: Text)
+  | latest_board(id: Text)
+  | past_board(id: Text, number: Int)
+  | history(id: Text)
+  | talk(id: Text)
+
+type Reply =
+  | name(Text)
+  | rooms(List<ListedRoom>)
+  | room(ShownRoom)
+  | invitation(Invitation)
+  | board(Board?)
+  | history(List<PastRound>)
+  | talk(List<ShownLine>)
+
+type Outcome<T, E> = replied(T) | refused(E)
+
+// A refusal can give a secret away too, so it's compared as a reply is.
+fn outcome<T, E>(call: fn() -> T fails E) -> Outcome<T, E> {
+  :replied(call() catch refusal { return :refused(refusal) })
+}
+
+fn reply_to(db: State, user: User, query: Query) -> Reply {
+  match query {
+    :my_name => :name(account.my_name(user, db))
+    :my_rooms => :rooms(rooms.mine(user, db))
+    :room(id) => :room(rooms.show(user, db, id))
+    :invitation(code) => :invitation(seating.invitation(user, db, code))
+    :latest_board(id) => :board(boards.latest(user, db, id))
+    :past_board(id, number) => :board(boards.past(user, db, id, number))
+    :history(id) => :history(history.rounds(user, db, id))
+    :talk(id) => :talk(talk.recent(user, db, id))
+  }
+}
+
+// ## The cards
+
+// No query but the board depends at all on a deal that's in play.
+pub fn cards_change_no_other_reply(
+  edit db: State,
+  user: User,
+  query: Query,
+  key: RoundKey,
+  other: Deal,
+) -> ProofOnly<Bool> fails nothing {
+  proved require query is not :latest_board(_) and db.rounds.row(key)?.is_in_play() == true
+  claim result
+
+  before = outcome(() => reply_to(db, user, query))
+  db.deals.put(key, Private(key.0, other))
+  after = outcome(() => reply_to(db, user, query))
+  proof_only(identical(before, after))
+}
+
+// Two deals for this round give the viewer the same cards, and the same inputs in each run that was
+// spent. Everyone else's cards may differ, and so may the original order. For someone who holds no
+// cards, that's any two deals.
+spec fn look_alike(first: Deal, second: Deal, played: Round, viewer: Str) -> Bool {
+  count = played.stack.size
+  first.faces.size == count
+    and second.faces.size == count
+    and (every card in 0..count {
+      if played.players.get(card / 2) == viewer { first.faces[card] == second.faces[card] }
+    })
+    and every run in played.runs {
+      run.stack.all(card => card < count) and every place in 0..run.stack.size {
+        if played.players.get(run.stack[place] / 2) == viewer {
+          first.number_after(run.stack[..place]) == second.number_after(run.stack[..place])
+        }
+      }
+    }
+}
+
+// The board is the same for any two deals that look alike to whoever asks.
+pub fn hidden_cards_change_no_board(
+  edit db: State,
+  user: User,
+  id: Text,
+  key: RoundKey,
+  first: Deal,
+  second: Deal,
+) -> ProofOnly<Bool> fails nothing {
+  proved require db.rounds.row(key) is some(played)
+    and played.is_in_play()
+    and look_alike(first, second, played, user.id)
+  claim result
+
+  db.deals.put(key, Private(key.0, first))
+  spec first_world = db
+  before = outcome(() => boards.latest(user, db, id))
+  db.deals.put(key, Private(key.0, second))
+  after = outcome(() => boards.latest(user, db, id))
+
+  if before is :replied(some(one)) and after is :replied(some(other)) {
+    spec number = one.turn.round
+    spec one_deal = access.saved_deal(first_world, id, number) else first
+    spec other_deal = access.saved_deal(db, id, number) else first
+    prove one.turn == other.turn
+    prove number == db.rounds.count_in(:under(id))
+    prove one.cards.size == other.cards.size and one.runs.size == other.runs.size
+    prove if number == key.1 and id == key.0 {
+      identical(one_deal, first) and identical(other_deal, second)
+    } else {
+      identical(one_deal, other_deal)
+    }
+
+    prove every i in 0..one.cards.size { identical(one.cards[i].face, other.cards[i].face) }
+    prove every i in 0..one.cards.size { identical(one.cards[i], other.cards[i]) }
+    prove identical(one.cards, other.cards)
+    prove every i in 0..one.runs.size { identical(one.runs[i].steps, other.runs[i].steps) }
+    prove every i in 0..one.runs.size { identical(one.runs[i], other.runs[i]) }
+    prove identical(one.runs, other.runs)
+    prove identical(one.original, other.original)
+    prove identical(one, other)
+  }
+
+  proof_only(identical(before, after))
+}
