@@ -13,6 +13,7 @@ import server/http
 import server/private_rows
 import server/saved_state
 import ./access
+import ./boards
 import ./routes
 import ./secrecy  // so that its claims are proved
 import ./state { database }
@@ -25,6 +26,11 @@ claim never uses private_rows.read_as except [
   access.note_on,
   state.State.rules,
 ]
+
+// Faces and inputs only leave by the two queries that secrecy.stet compares. Those are only called
+// as routes, so no mutation can copy a card into a row.
+claim never uses access.sight_of except [boards.latest, boards.past]
+claim never uses access.sight_of except [boards.add_routes]
 
 // There are no free trials. The claims on `finish` say that it saves each one as a run.
 claim never uses access.trial_run except [turns.finish]

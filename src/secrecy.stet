@@ -1,17 +1,20 @@
 // Proves that what someone is sent doesn't depend on a secret. Each proof makes a call in two
 // worlds that differ only in that secret, and compares what comes of it. Nothing calls this code.
-import server/backend { User }
+import calls { CallError, Seen }
+import error
+import server/backend { Tx, User }
 import server/private_rows { Private }
 import ./access
 import ./account
-import ./boards { Board }
+import ./boards { Board, Turn }
 import ./deal { Deal }
 import ./history { PastRound }
 import ./rooms { ListedRoom, ShownRoom }
-import ./round { Round }
+import ./round { Move, Round }
 import ./seating { Invitation }
 import ./state { RoundKey, State }
 import ./talk { ShownLine }
+import ./turns
 
 // Every query, with its arguments. Add a case for each new one.
 pub type Query =
@@ -135,4 +138,67 @@ pub fn hidden_cards_change_no_board(
   }
 
   proof_only(identical(before, after))
+}
+
+// Ending a turn is the only mutation that can open a deal (see main.stet). Whatever the cards are,
+// it's accepted or refused in the same words. It saves the same rows too, unless it spends a run
+// whose result is different.
+pub fn cards_change_only_a_runs_result(
+  edit db: State,
+  edit other_db: State,
+  edit tx: Tx,
+  edit same_tx: Tx,
+  user: User,
+  seen: Seen<Turn>,
+  move: Move?,
+  spends_run: Bool,
+  key: RoundKey,
+  other: Deal,
+) -> ProofOnly<Bool> fails nothing {
+  proved require identical(db, other_db) and identical(tx, same_tx)
+  claim result
+
+  other_db.deals.put(key, Private(key.0, other))
+  one = refusal_of_turn(edit db, edit tx, user, seen, move, spends_run)
+  two = refusal_of_turn(edit other_db, edit same_tx, user, seen, move, spends_run)
+  spec played = (seen.value.room_id, seen.value.round)
+  spec results_differ = spends_run
+    and one is none
+    and db.rounds.row(played)?.runs.last()?.result
+      != other_db.rounds.row(played)?.runs.last()?.result
+  prove identical(one, two)
+  prove if not results_differ { identical(db.rounds.contents(), other_db.rounds.contents()) }
+  prove if not results_differ { identical(db.lines.contents(), other_db.lines.contents()) }
+  prove if not results_differ { identical(db.flags.contents(), other_db.flags.contents()) }
+  proof_only(identical(one, two) and (results_differ or agree_but_for_deals(db, other_db)))
+}
+
+type Refusal = refused(CallError) | failed(error.Error)
+
+fn refusal_of_turn(
+  edit db: State,
+  edit tx: Tx,
+  user: User,
+  seen: Seen<Turn>,
+  move: Move?,
+  spends_run: Bool,
+) -> Refusal? {
+  turns.finish(user, edit db, edit tx, seen, move, spends_run) catch failure {
+    return match failure {
+      CallError(e) => Refusal.refused(e)
+      error.Error(e) => Refusal.failed(e)
+    }
+  }
+
+  none
+}
+
+spec fn agree_but_for_deals(one: State, other: State) -> Bool {
+  State { names, rooms: rooms_saved, rounds, deals: _, lines, flags, notes } = one
+  identical(names.contents(), other.names.contents())
+    and identical(rooms_saved.contents(), other.rooms.contents())
+    and identical(rounds.contents(), other.rounds.contents())
+    and identical(lines.contents(), other.lines.contents())
+    and identical(flags.contents(), other.flags.contents())
+    and identical(notes.contents(), other.notes.contents())
 }
