@@ -9,6 +9,10 @@ pub type Activity = between_rounds | my_turn | waiting_for(name: Text)
 pub data ListedRoom { key id: Text, name: Text, people: List<Text>, activity: Activity }
 
 export query mine(user: User, db: State) -> List<ListedRoom> {
+  claim if succeeds {
+    every listed in result { db.rooms.row(listed.id)?.people.has(user.id) == true }
+  }
+
   access.rooms(db, user).map(((id, saved)) => ListedRoom {
     id,
     name: saved.name,

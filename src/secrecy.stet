@@ -12,7 +12,7 @@ import ./history { PastRound }
 import ./rooms { ListedRoom, ShownRoom }
 import ./round { Move, Round }
 import ./seating { Invitation }
-import ./state { RoundKey, State }
+import ./state { Note, RoundKey, State }
 import ./talk { ShownLine }
 import ./turns
 
@@ -201,4 +201,43 @@ spec fn agree_but_for_deals(one: State, other: State) -> Bool {
     and identical(lines.contents(), other.lines.contents())
     and identical(flags.contents(), other.flags.contents())
     and identical(notes.contents(), other.notes.contents())
+}
+
+// ## Pencil notes
+
+// Writing, changing or rubbing out a note makes no difference to anyone but its writer.
+pub fn others_notes_change_no_reply(
+  edit db: State,
+  user: User,
+  query: Query,
+  key: (Text, Int, Int, Text),
+  note: Note?,
+) -> ProofOnly<Bool> fails nothing {
+  proved require key.3 != user.id
+  claim result
+
+  before = outcome(() => reply_to(db, user, query))
+  if note is some(text) { db.notes.put(key, Private(key.3, text)) } else { db.notes.remove(key) }
+  after = outcome(() => reply_to(db, user, query))
+  proof_only(identical(before, after))
+}
+
+// ## Rooms
+
+// Someone who asks about a room that they aren't in is told just what an empty server would tell
+// them.
+pub fn strangers_learn_nothing(db: State, user: User, query: Query) -> ProofOnly<Bool>
+    fails nothing {
+  claim result
+
+  is_stranger = match query {
+    :room(id) | :latest_board(id) | :past_board(id, _) | :history(id) | :talk(id) =>
+      db.rooms.get(id)?.people.has(user.id) != true
+    :my_name | :my_rooms | :invitation(_) => false
+  }
+
+  if not is_stranger { return proof_only(true) }
+  here = outcome(() => reply_to(db, user, query))
+  when_empty = outcome(() => reply_to(State {}, user, query))
+  proof_only(identical(here, when_empty))
 }
