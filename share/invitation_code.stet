@@ -16,3 +16,12 @@ pub fn tidied(typed: Str) -> Text {
 
 expect tidied(each("K7QM2-X9DHT", " k7qm2 x9dht\n", "https://app.example/join/K7QM2-X9DHT"))
   == "K7QM2-X9DHT"
+
+test "each of a code's ten places can have any of 32 symbols" {
+  codes = List.filled_by(2_000, _ => random())
+  expect Set.of(codes).size == 2_000
+  expect codes.all(code => code.size == 11 and code[5] == '-' and tidied(code) == code)
+  for place in 0..11 {
+    if place != 5 { expect Set.of(codes.map(code => code[place])).size == 32 }
+  }
+}

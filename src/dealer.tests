@@ -32,6 +32,9 @@ test "every deal has an order that works, and lands in one that doesn't" {
     expect worked_out(dealt, stack) == dealt.result_of(stack)
     expect worked_out(dealt, stack) != dealt.answer
     expect 1 <= dealt.answer <= 200 and dealt.answer != dealt.start
+    for place in 0..stack.size {
+      expect 1 <= worked_out(dealt, dealt.original[..place]) <= 200
+    }
   }
 }
 

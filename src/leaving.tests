@@ -1,4 +1,5 @@
 import calls { Seen }
+import tasks
 import test_tabs { css, role }
 import server/private_rows { Private }
 import server/scenarios { TestClient, becomes_true }
@@ -45,6 +46,25 @@ test "a watcher can come and go without ending the round" {
     _ = cy.send(Server.seating.enter(code_of(people[0], id)))
     cy.send(Server.leaving.leave(id))
     expect board_of(people[0], id).outcome is :in_play
+  })
+}
+
+test "a run that races a leaver and a newcomer is either saved or refused" {
+  play(() => {
+    ((id, people), cy) = (dealt_in(["Ann", "Bo"]), joined("Cy"))
+    run = Server.turns.finish(Seen.of(board_of(people[0], id).turn), none, true)
+    code = code_of(people[0], id)
+    replies = simulate(only: [], () => tasks.map_index(3, i => match i {
+      0 => people[0].post_call(run)
+      1 => people[1].post_call(Server.leaving.leave(id))
+      else => cy.post_call(Server.seating.enter(code))
+    }))
+
+    was_run = replies[0].status() == 200
+    expect was_run or replies[0].contains("That round is over.")
+    expect people[0].send(Server.rooms.show(id)).people.map(it => it.name) == ["Ann", "Cy"]
+    seen = board_of(cy, id)
+    expect seen.outcome is :called_off and seen.runs.size == if was_run { 1 } else { 0 }
   })
 }
 

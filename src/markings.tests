@@ -1,9 +1,12 @@
 import test_tabs { css }
 import server/scenarios { becomes_true }
+import ./account { joined }
 import ./main { play }
 import ./round { Move }
+import ./seating { code_of }
 import ./spilling { board_of, dealt_in }
 import ./turns { play_turn }
+import ./talk
 
 with scenarios
 
@@ -23,6 +26,28 @@ test "a flag shows for everyone, until it's taken off or its card moves" with te
     was_on_top = board_of(people[0], id).stack[0] == 0
     play_turn(people, id, Move { card: 0, place: if was_on_top { 1 } else { 0 } })
     expect becomes_true(5s, () => bo.texts(on_anns) == ["Stay"])
+  })
+}
+
+test "a card that's put back where it was keeps its flag, and the turn is a pass" {
+  play(() => {
+    (id, people) = dealt_in(["Ann", "Bo"])
+    people[0].send(Server.markings.set_flag(CardName { room_id: id, round: 1, card: 0 }, :stay))
+    place = board_of(people[0], id).stack.find(0) else panic("card A is in the stack")
+    play_turn(people, id, Move { card: 0, place })
+    expect board_of(people[1], id).cards[0].flag == some(Flag.stay)
+    expect people[1].send(Server.talk.recent(id)).last()?.words == "passed."
+  })
+}
+
+test "a watcher can pencil a note, but can't flag a card" {
+  play(() => {
+    ((id, people), cy) = (dealt_in(["Ann", "Bo"]), joined("Cy"))
+    _ = cy.send(Server.seating.enter(code_of(people[0], id)))
+    name = CardName { room_id: id, round: 1, card: 0 }
+    cy.send(Server.markings.set_note(name, "doubles?"))
+    expect board_of(cy, id).cards[0].note == "doubles?"
+    expect cy.send(Server.markings.set_flag(name, :stay)) fails e and e.kind is :forbidden
   })
 }
 
