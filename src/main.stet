@@ -27,10 +27,12 @@ claim never uses private_rows.read_as except [
   state.State.rules,
 ]
 
-// Faces and inputs only leave by the two queries that secrecy.stet compares. Those are only called
-// as routes, so no mutation can copy a card into a row.
+// Faces, inputs and notes only leave by the two queries that secrecy.stet compares. Those are only
+// called as routes, so no mutation can copy a secret into a row.
 claim never uses access.sight_of except [boards.latest, boards.past]
 claim never uses access.sight_of except [boards.add_routes]
+claim never uses access.note_on except [boards.latest, boards.past]
+claim never uses access.note_on except [boards.add_routes]
 
 // There are no free trials. The claims on `finish` say that it saves each one as a run.
 claim never uses access.trial_run except [turns.finish]

@@ -5,8 +5,8 @@ import ./main { play }
 import ./round { Move }
 import ./seating { code_of }
 import ./spilling { board_of, dealt_in }
-import ./turns { play_turn }
 import ./talk
+import ./turns { play_turn }
 
 with scenarios
 

@@ -77,7 +77,7 @@ pub fn cards_change_no_other_reply(
 
 // Two deals for this round give the viewer the same cards, and the same inputs in each run that was
 // spent. Everyone else's cards may differ, and so may the original order. For someone who holds no
-// cards, that's any two deals.
+// cards, that's any two deals of the right size.
 spec fn look_alike(first: Deal, second: Deal, played: Round, viewer: Str) -> Bool {
   count = played.stack.size
   first.faces.size == count
@@ -114,6 +114,7 @@ pub fn hidden_cards_change_no_board(
   db.deals.put(key, Private(key.0, second))
   after = outcome(() => boards.latest(user, db, id))
 
+  // These steps take the prover through the two boards, a part at a time.
   if before is :replied(some(one)) and after is :replied(some(other)) {
     spec number = one.turn.round
     spec one_deal = access.saved_deal(first_world, id, number) else first

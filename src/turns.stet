@@ -1,6 +1,7 @@
 // Playing a turn, and getting past one that nobody is playing.
 import calls { Seen }
 import server/backend { Tx, User }
+import ../share/cards
 import ../share/limits { patience }
 import ./access { Member }
 import ./account
@@ -9,7 +10,6 @@ import ./line { Event }
 import ./round { Move, Round }
 import ./state { State }
 import ./talk
-import ../share/cards
 
 // The move and the run are one change, so a run is always of the stack that its player saw.
 export mutation finish(
