@@ -17,7 +17,7 @@ The brief is silent on these. Each line says what the app does today.
 
 **The runs**
 
-5. We share five runs, and nobody gets a sixth. Only the player whose turn it is can spend one.
+5. We share five runs, and nobody gets a sixth. Only the player whose turn it is can spend one, and there's no other way to try a stack.
 6. A run tells the truth about the stack as it lay, and is never changed or taken back.
 7. Any run that gives the exact answer wins, whether or not its order is the original.
 8. A round that's over never changes.
@@ -26,7 +26,7 @@ The brief is silent on these. Each line says what the app does today.
 **The room**
 
 10. Only the people in a room can see it or do anything in it. The only way in is its invitation, which shows just the room's name and who is there.
-11. Only the host can spill the tray or show someone out.
+11. Only the host can spill the tray, show someone out or change the invitation. People stay in the order that they came, so nobody can make themselves the host.
 12. Nobody can speak in my name, flag my cards, or read my pencil notes.
 
 ## Other rules

@@ -11,32 +11,56 @@ Friends meet in a private room by a link, and see each other's moves as they hap
 To try it alone, create a second account in a private window.
 
 ## What's proved
-No call to the server can save a change that breaks one of these (`State.rules` in src/state.stet). They're also checked on every change.
-- The stack changes only on your turn, by one card of your own, and the turn then passes on. Someone else can skip your turn only if they're playing and two minutes have gone by.
-- A run is spent only by the player whose turn it is, records the machine's result for the stack as it lay, and is never taken back.
-- A deal, its start and its answer never change, and nor does a round that's over, until the room is deleted.
-- Only the host spills the tray, and everyone in the room is dealt in. People seat only themselves, and only the host unseats someone else.
-- Nobody writes a line in your name, flags your cards or changes your pencil notes.
+The proofs are about calls that return. They take Stet's store and sign-in as given, and say nothing of the page.
 
-These are proved of single functions.
+### What can be saved
+No call to the server can save a change that breaks one of these (`State.rules` in src/state.stet), even a call that's added later. They're also checked on every change. Rows that an earlier release saved aren't checked again.
+- Only the host spills the tray, once the last round is over, and everyone in the room is dealt in. The original order gives the answer, and the order that the cards land in doesn't.
+- The stack changes only on your turn, by one card of your own. Someone else can skip your turn only if they're playing and two minutes have gone by, and that moves and spends nothing.
+- However a turn ends, it counts once, and goes to the next seat with a fresh two minutes. Nothing else changes that clock.
+- A run is spent only by the player whose turn it is, and is put down to them. It records the true result for the stack as it lay, and is never taken back.
+- Only the host, or a player who is leaving, calls a round off. The room's latest round ends if one of its players goes.
+- A deal, its start and its answer never change until the room is deleted. Nor does a round that's over, or its flags and notes.
+- People seat only themselves, and only the host unseats someone else. They stay in the order that they came, so a guest can't make themselves the host. Only the host changes the room's name or invitation.
+- Only the people in a room do anything in it. Only the last to leave deletes it, and all its history goes too.
+- Nobody writes a line in your name, flags your cards or changes your pencil notes. A line is never rewritten, and is only dropped once there's one that's 100 newer.
+
+### What stays secret
+src/secrecy.stet makes a call in two worlds that differ only in a secret, and proves that the replies and refusals are the same.
+- While a round is in play, no query tells you anything of the others' cards or the original order, beyond the answer, the results of spent runs and your own cards' inputs. That goes for the host and for a watcher too.
+- Ending a turn is accepted or refused in the same words whatever the cards are. What it saves depends on them only by the result of a run that it spends.
+- No query tells you anything of someone else's pencil notes.
+- Asking for a room that you aren't in, or for its board, record or talk, gets the refusal that an empty server would give. Your list of rooms has only rooms that you're in.
+
+There are no free trials: only `turns.finish` can try a stack, and it's proved to do so at most once, and to save the result as a run. The compiler checks that apart from that and the store's rules, only the two board queries can open a saved deal or note (src/main.stet).
+
+These proofs cover the queries that are listed in `secrecy.Query`, which today is all of them. They don't cover how long a reply takes, a panic, or what the spill does with a deal before it's saved.
+
+### What you're shown, and what's accepted
+- A board has its round's start, answer, stack and outcome. You can read your own cards on it, and every card once the round is over. Each printout lists its run's own stack and result, and each input that it shows is the number that entered that card (`boards.is_true_board`).
+- The machine adds, subtracts, doubles, triples, halves and reverses as a separate description of the cards says (`machine.as_worded`). That a card's words match it is only tested.
 - A round is won exactly when a run gave the answer, in whatever order, and is no longer in play after five runs (`Round.outcome`).
-- Any move of your own card to a place in the stack is accepted, no other is, and no card is lost (`Round.stack_after`).
-- While a round is in play, `sight.of` gives someone the faces and inputs of just their own cards, and never the original order. The compiler checks that only three functions in src/access.stet, and the store's rules, can open a saved deal or note. That the queries send no more than `sight.of` gives, to the right person, is only tested.
-- `access.member` admits exactly the people in a room. That every query asks it is only tested.
+- Every fair turn is accepted, and makes just the move and the run that were asked for. No card is lost. A turn is refused if it's sent again, or names one that has already ended.
+- A skip, calling off, a spill, leaving and showing someone out each succeed exactly when the rules allow them. For a spill and for showing out, that's proved of the change that saves them. That the dealer ever finishes is only tested.
+- Entering a code seats you in the room that has that invitation, and no other.
 
 ## What's checked on every call
-The dealer tries deals until it has one that doesn't land solved, and the store refuses a round whose original order doesn't give its answer. A saved round always has two cards for each player and at most five runs.
+- The dealer tries deals until it has one that doesn't land solved.
+- Showing someone out replaces the invitation. This isn't proved, since the new code is random.
+- A saved round has two to five players, two cards for each, and at most five runs.
 
 ## What's only tested
-- The machine's arithmetic, which the proofs take as given, and the inputs that a run shows. Tests work both out from the cards' wording.
-- That talk and pencil notes stay private, that only an invitation gets you in, and that only the host or a leaving player calls a round off.
-- That each turn's two minutes start afresh.
-- Stale screens, lost replies, races, crashes and restarts.
+- That the whole server keeps the cards secret, including the spill and the page as the server draws it. src/secrecy.tests plays one pair of deals through every route, apart from those that can end the round, and a password reset.
+- That no other route gets you into a room, that a code is hard to guess, and that an invitation shows just the room's name and who is there.
+- That a fair call to open or enter a room, talk, flag or pencil is accepted, and the limit of 20 rooms.
+- What each tray holds, that the dealer shuffles fairly, and that the original order stays between 1 and 200.
+- The rest of each reply, such as the names, flags and notes on a board, the log's wording, and the record of past rounds.
+- Lost replies, races, crashes and restarts.
 - Accounts, and everything on the page.
 
 ## Finding your way
 - share/ has what both sides use: the instructions, the stack and the trays.
-- src/ is the server. Start at round.stet and sight.stet. access.stet says who may do what, fair_play.stet and room_rules.stet have the store's rules, and routes.stet lists the files that the page calls.
+- src/ is the server. Start at round.stet and sight.stet. access.stet says who may do what, fair_play.stet and room_rules.stet have the store's rules, secrecy.stet proves that secrets are kept, and routes.stet lists the files that the page calls.
 - site/src/ is the page, and room_screen.stet is where the game is played.
 
 The page uses Stet's look, sortable list, data table, dialogs, toasts, tooltips, avatars and icons. It leaves out `widgets/shortcuts`, since the sortable list already takes the keyboard and a stray key shouldn't spend a run, and `widgets/tabs`, since players compare the stack with the runs side by side. A printout is a list and not a data table, since its order is the point and can't be sorted.
