@@ -27,8 +27,19 @@ export mutation say(user: User, edit db: State, edit tx: Tx, id: Text, message: 
 
 // Adds a line in the name of whoever is making this change, and drops the oldest if need be.
 pub fn record(edit db: State, tx: Tx, room_id: Str, event: Event) {
-  newest = db.lines.all().under(room_id).reversed().limit(1).keys().first()
-  number = (newest?.1 else 0) + 1
+  number = next_number(db, room_id)
   db.lines.insert((room_id, number), Line { author_id: tx.user_id, at: tx.now, event })
   db.lines.remove((room_id, number - lines_kept))
+}
+
+fn next_number(db: State, room_id: Str) -> Int {
+  // It follows the newest line, so a change that adds two lines never drops the first of them.
+  claim every earlier: Int {
+    if db.lines.row((room_id, earlier)) is not none {
+      earlier < result and db.lines.row((room_id, result - 1)) is not none
+    }
+  }
+
+  newest = db.lines.all().under(room_id).reversed().limit(1).keys().first()
+  (newest?.1 else 0) + 1
 }
