@@ -42,7 +42,7 @@ These proofs cover the queries that are listed in `secrecy.Query`, which today i
 - A round is won exactly when a run gave the answer, in whatever order, and is no longer in play after five runs (`Round.outcome`).
 - Every fair turn is accepted, and makes just the move and the run that were asked for. No card is lost. A turn is refused if it's sent again, or names one that has already ended.
 - A skip, calling off, a spill, leaving and showing someone out each succeed exactly when the rules allow them. For a spill and for showing out, that's proved of the change that saves them. That the dealer ever finishes is only tested.
-- Entering a code seats you in the room that has that invitation, and no other.
+- Entering a code seats you in the room that has that invitation, and no other. Tidying what was typed is only tested.
 
 ## What's checked on every call
 - The dealer tries deals until it has one that doesn't land solved.

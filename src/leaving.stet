@@ -15,7 +15,7 @@ export mutation leave(user: User, edit db: State, edit tx: Tx, id: Text) {
   claim db.rooms.row(id)?.people.has(user.id) != true
 
   leaver = access.member(db, user, id)
-  others = leaver.room.people.filter(person => person != leaver.id)
+  others = leaver.room.people_but(leaver.id)
   if others.is_empty() { return delete_room(edit db, id) }
 
   talk.record(edit db, tx, id, :left)
@@ -49,7 +49,7 @@ ShowingOut is backend.Change {
 
     talk.record(edit db, tx, @room_id, :showed_out(account.name_of(db, @person_id)))
     end_round_of(edit db, tx, host, @person_id)
-    others = host.room.people.filter(person => person != @person_id)
+    others = host.room.people_but(@person_id)
     db.rooms.put(@room_id, Room { ..host.room, people: others, invitation: @invitation })
   }
 }

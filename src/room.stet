@@ -12,6 +12,15 @@ pub data Room { name: RoomName, people: List<Text>, invitation: Text }
 
 pub fn Room.host(self) -> Str { @people[0] }
 
+pub fn Room.people_but(self, person_id: Str) -> List<Text> {
+  claim result == @people.filter(person => person != person_id)
+
+  // Those who stay keep their order.
+  claim result == @people.filter(person => result.has(person))
+
+  @people.filter(person => person != person_id)
+}
+
 pub data RoomIndexes { person: store.Index<Text>, invitation: store.Index<Text> }
 
 pub RoomIndexes is store.Indexes<Text, Room> {

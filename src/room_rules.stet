@@ -24,8 +24,11 @@ pub fn keeps_seats_in_order(before: State, after: State, user: Str) -> Bool {
   after.rooms.all_changes(before.rooms, (_, old_room, new_room) => {
     now = new_room else return true
     was = old_room?.people else []
-    stayed = was.filter(person => now.people.has(person))
-    now.people == stayed or (now.people == stayed + [Text(user)] and not was.has(user))
+    if now.people.has(user) and not was.has(user) {
+      now.people == was + [Text(user)]
+    } else {
+      now.people == was.filter(person => now.people.has(person))
+    }
   })
 }
 

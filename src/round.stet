@@ -41,7 +41,12 @@ pub fn Round.outcome(self) -> Outcome {
   if @is_called_off { :called_off } else { :in_play }
 }
 
-pub fn Round.is_in_play(self) -> Bool { @outcome() is :in_play }
+// Most claims and rules rest on this, so it has a claim of its own.
+pub fn Round.is_in_play(self) -> Bool {
+  claim result == (@outcome() is :in_play)
+
+  @outcome() is :in_play
+}
 
 pub fn Round.player_to_play(self) -> Str { @players[@seat_to_play] }
 
