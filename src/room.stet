@@ -13,9 +13,8 @@ pub data Room { name: RoomName, people: List<Text>, invitation: Text }
 pub fn Room.host(self) -> Str { @people[0] }
 
 pub fn Room.people_but(self, person_id: Str) -> List<Text> {
-  claim result == @people.filter(person => person != person_id)
-
-  // Those who stay keep their order.
+  // Everyone else stays, in the same order.
+  claim every person in @people { result.has(person) == (person != person_id) }
   claim result == @people.filter(person => result.has(person))
 
   @people.filter(person => person != person_id)

@@ -43,7 +43,8 @@ pub fn Round.outcome(self) -> Outcome {
 
 // Most claims and rules rest on this, so it has a claim of its own.
 pub fn Round.is_in_play(self) -> Bool {
-  claim result == (@outcome() is :in_play)
+  claim result
+    == (@runs.size < 5 and not @is_called_off and every run in @runs { run.result != @answer })
 
   @outcome() is :in_play
 }
