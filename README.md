@@ -23,7 +23,7 @@ No call to the server can save a change that breaks one of these (`State.rules` 
 - A deal, its start and its answer never change until the room is deleted. Nor does a round that's over, or its flags and notes.
 - People seat only themselves, and only the host unseats someone else. They stay in the order that they came, so a guest can't make themselves the host. Only the host changes the room's name or invitation.
 - Only the people in a room do anything in it. Only the last to leave deletes it, and all its history goes too.
-- Nobody writes a line in your name, flags your cards or changes your pencil notes. A line is never rewritten, and is only dropped once there's one that's 100 newer.
+- Nobody writes a line in your name, flags your cards or changes your pencil notes. A line is never rewritten, and is only dropped with its room, or once there's one that's 100 newer.
 
 ### What stays secret
 src/secrecy.stet makes a call in two worlds that differ only in a secret, and proves that the replies and refusals are the same.
