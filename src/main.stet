@@ -27,15 +27,17 @@ claim never uses private_rows.read_as except [
   state.State.rules,
 ]
 
-// Faces, inputs and notes only leave by the two queries that secrecy.stet compares. Those are only
-// called as routes, so no mutation can copy a secret into a row.
+// Faces, inputs and notes only leave by the two queries that secrecy.stet compares. No other file's
+// export can call those, to copy a secret into a row or to ask about a state that it has made up.
 claim never uses access.sight_of except [boards.latest, boards.past]
 claim never uses access.sight_of except [boards.add_routes]
 claim never uses access.note_on except [boards.latest, boards.past]
 claim never uses access.note_on except [boards.add_routes]
 
-// There are no free trials. The claims on `finish` say that it saves each one as a run.
+// There are no free trials. The claims on `finish` say that it saves each one as a run. No other
+// file's export can call it, since a caller could read the result and then throw the run away.
 claim never uses access.trial_run except [turns.finish]
+claim never uses access.trial_run except [turns.add_routes]
 
 fn main() {
   system.private_file_modes()  // so that this machine's other users can't read what it saves

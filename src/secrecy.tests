@@ -89,17 +89,20 @@ fn deal_with(others: [Instruction], original: [Card], seat: Int) -> Deal {
 test "neither the host, a guest nor a watcher can tell what the others' cards are"
     with scenarios, Draws = QueuedDraws {} {
   set_time_limit(5m)
-  seat = each(0, 1)
+  (seat, is_own_turn) = each((0, false), (1, false), (0, true))
   first = deal_with([:triple, :add(5)], [2, 0, 3, 1], seat)   // 2, 6, 7, 12, 6
   second = deal_with([:add(4), :double], [2, 3, 0, 1], seat)  // 2, 6, 12, 13, 6
   stack = seated([0, 2, 3, 1], seat)                          // 2, 3, 9 or 7, 14, 7
 
   // These can end the round, which turns the cards over.
-  endings = [
+  var endings: List<Str> = [
     "POST /_calls/turns/call_off",
     "POST /_calls/leaving/leave",
     "POST /_calls/leaving/show_out",
   ]
+
+  // On their own turn, the outsider may fairly spend a run. No other route may try the stack.
+  if is_own_turn { endings.push("POST /_calls/turns/finish") }
   two_worlds.run(play_rigged, except: endings, worlds => {
     ((id, players), watcher) = (gathered(["Ann", "Bo"]), joined("Cy"))
     (outsider, holder) = (copy players[seat], copy players[1 - seat])
@@ -121,8 +124,8 @@ test "neither the host, a guest nor a watcher can tell what the others' cards ar
     expect board_of(outsider, id).stack == first.original
     try_for_a_free_run(outsider, watcher, id, stack)
 
-    // The outsiders go on to try every write. On their own turn, they could fairly spend a run.
-    play_turn(players, id)
+    // The outsiders go on to try every write.
+    if not is_own_turn { play_turn(players, id) }
 
     for person in [outsider, watcher] {
       _ = person.post_call(
