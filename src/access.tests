@@ -6,6 +6,7 @@ import ./account { joined }
 import ./leaving { id_in }
 import ./main { play }
 import ./markings { CardName }
+import ./reset { reset_spare_passwords }
 import ./round { Move }
 import ./seating { code_of, gathered }
 import ./spilling { board_of, dealt_in }
@@ -78,6 +79,8 @@ test "someone who hasn't come in can't tell what's said in a room" with scenario
     for outsider in [mal, anonymous()] {
       _ = outsider.post_call(Server.spilling.spill(id, :payroll, 2))
     }
+
+    reset_spare_passwords([mal, anonymous()])
   })
 }
 
@@ -91,5 +94,7 @@ test "the host can't tell that another player has made a pencil note" with scena
       outsiders: [copy people[0]],
       () => people[1].post_call(Server.markings.set_note(name, "doubles?")),
     )
+
+    reset_spare_passwords(people[..1])
   })
 }

@@ -8,6 +8,7 @@ import ../share/trays { Tray, plain_cards }
 import ./account { joined }
 import ./main { serve, server_settings }
 import ./markings { CardName }
+import ./reset { reset_spare_passwords }
 import ./seating { code_of, gathered }
 import ./spilling { board_of }
 import ./turns { play_turn }
@@ -136,6 +137,7 @@ test "neither the host, a guest nor a watcher can tell what the others' cards ar
       )
     }
 
+    reset_spare_passwords([outsider, watcher])
     worlds.also_get(["/", "/rooms/{id}", "/rooms/{id}/rounds", "/rooms/{id}/rounds/1"])
   })
 }
