@@ -93,3 +93,12 @@ test "nobody flags another's card, or marks one that isn't in play" {
       and e.message == "That round is over."
   })
 }
+
+test "nobody pencils a note on their own card" {
+  play(() => {
+    (id, people) = dealt_in(["Ann", "Bo"])
+    bos = CardName { room_id: id, round: 1, card: 2 }
+    expect people[1].send(Server.markings.set_note(bos, "mine")) fails e
+      and e.message == "You can only pencil notes on other people's cards."
+  })
+}

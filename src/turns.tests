@@ -193,6 +193,17 @@ test "another player can skip a turn after two minutes, which changes nothing el
   })
 }
 
+test "nobody skips their own turn" {
+  play(() => {
+    (id, players) = dealt_in(["Ann", "Bo"])
+    before = board_of(players[0], id)
+    scenarios.wait(3m)
+    expect players[0].send(Server.turns.skip(Seen.of(before.turn))) fails e
+      and e.message == "It's your own turn. You can pass."
+    expect board_of(players[0], id) == before
+  })
+}
+
 test "only the host can call a round off, and a late call doesn't end the next" with test_tabs {
   play(() => {
     (id, players) = dealt_in(["Ann", "Bo"])
