@@ -14,6 +14,8 @@ pub data CardName { room_id: Text, round: Int, card: Card }
 
 // Passing none takes the flag off.
 export mutation set_flag(user: User, edit db: State, name: CardName, flag: Flag?) {
+  claim succeeds == (holder_in_play(old db, user.id, name) == user.id)
+
   player = access.member(db, user, name.room_id)
   access.check_holds(access.round_in_play(db, player, name.round), player, name.card)
 
@@ -23,6 +25,8 @@ export mutation set_flag(user: User, edit db: State, name: CardName, flag: Flag?
 
 // Anyone in the room can keep notes, even if they're only watching.
 export mutation set_note(user: User, edit db: State, name: CardName, note: Note) {
+  claim succeeds == (holder_in_play(old db, user.id, name) is some(holder) and holder != user.id)
+
   writer = access.member(db, user, name.room_id)
   if not access.round_in_play(db, writer, name.round).stack.has(name.card) {
     fail calls.not_found("There's no such card.")
@@ -30,4 +34,11 @@ export mutation set_note(user: User, edit db: State, name: CardName, note: Note)
 
   key = (name.room_id, name.round, Int(name.card), writer.id)
   if note.is_blank() { db.notes.remove(key) } else { db.notes.put(key, Private(writer.id, note)) }
+}
+
+// Whoever holds the card, if the user is in its room and its round is in play.
+spec fn holder_in_play(db: State, user_id: Str, name: CardName) -> Text? {
+  played = try db.rounds.row((name.room_id, name.round))
+  is_in_room = db.rooms.row(name.room_id)?.people.has(user_id) == true
+  if is_in_room and played.is_in_play() { played.players.get(name.card / 2) } else { none }
 }

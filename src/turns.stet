@@ -89,6 +89,7 @@ export mutation skip(user: User, edit db: State, edit tx: Tx, seen: Seen<Turn>) 
   claim succeeds
     == (round_as_seen(old db, user.id, seen.value) is some(was)
       and was.players.has(user.id)
+      and was.players[was.seat_to_play] != user.id
       and (old tx.now) >= was.turn_began + 2m)
 
   turn = seen.value
