@@ -87,13 +87,20 @@ pub fn sight_of(db: State, viewer: Member, number: Int) -> Sight {
   sight.of(played, deal_of(db, viewer, number), viewer.id)
 }
 
-pub fn check_is_playing(played: Round, viewer: Member) {
+fn check_is_playing(played: Round, viewer: Member) {
   if not played.players.has(viewer.id) { fail calls.forbidden("You're only watching this round.") }
 }
 
 pub fn check_is_to_play(played: Round, viewer: Member) {
   check_is_playing(played, viewer)
   if played.player_to_play() != viewer.id { fail calls.forbidden("It isn't your turn.") }
+}
+
+pub fn check_is_waiting(played: Round, viewer: Member) {
+  check_is_playing(played, viewer)
+  if played.player_to_play() == viewer.id {
+    fail calls.forbidden("It's your own turn. You can pass.")
+  }
 }
 
 // What comes out of the machine for this stack. main.stet lets only `turns.finish` ask.
@@ -117,6 +124,13 @@ pub spec fn saved_deal(db: State, room_id: Str, number: Int) -> Deal? {
 pub fn check_holds(played: Round, viewer: Member, card: Card) {
   if played.players.get(cards.holder(card)) != viewer.id {
     fail calls.forbidden("You can only flag your own cards.")
+  }
+}
+
+pub fn check_is_anothers(played: Round, viewer: Member, card: Card) {
+  holder = played.players.get(cards.holder(card)) else fail calls.not_found("There's no such card.")
+  if holder == viewer.id {
+    fail calls.forbidden("You can only pencil notes on other people's cards.")
   }
 }
 

@@ -122,7 +122,7 @@ test "when the last person leaves, the room is gone and their other rooms aren't
     people[0].send(Server.talk.say(other, "Still here"))
     name = CardName { room_id: id, round: 1, card: 0 }
     people[0].send(Server.markings.set_flag(name, :later))
-    people[0].send(Server.markings.set_note(name, "mine"))
+    people[1].send(Server.markings.set_note(name, "doubles?"))
     for person in people { person.send(Server.leaving.leave(id)) }
     expect people[0].send(Server.seating.enter(code)) fails e and e.kind is :not_found
     expect people[0].send(Server.talk.recent(other)).size == 1

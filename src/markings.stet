@@ -28,9 +28,7 @@ export mutation set_note(user: User, edit db: State, name: CardName, note: Note)
   claim succeeds == (holder_in_play(old db, user.id, name) is some(holder) and holder != user.id)
 
   writer = access.member(db, user, name.room_id)
-  if not access.round_in_play(db, writer, name.round).stack.has(name.card) {
-    fail calls.not_found("There's no such card.")
-  }
+  access.check_is_anothers(access.round_in_play(db, writer, name.round), writer, name.card)
 
   key = (name.room_id, name.round, Int(name.card), writer.id)
   if note.is_blank() { db.notes.remove(key) } else { db.notes.put(key, Private(writer.id, note)) }

@@ -95,7 +95,7 @@ export mutation skip(user: User, edit db: State, edit tx: Tx, seen: Seen<Turn>) 
   turn = seen.value
   player = access.member(db, user, turn.room_id)
   current = round_at(db, player, seen)
-  access.check_is_playing(current, player)
+  access.check_is_waiting(current, player)
 
   name = account.name_of(db, current.player_to_play())
   if tx.now < current.turn_began + patience {
