@@ -40,6 +40,45 @@ test "when the host leaves mid-round, it's called off and the next to have come 
   })
 }
 
+test "a room isn't deleted by someone who was told that they could come back" with test_tabs {
+  play(() => {
+    (id, people) = gathered(["Ann", "Bo"])
+    bo = people[1].open_tab("/rooms/{id}")
+    bo.click(role(:button, "Leave the room"))
+    expect bo.has_text(css("dialog"), "You'll need its invitation to come back.")
+    people[0].send(Server.leaving.leave(id))
+    scenarios.wait(3s)
+    bo.click("Leave")
+    expect people[1].send(Server.rooms.mine()).size == 1
+    expect bo.has_text(css("body"), "Everyone else has just left")
+
+    bo.click(role(:button, "Leave the room"))
+    expect bo.has_text(css("dialog"), "the room and its past rounds will be deleted")
+    bo.click("Leave")
+    expect bo.is_visible("You aren't in any rooms yet.")
+  })
+}
+
+test "a departure that crosses with a spill doesn't call the new round off" with test_tabs {
+  play(() => {
+    (id, people) = gathered(["Ann", "Bo", "Cy"])
+    (button, accept) = each(("Leave the room", "Leave"), ("Show Bo out", "Show them out"))
+    ann = people[0].open_tab("/rooms/{id}")
+    ann.click(role(:button, button))
+    ann.set_network(:late_request(5s))
+    ann.click(accept)
+    people[0].send(Server.spilling.spill(id, :payroll, 3))
+    scenarios.wait(10s)
+    expect board_of(people[2], id).outcome is :in_play
+    expect ann.has_text(css("body"), "A round has just begun")
+
+    ann.click(role(:button, button))
+    expect ann.has_text(css("dialog"), "will be called off")
+    ann.click(accept)
+    expect board_of(people[2], id).outcome is :called_off
+  })
+}
+
 test "a watcher can come and go without ending the round" {
   play(() => {
     ((id, people), cy) = (dealt_in(["Ann", "Bo"]), joined("Cy"))
