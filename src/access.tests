@@ -37,7 +37,7 @@ fn set_up_users(name: Str) -> Customer {
     _ = person.send(Server.seating.enter(code_of(host, id)))
   }
 
-  showing_out = host.new_call(Server.leaving.show_out(id, id_in(guest, id)))
+  showing_out = host.new_call(Server.leaving.show_out(id, id_in(guest, id), :the_round))
   try_everything([copy host, copy friend, copy guest], id, name)
 
   signed_out = joined("old-{name}")

@@ -5,11 +5,15 @@ import ../share/invitation_code
 import ./access { Member }
 import ./account
 import ./room { Room }
+import ./rooms { Loss }
 import ./state { State }
 import ./talk
 import ./turns
 
-export mutation leave(user: User, edit db: State, edit tx: Tx, id: Text) {
+// `warned_of` is what the page said would be lost.
+export mutation leave(user: User, edit db: State, edit tx: Tx, id: Text, warned_of: Loss) {
+  claim if succeeds { loses_no_more_than(warned_of, old db, db, id) }
+
   // Nobody is kept in a room.
   claim succeeds == ((old db).rooms.row(id)?.people.has(user.id) == true)
   claim db.rooms.row(id)?.people.has(user.id) != true
@@ -24,14 +28,20 @@ export mutation leave(user: User, edit db: State, edit tx: Tx, id: Text) {
 }
 
 // The room gets a new invitation, or they could walk straight back in.
-export mutation show_out(_user: User, id: Text, person_id: Text) -> After<ShowingOut, ()> {
-  After(ShowingOut { room_id: id, person_id, invitation: invitation_code.random() })
+export mutation show_out(
+  _user: User,
+  id: Text,
+  person_id: Text,
+  warned_of: Loss,
+) -> After<ShowingOut, ()> {
+  After(ShowingOut { room_id: id, person_id, warned_of, invitation: invitation_code.random() })
 }
 
-data ShowingOut { room_id: Text, person_id: Text, invitation: Text }
+data ShowingOut { room_id: Text, person_id: Text, warned_of: Loss, invitation: Text }
 
 ShowingOut is backend.Change {
   fn save(self, user: User, edit db: State, edit tx: Tx) {
+    claim if succeeds { loses_no_more_than(@warned_of, old db, db, @room_id) }
     claim succeeds
       == ((old db).rooms.row(@room_id) is some(was)
         and was.people[0] == user.id
@@ -69,4 +79,10 @@ fn delete_room(edit db: State, id: Str) {
   _ = db.lines.remove_range(:under(id))
   _ = db.flags.remove_range(:under(id))
   _ = db.notes.remove_range(:under(id))
+}
+
+// A room is only deleted, and a round is only called off, by someone who was warned of that.
+spec fn loses_no_more_than(warned_of: Loss, before: State, after: State, id: Str) -> Bool {
+  if after.rooms.row(id) is none { return warned_of is :the_room }
+  warned_of is :the_round or identical(after.rounds.contents(), before.rounds.contents())
 }

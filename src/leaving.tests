@@ -46,7 +46,7 @@ test "a room isn't deleted by someone who was told that they could come back" wi
     bo = people[1].open_tab("/rooms/{id}")
     bo.click(role(:button, "Leave the room"))
     expect bo.has_text(css("dialog"), "You'll need its invitation to come back.")
-    people[0].send(Server.leaving.leave(id))
+    people[0].send(Server.leaving.leave(id, :their_seat))
     scenarios.wait(3s)
     bo.click("Leave")
     expect people[1].send(Server.rooms.mine()).size == 1
@@ -83,7 +83,7 @@ test "a watcher can come and go without ending the round" {
   play(() => {
     ((id, people), cy) = (dealt_in(["Ann", "Bo"]), joined("Cy"))
     _ = cy.send(Server.seating.enter(code_of(people[0], id)))
-    cy.send(Server.leaving.leave(id))
+    cy.send(Server.leaving.leave(id, :their_seat))
     expect board_of(people[0], id).outcome is :in_play
   })
 }
@@ -95,7 +95,7 @@ test "a run that races a leaver and a newcomer is either saved or refused" {
     code = code_of(people[0], id)
     replies = simulate(only: [], () => tasks.map_index(3, i => match i {
       0 => people[0].post_call(run)
-      1 => people[1].post_call(Server.leaving.leave(id))
+      1 => people[1].post_call(Server.leaving.leave(id, :the_round))
       else => cy.post_call(Server.seating.enter(code))
     }))
 
@@ -125,7 +125,7 @@ test "someone who is shown out loses the room at once, and their link stops work
 test "someone who was shown out can't act in the next round" {
   play(() => {
     (id, people) = dealt_in(["Ann", "Bo", "Cy"])
-    people[0].send(Server.leaving.show_out(id, id_in(people[1], id)))
+    people[0].send(Server.leaving.show_out(id, id_in(people[1], id), :the_round))
     people[0].send(Server.spilling.spill(id, :payroll, 2))
     turn = Seen.of(board_of(people[0], id).turn)
     scenarios.wait(3m)
@@ -143,12 +143,12 @@ test "someone who was shown out can't act in the next round" {
 test "only the host can show someone out, and only someone else who is there" with test_tabs {
   play(() => {
     (id, people) = gathered(["Ann", "Bo", "Cy"])
-    showing_cy_out = Server.leaving.show_out(id, id_in(people[2], id))
+    showing_cy_out = Server.leaving.show_out(id, id_in(people[2], id), :their_seat)
     expect not people[1].open_tab("/rooms/{id}").is_visible("Show Cy out")
     expect people[1].send(showing_cy_out) fails e and e.kind is :forbidden
-    expect people[0].send(Server.leaving.show_out(id, id_in(people[0], id))) fails e
+    expect people[0].send(Server.leaving.show_out(id, id_in(people[0], id), :their_seat)) fails e
       and e.message == "To go yourself, leave the room."
-    people[2].send(Server.leaving.leave(id))
+    people[2].send(Server.leaving.leave(id, :their_seat))
     expect people[0].send(showing_cy_out) fails e and e.message == "They've already left."
   })
 }
@@ -162,7 +162,8 @@ test "when the last person leaves, the room is gone and their other rooms aren't
     name = CardName { room_id: id, round: 1, card: 0 }
     people[0].send(Server.markings.set_flag(name, :later))
     people[1].send(Server.markings.set_note(name, "doubles?"))
-    for person in people { person.send(Server.leaving.leave(id)) }
+    people[0].send(Server.leaving.leave(id, :the_round))
+    people[1].send(Server.leaving.leave(id, :the_room))
     expect people[0].send(Server.seating.enter(code)) fails e and e.kind is :not_found
     expect people[0].send(Server.talk.recent(other)).size == 1
   })

@@ -28,19 +28,27 @@ fn activity_in(db: State, viewer: Member) -> Activity {
   :waiting_for(account.name_of(db, current.player_to_play()))
 }
 
-pub data Person { key id: Text, name: Text, is_host: Bool, is_me: Bool, holds_cards: Bool }
+// What's lost if a person goes.
+pub type Loss = their_seat | the_round | the_room
+
+pub fn loss_without(db: State, viewer: Member, person_id: Str) -> Loss {
+  if viewer.room.people_but(person_id).is_empty() { return :the_room }
+  current = access.latest_round(db, viewer) else return :their_seat
+  if current.is_in_play() and current.players.has(person_id) { :the_round } else { :their_seat }
+}
+
+pub data Person { key id: Text, name: Text, is_host: Bool, is_me: Bool, loss: Loss }
 
 pub data ShownRoom { id: Text, name: Text, invitation: Text, people: List<Person>, is_host: Bool }
 
 export query show(user: User, db: State, id: Text) -> ShownRoom {
   member = access.member(db, user, id)
-  current = access.latest_round(db, member)
   people = member.room.people.map(person => Person {
     id: person,
     name: account.name_of(db, person),
     is_host: person == member.room.host(),
     is_me: person == member.id,
-    holds_cards: current is some(played) and played.is_in_play() and played.players.has(person),
+    loss: loss_without(db, member, person),
   })
 
   ShownRoom {

@@ -49,12 +49,10 @@ view PersonRow(room: ShownRoom, person: Person) {
 }
 
 fn leave(room: ShownRoom, me: Person) {
-  detail = if room.people.size == 1 {
-    "You're the last one here, so the room and its past rounds will be deleted."
-  } else if me.holds_cards {
-    "You hold two of the cards, so this round will be called off."
-  } else {
-    "You'll need its invitation to come back."
+  detail = match me.loss {
+    :the_room => "You're the last one here, so the room and its past rounds will be deleted."
+    :the_round => "You hold two of the cards, so this round will be called off."
+    :their_seat => "You'll need its invitation to come back."
   }
 
   if await dialog.confirm(
@@ -63,13 +61,13 @@ fn leave(room: ShownRoom, me: Person) {
     accept: "Leave",
     is_destructive: true,
   ) {
-    await Server.leaving.leave(room.id)
+    await Server.leaving.leave(room.id, me.loss)
     router.replace("/")
   }
 }
 
 fn show_out(room: ShownRoom, person: Person) {
-  ending = if person.holds_cards { "This round will be called off. " } else { "" }
+  ending = if person.loss is :the_round { "This round will be called off. " } else { "" }
   is_sure = await dialog.confirm(
     "Show {person.name} out?",
     detail: "{ending}The room will get a new invitation, so that they can't use the old one.",
@@ -77,7 +75,7 @@ fn show_out(room: ShownRoom, person: Person) {
     is_destructive: true,
   )
 
-  if is_sure { await Server.leaving.show_out(room.id, person.id) }
+  if is_sure { await Server.leaving.show_out(room.id, person.id, person.loss) }
 }
 
 view InvitationCode(code: Str) {
