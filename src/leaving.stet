@@ -14,11 +14,12 @@ import ./turns
 export mutation leave(user: User, edit db: State, edit tx: Tx, id: Text, warned_of: Loss) {
   claim if succeeds { loses_no_more_than(warned_of, old db, db, id) }
 
-  // Nobody is kept in a room.
-  claim succeeds == ((old db).rooms.row(id)?.people.has(user.id) == true)
-  claim db.rooms.row(id)?.people.has(user.id) != true
+  // Nobody who knows what it costs is kept in a room.
+  claim succeeds == is_ready_to_go(old db, id, user.id, warned_of)
+  claim if succeeds { db.rooms.row(id)?.people.has(user.id) != true }
 
   leaver = access.member(db, user, id)
+  check_was_warned(db, leaver, leaver.id, warned_of)
   others = leaver.room.people_but(leaver.id)
   if others.is_empty() { return delete_room(edit db, id) }
 
@@ -46,7 +47,7 @@ ShowingOut is backend.Change {
       == ((old db).rooms.row(@room_id) is some(was)
         and was.people[0] == user.id
         and @person_id != user.id
-        and was.people.has(@person_id))
+        and is_ready_to_go(old db, @room_id, @person_id, @warned_of))
     claim if succeeds {
       (old db).rooms.row(@room_id) is some(was)
         and db.rooms.row(@room_id) is some(now)
@@ -56,11 +57,23 @@ ShowingOut is backend.Change {
     host = access.host(db, user, @room_id, "show someone out")
     if @person_id == host.id { fail calls.invalid("To go yourself, leave the room.") }
     if not host.room.people.has(@person_id) { fail calls.not_found("They've already left.") }
+    check_was_warned(db, host, @person_id, @warned_of)
 
     talk.record(edit db, tx, @room_id, :showed_out(account.name_of(db, @person_id)))
     end_round_of(edit db, tx, host, @person_id)
     others = host.room.people_but(@person_id)
     db.rooms.put(@room_id, Room { ..host.room, people: others, invitation: @invitation })
+  }
+}
+
+// The room may have changed since the page asked. It's no matter if less would now be lost.
+fn check_was_warned(db: State, caller: Member, person_id: Str, warned_of: Loss) {
+  loss = rooms.loss_without(db, caller, person_id)
+  if loss == warned_of { return }
+  match loss {
+    :their_seat => {}
+    :the_round => fail calls.invalid("A round has just begun, and this would call it off.")
+    :the_room => fail calls.invalid("Everyone else has just left, so this would delete the room.")
   }
 }
 
@@ -85,4 +98,13 @@ fn delete_room(edit db: State, id: Str) {
 spec fn loses_no_more_than(warned_of: Loss, before: State, after: State, id: Str) -> Bool {
   if after.rooms.row(id) is none { return warned_of is :the_room }
   warned_of is :the_round or identical(after.rounds.contents(), before.rounds.contents())
+}
+
+// The person is in the room, and the warning named whatever would end if they went.
+spec fn is_ready_to_go(db: State, id: Str, person_id: Str, warned_of: Loss) -> Bool {
+  left = db.rooms.row(id) else return false
+  if not left.people.has(person_id) { return false }
+  if left.people.all(person => person == person_id) { return warned_of is :the_room }
+  latest = db.rounds.row((id, db.rounds.count_in(:under(id)))) else return true
+  warned_of is :the_round or not (latest.is_in_play() and latest.players.has(person_id))
 }

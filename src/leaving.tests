@@ -79,6 +79,15 @@ test "a departure that crosses with a spill doesn't call the new round off" with
   })
 }
 
+test "a player can leave if the round that they were warned about has ended since" {
+  play(() => {
+    (id, people) = dealt_in(["Ann", "Bo"])
+    people[0].send(Server.turns.call_off(id, 1))
+    people[1].send(Server.leaving.leave(id, :the_round))
+    expect people[1].send(Server.rooms.mine()).is_empty()
+  })
+}
+
 test "a watcher can come and go without ending the round" {
   play(() => {
     ((id, people), cy) = (dealt_in(["Ann", "Bo"]), joined("Cy"))
