@@ -49,6 +49,19 @@ test "a message that's too long is refused, and stays to be mended" with test_ta
   })
 }
 
+test "a message that's being typed outlasts the spill" with test_tabs {
+  play(() => {
+    (id, people) = gathered(["Ann", "Bo"])
+    bo = people[1].open_tab("/rooms/{id}")
+    bo.focus("Message")
+    for key in ["g", "o"] { bo.press(key) }
+    people[0].send(Server.spilling.spill(id, :payroll, 2))
+    expect becomes_true(5s, () => bo.is_visible("Ann's turn"))
+    for key in ["o", "d", "enter"] { bo.press(key) }
+    expect people[0].send(Server.talk.recent(id)).last()?.words == "good"
+  })
+}
+
 test "people who speak at once are all heard, and a stranger isn't" {
   play(() => {
     (id, people) = gathered(["Ann", "Bo", "Cy"])
