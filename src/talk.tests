@@ -1,12 +1,14 @@
 import tasks
 import test_tabs { css }
-import server/scenarios { becomes_true }
+import server/scenarios { TestClient, becomes_true }
 import ./account { joined }
 import ./main { play }
-import ./round { Move }
-import ./seating { gathered }
+import ./round { Move, Outcome }
+import ./seating { code_of, gathered }
 import ./spilling { board_of, dealt_in }
-import ./turns { play_turn, puzzle_of }
+import ./turns { play_turn, puzzle_of, win }
+import ./boards
+import ./leaving
 
 with scenarios
 
@@ -59,6 +61,49 @@ test "a message that's being typed outlasts the spill" with test_tabs {
     expect becomes_true(5s, () => bo.is_visible("Ann's turn"))
     for key in ["o", "d", "enter"] { bo.press(key) }
     expect people[0].send(Server.talk.recent(id)).last()?.words == "good"
+  })
+}
+
+type Happening = spill | pass | run | win | call_off | talk | arrival | host_leaves
+
+// Has this happen in the room, unless it can't just now.
+fn bring_about(happening: Happening, edit people: List<TestClient>, id: Str, newcomer: Str) {
+  host = copy people[0]
+  board = host.send(Server.boards.latest(id))
+  is_in_play = board?.outcome == some(Outcome.in_play)
+  match happening {
+    :spill if not is_in_play and people.size > 1 =>
+      host.send(Server.spilling.spill(id, :payroll, people.size))
+    :pass | :run if is_in_play => play_turn(people, id, spends_run: happening is :run)
+    :win if is_in_play => win(people, id)
+    :call_off if is_in_play => host.send(Server.turns.call_off(id, board_of(host, id).turn.round))
+    :talk => host.send(Server.talk.say(id, "Hello"))
+    :arrival if people.size < 3 => {
+      guest = joined(newcomer)
+      _ = guest.send(Server.seating.enter(code_of(host, id)))
+      people.push(guest)
+    }
+    :host_leaves if host.send(Server.account.my_name()) == "Ann" =>
+      people.remove(0).send(Server.leaving.leave(id, :the_round))
+    else => {}
+  }
+}
+
+test "whatever happens in the room, a message keeps its text and the focus" (
+  happenings: [Happening; 6],
+) with test_tabs {
+  set_time_limit(2m)
+  play(() => {
+    (id, first_people) = gathered(["Ann", "Bo"])
+    var people = copy first_people
+    bo = people[1].open_tab("/rooms/{id}")
+    bo.focus("Message")
+    for number, happening in happenings {
+      bo.press("a")
+      bring_about(happening, edit people, id, "Guest{number}")
+      scenarios.wait(2s)
+      expect bo.value("Message") == "a".repeat(number + 1) and bo.is_focused("Message")
+    }
   })
 }
 
