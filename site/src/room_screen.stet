@@ -39,39 +39,44 @@ view RoomScreen(id: Text) at "/rooms/{id}" in Shell {
       }
     </header>
     if @latest is some(board) {
-      <RoundView key={board.turn.round} room={@room} board={board} lines={@lines}/>
-    } else {
-      <SpillForm room={@room}/>
-      <Company room={@room} lines={@lines}/>
+      if board.outcome is :in_play {
+        <StatusBar key={board.turn.round} board={board} news={@lines.last()}/>
+      } else {
+        <Ending board={board}/>
+      }
     }
+    <PlayArea room={@room} latest={@latest} lines={@lines}/>
   </main>
 }
 
-view RoundView(room: ShownRoom, board: Board, lines: List<ShownLine>) {
-  if board.outcome is :in_play {
-    <StatusBar board={board} news={lines.last()}/>
-  } else {
-    <Ending board={board}/>
-  }
-  <div class="play-area">
+// What belongs to a round starts afresh with the next. The talk and the people are outside any `if`
+// or `key`, so that a spill doesn't interrupt someone who is typing.
+view PlayArea(room: ShownRoom, latest: Board?, lines: List<ShownLine>) {
+  <div class.play-area={latest is not none}>
+    if latest is some(board) {
+      <div class="stack" key={board.turn.round}>
+        <Stack board={board}/>
+        <OriginalPrintout board={board}/>
+      </div>
+    }
     <div class="stack">
-      <Stack board={board}/>
-      <OriginalPrintout board={board}/>
-    </div>
-    <div class="stack">
-      <Printouts board={board}/>
-      if board.outcome is :in_play and board.my_seat is not none { <FlagPanel board={board}/> }
-      if board.outcome is not :in_play { <SpillForm room={room} last_tray={board.tray}/> }
-      <Company room={room} lines={lines}/>
+      if latest is some(board) {
+        <RoundPanels key={board.turn.round} room={room} board={board}/>
+      } else {
+        <SpillForm room={room}/>
+      }
+      <div class="company">
+        <TableTalk room_id={room.id} lines={lines}/>
+        <People room={room}/>
+      </div>
     </div>
   </div>
 }
 
-view Company(room: ShownRoom, lines: List<ShownLine>) {
-  <div class="company">
-    <TableTalk room_id={room.id} lines={lines}/>
-    <People room={room}/>
-  </div>
+view RoundPanels(room: ShownRoom, board: Board) {
+  <Printouts board={board}/>
+  if board.outcome is :in_play and board.my_seat is not none { <FlagPanel board={board}/> }
+  if board.outcome is not :in_play { <SpillForm room={room} last_tray={board.tray}/> }
 }
 
 view CallOffButton(room_id: Text, number: Int) {
