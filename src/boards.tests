@@ -55,6 +55,23 @@ test "the host spills a tray, and a friend sees the stack with only their own ca
   })
 }
 
+test "a tab that's in the background says whose turn it is, well before that can be skipped" {
+  play(() => {
+    (id, people) = gathered(["Ann", "Bo"])
+    tabs = people.map(person => person.open_tab("/rooms/{id}"))
+    for tab in tabs { tab.hide() }
+    scenarios.wait(each(5s, 10m))
+    (called, quiet) = ("Your turn · Night shift", "Night shift")
+
+    people[0].send(Server.spilling.spill(id, :payroll, 2))
+    expect becomes_true(30s, () => tabs.map(tab => tab.title()) == [called, quiet])
+    play_turn(people, id)
+    expect becomes_true(30s, () => tabs.map(tab => tab.title()) == [quiet, called])
+    people[0].send(Server.turns.call_off(id, 1))
+    expect becomes_true(30s, () => tabs.map(tab => tab.title()) == [quiet, quiet])
+  })
+}
+
 test "a latecomer is told that they're watching, and sees only backs" {
   play(() => {
     ((id, people), cy) = (dealt_in(["Ann", "Bo"]), joined("Cy"))
