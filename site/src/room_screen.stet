@@ -1,4 +1,5 @@
 // A room, where the game is played.
+import tab
 import widgets/dialog
 import ../../src/boards { Board }
 import ../../src/rooms { ShownRoom }
@@ -19,7 +20,16 @@ view RoomScreen(id: Text) at "/rooms/{id}" in Shell {
   live latest = await Server.boards.latest(id)
   live lines = await Server.talk.recent(id)
 
-  // A tab that's in the background still shows when it's needed.
+  // A hidden tab doesn't follow changes, but its title still has to say when it's needed.
+  task keep_title_fresh {
+    run while not tab.visible
+
+    loop {
+      await sleep(15s)
+      Server.refresh()
+    }
+  }
+
   <title>
     if @latest?.is_my_turn == true { "Your turn · {@room.name}" } else { "{@room.name}" }
   </title>
