@@ -79,6 +79,18 @@ test "a note that's being typed outlasts another player's move" with test_tabs {
   })
 }
 
+test "a note is kept when the cursor is still in it" with test_tabs {
+  play(() => {
+    (id, people) = dealt_in(["Ann", "Bo"])
+    bo = people[1].open_tab("/rooms/{id}")
+    bo.focus("Your private note on B")
+    for key in ["a", "d", "d", "space", "7"] { bo.press(key) }
+    scenarios.wait(2s)
+    bo.reload()
+    expect bo.value("Your private note on B") == "add 7"
+  })
+}
+
 test "nobody flags another's card, or marks one that isn't in play" {
   play(() => {
     (id, people) = dealt_in(["Ann", "Bo"])
