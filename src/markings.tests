@@ -91,6 +91,34 @@ test "a note is kept when the cursor is still in it" with test_tabs {
   })
 }
 
+type Interruption = reload | closed_tab | link | end_of_round
+
+test "a note is saved as it was typed, whatever the network does and whatever interrupts it"
+    with test_tabs {
+  set_time_limit(2m)
+  play(() => {
+    (id, people) = dealt_in(["Ann", "Bo"])
+    bo = people[1].open_tab("/rooms/{id}")
+    bo.set_network(each(:ok, :late_request(1s), :late_reply(1s), :lost_reply(1)))
+    bo.focus("Your private note on B")
+    for key in ["a", "d", "x", "backspace", "d", "space", "7"] {
+      bo.press(key)
+      scenarios.wait(300ms)
+    }
+
+    expect bo.value("Your private note on B") == "add 7"
+    scenarios.wait(5s)
+    match each(Interruption.all) {
+      :reload => bo.reload()
+      :closed_tab => bo.close()
+      :link => bo.click("Past rounds")
+      :end_of_round => people[0].send(Server.turns.call_off(id, 1))
+    }
+
+    expect board_of(people[1], id).cards.map(it => it.note) == ["", "add 7", "", ""]
+  })
+}
+
 test "nobody flags another's card, or marks one that isn't in play" {
   play(() => {
     (id, people) = dealt_in(["Ann", "Bo"])
