@@ -48,10 +48,13 @@ pub view FlagTag(flag: Flag) {
   <span class="flag"><Icon name={icon}/>{flag.label}</span>
 }
 
+// A note is saved at each keystroke, since the round can end while the cursor is still in it.
 pub view PencilNote(board: Board, shown: ShownCard) {
+  live name = name_in(board, shown.card)
+
   fn save(typed: Str) {
     note = Note.of(typed) else fail calls.invalid("Keep a note to 40 characters.")
-    await Server.markings.set_note(name_in(board, shown.card), note)
+    Server.markings.set_note(@name, note)
   }
 
   <input
@@ -60,7 +63,7 @@ pub view PencilNote(board: Board, shown: ShownCard) {
     placeholder="your guess…"
     maxlength="40"
     autocomplete="off"
-    value={shown.note}
-    on.change={await save(value)}
+    value={Server.markings.set_note.pending_for(@name)?.note else shown.note}
+    on.input={save(value)}
   />
 }
