@@ -119,6 +119,19 @@ test "a note is saved as it was typed, whatever the network does and whatever in
   })
 }
 
+test "the longest note can be read in full once the round is over" with test_tabs {
+  play(() => {
+    (id, people) = dealt_in(["Ann", "Maximilian-Alexander-III"])
+    note = Note(each("I think it subtracts four, or maybe five", "W".repeat(40)))
+    people[0].send(Server.markings.set_note(CardName { room_id: id, round: 1, card: 2 }, note))
+    people[0].send(Server.turns.call_off(id, 1))
+    ann = people[0].open_tab("/rooms/{id}")
+    ann.resize(each(360, 1280), 900)
+    caption = css(".words small", text: "Maximilian-Alexander-III · you guessed “{note}”")
+    expect not ann.overflows_horizontally(caption) and not ann.overflows_horizontally(css("html"))
+  })
+}
+
 test "nobody flags another's card, or marks one that isn't in play" {
   play(() => {
     (id, people) = dealt_in(["Ann", "Bo"])
