@@ -19,6 +19,7 @@
 .words { display: grid; flex: 1 1 auto; min-width: 3rem; line-height: 1.25 }
 .words strong { font-family: var(--typewriter); font-size: 1rem; letter-spacing: -0.02em }
 .words small { overflow: hidden; color: inherit; text-overflow: ellipsis; white-space: nowrap }
+.face-up .words small { overflow-wrap: anywhere; white-space: normal }
 .holes { flex: 0 1000 6.2rem; min-width: 0; height: 2.4rem; fill: #4d3f1b }
 .punched-card:has(:global(.flag)) .holes { display: none }
 .holes line { stroke: #cdb77b; stroke-width: 1.5; stroke-dasharray: 2.5 3.5 }
