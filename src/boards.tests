@@ -212,6 +212,23 @@ test "the last run takes a second press" {
   })
 }
 
+test "each warning about a run is given whenever it's true, whether or not the other is" {
+  set_time_limit(2m)
+  play(() => {
+    (id, people) = dealt_in(["Ann", "Bo"])
+    (spent, is_repeat) = (each(2, 4), each(true, false))
+    for _ in 0..spent { play_turn(people, id, spends_run: true) }
+    ann = people[0].open_tab("/rooms/{id}")
+    if not is_repeat {
+      ann.click(if stack_on(ann)[0] == "A" { "Move A down" } else { "Move A up" })
+    }
+
+    ann.click(if is_repeat { "Run as it is" } else { "Move and run" })
+    expect ann.has_text(css("body"), "had this very order") == is_repeat
+    expect ann.has_text(css("body"), "the round is lost") == (spent == 4)
+  })
+}
+
 // ## Printouts
 
 fn on_printout(tab: BrowserTab, title: Str, selector: Str) -> List<Text> {
