@@ -14,10 +14,11 @@ pub view TurnButtons(board: Board, move: Move?, order: List<Card>, on.undo) {
   live decision = calls.deciding_on(board.turn)
 
   fn end_with_run() {
-    if run_warning(board, order) is some(warning) {
+    warnings = run_warnings(board, order)
+    if not warnings.is_empty() {
       is_sure = await dialog.confirm(
         "Spend this run?",
-        detail: warning,
+        detail: warnings.join(" "),
         accept: "Run it",
         decline: "Not yet",
       )
@@ -48,14 +49,15 @@ pub view TurnButtons(board: Board, move: Move?, order: List<Card>, on.undo) {
 }
 
 // The runs are everyone's, so it takes a second press to waste one or to risk the last.
-fn run_warning(board: Board, order: List<Card>) -> Text? {
+fn run_warnings(board: Board, order: List<Card>) -> List<Text> {
+  var warnings = List<Text>()
   if board.runs.first_where(run => run.steps.map(step => step.card) == order) is some(same) {
-    return "Run {same.number} had this very order, and gave {same.result}."
+    warnings.push("Run {same.number} had this very order, and gave {same.result}.")
   }
 
   if board.runs.size == max_runs - 1 {
-    "It's the last one. If it misses, the round is lost."
-  } else {
-    none
+    warnings.push("It's the last one. If it misses, the round is lost.")
   }
+
+  warnings
 }
