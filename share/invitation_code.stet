@@ -17,6 +17,8 @@ pub fn tidied(typed: Str) -> Text {
 expect tidied(each("K7QM2-X9DHT", " k7qm2 x9dht\n", "https://app.example/join/K7QM2-X9DHT"))
   == "K7QM2-X9DHT"
 
+expect tidied("https://app.example/join/K7QM2-X9DHT?fbclid=IwAR0") == "K7QM2-X9DHT"
+
 test "each of a code's ten places can have any of 32 symbols" {
   codes = List.filled_by(2_000, _ => random())
   expect Set.of(codes).size == 2_000
