@@ -19,6 +19,13 @@ expect tidied(each("K7QM2-X9DHT", " k7qm2 x9dht\n", "https://app.example/join/K7
 
 expect tidied("https://app.example/join/K7QM2-X9DHT?fbclid=IwAR0") == "K7QM2-X9DHT"
 
+test "a link gives its code, whatever query or fragment has been put on it" (extra: Text) {
+  code = random()
+  for ending in ["", "/", "?{extra}", "#{extra}", "/?{extra}#{extra}"] {
+    expect tidied("https://app.example/join/{code}{ending}") == code
+  }
+}
+
 test "each of a code's ten places can have any of 32 symbols" {
   codes = List.filled_by(2_000, _ => random())
   expect Set.of(codes).size == 2_000
