@@ -9,9 +9,16 @@ pub fn random() -> Text {
 
 // Forgives small letters, spaces and a missing hyphen, and takes a whole link too.
 pub fn tidied(typed: Str) -> Text {
-  ending = typed.cut_last('/').1 else typed
-  symbols = ending.upper_ascii().bytes.filter(byte => byte is 'A'..='Z' | '0'..='9')
+  code = if typed.has('/') { last_segment(typed) } else { typed }
+  symbols = code.upper_ascii().bytes.filter(byte => byte is 'A'..='Z' | '0'..='9')
   symbols.chunks(5).map(group => group.utf8_lossy()).join("-")
+}
+
+// A chat app may add a query to a link that it passes on.
+fn last_segment(link: Str) -> Str {
+  path = link.trim().cut('#').0.cut('?').0
+  bare = path.strip_suffix("/") else path
+  bare.cut_last('/').1 else bare
 }
 
 expect tidied(each("K7QM2-X9DHT", " k7qm2 x9dht\n", "https://app.example/join/K7QM2-X9DHT"))
