@@ -3,6 +3,7 @@ import ./account { joined }
 import ./boards { Board }
 import ./main { play }
 import ./seating { code_of, gathered }
+import ./turns
 
 with scenarios
 
@@ -55,5 +56,30 @@ test "someone who comes in during a round watches it, and reads no cards" {
     seen = board_of(cy, id)
     expect seen.my_seat is none and seen.players == ["Ann", "Bo"]
     expect seen.cards.all(it => it.face is none and not it.is_mine)
+  })
+}
+
+test "a host can spill 500 trays in a day, and no more in any room until the next" {
+  set_time_limit(2m)
+  play(() => {
+    (id, people) = gathered(["Ann", "Bo"])
+    (ann, bo) = (copy people[0], copy people[1])
+    for number in 1..=500 {
+      ann.send(Server.spilling.spill(id, :payroll, 2))
+      ann.send(Server.turns.call_off(id, number))
+    }
+
+    (anns_other, bos) =
+      (ann.send(Server.seating.open("Annex")), bo.send(Server.seating.open("Bo's")))
+    _ = bo.send(Server.seating.enter(code_of(ann, anns_other)))
+    _ = ann.send(Server.seating.enter(code_of(bo, bos)))
+    for room_id in [id, anns_other] {
+      expect ann.send(Server.spilling.spill(room_id, :payroll, 2)) fails e
+        and e.message == "You've spilled 500 trays in a day, which is the most that one host can."
+    }
+
+    bo.send(Server.spilling.spill(bos, :payroll, 2))
+    scenarios.wait(25h)
+    ann.send(Server.spilling.spill(id, :payroll, 2))
   })
 }
