@@ -2,7 +2,8 @@
 import calls
 import server/backend { After, Tx, User }
 import server/private_rows { Private }
-import ../share/limits { max_players, min_players }
+import server/rate
+import ../share/limits { max_players, max_spills_a_day, min_players }
 import ../share/trays { Tray }
 import ./access
 import ./dealer { PlayerCount, Spill }
@@ -10,11 +11,20 @@ import ./round { Round }
 import ./state { State }
 import ./talk
 
+// A room keeps every round, so a host who could spill without end could fill the server.
+const spills = rate.Rate { name: "spills", n: max_spills_a_day, per: 24h }
+
 // A transaction can't draw random numbers. So the cards are dealt first, for as many people as the
 // host saw, and are only kept if that's still how many there are.
-export mutation spill(_user: User, id: Text, tray: Tray, people: Int) -> After<NewRound, ()> {
+export mutation spill(user: User, id: Text, tray: Tray, people: Int) -> After<NewRound, ()> {
   player_count = PlayerCount.of(people)
     else fail calls.invalid("A round is for {min_players} to {max_players} players.")
+  if not rate.spend(spills, user.id, 1) {
+    fail calls.invalid(
+      "You've spilled {max_spills_a_day} trays in a day, which is the most that one host can."
+    )
+  }
+
   After(NewRound { room_id: id, tray, spill: dealer.spill(tray, player_count), player_count })
 }
 
