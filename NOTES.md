@@ -3,6 +3,9 @@
 ## Open questions
 The brief is silent on these. Each line says what the app does today.
 
+- **Should a host be able to replace the invitation at will?** Today only showing someone out does that. So an unwanted guest who leaves before they're shown out keeps a working link, and can come and go, read the talk, and end any round that they're dealt into. A "New code" button for the host would stop that.
+- **May two people in a room have the same name?** Yes, and a name may also be made of invisible characters. The page shows only names, so a second "Ann" reads just like the first, in the talk and on the cards. The room could number them, or refuse the second.
+- **How long are past rounds kept?** Until their room is deleted. A host can spill 500 trays in a day, so that nobody can fill the server quickly, but the record has no limit. A room could keep just its latest rounds.
 - **What ends a round?** Only a trial run tests the stack, or moves would be free trials. A run that gives the answer wins, and a fifth miss loses. There's no sixth, final run.
 - **Must a player move?** No. They may leave the stack as it is, and still spend a run. Otherwise someone whose cards are right would have to spoil them.
 - **Do cards stay secret after a round?** No. Once it's over, the whole room sees every card, every number and the original order.
@@ -27,20 +30,24 @@ The brief is silent on these. Each line says what the app does today.
 
 10. Only the people in a room can see it or do anything in it. The only way in is its invitation, which shows just the room's name and who is there.
 11. Only the host can spill the tray, show someone out or change the invitation. People stay in the order that they came, so nobody can make themselves the host.
-12. Nobody can speak in my name, flag my cards, or read my pencil notes.
+12. Nobody can speak as me, flag my cards, or read my pencil notes.
+13. Leaving, or showing someone out, never ends a round or deletes the room unless I was warned that it would.
 
 ## Other rules
 - Anyone can create an account, and open a room, of which they're the host. Nobody is in charge of the whole site.
 - A room seats up to five, and a round needs at least two. A person can be in up to 20 rooms.
+- A spill that's refused counts toward its host's 500 a day, and a restart of the server clears that count.
 - The host plays too. The first turn goes round the room from one round to the next.
 - There's no limit on turns. A move that you're still trying is private until you end the turn.
 - No deal has two cards alike. The original order stays between 1 and 200, but other orders may go higher, or below zero. Halving rounds down, and reversing keeps a minus sign.
 - The page asks before it spends the last run, or runs an order again.
+- A room's tab says "Your turn" in its title. In the background that can lag by 15 seconds, or more if the browser slows it.
 - Someone who joins during a round watches it, sees no cards, and is dealt into the next.
 - If a turn has lasted two minutes, any other player in the round can skip it. That moves nothing and spends nothing.
 - The host can call a round off. It's also called off if someone who holds cards leaves or is shown out, since nobody else may move them. It then counts as neither won nor lost.
 - Showing someone out replaces the invitation, so the old link stops working.
+- If the room has changed so that leaving or showing someone out would end more than its warning said, it's refused, and can be asked for again.
 - If the host leaves, whoever has been there longest takes over. When the last person leaves, the room and all its history are deleted.
 - A player can flag their own cards "earlier", "stay" or "later" at any time in a round, for all to see. Moving a card takes its flag off.
-- Anyone in the room can pencil a private note of up to 40 characters on another's card, during a round.
+- Anyone in the room can pencil a private note of up to 40 characters on another's card, during a round. It's saved as it's typed.
 - A room keeps the last 100 lines of its talk and moves. A newcomer can read those, and its past rounds.

@@ -23,7 +23,7 @@ No call to the server can save a change that breaks one of these (`State.rules` 
 - A deal, its start and its answer never change until the room is deleted. Nor does a round that's over, or its flags and notes.
 - People seat only themselves, and only the host unseats someone else. They stay in the order that they came, so a guest can't make themselves the host. Only the host changes the room's name or invitation.
 - Only the people in a room do anything in it. Only the last to leave deletes it, and all its history goes too.
-- Nobody writes a line in your name, flags your cards or changes your pencil notes. A line is never rewritten, and is only dropped with its room, or once there's one that's 100 newer.
+- Nobody writes a line as your account, flags your cards or changes your pencil notes. Another account can have the same name, though. A line is never rewritten, and is only dropped with its room, or once there's one that's 100 newer.
 
 ### What stays secret
 src/secrecy.stet makes a call in two worlds that differ only in a secret, and proves that the replies and refusals are the same.
@@ -32,7 +32,7 @@ src/secrecy.stet makes a call in two worlds that differ only in a secret, and pr
 - No query tells you anything of someone else's pencil notes.
 - Asking for a room that you aren't in, or for its board, record or talk, gets the refusal that an empty server would give. Your list of rooms has only rooms that you're in.
 
-There are no free trials: only `turns.finish` can try a stack, and it's proved to do so at most once, and to save the result as a run. The compiler checks that apart from that and the store's rules, only the two board queries can open a saved deal or note (src/main.stet).
+Only `turns.finish` can try a stack, and it's proved to do so at most once, and to save the result as a run. The compiler checks that apart from that and the store's rules, only the two board queries can open a saved deal or note, and that no export in another file calls any of those three (src/main.stet). An export beside them, in src/turns.stet or src/boards.stet, could call one and throw the run away, or pass it a made-up state. That none does is only tested.
 
 These proofs cover the queries that are listed in `secrecy.Query`, which today is all of them. They don't cover how long a reply takes, a panic, or what the spill does with a deal before it's saved.
 
@@ -41,7 +41,8 @@ These proofs cover the queries that are listed in `secrecy.Query`, which today i
 - The machine adds, subtracts, doubles, triples, halves and reverses as a separate description of the cards says (`machine.as_worded`). That a card's words match it is only tested.
 - A round is won exactly when a run gave the answer, in whatever order, and is no longer in play after five runs (`Round.outcome`).
 - Every fair turn is accepted, and makes just the move and the run that were asked for. No card is lost. A turn is refused if it's sent again, or names one that has already ended.
-- A skip, calling off, a spill, leaving and showing someone out each succeed exactly when the rules allow them. For a spill and for showing out, that's proved of the change that saves them. That the dealer ever finishes is only tested.
+- A skip, calling off, a flag, a pencil note, a spill, leaving and showing someone out each succeed exactly when the rules allow them. For a spill and for showing out, that's proved of the change that saves them. That the dealer ever finishes is only tested, and so is the limit of 500 spills a day.
+- Leaving or showing someone out deletes the room or calls a round off only if the call says that its sender was warned of that. That the page sends the warning that it showed is only tested.
 - Entering a code seats you in the room that has that invitation, and no other. Tidying what was typed is only tested.
 
 ## What's checked on every call
@@ -50,9 +51,10 @@ These proofs cover the queries that are listed in `secrecy.Query`, which today i
 - A saved round has two to five players, two cards for each, and at most five runs.
 
 ## What's only tested
-- That the whole server keeps the cards secret, including the spill and the page as the server draws it. src/secrecy.tests plays one pair of deals through every route, apart from those that can end the round, and a password reset.
+- That the whole server keeps the cards secret, including the spill and the page as the server draws it. src/secrecy.tests plays one pair of deals through every route, apart from those that can end the round.
 - That no other route gets you into a room, that a code is hard to guess, and that an invitation shows just the room's name and who is there.
-- That a fair call to open or enter a room, talk, flag or pencil is accepted, and the limit of 20 rooms.
+- That a fair call to open or enter a room, or to talk, is accepted, and the limit of 20 rooms.
+- That a flag or a note is saved as it was given.
 - What each tray holds, that the dealer shuffles fairly, and that the original order stays between 1 and 200.
 - The rest of each reply, such as the names, flags and notes on a board, the log's wording, and the record of past rounds.
 - Lost replies, races, crashes and restarts.
@@ -63,7 +65,7 @@ These proofs cover the queries that are listed in `secrecy.Query`, which today i
 - src/ is the server. Start at round.stet and sight.stet. access.stet says who may do what, fair_play.stet and room_rules.stet have the store's rules, secrecy.stet proves that secrets are kept, and routes.stet lists the files that the page calls.
 - site/src/ is the page, and room_screen.stet is where the game is played.
 
-The page uses Stet's look, sortable list, data table, dialogs, toasts, tooltips, avatars and icons. It leaves out `widgets/shortcuts`, since the sortable list already takes the keyboard and a stray key shouldn't spend a run, and `widgets/tabs`, since players compare the stack with the runs side by side. A printout is a list and not a data table, since its order is the point and can't be sorted.
+The page uses Stet's look, sortable list, data table, dialogs, toasts, tooltips, avatars and icons. It leaves out `widgets/shortcuts`, since the sortable list already takes the keyboard and a stray key shouldn't spend a run, and `widgets/tabs`, since players compare the stack with the runs side by side. A printout is a list and not a data table, since its order is the point and can't be sorted. A pencil note is saved by a plain optimistic update and not by `typing.saver`, since it's a few words with one writer, and can't be saved after its round anyway.
 
 ## Putting it online
 Stet's pages are experimental, and `stet doc KNOWN.pages` lists their known bugs.
