@@ -75,7 +75,9 @@ fn show_out(room: ShownRoom, person: Person) {
     is_destructive: true,
   )
 
-  if is_sure { await Server.leaving.show_out(room.id, person.id, person.loss) }
+  if is_sure {
+    await Server.leaving.show_out(room.id, person.id, person.loss)
+  }
 }
 
 view InvitationCode(code: Str) {
