@@ -79,12 +79,14 @@ test "a departure that crosses with a spill doesn't call the new round off" with
   })
 }
 
-test "a player can leave if the round that they were warned about has ended since" {
+test "a departure goes ahead if it now costs less than its warning said" {
   play(() => {
-    (id, people) = dealt_in(["Ann", "Bo"])
+    (id, people) = dealt_in(["Ann", "Bo", "Cy"])
+    warned_of = each(Loss.the_round, Loss.the_room)
     people[0].send(Server.turns.call_off(id, 1))
-    people[1].send(Server.leaving.leave(id, :the_round))
-    expect people[1].send(Server.rooms.mine()).is_empty()
+    people[1].send(Server.leaving.leave(id, warned_of))
+    people[0].send(Server.leaving.show_out(id, id_in(people[2], id), warned_of))
+    expect people[0].send(Server.rooms.show(id)).people.map(it => it.name) == ["Ann"]
   })
 }
 
