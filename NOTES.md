@@ -5,11 +5,6 @@ The brief is silent on these. Each line says what the app does today.
 
 - **Should a host be able to replace the invitation at will?** Today only showing someone out does that. So an unwanted guest who leaves before they're shown out keeps a working link, and can come and go, read the talk, and end any round that they're dealt into. A "New code" button for the host would stop that.
 - **May two people in a room have the same name?** Yes, and a name may also be made of invisible characters. The page shows only names, so a second "Ann" reads just like the first, in the talk and on the cards. The room could number them, or refuse the second.
-- **How long are past rounds kept?** Until their room is deleted. A host can spill 500 trays in a day, so that nobody can fill the server quickly, but the record has no limit. A room could keep just its latest rounds.
-- **What ends a round?** Only a trial run tests the stack, or moves would be free trials. A run that gives the answer wins, and a fifth miss loses. There's no sixth, final run.
-- **Must a player move?** No. They may leave the stack as it is, and still spend a run. Otherwise someone whose cards are right would have to spoil them.
-- **Do cards stay secret after a round?** No. Once it's over, the whole room sees every card, every number and the original order.
-- **What may friends tell each other?** Whatever they like. The page suggests a house rule, "don't name your cards", and nothing enforces it.
 
 ## Rules that must always hold
 **The cards**
@@ -36,8 +31,13 @@ The brief is silent on these. Each line says what the app does today.
 ## Other rules
 - Anyone can create an account, and open a room, of which they're the host. Nobody is in charge of the whole site.
 - A room seats up to five, and a round needs at least two. A person can be in up to 20 rooms.
-- A spill that's refused counts toward its host's 500 a day, and a restart of the server clears that count.
+- Past rounds are kept until their room is deleted.
+- A host has 500 spills a day. One that's refused counts too, and a restart of the server clears the count.
 - The host plays too. The first turn goes round the room from one round to the next.
+- Only a run wins, and the fifth miss loses.
+- A player may pass, and still spend a run.
+- Once a round is over, the whole room sees every card, every number and the original order.
+- Talk isn't policed. The page suggests a house rule, "don't name your cards", and nothing enforces it.
 - There's no limit on turns. A move that you're still trying is private until you end the turn.
 - No deal has two cards alike. The original order stays between 1 and 200, but other orders may go higher, or below zero. Halving rounds down, and reversing keeps a minus sign.
 - The page asks before it spends the last run, or runs an order again.
