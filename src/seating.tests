@@ -1,9 +1,11 @@
 import tasks
-import test_tabs { css, open_tab }
+import test_tabs { BrowserTab, css, open_tab }
 import server/scenarios { TestClient, becomes_true }
 import ./account { join_by_form, joined }
+import ./leaving
 import ./main { play }
 import ./rooms
+import ./spilling { dealt_in }
 
 with scenarios
 
@@ -70,5 +72,40 @@ test "of three people who race for the last seat, one gets it" {
     expect replies.count(reply => reply.status() == 200) == 1
     expect replies.count(reply => reply.contains("That room is full.")) == 2
     expect racers[0].send(Server.seating.invitation(code)).is_full
+  })
+}
+
+// ## Replacing the invitation
+
+const no_such_invitation = "That invitation doesn't work. Check the code, or ask for a new one."
+
+fn replace_by_button(host: BrowserTab) {
+  host.click("New invitation")
+  expect host.has_text(css("dialog"), "The old link and code will stop working.")
+  host.click("Replace it")
+}
+
+test "a host can keep out a guest who left before they could be shown out" with test_tabs {
+  play(() => {
+    (id, people) = dealt_in(["Ann", "Mal"])
+    people[1].send(Server.leaving.leave(id, :the_round))
+    mal = people[1].open_tab("/join/{code_of(people[0], id)}")
+    mal.hide()  // A tab that's showing would lose its button by itself.
+
+    ann = people[0].open_tab("/rooms/{id}")
+    replace_by_button(ann)
+    mal.click("Take a seat")
+    expect mal.has_text(css("body"), no_such_invitation)
+    mal.show()
+    mal.reload()
+    expect mal.is_visible(no_such_invitation)
+    expect not mal.screen().contains("Night shift") and not mal.screen().contains("Ann")
+
+    ann.click("Copy link")
+    link: Text = "/join/{code_of(people[0], id)}"
+    expect ann.copied() is some(copied) and copied.ends_with(link)
+    cy = joined("Cy").open_tab(link)
+    cy.click("Take a seat")
+    expect cy.texts(css(".people .name")) == ["Ann", "Cy (you)"]
   })
 }
