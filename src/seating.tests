@@ -2,10 +2,12 @@ import tasks
 import test_tabs { BrowserTab, css, open_tab }
 import server/scenarios { TestClient, becomes_true }
 import ./account { join_by_form, joined }
+import ./boards
 import ./leaving
 import ./main { play }
 import ./rooms
 import ./spilling { dealt_in }
+import ./turns { play_turn }
 
 with scenarios
 
@@ -107,5 +109,61 @@ test "a host can keep out a guest who left before they could be shown out" with 
     cy = joined("Cy").open_tab(link)
     cy.click("Take a seat")
     expect cy.texts(css(".people .name")) == ["Ann", "Cy (you)"]
+  })
+}
+
+type Headcount = Int where 1 <= it <= 5
+type Stage = unspilled | in_play | over | under_a_new_host
+
+// Returns the room's id, and the people who are in it by this stage. One alone can't play.
+fn room_at(stage: Stage, count: Headcount) -> (Text, List<TestClient>) {
+  names: [Str] = ["Ann", "Bo", "Cy", "Di", "Ed"]
+  if count == 1 or stage is :unspilled { return gathered(names[..count]) }
+  (id, people) = dealt_in(names[..count])
+  play_turn(people, id, spends_run: true)
+  if stage is :over { people[0].send(Server.turns.call_off(id, 1)) }
+  if stage is not :under_a_new_host { return (id, people) }
+  people[0].send(Server.leaving.leave(id, :the_round))
+  (id, people[1..])
+}
+
+// What someone is told when they look at an invitation, and when they try to come in by it.
+fn answers_to(person: TestClient, code: Str) -> List<(Int, Text)> {
+  [
+    person.post_call(Server.seating.invitation(code)),
+    person.post_call(Server.seating.enter(code)),
+  ].map(reply => (reply.status(), reply.body))
+}
+
+test "in any room, the host can end every earlier invitation, and change nothing else" (
+  stage: Stage,
+  count: Headcount,
+) with test_tabs {
+  set_time_limit(2m)
+  play(() => {
+    ((id, people), mal) = (room_at(stage, count), joined("Mal"))
+    (host, last) = (copy people[0], copy people[people.size - 1])
+    (hosts_tab, lasts_tab) = (host.open_tab("/rooms/{id}"), last.open_tab("/rooms/{id}"))
+    var old_codes = List<Text>()
+    for _ in 0..2 {
+      (shown, board) = (last.send(Server.rooms.show(id)), last.send(Server.boards.latest(id)))
+      lines = last.send(Server.talk.recent(id))
+      old_codes.push(shown.invitation)
+      replace_by_button(hosts_tab)
+
+      for code in old_codes {
+        for person in [copy mal, copy last] {
+          expect answers_to(person, code) == answers_to(person, "22222-22222")
+        }
+      }
+
+      new_code = code_of(host, id)
+      expect mal.send(Server.seating.invitation(new_code)).room_name == "Night shift"
+      expect becomes_true(5s, () => lasts_tab.texts(css(".invite code")) == [new_code])
+      expect last.send(Server.rooms.show(id)) == rooms.ShownRoom { ..shown, invitation: new_code }
+      expect last.send(Server.boards.latest(id)) == board
+      new_lines = last.send(Server.talk.recent(id))
+      expect new_lines[..new_lines.size - 1] == lines
+    }
   })
 }
