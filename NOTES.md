@@ -3,7 +3,6 @@
 ## Open questions
 The brief is silent on these. Each line says what the app does today.
 
-- **Should a host be able to replace the invitation at will?** Today only showing someone out does that. So an unwanted guest who leaves before they're shown out keeps a working link, and can come and go, read the talk, and end any round that they're dealt into. A "New code" button for the host would stop that.
 - **May two people in a room have the same name?** Yes, and a name may also be made of invisible characters. The page shows only names, so a second "Ann" reads just like the first, in the talk and on the cards. The room could number them, or refuse the second.
 
 ## Rules that must always hold
@@ -27,6 +26,8 @@ The brief is silent on these. Each line says what the app does today.
 11. Only the host can spill the tray, show someone out or change the invitation. People stay in the order that they came, so nobody can make themselves the host.
 12. Nobody can speak as me, flag my cards, or read my pencil notes.
 13. Leaving, or showing someone out, never ends a round or deletes the room unless I was warned that it would.
+14. Once the host has replaced the invitation, the old one lets nobody in and shows nothing of the room.
+15. Replacing the invitation changes nothing else, apart from its line in the log.
 
 ## Other rules
 - Anyone can create an account, and open a room, of which they're the host. Nobody is in charge of the whole site.
@@ -45,7 +46,8 @@ The brief is silent on these. Each line says what the app does today.
 - Someone who joins during a round watches it, sees no cards, and is dealt into the next.
 - If a turn has lasted two minutes, any other player in the round can skip it. That moves nothing and spends nothing.
 - The host can call a round off. It's also called off if someone who holds cards leaves or is shown out, since nobody else may move them. It then counts as neither won nor lost.
-- Showing someone out replaces the invitation, so the old link stops working.
+- The host can replace the invitation at any time, and is asked first. The log says so, with neither code. Showing someone out replaces it too, and leaving doesn't.
+- Everyone in a room sees its current invitation, even when the room is full.
 - If the room has changed so that leaving or showing someone out would end more than its warning said, it's refused, and can be asked for again.
 - If the host leaves, whoever has been there longest takes over. When the last person leaves, the room and all its history are deleted.
 - A player can flag their own cards "earlier", "stay" or "later" at any time in a round, for all to see. Moving a card takes its flag off.

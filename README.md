@@ -31,6 +31,7 @@ src/secrecy.stet makes a call in two worlds that differ only in a secret, and pr
 - Ending a turn is accepted or refused in the same words whatever the cards are. What it saves depends on them only by the result of a run that it spends.
 - No query tells you anything of someone else's pencil notes.
 - Asking for a room that you aren't in, or for its board, record or talk, gets the refusal that an empty server would give. Your list of rooms has only rooms that you're in.
+- A code that no room has, such as one that was replaced, is refused just as a made-up one is, both for looking at the invitation and for coming in.
 
 Only `turns.finish` can try a stack, and it's proved to do so at most once, and to save the result as a run. The compiler checks that apart from that and the store's rules, only the two board queries can open a saved deal or note, and that no export in another file calls any of those three (src/main.stet). An export beside them, in src/turns.stet or src/boards.stet, could call one and throw the run away, or pass it a made-up state. That none does is only tested.
 
@@ -44,10 +45,11 @@ These proofs cover the queries that are listed in `secrecy.Query`, which today i
 - A skip, calling off, a flag, a pencil note, a spill, leaving and showing someone out each succeed exactly when the rules allow them. For a spill and for showing out, that's proved of the change that saves them. That the dealer ever finishes is only tested, and so is the limit of 500 spills a day.
 - Leaving or showing someone out deletes the room or calls a round off only if the call says that its sender was warned of that. That the page sends the warning that it showed is only tested.
 - Entering a code seats you in the room that has that invitation, and no other. Tidying what was typed is only tested.
+- The host can replace the invitation at any time, and nobody else can. That changes nothing but the room's code and the log. That the log gets just its one line is only tested.
 
 ## What's checked on every call
 - The dealer tries deals until it has one that doesn't land solved.
-- Showing someone out replaces the invitation. This isn't proved, since the new code is random.
+- Replacing the invitation, or showing someone out, leaves the room with a different code. This isn't proved, since the new code is random.
 - A saved round has two to five players, two cards for each, and at most five runs.
 
 ## What's only tested

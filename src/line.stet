@@ -18,6 +18,7 @@ pub type Event =
   | ran(number: Int, output: Int)
   | skipped(name: Text)
   | called_off
+  | replaced_invitation
 
 pub data Line { author_id: Text, at: Moment, event: Event }
 
@@ -34,5 +35,6 @@ pub fn Event.words(self) -> Text {
     :ran(number, output) => "spent run {number}, and got {output}."
     :skipped(name) => "skipped {name}'s turn."
     :called_off => "called the round off."
+    :replaced_invitation => "replaced the invitation."
   }
 }

@@ -1,4 +1,4 @@
-// Opening a room, and coming into one.
+// Opening a room, coming into one, and replacing its invitation.
 import calls
 import server/backend { After, Tx, User }
 import ../share/invitation_code
@@ -64,5 +64,32 @@ export mutation enter(user: User, edit db: State, edit tx: Tx, code: Text) -> Te
 fn check_room_allowance(db: State, user: User) {
   if access.rooms(db, user).size >= max_rooms_each {
     fail calls.invalid("You're in {max_rooms_each} rooms already. Leave one of them first.")
+  }
+}
+
+export mutation replace_invitation(_user: User, id: Text) -> After<NewInvitation, ()> {
+  After(NewInvitation { room_id: id, code: invitation_code.random() })
+}
+
+data NewInvitation { room_id: Text, code: Text }
+
+NewInvitation is backend.Change {
+  fn save(self, user: User, edit db: State, edit tx: Tx) {
+    // The host can do this at any time, and nobody else can.
+    claim succeeds == ((old db).rooms.row(@room_id)?.people.first() == user.id)
+
+    // The room has another code, and nothing else changes but the log.
+    claim if succeeds {
+      (old db).rooms.row(@room_id) is some(was)
+        and db.rooms.row(@room_id) == Room { ..was, invitation: @code }
+        and @code != was.invitation
+        and db.rooms.differs_only_at(old db.rooms, @room_id)
+        and identical(db, State { ..old db, rooms: db.rooms, lines: db.lines })
+    }
+
+    host = access.host(db, user, @room_id, "replace the invitation")
+    if @code == host.room.invitation { panic("the same random code was drawn twice") }
+    db.rooms.put(@room_id, Room { ..host.room, invitation: @code })
+    talk.record(edit db, tx, @room_id, :replaced_invitation)
   }
 }

@@ -2,11 +2,11 @@ import tasks
 import test_tabs { BrowserTab, css, open_tab }
 import server/scenarios { TestClient, becomes_true }
 import ./account { join_by_form, joined }
-import ./boards
+import ./boards { stack_on }
 import ./leaving
 import ./main { play }
 import ./rooms
-import ./spilling { dealt_in }
+import ./spilling { board_of, dealt_in }
 import ./turns { play_turn }
 
 with scenarios
@@ -92,13 +92,16 @@ test "a host can keep out a guest who left before they could be shown out" with 
     (id, people) = dealt_in(["Ann", "Mal"])
     people[1].send(Server.leaving.leave(id, :the_round))
     mal = people[1].open_tab("/join/{code_of(people[0], id)}")
-    mal.hide()  // A tab that's showing would lose its button by itself.
+
+    // A tab that heard of the change would lose its button by itself.
+    mal.set_network(:offline)
 
     ann = people[0].open_tab("/rooms/{id}")
     replace_by_button(ann)
     mal.click("Take a seat")
+    mal.set_network(:ok)
+    scenarios.wait(10s)
     expect mal.has_text(css("body"), no_such_invitation)
-    mal.show()
     mal.reload()
     expect mal.is_visible(no_such_invitation)
     expect not mal.screen().contains("Night shift") and not mal.screen().contains("Ann")
@@ -164,6 +167,69 @@ test "in any room, the host can end every earlier invitation, and change nothing
       expect last.send(Server.boards.latest(id)) == board
       new_lines = last.send(Server.talk.recent(id))
       expect new_lines[..new_lines.size - 1] == lines
+    }
+  })
+}
+
+test "a new invitation leaves a player's turn, and the move that they're trying" with test_tabs {
+  play(() => {
+    (id, people) = dealt_in(["Ann", "Bo"])
+    for spends_run in [true, true, false] { play_turn(people, id, spends_run: spends_run) }
+    (ann, bo) = (people[0].open_tab("/rooms/{id}"), people[1].open_tab("/rooms/{id}"))
+    bo.click(if board_of(people[1], id).stack[0] == 2 { "Move C down" } else { "Move C up" })
+    tried = stack_on(bo)
+
+    replace_by_button(ann)
+    expect becomes_true(5s, () => bo.texts(css(".line p")).last() == "Ann replaced the invitation.")
+    bo.click("Copy link")
+    expect bo.copied() is some(link) and link.ends_with("/join/{code_of(people[0], id)}")
+    expect stack_on(bo) == tried
+    bo.click("Move only")
+    expect becomes_true(5s, () => stack_on(ann) == tried)
+    expect bo.is_visible("Ann's turn") and bo.is_visible("3 runs left")
+  })
+}
+
+test "only the host replaces the invitation, and only once they've said yes" with test_tabs {
+  play(() => {
+    ((id, people), mal) = (gathered(["Ann", "Bo"]), joined("Mal"))
+    (code, replacing) = (code_of(people[0], id), Server.seating.replace_invitation(id))
+    (ann, bo) = (people[0].open_tab("/rooms/{id}"), people[1].open_tab("/rooms/{id}"))
+    ann.click("New invitation")
+    ann.click("Cancel")
+    expect not bo.is_visible("New invitation")
+    expect people[1].send(replacing) fails e
+      and e.message == "Only the host can replace the invitation."
+
+    refusal = mal.post_call(replacing)
+    expect refusal.status() == 404
+    expect refusal.body == mal.post_call(Server.seating.replace_invitation("no-such-room")).body
+
+    people[0].send(Server.leaving.leave(id, :their_seat))
+    expect mal.send(Server.seating.enter(code)) == id
+    expect becomes_true(5s, () => bo.is_visible("New invitation"))
+    replace_by_button(bo)
+    expect people[0].send(Server.seating.enter(code)) fails e and e.message == no_such_invitation
+  })
+}
+
+test "someone who races a new invitation is either in before it, or kept out" {
+  play(() => {
+    ((id, people), mal) = (gathered(["Ann"]), joined("Mal"))
+    code = code_of(people[0], id)
+    replies = simulate(only: [], () => tasks.map_index(2, i => match i {
+      0 => people[0].post_call(Server.seating.replace_invitation(id))
+      else => mal.post_call(Server.seating.enter(code))
+    }))
+
+    expect code_of(people[0], id) != code
+    log = people[0].send(Server.talk.recent(id)).map(it => it.words)
+    count = people[0].send(Server.rooms.show(id)).people.size
+    if replies[1].status() == 200 {
+      expect log == ["came in.", "replaced the invitation."] and count == 2
+    } else {
+      expect replies[1].contains(no_such_invitation)
+      expect log == ["replaced the invitation."] and count == 1
     }
   })
 }

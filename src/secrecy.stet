@@ -4,6 +4,7 @@ import calls { CallError, Seen }
 import error
 import server/backend { Tx, User }
 import server/private_rows { Private }
+import ../share/invitation_code
 import ./access
 import ./account
 import ./boards { Board, Turn }
@@ -241,4 +242,27 @@ pub fn strangers_learn_nothing(db: State, user: User, query: Query) -> ProofOnly
   here = outcome(() => reply_to(db, user, query))
   when_empty = outcome(() => reply_to(State {}, user, query))
   proof_only(identical(here, when_empty))
+}
+
+// Any two codes that no room has are refused in the same words, both for looking and for coming in.
+// So one that has been replaced is no better than one that's made up.
+pub fn dead_codes_are_alike(
+  edit db: State,
+  edit tx: Tx,
+  user: User,
+  replaced: Text,
+  made_up: Text,
+) -> ProofOnly<Bool> fails nothing {
+  proved require is_dead(db, replaced) and is_dead(db, made_up)
+  claim result
+
+  look = outcome(() => seating.invitation(user, db, replaced))
+  other_look = outcome(() => seating.invitation(user, State {}, made_up))
+  entry = outcome(() => seating.enter(user, edit db, edit tx, replaced))
+  other_entry = outcome(() => seating.enter(user, edit db, edit tx, made_up))
+  proof_only(identical(look, other_look) and identical(entry, other_entry) and entry is :refused(_))
+}
+
+spec fn is_dead(db: State, code: Str) -> Bool {
+  every id: Text { db.rooms.row(id)?.invitation != invitation_code.tidied(code) }
 }

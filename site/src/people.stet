@@ -8,6 +8,7 @@ import widgets/toasts
 import ../../share/limits { max_players }
 import ../../src/leaving
 import ../../src/rooms { Person, ShownRoom }
+import ../../src/seating
 
 pub view People(room: ShownRoom) {
   <section class="card stack people">
@@ -15,7 +16,7 @@ pub view People(room: ShownRoom) {
     <ul class="list">
       for person in room.people { <PersonRow room={room} person={person}/> }
     </ul>
-    if room.people.size < max_players { <InvitationCode code={room.invitation}/> }
+    <Invitation room={room}/>
   </section>
 }
 
@@ -80,19 +81,33 @@ fn show_out(room: ShownRoom, person: Person) {
   }
 }
 
-view InvitationCode(code: Str) {
+view Invitation(room: ShownRoom) {
   action copy_link() {
     skip if running
 
-    if await Clipboard.write("{window.origin}/join/{code}") {
+    if await Clipboard.write("{window.origin}/join/{room.invitation}") {
       toasts.show("The link is copied. Send it to your friends.", kind: :success)
     } else {
       toasts.show("The link couldn't be copied. Tell your friends the code.", kind: :warning)
     }
   }
 
+  fn replace() {
+    is_sure = await dialog.confirm(
+      "Replace the invitation?",
+      detail: "The old link and code will stop working. Everyone who is in the room stays.",
+      accept: "Replace it",
+      is_destructive: true,
+    )
+
+    if is_sure { await Server.seating.replace_invitation(room.id) }
+  }
+
   <div class="row invite">
-    <div><small class="muted">"Invitation code"</small><code>{code}</code></div>
-    <button class="end" on.click={copy_link()}><Icon name={icons.link}/>"Copy link"</button>
+    <div><small class="muted">"Invitation code"</small><code>{room.invitation}</code></div>
+    <div class="row">
+      <button on.click={copy_link()}><Icon name={icons.link}/>"Copy link"</button>
+      if room.is_host { <button on.click={await replace()}>"New invitation"</button> }
+    </div>
   </div>
 }
