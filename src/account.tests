@@ -1,4 +1,5 @@
 // Scenes get their users from `joined` and `join_by_form`.
+import json
 import test_tabs { BrowserTab, open_tab }
 import server/scenarios {
   Checkpoint, Reply, TestClient, anonymous, as_user, becomes_true, checkpoint, last_as_reply,
@@ -63,5 +64,49 @@ test "nobody joins without the code that was mailed to their address" with scena
     _ = post_join("ann", none)
     expect post_join("bo", mailed_code("ann", since)).contains("That code is wrong")
     expect anonymous().send(Server.account.sign_in("bo@example.com", "a-password")) fails _
+  })
+}
+
+// ## Which names an account may have
+
+const shows_as_nothing = "Enter a name that's more than spaces and invisible characters."
+
+const has_a_control =
+  "A name can't have a line break, or another control or text-direction character."
+
+test "the form says why it refuses a name" with scenarios, test_tabs {
+  (name, reason) = each(("\u{3164}", shows_as_nothing), ("\u{202E}nnA", has_a_control))
+  play(() => {
+    tab = open_tab("/")
+    tab.click("Create an account")
+    tab.type("Email", "ann@example.com")
+    tab.type("Name", name)
+    tab.type("Password", "a-password")
+    tab.click("Join")
+    expect tab.is_visible(reason) and not tab.is_visible("We've emailed you a code.")
+  })
+}
+
+// This writes the request by hand, since the page wouldn't send every name.
+fn ask_to_join_as(name: Text) -> Reply {
+  fields = `"email": "ann@example.com", "password": "a-password", "code": null`
+  anonymous().post("/_calls/account/join", "\{\"name\": {json.encode(name)}, {fields}}")
+}
+
+test "the server refuses a name that shows as nothing, or has a control character" with scenarios {
+  play(() => {
+    for (name, reason) in [
+      ("\u{3164}", shows_as_nothing),
+      ("A\nB", has_a_control),
+      ("\u{202E}nnA", has_a_control),
+    ] {
+      expect ask_to_join_as(name).contains(reason)
+    }
+  })
+}
+
+test "the server takes a name in any script" with scenarios {
+  play(() => {
+    expect ask_to_join_as(each("Zoë", "李明", "Mary Ann")).status() == 200
   })
 }
