@@ -1,6 +1,7 @@
 // Scenes get their users from `joined` and `join_by_form`.
 import json
 import test_tabs { BrowserTab, open_tab }
+import unicode
 import server/scenarios {
   Checkpoint, Reply, TestClient, anonymous, as_user, becomes_true, checkpoint, last_as_reply,
 }
@@ -109,4 +110,26 @@ test "the server takes a name in any script" with scenarios {
   play(() => {
     expect ask_to_join_as(each("Zoë", "李明", "Mary Ann")).status() == 200
   })
+}
+
+fn chars_with(property: Str) -> Set<Int> {
+  ranges = unicode.property_ranges(property) else panic("Unicode has that property")
+  var codes = Set<Int>()
+  for range in ranges.chunks(2) {
+    for code in range[0]..=range[1] { _ = codes.add(code) }
+  }
+
+  codes
+}
+
+test "each character is taken or refused as Unicode's own lists say" {
+  (controls, directions) = (chars_with("Cc"), chars_with("Bidi_Control"))
+  (spaces, ignorables) = (chars_with("White_Space"), chars_with("Default_Ignorable_Code_Point"))
+  for code in 0..=0x10FFFF {
+    char = Char.of(code) else continue
+    is_allowed = not controls.has(code) and not directions.has(code)
+    shows = not spaces.has(code) and not ignorables.has(code)
+    expect (UserName.of("A{char}B") is not none) == is_allowed
+    expect (UserName.of("{char} {char}") is not none) == (is_allowed and shows)
+  }
 }
