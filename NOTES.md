@@ -3,7 +3,7 @@
 ## Open questions
 The brief is silent on these. Each line says what the app does today.
 
-- **May two people in a room have the same name?** Yes, and a name may also be made of invisible characters. The page shows only names, so a second "Ann" reads just like the first, in the talk and on the cards. The room could number them, or refuse the second.
+- **May two people in a room have the same name?** Yes. The page shows only names, so a second "Ann" reads just like the first, in the talk and on the cards. The room could number them, or refuse the second.
 
 ## Rules that must always hold
 **The cards**
@@ -31,6 +31,7 @@ The brief is silent on these. Each line says what the app does today.
 
 ## Other rules
 - Anyone can create an account, and open a room, of which they're the host. Nobody is in charge of the whole site.
+- A new account's name has up to 24 characters. It's refused, with the reason, if it's only white space and invisible characters, or has a control or text-direction character. An account that already has such a name still works.
 - A room seats up to five, and a round needs at least two. A person can be in up to 20 rooms.
 - Past rounds are kept until their room is deleted.
 - A host has 500 spills a day. One that's refused counts too, and a restart of the server clears the count.

@@ -1,9 +1,16 @@
 // Joining, signing in, and a user's own account.
 import server/backend { Password, Session, User }
+import ../share/name_text
 import ./account_mail
-import ./state { database, State }
+import ./state { database, State, UserName }
 
-pub type UserName = state.UserName
+// This is stricter than the saved `UserName`, which has to fit the accounts that exist.
+pub type NewName = Text
+  where not name_text.visible_part(it).is_empty(),
+    "Enter a name that's more than spaces and invisible characters.",
+    not name_text.has_control_or_direction(it),
+    "A name can't have a line break, or another control or text-direction character.",
+    it.char_count() <= 24, "Enter a name of up to 24 characters."
 
 pub fn name_of(db: State, user_id: Str) -> Text { db.names.get(user_id) else "" }
 
@@ -14,7 +21,7 @@ export query my_name(user: User, db: State) -> Text { name_of(db, user.id) }
 // that adds the user.
 export mutation join(
   edit session: Session,
-  name: UserName,
+  name: NewName,
   email: Text,
   password: Password,
   code: Text?,
@@ -23,7 +30,7 @@ export mutation join(
 
   account_mail.check_can_send()
   backend.sign_up_with_code(edit session, email, password, code, database, (draft, user) => {
-    draft.state.names.insert(user.id, name)
+    draft.state.names.insert(user.id, UserName(name))
   })
 }
 

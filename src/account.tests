@@ -112,6 +112,8 @@ test "the server takes a name in any script" with scenarios {
   })
 }
 
+expect NewName.of("李".repeat(24)) is not none and NewName.of("A".repeat(25)) is none
+
 fn chars_with(property: Str) -> Set<Int> {
   ranges = unicode.property_ranges(property) else panic("Unicode has that property")
   var codes = Set<Int>()
@@ -129,7 +131,10 @@ test "each character is taken or refused as Unicode's own lists say" {
     char = Char.of(code) else continue
     is_allowed = not controls.has(code) and not directions.has(code)
     shows = not spaces.has(code) and not ignorables.has(code)
-    expect (UserName.of("A{char}B") is not none) == is_allowed
-    expect (UserName.of("{char} {char}") is not none) == (is_allowed and shows)
+    expect (NewName.of("A{char}B") is not none) == is_allowed
+    expect (NewName.of("{char} {char}") is not none) == (is_allowed and shows)
+
+    // Whatever is taken can be saved.
+    expect NewName.of("{char}") is none or UserName.of("{char}") is not none
   }
 }
