@@ -1,0 +1,101 @@
+import tasks
+import test_tabs { css }
+import server/scenarios { TestClient, becomes_true, kill, start }
+import ./account { joined_as }
+import ./boards
+import ./leaving
+import ./main { play }
+import ./rooms
+import ./seating { code_of }
+import ./spilling
+import ./talk
+import ./turns { play_turn }
+
+with scenarios
+
+fn accounts_named(names: [Str]) -> List<TestClient> {
+  List.filled_by(names.size, i => joined_as(names[i], "person{i}"))
+}
+
+// Like `gathered`, for people whose names may be the same.
+fn namesakes(names: [Str]) -> (Text, List<TestClient>) {
+  people = accounts_named(names)
+  id = people[0].send(Server.seating.open("Night shift"))
+  for guest in people[1..] { _ = guest.send(Server.seating.enter(code_of(people[0], id))) }
+  (id, people)
+}
+
+fn names_in(id: Str, member: TestClient) -> List<Text> {
+  member.send(Server.rooms.show(id)).people.map(it => it.name)
+}
+
+test "namesakes are numbered as they come in, and only in that room" {
+  play(() => {
+    (id, people) = namesakes(["Ann", "ann", "Ann\u{200B}", "Ann (2)"])
+    expect names_in(id, people[0]) == ["Ann", "ann (2)", "Ann\u{200B} (3)", "Ann (2) (2)"]
+    expect names_in(people[1].send(Server.seating.open("Early shift")), people[1]) == ["ann"]
+    expect people[1].send(Server.account.my_name()) == "ann"
+  })
+}
+
+test "a name outlasts leaving, and a restart" with test_tabs {
+  play(() => {
+    (id, people) = namesakes(["Bo", "Ann", "Ann"])
+    (bo, code) = (copy people[0], code_of(people[0], id))
+    bo.send(Server.spilling.spill(id, :payroll, 3))
+    for spends_run in [false, false, true] { play_turn(people, id, spends_run: spends_run) }
+    bo.send(Server.turns.call_off(id, 1))
+
+    people[1].send(Server.leaving.leave(id, :their_seat))
+    _ = joined_as("Ann", "third").send(Server.seating.enter(code))
+    expect names_in(id, bo) == ["Bo", "Ann (2)", "Ann (3)"]
+    _ = people[1].send(Server.seating.enter(code))
+    expect names_in(id, bo) == ["Bo", "Ann (2)", "Ann (3)", "Ann"]
+
+    kill()
+    start([])
+    expect names_in(id, bo) == ["Bo", "Ann (2)", "Ann (3)", "Ann"]
+    past = bo.open_tab("/rooms/{id}/rounds/1")
+    expect past.texts(css("[aria-label='Run 1'] header small")) == ["Ann (2)"]
+  })
+}
+
+test "every screen calls the second Ann by her number" with test_tabs {
+  play(() => {
+    (id, people) = namesakes(["Bo", "Ann", "Ann"])
+    people[0].send(Server.spilling.spill(id, :payroll, 3))
+    for _ in 0..2 { play_turn(people, id) }
+    for ann in people[1..] { ann.send(Server.talk.say(id, "Hello")) }
+
+    bo = people[0].open_tab("/")
+    expect bo.is_visible("Bo, Ann, Ann (2)") and bo.is_visible("Ann (2)'s turn")
+    bo.visit("/join/{code_of(people[0], id)}")
+    expect bo.is_visible("In the room: Bo, Ann, Ann (2)")
+
+    bo.visit("/rooms/{id}")
+    expect bo.texts(css(".people .name")) == ["Bo (you)", "Ann", "Ann (2)"]
+    expect bo.texts(css(".turn-order li")) == ["Bo", "Ann", "Ann (2)"]
+    expect bo.texts(css(".status-bar h2")) == ["Ann (2)'s turn"]
+    expect bo.texts(css(".pile .seat-2 .words small")) == ["Ann (2)", "Ann (2)"]
+    expect bo.texts(css(".lines .speech p")) == ["Ann: Hello", "Ann (2): Hello"]
+
+    scenarios.wait(2m)
+    bo.click("Skip Ann (2)'s turn")
+    expect bo.texts(css(".line p")).last() == "Bo skipped Ann (2)'s turn."
+    bo.click("Show Ann (2) out")
+    expect bo.has_text(css("dialog"), "Show Ann (2) out?")
+    bo.click("Show them out")
+    expect bo.texts(css(".line p")).has("Bo showed Ann (2) out.")
+    expect bo.texts(css(".lines .speech p")) == ["Ann: Hello", "Ann (2): Hello"]
+  })
+}
+
+test "namesakes who come in at once get a number each" {
+  play(() => {
+    people = accounts_named(["Ann", "Ann", "Ann", "Ann"])
+    id = people[0].send(Server.seating.open("Night shift"))
+    code = code_of(people[0], id)
+    _ = tasks.map_index(3, i => people[i + 1].post_call(Server.seating.enter(code)))
+    expect names_in(id, people[0]) == ["Ann", "Ann (2)", "Ann (3)", "Ann (4)"]
+  })
+}
