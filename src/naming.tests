@@ -3,7 +3,7 @@ import test_tabs { css }
 import server/scenarios { TestClient, becomes_true, kill, start }
 import ./account { joined_as }
 import ./boards
-import ./leaving
+import ./leaving { id_in }
 import ./main { play }
 import ./rooms
 import ./seating { code_of }
@@ -98,4 +98,74 @@ test "namesakes who come in at once get a number each" {
     _ = tasks.map_index(3, i => people[i + 1].post_call(Server.seating.enter(code)))
     expect names_in(id, people[0]) == ["Ann", "Ann (2)", "Ann (3)", "Ann (4)"]
   })
+}
+
+// ## Any names, coming and going in any order
+
+// `plain` is worked out by hand. Two names match if it's the same.
+table Spelling | name: Str                   | plain: Str {
+  usual        | "Ann"                       | "ann"
+  shouted      | "ANN"                       | "ann"
+  spaced       | " A n\u{A0}n\u{3000}"       | "ann"
+  padded       | "\u{3164}A\u{AD}nn\u{FE0F}" | "ann"
+  second       | "ann(2)"                    | "ann(2)"
+  third        | "Ann (3)"                   | "ann(3)"
+  cyrillic     | "\u{410}nn"                 | "\u{430}nn"
+  accented     | "\u{C1}nn"                  | "\u{E1}nn"
+  combined     | "a\u{200D}\u{301}nn"        | "\u{E1}nn"
+}
+
+type Guest = Int where 1 <= it <= 4
+type Passage = enters(Guest) | leaves(Guest) | is_shown_out(Guest)
+
+test "whoever comes and goes, each keeps the first free name that they were given" (
+  spellings: [Spelling; 5],
+  passages: [Passage; 16],
+) {
+  set_time_limit(2m)
+  play(() => {
+    people = accounts_named(spellings.map(it => it.name))
+    host = copy people[0]
+    id = host.send(Server.seating.open("Night shift"))
+    var present: List<Int> = [0], authors = List<Text>()
+    var given = Map<Int, Text>(), taken: List<Text> = [spellings[0].plain]
+    given[0] = spellings[0].name
+
+    for passage in passages {
+      match passage {
+        :enters(guest) => {
+          _ = people[guest].send(Server.seating.enter(code_of(host, id)))
+          if present.has(guest) { continue }
+          if not given.has(guest) { given[guest] = take_by_hand(spellings[guest], edit taken) }
+          present.push(guest)
+          authors.push(given[guest])
+        }
+        :leaves(guest) => {
+          _ = present.remove(present.find(guest) else continue)
+          people[guest].send(Server.leaving.leave(id, :their_seat))
+          authors.push(given[guest])
+        }
+        :is_shown_out(guest) => {
+          _ = present.remove(present.find(guest) else continue)
+          host.send(Server.leaving.show_out(id, id_in(people[guest], id), :their_seat))
+          authors.push(given[0])
+        }
+      }
+
+      expected = present.map(person => given[person])
+      expect names_in(id, host) == expected
+      expect host.send(Server.rooms.mine())[0].people == expected
+      expect host.send(Server.seating.invitation(code_of(host, id))).people == expected
+    }
+
+    expect host.send(Server.talk.recent(id)).map(it => it.author) == authors
+  })
+}
+
+fn take_by_hand(spelling: Spelling, edit taken: List<Text>) -> Text {
+  ending = ["", " (2)", " (3)", " (4)", " (5)"].first_where(
+    it => not taken.has("{spelling.plain}{it.trim()}")
+  ) else panic("there are five")
+  taken.push("{spelling.plain}{ending.trim()}")
+  "{spelling.name}{ending}"
 }
