@@ -1,9 +1,7 @@
 # Notes
 
 ## Open questions
-The brief is silent on these. Each line says what the app does today.
-
-- **May two people in a room have the same name?** Yes. The page shows only names, so a second "Ann" reads just like the first, in the talk and on the cards. The room could number them, or refuse the second.
+There are none.
 
 ## Rules that must always hold
 **The cards**
@@ -28,10 +26,14 @@ The brief is silent on these. Each line says what the app does today.
 13. Leaving, or showing someone out, never ends a round or deletes the room unless I was warned that it would.
 14. Once the host has replaced the invitation, the old one lets nobody in and shows nothing of the room.
 15. Replacing the invitation changes nothing else, apart from its line in the log.
+16. No two people in a room go by matching names, and nobody's name there ever changes.
 
 ## Other rules
 - Anyone can create an account, and open a room, of which they're the host. Nobody is in charge of the whole site.
 - A new account's name has up to 24 characters. It's refused, with the reason, if it's only white space and invisible characters, or has a control or text-direction character. An account that already has such a name still works.
+- Someone who first enters a room goes by their own name there, unless it matches one that the room has given out. Then they get " (2)", " (3)" or the lowest number that makes it match none. The number doesn't count toward the 24 characters.
+- Two names match if they're the same apart from case, white space, and Unicode's control and default-ignorable characters. An accented letter is the same whether it was typed as one character or two.
+- That name is theirs until the room is deleted, even if they leave, and the room uses it wherever it names them. Their account and their other rooms are unaffected.
 - A room seats up to five, and a round needs at least two. A person can be in up to 20 rooms.
 - Past rounds are kept until their room is deleted.
 - A host has 500 spills a day. One that's refused counts too, and a restart of the server clears the count.

@@ -8,6 +8,8 @@ Friends meet in a private room by a link, and see each other's moves as they hap
     stet test           # runs the tests, which need Node 22.15 or later, and Chromium
     stet prove          # proves the claims
 
+A second Ann in a room goes by "Ann (2)". Names are compared apart from case, white space and invisible characters. Look-alike letters aren't caught, so an "Аnn" with a Cyrillic А gets no number.
+
 To try it alone, create a second account in a private window.
 
 ## What's proved
@@ -23,7 +25,8 @@ No call to the server can save a change that breaks one of these (`State.rules` 
 - A deal, its start and its answer never change until the room is deleted. Nor does a round that's over, or its flags and notes.
 - People seat only themselves, and only the host unseats someone else. They stay in the order that they came, so a guest can't make themselves the host. Only the host changes the room's name or invitation.
 - Only the people in a room do anything in it. Only the last to leave deletes it, and all its history goes too.
-- Nobody writes a line as your account, flags your cards or changes your pencil notes. Another account can have the same name, though. A line is never rewritten, and is only dropped with its room, or once there's one that's 100 newer.
+- Whoever comes into a room is given a name there. It matches no other that the room has given out, and never changes until the room is deleted. Which names count as matching is only tested.
+- Nobody writes a line as your account, flags your cards or changes your pencil notes. A line is never rewritten, and is only dropped with its room, or once there's one that's 100 newer.
 
 ### What stays secret
 src/secrecy.stet makes a call in two worlds that differ only in a secret, and proves that the replies and refusals are the same.
@@ -45,6 +48,7 @@ These proofs cover the queries that are listed in `secrecy.Query`, which today i
 - A skip, calling off, a flag, a pencil note, a spill, leaving and showing someone out each succeed exactly when the rules allow them. For a spill and for showing out, that's proved of the change that saves them. That the dealer ever finishes is only tested, and so is the limit of 500 spills a day.
 - Leaving or showing someone out deletes the room or calls a round off only if the call says that its sender was warned of that. That the page sends the warning that it showed is only tested.
 - Entering a code seats you in the room that has that invitation, and no other. Tidying what was typed is only tested.
+- The name that's chosen for a newcomer has a number only if it needs one, and then the lowest that's free (`naming.free_name`). That it's made from their account's name, and that each screen shows it, is only tested.
 - The host can replace the invitation at any time, and nobody else can. That changes nothing but the room's code and the log. That the log gets just its one line is only tested.
 
 ## What's checked on every call

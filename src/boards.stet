@@ -6,7 +6,7 @@ import ../share/flag { Flag }
 import ../share/machine { Instruction }
 import ../share/trays { Tray }
 import ./access { Member }
-import ./account
+import ./naming
 import ./round { Outcome }
 import ./sight { Step }
 import ./state { State }
@@ -68,7 +68,7 @@ fn board(db: State, viewer: Member, number: Int) -> Board {
 
   played = access.numbered_round(db, viewer, number)
   seen = access.sight_of(db, viewer, number)
-  players = played.players.map(player => account.name_of(db, player))
+  players = played.players.map(player => naming.name_in(db, viewer.room_id, player))
   my_seat = played.players.find(viewer.id)
 
   Board {

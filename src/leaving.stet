@@ -3,7 +3,7 @@ import calls
 import server/backend { After, Tx, User }
 import ../share/invitation_code
 import ./access { Member }
-import ./account
+import ./naming
 import ./room { Room }
 import ./rooms { Loss }
 import ./state { State }
@@ -59,7 +59,7 @@ ShowingOut is backend.Change {
     if not host.room.people.has(@person_id) { fail calls.not_found("They've already left.") }
     check_was_warned(db, host, @person_id, @warned_of)
 
-    talk.record(edit db, tx, @room_id, :showed_out(account.name_of(db, @person_id)))
+    talk.record(edit db, tx, @room_id, :showed_out(naming.name_in(db, @room_id, @person_id)))
     end_round_of(edit db, tx, host, @person_id)
     others = host.room.people_but(@person_id)
     db.rooms.put(@room_id, Room { ..host.room, people: others, invitation: @invitation })
@@ -88,6 +88,7 @@ fn end_round_of(edit db: State, tx: Tx, caller: Member, person_id: Str) {
 fn delete_room(edit db: State, id: Str) {
   db.rooms.remove(id)
   _ = db.rounds.remove_range(:under(id))
+  _ = db.given_names.remove_range(:under(id))
   _ = db.deals.remove_range(:under(id))
   _ = db.lines.remove_range(:under(id))
   _ = db.flags.remove_range(:under(id))

@@ -185,6 +185,7 @@ test "deleting a room leaves none of its rows, and all of another's" {
   for id in ["gone", "kept"] {
     db.rooms.put(id, Room { name: "Night shift", people: ["ann"], invitation: id })
     db.rounds.put((id, 1), sample_round())
+    db.given_names.put((id, "ann"), "Ann")
     db.deals.put((id, 1), Private(id, sample_deal()))
     db.lines.put((id, 1), Line { author_id: "ann", at: Moment.epoch(), event: :passed })
     db.flags.put((id, 1, 0), :stay)
@@ -192,7 +193,8 @@ test "deleting a room leaves none of its rows, and all of another's" {
   }
 
   delete_room(edit db, "gone")
-  State { names: _, rooms: rooms_left, rounds, deals, lines, flags, notes } = db
+  State { names: _, rooms: rooms_left, rounds, given_names, deals, lines, flags, notes } = db
   expect rooms_left.all().keys() == ["kept"]
+  expect given_names.all().keys() == [("kept", "ann")]
   expect [rounds.size(), deals.size(), lines.size(), flags.size(), notes.size()] == [1; 5]
 }

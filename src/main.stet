@@ -13,7 +13,9 @@ import server/http
 import server/private_rows
 import server/saved_state
 import ./access
+import ./account
 import ./boards
+import ./naming
 import ./routes
 import ./secrecy  // so that its claims are proved
 import ./state { database }
@@ -38,6 +40,9 @@ claim never uses access.note_on except [boards.add_routes]
 // file's export can call it, since a caller could read the result and then throw the run away.
 claim never uses access.trial_run except [turns.finish]
 claim never uses access.trial_run except [turns.add_routes]
+
+// A room calls people by the names that it gave them, and not by their accounts'.
+claim never uses account.name_of except [account.my_name, naming.give_name, naming.name_in]
 
 fn main() {
   system.private_file_modes()  // so that this machine's other users can't read what it saves

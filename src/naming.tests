@@ -2,7 +2,6 @@ import tasks
 import test_tabs { css }
 import server/scenarios { TestClient, becomes_true, kill, start }
 import ./account { joined_as }
-import ./boards
 import ./leaving { id_in }
 import ./main { play }
 import ./rooms

@@ -1,5 +1,6 @@
 // How a room, and what people write in it, may change. `State.rules` holds every change to these.
 import ../share/limits { cards_each, lines_kept }
+import ./naming
 import ./state { State }
 
 pub fn sets_own_name(before: State, after: State, user: Str) -> Bool {
@@ -48,15 +49,41 @@ pub fn replaces_invitation(before: State, after: State, user: Str) -> Bool {
 }
 
 pub fn deletes_rooms_whole(before: State, after: State, user: Str) -> Bool {
-  State { names: _, rooms, rounds, deals, lines, flags, notes } = after
+  State { names: _, rooms, rounds, given_names, deals, lines, flags, notes } = after
   rooms.all_changes(before.rooms, (id, old_room, new_room) => {
     (some(was), none) = (old_room, new_room) else return true
     was.people.all(person => person == user)
       and rounds.count_under(id) == 0
+      and given_names.count_under(id) == 0
       and deals.count_under(id) == 0
       and lines.count_under(id) == 0
       and flags.count_under(id) == 0
       and notes.count_under(id) == 0
+  })
+}
+
+pub fn names_its_people(before: State, after: State) -> Bool {
+  names_newcomers = after.rooms.all_changes(before.rooms, (id, _, new_room) => {
+    now = new_room else return true
+    now.people.all(person => is_in(before, id, person) or after.given_names.has((id, person)))
+  })
+
+  names_newcomers and after.given_names.all_changes(before.given_names, ((id, person), _, name) => {
+    name is none or is_in(after, id, person)
+  })
+}
+
+// A name matches only itself.
+pub fn tells_names_apart(before: State, after: State) -> Bool {
+  after.given_names.all_changes(before.given_names, ((room_id, _), _, new_name) => {
+    name = new_name else return true
+    naming.match_count(after, room_id, name) <= 1
+  })
+}
+
+pub fn keeps_given_names(before: State, after: State) -> Bool {
+  after.given_names.all_changes(before.given_names, ((room_id, _), old_name, _) => {
+    old_name is none or not after.rooms.has(room_id)
   })
 }
 
@@ -99,7 +126,7 @@ fn may_mark(before: State, after: State, room_id: Str, number: Int) -> Bool {
 }
 
 pub fn keeps_strangers_out(before: State, after: State, user: Str) -> Bool {
-  State { names: _, rooms: _, rounds, deals, lines, flags, notes } = after
+  State { names: _, rooms: _, rounds, given_names: _, deals, lines, flags, notes } = after
   rounds.all_changes(before.rounds, (key, _, _) => is_in(before, key.0, user))
     and deals.all_changes(before.deals, (key, _, _) => is_in(before, key.0, user))
     and flags.all_changes(before.flags, (key, _, _) => is_in(before, key.0, user))

@@ -1,7 +1,7 @@
 // A person's rooms, and who is in each.
 import server/backend { User }
 import ./access { Member }
-import ./account
+import ./naming
 import ./state { State }
 
 pub type Activity = between_rounds | my_turn | waiting_for(name: Text)
@@ -16,7 +16,7 @@ export query mine(user: User, db: State) -> List<ListedRoom> {
   access.rooms(db, user).map(((id, saved)) => ListedRoom {
     id,
     name: saved.name,
-    people: saved.people.map(person => account.name_of(db, person)),
+    people: saved.people.map(person => naming.name_in(db, id, person)),
     activity: activity_in(db, access.member(db, user, id)),
   })
 }
@@ -25,7 +25,7 @@ fn activity_in(db: State, viewer: Member) -> Activity {
   current = access.latest_round(db, viewer) else return :between_rounds
   if not current.is_in_play() { return :between_rounds }
   if current.is_waiting_for(viewer.id) { return :my_turn }
-  :waiting_for(account.name_of(db, current.player_to_play()))
+  :waiting_for(naming.name_in(db, viewer.room_id, current.player_to_play()))
 }
 
 // What's lost if a person goes.
@@ -45,7 +45,7 @@ export query show(user: User, db: State, id: Text) -> ShownRoom {
   member = access.member(db, user, id)
   people = member.room.people.map(person => Person {
     id: person,
-    name: account.name_of(db, person),
+    name: naming.name_in(db, id, person),
     is_host: person == member.room.host(),
     is_me: person == member.id,
     loss: loss_without(db, member, person),

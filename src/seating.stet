@@ -4,7 +4,7 @@ import server/backend { After, Tx, User }
 import ../share/invitation_code
 import ../share/limits { max_players, max_rooms_each }
 import ./access
-import ./account
+import ./naming
 import ./room { Room }
 import ./state { State }
 import ./talk
@@ -23,6 +23,7 @@ Opening is backend.Change {
     check_room_allowance(db, user)
     id = tx.new_id()
     db.rooms.insert(id, Room { name: @name, people: [user.id], invitation: @invitation })
+    naming.give_name(edit db, id, user.id)
     id
   }
 }
@@ -34,7 +35,7 @@ export query invitation(user: User, db: State, code: Text) -> Invitation {
   (id, invited) = access.invited_room(db, code)
   Invitation {
     room_name: invited.name,
-    people: invited.people.map(person => account.name_of(db, person)),
+    people: invited.people.map(person => naming.name_in(db, id, person)),
     is_full: invited.people.size >= max_players,
     my_room_id: if invited.people.has(user.id) { id } else { none },
   }
@@ -57,6 +58,7 @@ export mutation enter(user: User, edit db: State, edit tx: Tx, code: Text) -> Te
 
   check_room_allowance(db, user)
   db.rooms.put(id, Room { ..invited, people: invited.people + [user.id] })
+  naming.give_name(edit db, id, user.id)
   talk.record(edit db, tx, id, :came_in)
   id
 }

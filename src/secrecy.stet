@@ -196,10 +196,11 @@ fn refusal_of_turn(
 }
 
 spec fn agree_but_for_deals(one: State, other: State) -> Bool {
-  State { names, rooms: rooms_saved, rounds, deals: _, lines, flags, notes } = one
+  State { names, rooms: rooms_saved, rounds, given_names, deals: _, lines, flags, notes } = one
   identical(names.contents(), other.names.contents())
     and identical(rooms_saved.contents(), other.rooms.contents())
     and identical(rounds.contents(), other.rounds.contents())
+    and identical(given_names.contents(), other.given_names.contents())
     and identical(lines.contents(), other.lines.contents())
     and identical(flags.contents(), other.flags.contents())
     and identical(notes.contents(), other.notes.contents())

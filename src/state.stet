@@ -6,6 +6,7 @@ import server/store
 import ../share/flag { Flag }
 import ./deal { Deal }
 import ./fair_play
+import ./given_name { GivenNameIndexes }
 import ./line { Line }
 import ./room { Room, RoomIndexes }
 import ./room_rules
@@ -21,10 +22,14 @@ pub type Note = Text where it.char_count() <= 40, "Keep a note to 40 characters.
 pub type RoundKey = (Text, Int)
 
 pub type State {
-  // By user id. Others are shown these, and never an email address.
+  // By user id. A room names people after these, and never shows an email address.
   pub names: store.Table<Text, UserName> = store.Table(),
   pub rooms: store.Table<Text, Room, store.InMemory, RoomIndexes> = store.Table(),  // by id
   pub rounds: store.Table<RoundKey, Round> = store.Table(),
+
+  // By room and person. Each stays when its person leaves.
+  pub given_names: store.Table<(Text, Text), Text, store.InMemory, GivenNameIndexes> =
+    store.Table(),
 
   // Each is owned by its room. main.stet lists the only code that can look inside one.
   pub deals: store.Table<RoundKey, Private<Deal>> = store.Table(),
@@ -52,7 +57,8 @@ pub State is saved_state.Stored {
   // has `stet prove` show that no mutation breaks its rule.
   fn rules(before: State, after: State, edit tx: saved_state.Tx) {
     // A new table won't compile until it's listed here, as a reminder to give it a rule.
-    State { names: _, rooms: _, rounds, deals, lines: _, flags: _, notes: _ } = after
+    State { names: _, rooms: _, rounds, given_names: _, deals, lines: _, flags: _, notes: _ } =
+      after
     user = copy tx.user_id
 
     kept_names = tx.keeps_rule(
@@ -124,6 +130,24 @@ pub State is saved_state.Stored {
       room_rules.keeps_strangers_out(before, after, user),
     )
     proved require kept_out
+
+    kept_given_names = tx.keeps_rule(
+      "nobody's name changes while their room lasts",
+      room_rules.keeps_given_names(before, after),
+    )
+    proved require kept_given_names
+
+    kept_naming = tx.keeps_rule(
+      "a room names whoever comes in, and nobody who isn't there",
+      room_rules.names_its_people(before, after),
+    )
+    proved require kept_naming
+
+    kept_apart = tx.keeps_rule(
+      "no two people in a room go by matching names",
+      room_rules.tells_names_apart(before, after),
+    )
+    proved require kept_apart
 
     kept_spills = tx.keeps_rule(
       "only the host spills the tray, and everyone is dealt in",

@@ -37,6 +37,7 @@ fn spill(edit db: State, number: Int, spilled: Round) {
 
 fn seat(edit db: State, people: List<Text>, invitation: Str = "code") {
   db.rooms.put("room", Room { name: "Night shift", people, invitation })
+  for person in people { db.given_names.put(("room", person), person) }
 }
 
 // The name of the first rule that a change breaks, or none if it's allowed.
@@ -90,10 +91,45 @@ test "showing someone out replaces the invitation" {
     == "showing someone out replaces the invitation"
 }
 
+fn broken_by_entering_as(name: Str?, before: State = sample_state()) -> Text? {
+  broken_by("cy", before, db => {
+    _ = db.rooms.update("room", entered => { entered.people.push("cy") })
+    if name is some(given) { db.given_names.put(("room", "cy"), given) }
+  })
+}
+
+fn after_bo_left() -> State {
+  var sample = between_rounds()
+  seat(edit sample, ["ann"])
+  sample
+}
+
+test "a room names whoever comes in, and nobody who isn't there" {
+  rule = "a room names whoever comes in, and nobody who isn't there"
+  expect broken_by_entering_as("Cy") is none
+  expect broken_by_entering_as(none) == rule
+  expect broken_by(each("ann", "cy"), db => db.given_names.put(("room", "cy"), "Cy")) == rule
+}
+
+test "no two people in a room go by matching names" {
+  rule = "no two people in a room go by matching names"
+  expect broken_by_entering_as("ann (2)") is none
+  expect broken_by_entering_as(each("ann", "ANN", "a nn", "ann\u{3164}", "an\u{7}n")) == rule
+  expect broken_by_entering_as("Bo", after_bo_left()) == rule
+}
+
+test "nobody's name changes while their room lasts" {
+  rule = "nobody's name changes while their room lasts"
+  (user, before) = (each("ann", "bo"), each(sample_state(), after_bo_left()))
+  expect broken_by(user, before, db => db.given_names.put(("room", "bo"), "Bob")) == rule
+  expect broken_by(user, before, db => db.given_names.remove(("room", "bo"))) == rule
+}
+
 // Deletes the room, and its rows in every table but one.
 fn delete_room(edit db: State, kept_table: Str = "") {
   db.rooms.remove("room")
   if kept_table != "rounds" { db.rounds.clear() }
+  if kept_table != "given_names" { db.given_names.clear() }
   if kept_table != "deals" { db.deals.clear() }
   if kept_table != "lines" { db.lines.clear() }
   if kept_table != "flags" { db.flags.clear() }
@@ -111,7 +147,7 @@ test "only the last to leave deletes a room, and all its history goes too" {
   alone.notes.put(("room", 1, 0, "bo"), Private<Note>("bo", "doubles?"))
   expect broken_by("ann", alone, db => delete_room(edit db)) is none
 
-  kept_table = each("rounds", "deals", "lines", "flags", "notes")
+  kept_table = each("rounds", "given_names", "deals", "lines", "flags", "notes")
   expect broken_by("ann", alone, db => delete_room(edit db, kept_table)) == rule
 }
 

@@ -2,8 +2,8 @@
 import server/backend { Tx, User }
 import ../share/limits { lines_kept }
 import ./access
-import ./account
 import ./line { Event, Line }
+import ./naming
 import ./state { State }
 
 pub type Message = line.Message
@@ -14,7 +14,7 @@ pub data ShownLine { key number: Int, author: Text, words: Text, is_speech: Bool
 export query recent(user: User, db: State, id: Text) -> List<ShownLine> {
   access.lines(db, access.member(db, user, id)).map(((key, saved)) => ShownLine {
     number: key.1,
-    author: account.name_of(db, saved.author_id),
+    author: naming.name_in(db, id, saved.author_id),
     words: saved.event.words(),
     is_speech: saved.event is :said(_),
     at: saved.at,

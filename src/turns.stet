@@ -4,9 +4,9 @@ import server/backend { Tx, User }
 import ../share/cards
 import ../share/limits { patience }
 import ./access { Member }
-import ./account
 import ./boards { Turn }
 import ./line { Event }
+import ./naming
 import ./round { Move, Round }
 import ./state { State }
 import ./talk
@@ -97,7 +97,7 @@ export mutation skip(user: User, edit db: State, edit tx: Tx, seen: Seen<Turn>) 
   current = round_at(db, player, seen)
   access.check_is_waiting(current, player)
 
-  name = account.name_of(db, current.player_to_play())
+  name = naming.name_in(db, turn.room_id, current.player_to_play())
   if tx.now < current.turn_began + patience {
     fail calls.invalid("Give {name} a little longer. A turn can be skipped after two minutes.")
   }

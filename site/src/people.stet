@@ -107,7 +107,9 @@ view Invitation(room: ShownRoom) {
     <div><small class="muted">"Invitation code"</small><code>{room.invitation}</code></div>
     <div class="row">
       <button on.click={copy_link()}><Icon name={icons.link}/>"Copy link"</button>
-      if room.is_host { <button on.click={await replace()}>"New invitation"</button> }
+      if room.is_host {
+        <button on.click={await replace()}>"New invitation"</button>
+      }
     </div>
   </div>
 }

@@ -1,0 +1,40 @@
+// What people go by in a room, so that two of the same name can be told apart.
+import ./account
+import ./given_name
+import ./state { State }
+
+// Someone who left before rooms gave out names has only their account's.
+pub fn name_in(db: State, room_id: Str, person_id: Str) -> Text {
+  db.given_names.get((room_id, person_id)) else account.name_of(db, person_id)
+}
+
+// Someone who has been in the room before keeps the name that they had.
+pub fn give_name(edit db: State, room_id: Str, person_id: Str) {
+  if db.given_names.has((room_id, person_id)) { return }
+  name = free_name(db, room_id, account.name_of(db, person_id))
+  db.given_names.insert((room_id, person_id), name)
+}
+
+fn free_name(db: State, room_id: Str, own_name: Str) -> Text {
+  claim match_count(db, room_id, result) == 0
+
+  // No lower number would have done.
+  claim any lowest: Int {
+    lowest >= 1
+      and result == numbered(own_name, lowest)
+      and every lower in 1..lowest { match_count(db, room_id, numbered(own_name, lower)) > 0 }
+  }
+
+  var number = 1
+  while match_count(db, room_id, numbered(own_name, number)) > 0 { number += 1 }
+  numbered(own_name, number)
+}
+
+fn numbered(name: Str, number: Int) -> Text {
+  if number == 1 { name } else { "{name} ({number})" }
+}
+
+// How many of the names that the room has given out match this one.
+pub fn match_count(db: State, room_id: Str, name: Str) -> Int {
+  db.given_names.count_by(it => it.matching, (room_id, given_name.match_key(name)))
+}
