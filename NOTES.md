@@ -34,6 +34,7 @@ There are none.
 - Someone who first enters a room goes by their own name there, unless it matches one that the room has given out. Then they get " (2)", " (3)" or the lowest number that makes it match none. The number doesn't count toward the 24 characters.
 - Two names match if they're the same apart from case, white space, and Unicode's control and default-ignorable characters. An accented letter is the same whether it was typed as one character or two.
 - That name is theirs until the room is deleted, even if they leave, and the room uses it wherever it names them. Their account and their other rooms are unaffected.
+- In a room that was saved before rooms gave out names, the people there are named as the server starts, in the order that they came. Someone who had already gone is shown by their account's name, and is named as a newcomer if they return. Names inside its old log lines stay as they were.
 - A room seats up to five, and a round needs at least two. A person can be in up to 20 rooms.
 - Past rounds are kept until their room is deleted.
 - A host has 500 spills a day. One that's refused counts too, and a restart of the server clears the count.

@@ -63,6 +63,7 @@ These proofs cover the queries that are listed in `secrecy.Query`, which today i
 - That a flag or a note is saved as it was given.
 - What each tray holds, that the dealer shuffles fairly, and that the original order stays between 1 and 200.
 - The rest of each reply, such as the names, flags and notes on a board, the log's wording, and the record of past rounds.
+- That the people in a room that an earlier release saved are named when the server starts.
 - Lost replies, races, crashes and restarts.
 - Accounts, and everything on the page.
 

@@ -1,7 +1,8 @@
 // What people go by in a room, so that two of the same name can be told apart.
+import server/rules
 import ./account
 import ./given_name
-import ./state { State }
+import ./state { database, State }
 
 // Someone who left before rooms gave out names has only their account's.
 pub fn name_in(db: State, room_id: Str, person_id: Str) -> Text {
@@ -37,4 +38,27 @@ fn numbered(name: Str, number: Int) -> Text {
 // How many of the names that the room has given out match this one.
 pub fn match_count(db: State, room_id: Str, name: Str) -> Int {
   db.given_names.count_by(it => it.matching, (room_id, given_name.match_key(name)))
+}
+
+// A room that an earlier release saved has given out no names. This gives them in the order that
+// its people came. It has to finish before any call is served, and can carry on after a crash.
+pub fn name_people_in_older_rooms() {
+  // One change for all the rooms could be too large to save.
+  for batch in rooms_without_names(database.state()).chunks(1_000) {
+    database.change(rules.no_caller(), (db, _) => {
+      for id in batch {
+        for person in db.rooms.get(id)?.people else [] { give_name(edit db, id, person) }
+      }
+    })
+  }
+}
+
+fn rooms_without_names(db: State) -> List<Text> {
+  var ids = List<Text>()
+  for row in db.rooms.all() {
+    id = row.key()
+    if row.value().people.any(person => not db.given_names.has((id, person))) { ids.push(id) }
+  }
+
+  ids
 }

@@ -24,7 +24,7 @@ fn namesakes(names: [Str]) -> (Text, List<TestClient>) {
   (id, people)
 }
 
-fn names_in(id: Str, member: TestClient) -> List<Text> {
+pub fn names_in(id: Str, member: TestClient) -> List<Text> {
   member.send(Server.rooms.show(id)).people.map(it => it.name)
 }
 

@@ -1,0 +1,117 @@
+// These scenes start the server on a room that was saved before rooms gave out names.
+import server/members
+import server/private_rows { Private }
+import server/rules
+import server/saved_state
+import server/scenarios { TestClient, anonymous, as_user, kill, run_command, start }
+import server/store
+import ./account { joined_as }
+import ./deal { Deal }
+import ./leaving
+import ./line { Line }
+import ./main { serve, server_settings }
+import ./naming { names_in }
+import ./room { Room, RoomIndexes }
+import ./round { Round, sample_round }
+import ./seating
+import ./spilling { board_of }
+import ./state { RoundKey, UserName, sample_deal }
+import ./talk
+import ./turns { play_turn }
+
+with scenarios
+
+// The tables that such a room has rows in.
+type OlderState {
+  names: store.Table<Text, UserName> = store.Table(),
+  rooms: store.Table<Text, Room, store.InMemory, RoomIndexes> = store.Table(),
+  rounds: store.Table<RoundKey, Round> = store.Table(),
+  deals: store.Table<RoundKey, Private<Deal>> = store.Table(),
+  lines: store.Table<(Text, Int), Line> = store.Table(),
+}
+
+OlderState is store.Tables
+
+OlderState is saved_state.Stored {
+  keeps_members = true
+  keeps_jobs = true
+
+  fn rules(_before: OlderState, _after: OlderState, edit _tx: saved_state.Tx) {}
+}
+
+const account_names: List<UserName> = ["ANN", "Ann", "Bo", "Ann", "\u{3164}"]
+const code = "K7QM2-X9DHT"
+
+// Three people are in the middle of a round, and a fourth has left. They came in the opposite order
+// to that of their accounts' ids. The fifth account has a name that's no longer allowed.
+fn save_older_room() -> u8 {
+  older = saved_state.Database<OlderState>.new()
+  with saved_state.Store = older.open(state.store_options) {
+    password = members.hash_password("a-password", older)
+    older.change(rules.no_caller(), (db, tx) => {
+      var ids = List<Text>()
+      for i, name in account_names {
+        ids.push(members.add_account(edit tx, "person{i}@example.com", password, older).id)
+        db.names.insert(ids[i], name)
+      }
+
+      [gone, second_ann, bo, ann, _] = ids else panic("there are five")
+      players: List<Text> = [ann, bo, second_ann]
+      db.rooms.put("room", Room { name: "Night shift", people: players, invitation: code })
+      db.lines.put(("room", 1), Line { author_id: gone, at: tx.now, event: :left })
+      db.rounds.put(("room", 1), Round { ..sample_round(), players, stack: [2, 0, 3, 1, 4, 5] })
+      db.deals.put(("room", 1), Private("room", Deal {
+        ..sample_deal(),
+        faces: sample_deal().faces + [:add(5), :subtract(5)],
+        original: [0, 3, 1, 2, 4, 5],
+      }))
+    })
+  } catch e {
+    panic("{e}")
+  }
+
+  0
+}
+
+fn play_upgraded(scene: fn([TestClient])) {
+  scenarios.run(
+    serve,
+    autostart: false,
+    settings: server_settings(),
+    other_programs: _ => save_older_room(),
+    () => {
+      expect run_command("", program: "older").exit_code == 0
+      start([])
+      scene(List.filled_by(account_names.size, i => {
+        signing_in = Server.account.sign_in("person{i}@example.com", "a-password")
+        as_user("person{i}").with_login(anonymous().post_call(signing_in))
+      }))
+    },
+  )
+}
+
+test "an older room's people are numbered in the order that they came, and play on" {
+  play_upgraded(accounts => {
+    players = accounts[1..4].reversed()
+    expect names_in("room", players[0]) == ["Ann", "Bo", "Ann (2)"]
+    for spends_run in [false, false, true] { play_turn(players, "room", spends_run: spends_run) }
+    run = copy board_of(players[1], "room").runs[0]
+    expect run.spent_by == "Ann (2)" and run.result == 23
+
+    players[0].send(Server.leaving.leave("room", :the_round))
+    kill()
+    start([])
+    expect joined_as("Ann", "third").send(Server.seating.enter(code)) == "room"
+    expect names_in("room", players[1]) == ["Bo", "Ann (2)", "Ann (3)"]
+    expect board_of(players[1], "room").players == ["Ann", "Bo", "Ann (2)"]
+  })
+}
+
+test "someone who had left an older room is named if they return, and so is an older account" {
+  play_upgraded(accounts => {
+    [gone, _, bo, _, unseen] = accounts else panic("there are five")
+    expect bo.send(Server.talk.recent("room"))[0].author == "ANN"
+    for person in [copy gone, copy unseen] { _ = person.send(Server.seating.enter(code)) }
+    expect names_in("room", unseen) == ["Ann", "Bo", "Ann (2)", "ANN (3)", "\u{3164}"]
+  })
+}
