@@ -31,7 +31,7 @@ There are none.
 ## Other rules
 - Anyone can create an account, and open a room, of which they're the host. Nobody is in charge of the whole site.
 - A new account's name has up to 24 characters. It's refused, with the reason, if it's only white space and invisible characters, or has a control or text-direction character. An account that already has such a name still works.
-- Someone who first enters a room goes by their own name there, unless it matches one that the room has given out. Then they get " (2)", " (3)" or the lowest number that makes it match none. The number doesn't count toward the 24 characters.
+- Someone who first enters a room goes by their own name there, unless it matches one that the room has given out. Then they get " (2)", " (3)" or the lowest number that makes it match none. The number doesn't count toward the 24 characters, and is never cut off, even on a phone.
 - Two names match if they're the same apart from case, white space, and Unicode's control and default-ignorable characters. An accented letter is the same whether it was typed as one character or two.
 - That name is theirs until the room is deleted, even if they leave, and the room uses it wherever it names them. Their account and their other rooms are unaffected.
 - In a room that was saved before rooms gave out names, the people there are named as the server starts, in the order that they came. Someone who had already gone is shown by their account's name, and is named as a newcomer if they return. Names inside its old log lines stay as they were.

@@ -22,6 +22,9 @@
 .brand { font-family: var(--font-heading) }
 .faces { display: flex; gap: 0.25rem }
 
+/* These may hold a long name, and the number at its end has to show. */
+dialog, hgroup, h2 { overflow-wrap: anywhere }
+
 .room { display: grid; grid-template-columns: minmax(0, 1fr); align-content: start; gap: 1rem; width: 100%; max-width: 78rem; margin-inline: auto; padding: 1.25rem 1rem 3rem }
 .room > header { display: flex; flex-wrap: wrap; align-items: center; justify-content: space-between; gap: 0.5rem 1rem }
 .room h1 { overflow-wrap: anywhere }

@@ -1,9 +1,10 @@
 import tasks
-import test_tabs { css }
+import test_tabs { BrowserTab, css }
 import server/scenarios { TestClient, becomes_true, kill, start }
 import ./account { joined_as }
 import ./leaving { id_in }
 import ./main { play }
+import ./markings { CardName }
 import ./rooms
 import ./seating { code_of }
 import ./spilling
@@ -73,6 +74,7 @@ test "every screen calls the second Ann by her number" with test_tabs {
 
     bo.visit("/rooms/{id}")
     expect bo.texts(css(".people .name")) == ["Bo (you)", "Ann", "Ann (2)"]
+    expect bo.texts(css(".people .avatar")) == ["B", "A", "A2"]
     expect bo.texts(css(".turn-order li")) == ["Bo", "Ann", "Ann (2)"]
     expect bo.texts(css(".status-bar h2")) == ["Ann (2)'s turn"]
     expect bo.texts(css(".pile .seat-2 .words small")) == ["Ann (2)", "Ann (2)"]
@@ -167,4 +169,45 @@ fn take_by_hand(spelling: Spelling, edit taken: List<Text>) -> Text {
   ) else panic("there are five")
   taken.push("{spelling.plain}{ending.trim()}")
   "{spelling.name}{ending}"
+}
+
+// ## On a narrow screen
+
+// The status bar may cut a message short, so there it's only the speaker's name that has to fit.
+fn cuts_off_a_number(tab: BrowserTab) -> Bool {
+  tab.overflows_horizontally(css(":not(.said p)", showing: "(2)"))
+}
+
+test "a number is never cut off, even after the longest name" with test_tabs {
+  (name, width) = each(("W".repeat(24), 320), (Text("Maximilian Alexander III"), each(360, 1280)))
+  play(() => {
+    (id, people) = namesakes([name, name, "Bo"])
+    people[0].send(Server.spilling.spill(id, :payroll, 3))
+    for spends_run in [false, true, false, false] { play_turn(people, id, spends_run: spends_run) }
+    people[1].send(Server.markings.set_flag(CardName { room_id: id, round: 1, card: 2 }, :earlier))
+    people[1].send(Server.talk.say(id, "I think that C wants to be a good deal earlier than it is"))
+
+    tab = people[0].open_tab("/")
+    tab.resize(width, 900)
+    for address in ["/", "/join/{code_of(people[0], id)}", "/rooms/{id}"] {
+      tab.visit(address)
+      expect not cuts_off_a_number(tab)
+    }
+
+    expect tab.bounding_box(css(".said b")).width <= tab.bounding_box(css(".said")).width
+    scenarios.wait(2m)
+    expect tab.is_visible("Skip {name} (2)'s turn") and not cuts_off_a_number(tab)
+    tab.click("Skip {name} (2)'s turn")
+    expect not cuts_off_a_number(tab)
+    tab.click("Show {name} (2) out")
+    expect not cuts_off_a_number(tab)
+
+    // Now the second is the host, and the cards are face up.
+    people[0].send(Server.leaving.leave(id, :the_round))
+    bo = people[2].open_tab("/rooms/{id}")
+    bo.resize(width, 900)
+    expect not cuts_off_a_number(bo)
+    bo.visit("/rooms/{id}/rounds/1")
+    expect not cuts_off_a_number(bo)
+  })
 }

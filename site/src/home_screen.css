@@ -11,11 +11,12 @@
   color: #33290f;
   background: #f1dfae;
   text-decoration: none;
+  overflow-wrap: anywhere;
   outline-offset: -4px;
 }
 
 .rooms a:hover { background: #f6e8c1 }
-.rooms h3 { color: inherit; font-size: 1.2rem; overflow-wrap: anywhere }
+.rooms h3 { color: inherit; font-size: 1.2rem }
 .names { font-size: 0.875rem }
 .rooms :is(h3, p) { margin: 0 }
 .activity { justify-self: start; padding: 0.1rem 0.7rem; border: 1px solid #b59f63; border-radius: 1rem; font-size: 0.8125rem; font-weight: 600 }

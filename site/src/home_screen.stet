@@ -1,11 +1,11 @@
 // The first screen lists a person's rooms, and gets them into another.
-import avatar { Avatar }
 import calls
 import router
 import ../../share/invitation_code
 import ../../src/rooms { ListedRoom }
 import ../../src/seating
 import ./layout { Field, Shell }
+import ./people { Initials }
 
 view HomeScreen() at "/" in Shell {
   live my_rooms = await Server.rooms.mine()
@@ -31,7 +31,7 @@ view RoomTile(listed: ListedRoom) {
     <a href="/rooms/{listed.id}">
       <h3>{listed.name}</h3>
       <div class="faces">
-        for i, name in listed.people key i { <Avatar name={name}/> }
+        for i, name in listed.people key i { <Initials name={name}/> }
       </div>
       <p class="names">{listed.people.join(", ")}</p>
       match listed.activity {

@@ -1,8 +1,8 @@
 // Where an invitation's link leads.
-import avatar { Avatar }
 import router
 import ../../src/seating
 import ./layout { Shell }
+import ./people { Initials }
 
 view InvitationScreen(code: Text) at "/join/{code}" in Shell {
   live invitation = await Server.seating.invitation(code)
@@ -12,7 +12,7 @@ view InvitationScreen(code: Text) at "/join/{code}" in Shell {
     <div class="invitation">
       <hgroup><p>"You're invited to"</p><h1>{@invitation.room_name}</h1></hgroup>
       <div class="faces">
-        for i, name in @invitation.people key i { <Avatar name={name}/> }
+        for i, name in @invitation.people key i { <Initials name={name}/> }
       </div>
       <p>"In the room: {@invitation.people.join(", ")}"</p>
       if @invitation.my_room_id is some(id) {

@@ -20,7 +20,6 @@
 }
 
 .pencil {
-  flex: none;
   width: 32%;
   min-width: 0;
   padding-inline: 0.3rem;

@@ -20,9 +20,12 @@ pub view People(room: ShownRoom) {
   </section>
 }
 
+// The initials of "Ann (2)" are "A2", where they would otherwise be "A(".
+pub view Initials(name: Str) { <Avatar name={name.replace(" (", " ")}/> }
+
 view PersonRow(room: ShownRoom, person: Person) {
   <li>
-    <Avatar name={person.name}/>
+    <Initials name={person.name}/>
     <div class="name">
       {person.name} if person.is_me { " (you)" }
     </div>

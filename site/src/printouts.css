@@ -12,7 +12,8 @@
 
 .printout :is(header, footer, p, li) { display: flex; align-items: center; justify-content: space-between; gap: 0.25rem; margin: 0; padding: 0.2rem 0.3rem }
 .printout h3 { flex: none; margin: 0; color: inherit; font: inherit; font-weight: 700 }
-.printout small { overflow: hidden; color: #4f5d50; font-size: 0.72rem; text-overflow: ellipsis; white-space: nowrap }
+.printout header { flex-wrap: wrap }
+.printout small { color: #4f5d50; font-size: 0.72rem; overflow-wrap: anywhere }
 .printout ol { margin: 0; padding: 0; list-style: none }
 .printout li { flex-wrap: wrap; gap: 0 0.25rem }
 .printout li:nth-child(odd) { background: #e1efdc }

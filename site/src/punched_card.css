@@ -17,9 +17,10 @@
 
 .face-up { color: #33290f; background: #f1dfae; box-shadow: inset 0 -3px var(--seat) }
 .words { display: grid; flex: 1 1 auto; min-width: 3rem; line-height: 1.25 }
+.punched-card:not(.face-up) .words { flex-basis: 0 }
 .words strong { font-family: var(--typewriter); font-size: 1rem; letter-spacing: -0.02em }
-.words small { overflow: hidden; color: inherit; text-overflow: ellipsis; white-space: nowrap }
-.face-up .words small { overflow-wrap: anywhere; white-space: normal }
+.words small { min-width: 0; color: inherit; overflow-wrap: anywhere }
+.shortened { display: inline-block; max-width: 100%; overflow: hidden; text-overflow: ellipsis; vertical-align: bottom; white-space: nowrap }
 .holes { flex: 0 1000 6.2rem; min-width: 0; height: 2.4rem; fill: #4d3f1b }
 .punched-card:has(:global(.flag)) .holes { display: none }
 .holes line { stroke: #cdb77b; stroke-width: 1.5; stroke-dasharray: 2.5 3.5 }

@@ -7,14 +7,28 @@ pub view PunchedCard(card: Card, face: Instruction?, caption: Str, children: vie
   <div class="punched-card seat-{cards.holder(card)}" class.face-up={face is not none}>
     <Letter card={card}/>
     <div class="words">
-      if face is some(instruction) { <strong>{instruction.wording()}</strong> }
-      <small>{caption}</small>
+      if face is some(instruction) {
+        <strong>{instruction.wording()}</strong>
+        <small>{caption}</small>
+      } else {
+        <HolderName name={caption}/>
+      }
     </div>
 
     // The holes spell out the instruction, so a card's back has none.
     if face is some(instruction) { <Holes text={instruction.wording()}/> }
     children()
   </div>
+}
+
+// A card's back has little room, so a name may be cut short there, but not its number.
+view HolderName(name: Str) {
+  (start, bracketed) = name.cut_text(" (")
+
+  <small>
+    <span class="shortened">{start}</span>
+    if bracketed is some(rest) { " ({rest}" }
+  </small>
 }
 
 pub view Letter(card: Card) {

@@ -13,7 +13,9 @@ pub view StatusBar(board: Board, news: ShownLine?) {
       <h2 role="status">
         if board.is_my_turn { "Your turn" } else { "{board.players[board.seat_to_play]}'s turn" }
       </h2>
-      if news is some(shown) { <div class="news"><LineText shown={shown}/></div> }
+      if news is some(shown) {
+        <div class="news" class.said={shown.is_speech}><LineText shown={shown}/></div>
+      }
       if board.my_seat is none {
         <p class="muted">"You're watching, and will be dealt into the next round."</p>
       }
