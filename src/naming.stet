@@ -43,22 +43,22 @@ pub fn match_count(db: State, room_id: Str, name: Str) -> Int {
 // A room that an earlier release saved has given out no names. This gives them in the order that
 // its people came. It has to finish before any call is served, and can carry on after a crash.
 pub fn name_people_in_older_rooms() {
-  // One change for all the rooms could be too large to save.
-  for batch in rooms_without_names(database.state()).chunks(1_000) {
+  for (id, person) in unnamed_people(database.state()) {
     database.change(rules.no_caller(), (db, _) => {
-      for id in batch {
-        for person in db.rooms.get(id)?.people else [] { give_name(edit db, id, person) }
-      }
+      if db.rooms.get(id)?.people.has(person) != true { panic("nobody can have left yet") }
+      give_name(edit db, id, person)
     })
   }
 }
 
-fn rooms_without_names(db: State) -> List<Text> {
-  var ids = List<Text>()
+// By room and person, with each room's in the order that they came.
+fn unnamed_people(db: State) -> List<(Text, Text)> {
+  var unnamed = List<(Text, Text)>()
   for row in db.rooms.all() {
-    id = row.key()
-    if row.value().people.any(person => not db.given_names.has((id, person))) { ids.push(id) }
+    for person in row.value().people {
+      if not db.given_names.has((row.key(), person)) { unnamed.push((row.key(), person)) }
+    }
   }
 
-  ids
+  unnamed
 }
