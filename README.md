@@ -8,7 +8,7 @@ Friends meet in a private room by a link, and see each other's moves as they hap
     stet test           # runs the tests, which need Node 22.15 or later, and Chromium
     stet prove          # proves the claims
 
-A second Ann in a room goes by "Ann (2)". Names are compared apart from case, white space and invisible characters. Look-alike letters aren't caught, so an "Аnn" with a Cyrillic А gets no number.
+A second Ann in a room goes by "Ann (2)". Names are compared apart from case, white space and invisible characters. Look-alike letters aren't caught, so an "Аnn" with a Cyrillic А gets no number. An older account whose name is invisible or reads backwards keeps that name, though no new account can have one.
 
 To try it alone, create a second account in a private window.
 
@@ -82,3 +82,5 @@ For a hosting service, run `stet release --verify --target x86_64-linux-gnu` and
 - STET_BEHIND_PROXY=https says that a proxy in front of it handles TLS. With no proxy, as on a local network, set it to `none`. Passwords and cookies then travel unencrypted.
 - DATA is the folder that it saves in, which has to be on a disk that lasts. After the first start, set DATA_THERE=1, so that it won't start empty if that disk is missing. Back it up with `out/backup --from FOLDER --to NEW_FOLDER`, and never with cp.
 - SMTP is the mail relay's HOST:PORT, and SMTP_LOGIN is user:password@HOST if it needs a login. MAIL_FROM is the sender's address, and SITE_URL is where a mail's links lead. Without these the server starts, but nobody can create an account. SMTP=log prints each mail instead.
+
+The first start on rooms that were saved before rooms gave out names takes one write to the disk for each person in each room. Back up first, since the earlier release won't start on the data afterwards.
