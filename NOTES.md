@@ -28,6 +28,12 @@ There are none.
 15. Replacing the invitation changes nothing else, apart from its line in the log.
 16. No two people in a room go by matching names, and nobody's name there ever changes.
 
+**The worksheet**
+
+17. During a round, my worksheet tells me nothing that I couldn't work out from my own screen. It's never a free run.
+18. Nobody else can read or change my worksheet, even the host, and even after the round.
+19. Using it changes nothing in the game: no stack, run, turn, clock, flag or log line.
+
 ## Other rules
 - Anyone can create an account, and open a room, of which they're the host. Nobody is in charge of the whole site.
 - A new account's name has up to 24 characters. It's refused, with the reason, if it's only white space and invisible characters, or has a control or text-direction character. An account that already has such a name still works.
@@ -56,4 +62,12 @@ There are none.
 - If the host leaves, whoever has been there longest takes over. When the last person leaves, the room and all its history are deleted.
 - A player can flag their own cards "earlier", "stay" or "later" at any time in a round, for all to see. Moving a card takes its flag off.
 - Anyone in the room can pencil a private note of up to 40 characters on another's card, during a round. It's saved as it's typed.
+- Everyone in the room, even a watcher, has a worksheet for the round, which they can use on anyone's turn. It's saved as they go, and is still there if they leave and return. Each round's starts empty, and they all go when the room is deleted.
+- I can keep one guess on each card that isn't mine, of any instruction that the round's tray can hold. One that's the same as a card of mine, or as another of my guesses, is marked as a repeat of those cards, and is still used.
+- A stretch is an unbroken series of other people's cards in a run. My printouts work each one forward from its true number by my guesses, as far as its first unguessed card. One that's fully guessed and ends on the wrong number is marked, with both numbers.
+- A run "doesn't fit" if it has such a stretch. Otherwise it "needs more guesses" if any card lacks one, and else it "fits", which wrong guesses can do too. The verdicts are on the printouts, and beside the guesses.
+- The stack shows what it would give by my cards and guesses, with any move that I'm still trying, or else names the cards that lack a guess. Every forecast says "by your guesses", and none wins anything.
+- In my scratch order I can move anyone's card. It shows the number after each card up to the first unguessed one, and how far its result is from the answer. It has each of the round's cards exactly once, or it's refused.
+- The scratch order follows the real stack, without any move that I'm still trying, until I first rearrange it. It then stays as I left it until I press "Back to the stack", even if the two come to match.
+- However a round ends, its worksheets are frozen. The forecasts, verdicts, repeat marks and scratch order go. Each guess is shown beside the true card as right or wrong, with a total out of all the cards that weren't mine, unless I made no guess. Past rounds show the same.
 - A room keeps the last 100 lines of its talk and moves. A newcomer can read those, and its past rounds.
