@@ -1,77 +1,16 @@
 // The proofs in secrecy.stet call the exports. This plays the whole server, so it also covers the
 // spill, the page as the server draws it, and any route that's added later.
-import server/scenarios { Reply, TestClient }
+import server/scenarios { TestClient }
 import server/two_worlds
 import ../share/cards { Card }
 import ../share/machine { Instruction }
-import ../share/trays { Tray, plain_cards }
 import ./account { joined }
-import ./main { serve, server_settings }
 import ./markings { CardName }
 import ./reset { reset_spare_passwords }
+import ./rigging { Draws, QueuedDraws, play_rigged, spill_rigged }
 import ./seating { code_of, gathered }
 import ./spilling { board_of }
 import ./turns { play_turn }
-
-// ## Choosing the deal
-
-// The numbers that the server is to draw next.
-port Draws {
-  queue(numbers: [Int])
-  next() -> Int?
-}
-
-shared type QueuedDraws { left: Deque<Int> = Deque() }
-
-QueuedDraws is Draws {
-  fn queue(edit self, numbers: [Int]) {
-    for number in numbers { @left.push_back(number) }
-  }
-
-  fn next(edit self) -> Int? { @left.pop_front() }
-}
-
-type RiggedRandom {}
-
-RiggedRandom is Random {
-  forward bytes
-
-  fn below(self, n: Int) -> Int { Draws.next() else Random.below(n) }
-}
-
-fn play_rigged(scene: fn()) {
-  scenarios.run(() => {
-    with Random = RiggedRandom {} { serve() }
-  }, settings: server_settings(), scene)
-}
-
-// Has the host spill the tide tables, and the dealer come up with just this deal and stack.
-fn spill_rigged(host: TestClient, id: Str, dealt: Deal, stack: [Card]) -> Reply {
-  twists = dealt.faces.filter(face => Tray.tides.twists().has(face))
-  plain = dealt.faces.filter(face => plain_cards.has(face))
-  in_order: [Card] = [0, 1, 2, 3]
-  Draws.queue(draws_for(Tray.tides.twists(), twists))
-  Draws.queue(draws_for(plain_cards, plain))
-  Draws.queue(draws_for(twists + plain, dealt.faces))
-  Draws.queue([dealt.start - 2])
-  Draws.queue(draws_for(in_order, dealt.original))
-  Draws.queue(draws_for(in_order, stack))
-  host.post_call(Server.spilling.spill(id, :tides, 2))
-}
-
-fn draws_for<T: Copy + Owned + Equal>(box: [T], hand: [T]) -> List<Int> {
-  var left = List<T>(), draws = List<Int>()
-  left.extend(box)
-  for item in hand {
-    place = left.find(item) else panic("that isn't in the box")
-    _ = left.swap_remove(place)
-    draws.push(place)
-  }
-
-  draws
-}
-
-// ## Two deals that look alike
 
 // The outsider holds "add 1" and "halve", here numbered 0 and 1, and the other player holds 2
 // and 3. This gives those cards the numbers that they have when the outsider is in this seat.

@@ -1,0 +1,101 @@
+// For scenes that need a deal of their own choosing.
+import server/scenarios { Reply, TestClient }
+import ../share/cards { Card }
+import ../share/machine { Instruction }
+import ../share/trays { Tray, plain_cards }
+import ./deal { Deal }
+import ./main { serve, server_settings }
+import ./round { Move }
+import ./seating { gathered }
+import ./spilling { board_of }
+import ./turns { play_turn, puzzle_of }
+
+// The numbers that the server is to draw next.
+pub port Draws {
+  queue(numbers: [Int])
+  next() -> Int?
+}
+
+pub shared type QueuedDraws { pub left: Deque<Int> = Deque() }
+
+pub QueuedDraws is Draws {
+  fn queue(edit self, numbers: [Int]) {
+    for number in numbers { @left.push_back(number) }
+  }
+
+  fn next(edit self) -> Int? { @left.pop_front() }
+}
+
+type RiggedRandom {}
+
+RiggedRandom is Random {
+  forward bytes
+
+  fn below(self, n: Int) -> Int { Draws.next() else Random.below(n) }
+}
+
+pub fn play_rigged(scene: fn()) {
+  scenarios.run(() => {
+    with Random = RiggedRandom {} { serve() }
+  }, settings: server_settings(), scene)
+}
+
+// Has the host spill the tide tables, and the dealer come up with just this deal and stack.
+pub fn spill_rigged(host: TestClient, id: Str, dealt: Deal, stack: [Card]) -> Reply {
+  twists = dealt.faces.filter(face => Tray.tides.twists().has(face))
+  plain = dealt.faces.filter(face => plain_cards.has(face))
+  in_order = List.filled_by(stack.size, number => Card(number))
+  Draws.queue(draws_for(Tray.tides.twists(), twists))
+  Draws.queue(draws_for(plain_cards, plain))
+  Draws.queue(draws_for(twists + plain, dealt.faces))
+  Draws.queue([dealt.start - 2])
+  Draws.queue(draws_for(in_order, dealt.original))
+  Draws.queue(draws_for(in_order, stack))
+  host.post_call(Server.spilling.spill(id, :tides, stack.size / 2))
+}
+
+fn draws_for<T: Copy + Owned + Equal>(box: [T], hand: [T]) -> List<Int> {
+  var left = List<T>(), draws = List<Int>()
+  left.extend(box)
+  for item in hand {
+    place = left.find(item) else panic("that isn't in the box")
+    _ = left.swap_remove(place)
+    draws.push(place)
+  }
+
+  draws
+}
+
+// As in "CAB".
+pub fn order_of(letters: Str) -> List<Card> { letters.bytes.map(letter => Card(letter - 'A')) }
+
+// Ann, Bo and Cy have spent two runs of the tide tables, and it's Ann's turn. Returns the room's
+// id, and them.
+pub fn after_two_runs() -> (Text, List<TestClient>) {
+  (id, people) = gathered(["Ann", "Bo", "Cy"])
+  dealt = Deal {
+    start: 6,
+    answer: 32,
+    faces: [:add(3), :double, :add(5), :halve, :subtract(2), :add(7)],
+    original: order_of("DACFEB"),
+  }
+
+  expect spill_rigged(people[0], id, dealt, order_of("CAEFBD")).status() == 200
+  play_turn(people, id, spends_run: true)
+  play_turn(people, id, Move { card: 3, place: 3 }, spends_run: true)
+  play_turn(people, id)
+  (id, people)
+}
+
+test "a rigged round has just the cards and the runs that were asked for"
+    with scenarios, Draws = QueuedDraws {} {
+  play_rigged(() => {
+    (id, people) = after_two_runs()
+    expect puzzle_of(people, id).wordings
+      == ["Add 3", "Double", "Add 5", "Halve, rounding down", "Subtract 2", "Add 7"]
+    seen = board_of(people[0], id)
+    expect seen.runs.map(run => (run.steps.map(step => step.card), run.result))
+      == [(order_of("CAEFBD"), 19), (order_of("CAEDFB"), 26)]
+    expect (seen.start, seen.answer, seen.stack) == (6, 32, order_of("CAEDFB")) and seen.is_my_turn
+  })
+}
