@@ -22,3 +22,6 @@ pub const plain_cards: List<Instruction> = [
   :add(1), :add(2), :add(3), :add(4), :add(5), :add(6), :add(7), :add(8), :add(9),
   :subtract(1), :subtract(2), :subtract(3), :subtract(4), :subtract(5),
 ]
+
+// Every instruction that a tray can hold.
+pub fn Tray.instructions(self) -> List<Instruction> { plain_cards + @twists() }

@@ -6,6 +6,7 @@ import server/private_rows
 import ../share/cards { Card }
 import ../share/flag { Flag }
 import ../share/invitation_code
+import ../share/machine { Instruction }
 import ./deal { Deal }
 import ./line { Line }
 import ./room { Room }
@@ -119,7 +120,7 @@ pub spec fn saved_deal(db: State, room_id: Str, number: Int) -> Deal? {
   stored.read(private_rows.read_as(room_id))
 }
 
-// ## Flags and pencil notes
+// ## Flags, pencil notes and worksheets
 
 pub fn check_holds(played: Round, viewer: Member, card: Card) {
   if played.players.get(cards.holder(card)) != viewer.id {
@@ -127,10 +128,11 @@ pub fn check_holds(played: Round, viewer: Member, card: Card) {
   }
 }
 
-pub fn check_is_anothers(played: Round, viewer: Member, card: Card) {
+// `action` completes the refusal, "You can only … other people's cards."
+pub fn check_is_anothers(played: Round, viewer: Member, card: Card, action: Str) {
   holder = played.players.get(cards.holder(card)) else fail calls.not_found("There's no such card.")
   if holder == viewer.id {
-    fail calls.forbidden("You can only pencil notes on other people's cards.")
+    fail calls.forbidden("You can only {action} other people's cards.")
   }
 }
 
@@ -142,4 +144,12 @@ pub fn flag_on(db: State, viewer: Member, number: Int, card: Card) -> Flag? {
 pub fn note_on(db: State, viewer: Member, number: Int, card: Card) -> Text {
   stored = db.notes.get((viewer.room_id, number, Int(card), viewer.id)) else return ""
   stored.read(private_rows.read_as(viewer.id)) else panic("a note is saved under its writer")
+}
+
+// The viewer's own guess, if they've made one.
+pub fn guess_on(db: State, viewer: Member, number: Int, card: Card) -> Instruction? {
+  stored = try db.guesses.get((viewer.room_id, number, Int(card), viewer.id))
+  guess =
+    stored.read(private_rows.read_as(viewer.id)) else panic("a guess is saved under its writer")
+  some(guess)
 }

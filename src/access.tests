@@ -12,6 +12,7 @@ import ./seating { code_of, gathered }
 import ./spilling { board_of, dealt_in }
 import ./talk
 import ./turns { play_turn }
+import ./worksheets
 
 // This fails if a user can see or change what's another's. It finds each export by itself.
 test "each route keeps users apart" with scenarios {
@@ -53,14 +54,15 @@ fn set_up_users(name: Str) -> Customer {
 fn try_everything(players: [TestClient], id: Str, name: Str) {
   [host, friend, _] = players else panic("there are three")
   host.send(Server.spilling.spill(id, :payroll, 3))
-  play_turn(players, id, Move { card: 0, place: 1 })
-  play_turn(players, id, spends_run: true)
+  play_turn(players, id, spends_run: true)  // before any move, so that it can't win
+  play_turn(players, id, Move { card: 2, place: 1 })
   scenarios.wait(3m)
   friend.send(Server.turns.skip(Seen.of(board_of(friend, id).turn)))
   host.send(Server.turns.call_off(id, 1))
   host.send(Server.spilling.spill(id, :payroll, 3))
   host.send(Server.markings.set_flag(CardName { room_id: id, round: 2, card: 0 }, :later))
   host.send(Server.markings.set_note(CardName { room_id: id, round: 2, card: 2 }, "by {name}"))
+  host.send(Server.worksheets.set_guess(CardName { room_id: id, round: 2, card: 2 }, :double))
   host.send(Server.talk.say(id, "Hello from {name}"))
 }
 
@@ -93,6 +95,21 @@ test "the host can't tell that another player has made a pencil note" with scena
       owner: people[1],
       outsiders: [copy people[0]],
       () => people[1].post_call(Server.markings.set_note(name, "doubles?")),
+    )
+
+    reset_spare_passwords(people[..1])
+  })
+}
+
+test "the host can't tell that another player has used their worksheet" with scenarios {
+  set_time_limit(5m)
+  two_worlds.run(play, worlds => {
+    (id, people) = dealt_in(["Ann", "Bo"])
+    name = CardName { room_id: id, round: 1, card: 0 }
+    _ = worlds.secretly(
+      owner: people[1],
+      outsiders: [copy people[0]],
+      () => people[1].post_call(Server.worksheets.set_guess(name, :double)),
     )
 
     reset_spare_passwords(people[..1])

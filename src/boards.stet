@@ -11,7 +11,7 @@ import ./round { Outcome }
 import ./sight { Step }
 import ./state { State }
 
-// `face` is none for a card that the viewer can't read. `note` is the viewer's own.
+// `face` is none for a card that the viewer can't read. `note` and `guess` are the viewer's own.
 pub data ShownCard {
   key card: Card,
   holder: Text,
@@ -19,6 +19,7 @@ pub data ShownCard {
   face: Instruction?,
   flag: Flag?,
   note: Text,
+  guess: Instruction?,
 }
 
 pub data ShownRun { key number: Int, spent_by: Text, steps: List<Step>, result: Int }
@@ -91,6 +92,7 @@ fn board(db: State, viewer: Member, number: Int) -> Board {
         face: seen.faces[card],
         flag: access.flag_on(db, viewer, number, card),
         note: access.note_on(db, viewer, number, card),
+        guess: access.guess_on(db, viewer, number, card),
       }
     }),
     stack: played.stack,

@@ -3,6 +3,7 @@ import tasks
 import test_tabs { css, role }
 import server/private_rows { Private }
 import server/scenarios { TestClient, becomes_true }
+import ../share/machine { Instruction }
 import ./account { joined }
 import ./line { Line }
 import ./main { play }
@@ -13,6 +14,7 @@ import ./seating { code_of, gathered }
 import ./spilling { board_of, dealt_in }
 import ./state { Note, sample_deal }
 import ./boards
+import ./worksheets
 
 with scenarios
 
@@ -173,6 +175,7 @@ test "when the last person leaves, the room is gone and their other rooms aren't
     name = CardName { room_id: id, round: 1, card: 0 }
     people[0].send(Server.markings.set_flag(name, :later))
     people[1].send(Server.markings.set_note(name, "doubles?"))
+    people[1].send(Server.worksheets.set_guess(name, :double))
     people[0].send(Server.leaving.leave(id, :the_round))
     people[1].send(Server.leaving.leave(id, :the_room))
     expect people[0].send(Server.seating.enter(code)) fails e and e.kind is :not_found
@@ -190,11 +193,14 @@ test "deleting a room leaves none of its rows, and all of another's" {
     db.lines.put((id, 1), Line { author_id: "ann", at: Moment.epoch(), event: :passed })
     db.flags.put((id, 1, 0), :stay)
     db.notes.put((id, 1, 2, "ann"), Private<Note>("ann", "doubles?"))
+    db.guesses.put((id, 1, 2, "ann"), Private<Instruction>("ann", :double))
   }
 
   delete_room(edit db, "gone")
-  State { names: _, rooms: rooms_left, rounds, given_names, deals, lines, flags, notes } = db
+  State { names: _, rooms: rooms_left, rounds, given_names, deals, lines, flags, notes, guesses } =
+    db
   expect rooms_left.all().keys() == ["kept"]
   expect given_names.all().keys() == [("kept", "ann")]
   expect [rounds.size(), deals.size(), lines.size(), flags.size(), notes.size()] == [1; 5]
+  expect guesses.all().keys() == [("kept", 1, 2, "ann")]
 }

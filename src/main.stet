@@ -21,20 +21,24 @@ import ./secrecy  // so that its claims are proved
 import ./state { database }
 import ./turns
 
-// Only these functions can look inside a saved deal or pencil note.
+// Only these functions can look inside a saved deal, pencil note or worksheet.
 claim never uses private_rows.read_as except [
   access.sight_of,
   access.trial_run,
   access.note_on,
+  access.guess_on,
   state.State.rules,
 ]
 
-// Faces, inputs and notes only leave by the two queries that secrecy.stet compares. No other file's
-// export can call those, to copy a secret into a row or to ask about a state that it has made up.
+// Faces, inputs, notes and worksheets only leave by the two queries that secrecy.stet compares. No
+// other file's export can call those, to copy a secret into a row or to ask about a state that it
+// has made up.
 claim never uses access.sight_of except [boards.latest, boards.past]
 claim never uses access.sight_of except [boards.add_routes]
 claim never uses access.note_on except [boards.latest, boards.past]
 claim never uses access.note_on except [boards.add_routes]
+claim never uses access.guess_on except [boards.latest, boards.past]
+claim never uses access.guess_on except [boards.add_routes]
 
 // There are no free trials. The claims on `finish` say that it saves each one as a run. No other
 // file's export can call it, since a caller could read the result and then throw the run away.

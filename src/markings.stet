@@ -28,7 +28,8 @@ export mutation set_note(user: User, edit db: State, name: CardName, note: Note)
   claim succeeds == (holder_in_play(old db, user.id, name) is some(holder) and holder != user.id)
 
   writer = access.member(db, user, name.room_id)
-  access.check_is_anothers(access.round_in_play(db, writer, name.round), writer, name.card)
+  played = access.round_in_play(db, writer, name.round)
+  access.check_is_anothers(played, writer, name.card, "pencil notes on")
 
   key = (name.room_id, name.round, Int(name.card), writer.id)
   if note.is_blank() { db.notes.remove(key) } else { db.notes.put(key, Private(writer.id, note)) }

@@ -1,7 +1,6 @@
 // For scenes that need a deal of their own choosing.
 import server/scenarios { Reply, TestClient }
 import ../share/cards { Card }
-import ../share/machine { Instruction }
 import ../share/trays { Tray, plain_cards }
 import ./deal { Deal }
 import ./main { serve, server_settings }

@@ -49,7 +49,7 @@ pub fn replaces_invitation(before: State, after: State, user: Str) -> Bool {
 }
 
 pub fn deletes_rooms_whole(before: State, after: State, user: Str) -> Bool {
-  State { names: _, rooms, rounds, given_names, deals, lines, flags, notes } = after
+  State { names: _, rooms, rounds, given_names, deals, lines, flags, notes, guesses } = after
   rooms.all_changes(before.rooms, (id, old_room, new_room) => {
     (some(was), none) = (old_room, new_room) else return true
     was.people.all(person => person == user)
@@ -59,6 +59,7 @@ pub fn deletes_rooms_whole(before: State, after: State, user: Str) -> Bool {
       and lines.count_under(id) == 0
       and flags.count_under(id) == 0
       and notes.count_under(id) == 0
+      and guesses.count_under(id) == 0
   })
 }
 
@@ -115,10 +116,21 @@ pub fn changes_own_notes(before: State, after: State, user: Str) -> Bool {
   })
 }
 
-// A round's flags and notes are part of its record once it's over.
+pub fn changes_own_worksheet(before: State, after: State, user: Str) -> Bool {
+  after.guesses.all_changes(before.guesses, ((room_id, _, _, writer), _, guess) => {
+    written = guess else return writer == user or not after.rooms.has(room_id)
+    writer == user and written.owner == user
+  })
+}
+
+// A round's flags, notes and worksheets are part of its record once it's over.
 pub fn marks_only_in_play(before: State, after: State) -> Bool {
   after.flags.all_changes(before.flags, (key, _, _) => may_mark(before, after, key.0, key.1))
     and after.notes.all_changes(before.notes, (key, _, _) => may_mark(before, after, key.0, key.1))
+    and after.guesses.all_changes(
+      before.guesses,
+      (key, _, _) => may_mark(before, after, key.0, key.1),
+    )
 }
 
 fn may_mark(before: State, after: State, room_id: Str, number: Int) -> Bool {
@@ -126,11 +138,12 @@ fn may_mark(before: State, after: State, room_id: Str, number: Int) -> Bool {
 }
 
 pub fn keeps_strangers_out(before: State, after: State, user: Str) -> Bool {
-  State { names: _, rooms: _, rounds, given_names: _, deals, lines, flags, notes } = after
+  State { names: _, rooms: _, rounds, given_names: _, deals, lines, flags, notes, guesses } = after
   rounds.all_changes(before.rounds, (key, _, _) => is_in(before, key.0, user))
     and deals.all_changes(before.deals, (key, _, _) => is_in(before, key.0, user))
     and flags.all_changes(before.flags, (key, _, _) => is_in(before, key.0, user))
     and notes.all_changes(before.notes, (key, _, _) => is_in(before, key.0, user))
+    and guesses.all_changes(before.guesses, (key, _, _) => is_in(before, key.0, user))
     // Coming in adds a line.
     and lines.all_changes(before.lines, (key, _, _) => {
       is_in(before, key.0, user) or is_in(after, key.0, user)

@@ -14,6 +14,7 @@ import ./spilling
 import ./state { database }
 import ./talk
 import ./turns
+import ./worksheets
 
 // To keep one user from filling the server, add `calls_per_tenant` (`stet doc OVERLOAD`).
 pub fn config() -> http.Config {
@@ -35,6 +36,7 @@ pub fn add(edit router: backend.Router) {
   spilling.add_routes(edit router)
   talk.add_routes(edit router)
   turns.add_routes(edit router)
+  worksheets.add_routes(edit router)
   backend.add_sign_out(edit router, database)
   router.background(() => account_mail.send_codes(database))
   router.background(() => account_mail.send_links(database))

@@ -5,6 +5,7 @@ import error
 import server/backend { Tx, User }
 import server/private_rows { Private }
 import ../share/invitation_code
+import ../share/machine { Instruction }
 import ./access
 import ./account
 import ./boards { Board, Turn }
@@ -196,7 +197,8 @@ fn refusal_of_turn(
 }
 
 spec fn agree_but_for_deals(one: State, other: State) -> Bool {
-  State { names, rooms: rooms_saved, rounds, given_names, deals: _, lines, flags, notes } = one
+  State { names, rooms: rooms_saved, rounds, given_names, deals: _, lines, flags, notes, guesses } =
+    one
   identical(names.contents(), other.names.contents())
     and identical(rooms_saved.contents(), other.rooms.contents())
     and identical(rounds.contents(), other.rounds.contents())
@@ -204,6 +206,7 @@ spec fn agree_but_for_deals(one: State, other: State) -> Bool {
     and identical(lines.contents(), other.lines.contents())
     and identical(flags.contents(), other.flags.contents())
     and identical(notes.contents(), other.notes.contents())
+    and identical(guesses.contents(), other.guesses.contents())
 }
 
 // ## Pencil notes
@@ -221,6 +224,30 @@ pub fn others_notes_change_no_reply(
 
   before = outcome(() => reply_to(db, user, query))
   if note is some(text) { db.notes.put(key, Private(key.3, text)) } else { db.notes.remove(key) }
+  after = outcome(() => reply_to(db, user, query))
+  proof_only(identical(before, after))
+}
+
+// ## Worksheets
+
+// Making, changing or clearing a guess makes no difference to anyone else, in any round.
+pub fn others_guesses_change_no_reply(
+  edit db: State,
+  user: User,
+  query: Query,
+  key: (Text, Int, Int, Text),
+  guess: Instruction?,
+) -> ProofOnly<Bool> fails nothing {
+  proved require key.3 != user.id
+  claim result
+
+  before = outcome(() => reply_to(db, user, query))
+  if guess is some(made) {
+    db.guesses.put(key, Private(key.3, made))
+  } else {
+    db.guesses.remove(key)
+  }
+
   after = outcome(() => reply_to(db, user, query))
   proof_only(identical(before, after))
 }

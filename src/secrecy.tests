@@ -11,6 +11,7 @@ import ./rigging { Draws, QueuedDraws, play_rigged, spill_rigged }
 import ./seating { code_of, gathered }
 import ./spilling { board_of }
 import ./turns { play_turn }
+import ./worksheets
 
 // The outsider holds "add 1" and "halve", here numbered 0 and 1, and the other player holds 2
 // and 3. This gives those cards the numbers that they have when the outsider is in this seat.
@@ -73,6 +74,11 @@ test "neither the host, a guest nor a watcher can tell what the others' cards ar
       )
       _ = person.post_call(
         Server.markings.set_flag(CardName { room_id: id, round: 1, card: stack[0] }, :stay)
+      )
+
+      // This is right in one world only.
+      person.send(
+        Server.worksheets.set_guess(CardName { room_id: id, round: 1, card: stack[1] }, :triple)
       )
     }
 

@@ -4,6 +4,7 @@ import server/private_rows { Private }
 import server/saved_state
 import server/store
 import ../share/flag { Flag }
+import ../share/machine { Instruction }
 import ./deal { Deal }
 import ./fair_play
 import ./given_name { GivenNameIndexes }
@@ -38,6 +39,7 @@ pub type State {
 
   // By room, round, card and writer. Each is owned by its writer.
   pub notes: store.Table<(Text, Int, Int, Text), Private<Note>> = store.Table(),
+  pub guesses: store.Table<(Text, Int, Int, Text), Private<Instruction>> = store.Table(),
 }
 
 pub State is store.Tables
@@ -57,8 +59,18 @@ pub State is saved_state.Stored {
   // has `stet prove` show that no mutation breaks its rule.
   fn rules(before: State, after: State, edit tx: saved_state.Tx) {
     // A new table won't compile until it's listed here, as a reminder to give it a rule.
-    State { names: _, rooms: _, rounds, given_names: _, deals, lines: _, flags: _, notes: _ } =
-      after
+    State {
+      names: _,
+      rooms: _,
+      rounds,
+      given_names: _,
+      deals,
+      lines: _,
+      flags: _,
+      notes: _,
+      guesses: _,
+    } = after
+
     user = copy tx.user_id
 
     kept_names = tx.keeps_rule(
@@ -118,6 +130,12 @@ pub State is saved_state.Stored {
       room_rules.changes_own_notes(before, after, user),
     )
     proved require kept_notes
+
+    kept_worksheets = tx.keeps_rule(
+      "only its owner changes a worksheet",
+      room_rules.changes_own_worksheet(before, after, user),
+    )
+    proved require kept_worksheets
 
     kept_markings = tx.keeps_rule(
       "cards are only marked during their round",

@@ -134,6 +134,7 @@ fn delete_room(edit db: State, kept_table: Str = "") {
   if kept_table != "lines" { db.lines.clear() }
   if kept_table != "flags" { db.flags.clear() }
   if kept_table != "notes" { db.notes.clear() }
+  if kept_table != "guesses" { db.guesses.clear() }
 }
 
 test "only the last to leave deletes a room, and all its history goes too" {
@@ -145,9 +146,10 @@ test "only the last to leave deletes a room, and all its history goes too" {
   alone.lines.put(("room", 1), Line { author_id: "bo", at: Moment.epoch(), event: :left })
   alone.flags.put(("room", 1, 2), :stay)
   alone.notes.put(("room", 1, 0, "bo"), Private<Note>("bo", "doubles?"))
+  put_guess(edit alone, "bo")
   expect broken_by("ann", alone, db => delete_room(edit db)) is none
 
-  kept_table = each("rounds", "given_names", "deals", "lines", "flags", "notes")
+  kept_table = each("rounds", "given_names", "deals", "lines", "flags", "notes", "guesses")
   expect broken_by("ann", alone, db => delete_room(edit db, kept_table)) == rule
 }
 
@@ -372,12 +374,28 @@ test "only its writer changes a pencil note" {
   expect broken_by("bo", noted, db => db.notes.remove(key)) == rule
 }
 
+fn put_guess(edit db: State, writer: Str, owner: Str? = none) {
+  db.guesses.put(("room", 1, 0, writer), Private<Instruction>(owner else writer, :double))
+}
+
+test "only its owner changes a worksheet" {
+  rule = "only its owner changes a worksheet"
+  expect broken_by("bo", db => put_guess(edit db, "bo")) is none
+  expect broken_by("ann", db => put_guess(edit db, "bo", owner: each("ann", "bo"))) == rule
+  expect broken_by("bo", db => put_guess(edit db, "bo", owner: "ann")) == rule
+
+  var used = sample_state()
+  put_guess(edit used, "bo")
+  expect broken_by("ann", used, db => db.guesses.clear()) == rule
+}
+
 test "cards are only marked during their round" {
   (rule, number) = ("cards are only marked during their round", each(1, 2))
   note = Private<Note>("bo", "doubles?")
   expect broken_by("bo", between_rounds(), db => db.flags.put(("room", 1, 2), :later)) == rule
   expect broken_by("bo", between_rounds(), db => db.notes.put(("room", number, 0, "bo"), note))
     == rule
+  expect broken_by("bo", between_rounds(), db => put_guess(edit db, "bo")) == rule
 }
 
 test "only the people in a room do anything in it" {
@@ -385,6 +403,7 @@ test "only the people in a room do anything in it" {
   note = Private<Note>("mal", "doubles?")
   expect broken_by("mal", db => db.lines.put(("room", 1), hello_from("mal"))) == rule
   expect broken_by("mal", db => db.notes.put(("room", 1, 0, "mal"), note)) == rule
+  expect broken_by("mal", db => put_guess(edit db, "mal")) == rule
   expect broken_by("mal", db => db.deals.put(("room", 2), Private("room", sample_deal()))) == rule
 
   // Holding cards isn't enough.

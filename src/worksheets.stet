@@ -1,0 +1,44 @@
+// Saves what someone puts on their worksheet. It comes back to them on their board, and their page
+// does the sums, so nothing here or there needs the deal.
+import calls
+import server/backend { User }
+import server/private_rows { Private }
+import ../share/machine { Instruction }
+import ./access
+import ./markings { CardName }
+import ./round { Round }
+import ./state { State }
+
+// Passing none clears the guess.
+export mutation set_guess(user: User, edit db: State, name: CardName, guess: Instruction?) {
+  spec key = (name.room_id, name.round, Int(name.card), user.id)
+  claim succeeds
+    == (open_round(old db, user.id, name.room_id, name.round) is some(current)
+      and current.players.get(name.card / 2) is some(holder)
+      and holder != user.id
+      and if guess is some(wanted) { current.tray.instructions().has(wanted) })
+
+  // It's saved as it was given, and nothing else changes.
+  claim if succeeds { db.guesses.row(key) == guess.map(it => Private(user.id, it)) }
+  claim db.guesses.differs_only_at(old db.guesses, key)
+  claim identical(db, State { ..old db, guesses: db.guesses })
+
+  writer = access.member(db, user, name.room_id)
+  played = access.round_in_play(db, writer, name.round)
+  access.check_is_anothers(played, writer, name.card, "guess")
+
+  row_key = (name.room_id, name.round, Int(name.card), writer.id)
+  instruction = guess else return db.guesses.remove(row_key)
+  if not played.tray.instructions().has(instruction) {
+    fail calls.invalid("This round's tray has no such card.")
+  }
+
+  db.guesses.put(row_key, Private(writer.id, instruction))
+}
+
+// The round, if the user is in its room and it's in play.
+spec fn open_round(db: State, user_id: Str, room_id: Str, number: Int) -> Round? {
+  played = try db.rounds.row((room_id, number))
+  is_in_room = db.rooms.row(room_id)?.people.has(user_id) == true
+  if is_in_room and played.is_in_play() { played } else { none }
+}

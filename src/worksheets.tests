@@ -1,0 +1,144 @@
+// What the server saves of a worksheet, and what it refuses.
+import tasks
+import server/scenarios { TestClient, kill, start }
+import ../share/cards { Card }
+import ../share/trays { Tray }
+import ./account { joined }
+import ./leaving
+import ./main { play }
+import ./seating { code_of }
+import ./spilling { board_of, dealt_in }
+import ./talk
+import ./turns { play_turn, win }
+import ./rooms
+import ./boards
+
+with scenarios
+
+// Guesses a card in the room's first round.
+pub fn guess(person: TestClient, id: Str, card: Card, instruction: Instruction?) {
+  person.send(Server.worksheets.set_guess(CardName { room_id: id, round: 1, card }, instruction))
+}
+
+pub fn guesses_of(person: TestClient, id: Str) -> List<Instruction?> {
+  board_of(person, id).cards.map(shown => shown.guess)
+}
+
+// Has someone new come into the host's room.
+pub fn latecomer(name: Str, host: TestClient, id: Str) -> TestClient {
+  person = joined(name)
+  _ = person.send(Server.seating.enter(code_of(host, id)))
+  person
+}
+
+test "a guess is made, changed and cleared on anyone's turn, and nobody else sees a change" {
+  play(() => {
+    (id, people) = dealt_in(["Ann", "Bo"])
+    (ann, bo) = (copy people[0], copy people[1])
+    (anns, bos, log) = (board_of(ann, id), board_of(bo, id), ann.send(Server.talk.recent(id)))
+    guess(bo, id, 0, :add(5))
+    guess(bo, id, 1, :add(5))
+    guess(bo, id, 0, :double)
+    expect guesses_of(bo, id) == [some(:double), some(:add(5)), none, none]
+    expect board_of(ann, id) == anns and ann.send(Server.talk.recent(id)) == log
+
+    for card in [Card(0), 1, 1] { guess(bo, id, card, none) }
+    expect board_of(bo, id) == bos
+  })
+}
+
+test "each tray takes a guess of whatever it can hold, and no other" {
+  (tray, twists) = each((Tray.payroll, 2), (Tray.tides, 3), (Tray.comet, 5))
+  var fair: List<Instruction> = [:double, :triple, :halve, :take_from(50), :reverse_digits]
+  var unfair: List<Instruction> = [:add(10), :subtract(6), :take_from(49)]
+  unfair.extend(fair[twists..])
+  fair.truncate(twists)
+  for amount in 1..=9 { fair.push(:add(amount)) }
+  for amount in 1..=5 { fair.push(:subtract(amount)) }
+  expect tray.instructions().size == fair.size
+
+  play(() => {
+    (id, people) = dealt_in(["Ann", "Bo"], tray)
+    for instruction in fair { guess(people[0], id, 2, instruction) }
+    for instruction in unfair {
+      expect guess(people[0], id, 2, instruction) fails e
+        and e.message == "This round's tray has no such card."
+    }
+
+    expect guesses_of(people[0], id) == [none, none, fair.last(), none]
+  })
+}
+
+test "nobody guesses their own card, one that isn't there, or one in another's room" {
+  play(() => {
+    ((id, people), mal) = (dealt_in(["Ann", "Bo", "Cy"], :tides), joined("Mal"))
+    before = board_of(people[0], id)
+    expect guess(people[0], id, 0, :add(3)) fails e
+      and e.message == "You can only guess other people's cards."
+    expect guess(people[0], id, 6, :add(3)) fails e and e.message == "There's no such card."
+    expect guess(mal, each(id, "no-such-room"), 2, :add(3)) fails e
+      and e.kind is :not_found
+      and e.message == "You aren't in that room. Ask someone there for an invitation."
+    expect board_of(people[0], id) == before
+  })
+}
+
+test "a watcher's worksheet outlasts a restart, and their leaving" {
+  play(() => {
+    (id, people) = dealt_in(["Ann", "Bo"])
+    cy = latecomer("Cy", people[0], id)
+    guess(cy, id, 0, :triple)
+    before = board_of(cy, id)
+    cy.send(Server.leaving.leave(id, :their_seat))
+    expect guess(cy, id, 1, :double) fails e and e.kind is :not_found
+
+    kill()
+    start([])
+    _ = cy.send(Server.seating.enter(code_of(people[0], id)))
+    expect board_of(cy, id) == before and before.cards[0].guess == some(Instruction.triple)
+  })
+}
+
+type Ending = won | lost | called_off | player_left
+
+test "however a round ends, its worksheets are frozen and private, and the next one's are empty" {
+  play(() => {
+    (id, people) = dealt_in(["Ann", "Bo"])
+    (ann, cy) = (copy people[0], latecomer("Cy", people[0], id))
+    guess(cy, id, 0, :triple)
+    match each(Ending.all) {
+      :won => win(people, id)
+      :lost => for _ in 0..5 { play_turn(people, id, spends_run: true) }
+      :called_off => ann.send(Server.turns.call_off(id, 1))
+      :player_left => people[1].send(Server.leaving.leave(id, :the_round))
+    }
+
+    frozen = board_of(cy, id)
+    expect frozen.cards.map(it => it.guess) == [some(:triple), none, none, none]
+    expect guesses_of(ann, id).all(it => it is none)
+
+    ann.send(Server.spilling.spill(id, :payroll, ann.send(Server.rooms.show(id)).people.size))
+    for late in [some(Instruction.double), none] {
+      expect guess(cy, id, 0, late) fails e and e.message == "That round is over."
+    }
+
+    expect guesses_of(cy, id).all(it => it is none)
+    expect cy.send(Server.boards.past(id, 1)) == frozen
+  })
+}
+
+test "when everyone guesses at once as the round ends, each has just their accepted guesses" {
+  play(() => {
+    (id, people) = dealt_in(["Ann", "Bo", "Cy"])
+    replies = tasks.map_index(5, i => {
+      if i == 2 { return people[0].post_call(Server.turns.call_off(id, 1)) }
+      name = CardName { room_id: id, round: 1, card: Card(4 + i % 2) }
+      people[i / 3].post_call(Server.worksheets.set_guess(name, Instruction.add(i + 1)))
+    })
+
+    for i in [0, 1, 3, 4] {
+      saved = guesses_of(people[i / 3], id)[4 + i % 2]
+      expect saved == if replies[i].status() == 200 { some(Instruction.add(i + 1)) } else { none }
+    }
+  })
+}
