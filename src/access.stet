@@ -153,3 +153,11 @@ pub fn guess_on(db: State, viewer: Member, number: Int, card: Card) -> Instructi
     stored.read(private_rows.read_as(viewer.id)) else panic("a guess is saved under its writer")
   some(guess)
 }
+
+// The viewer's own scratch order, if they've arranged one.
+pub fn scratch_order(db: State, viewer: Member, number: Int) -> List<Card>? {
+  stored = try db.scratch_orders.get((viewer.room_id, number, viewer.id))
+  order =
+    stored.read(private_rows.read_as(viewer.id)) else panic("an order is saved under its writer")
+  some(order)
+}

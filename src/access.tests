@@ -2,17 +2,19 @@ import calls { Seen }
 import server/access_test { Customer }
 import server/scenarios { TestClient, anonymous }
 import server/two_worlds
+import ../share/trays { Tray }
 import ./account { joined }
 import ./leaving { id_in }
 import ./main { play }
 import ./markings { CardName }
 import ./reset { reset_spare_passwords }
+import ./rigging { order_of }
 import ./round { Move }
 import ./seating { code_of, gathered }
 import ./spilling { board_of, dealt_in }
 import ./talk
 import ./turns { play_turn }
-import ./worksheets
+import ./worksheets { RoundName, set_scratch }
 
 // This fails if a user can see or change what's another's. It finds each export by itself.
 test "each route keeps users apart" with scenarios {
@@ -23,6 +25,10 @@ test "each route keeps users apart" with scenarios {
 
     // An invitation works for whoever has its code.
     :shared_input("/_calls/seating/invitation /_calls/seating/enter", "code"),
+
+    // The 3 in "Subtract 3" is nobody's, though the test takes it for an id.
+    :shared_input("/_calls/worksheets/set_guess", "add"),
+    :shared_input("/_calls/worksheets/set_guess", "subtract"),
 
     // Being shown out of one room doesn't end the invitations to its host's others. leaving.tests
     // checks that this room's own code stops working.
@@ -59,10 +65,16 @@ fn try_everything(players: [TestClient], id: Str, name: Str) {
   scenarios.wait(3m)
   friend.send(Server.turns.skip(Seen.of(board_of(friend, id).turn)))
   host.send(Server.turns.call_off(id, 1))
-  host.send(Server.spilling.spill(id, :payroll, 3))
+  host.send(Server.spilling.spill(id, :comet, 3))
   host.send(Server.markings.set_flag(CardName { room_id: id, round: 2, card: 0 }, :later))
   host.send(Server.markings.set_note(CardName { room_id: id, round: 2, card: 2 }, "by {name}"))
-  host.send(Server.worksheets.set_guess(CardName { room_id: id, round: 2, card: 2 }, :double))
+  for instruction in Tray.comet.twists() + [:add(3), :subtract(3)] {
+    host.send(Server.worksheets.set_guess(CardName { room_id: id, round: 2, card: 2 }, instruction))
+  }
+
+  host.send(
+    Server.worksheets.set_scratch_order(RoundName { room_id: id, round: 2 }, order_of("FEDCBA"))
+  )
   host.send(Server.talk.say(id, "Hello from {name}"))
 }
 
@@ -106,11 +118,10 @@ test "the host can't tell that another player has used their worksheet" with sce
   two_worlds.run(play, worlds => {
     (id, people) = dealt_in(["Ann", "Bo"])
     name = CardName { room_id: id, round: 1, card: 0 }
-    _ = worlds.secretly(
-      owner: people[1],
-      outsiders: [copy people[0]],
-      () => people[1].post_call(Server.worksheets.set_guess(name, :double)),
-    )
+    _ = worlds.secretly(owner: people[1], outsiders: [copy people[0]], () => {
+      set_scratch(people[1], id, "DCBA")
+      people[1].post_call(Server.worksheets.set_guess(name, :double))
+    })
 
     reset_spare_passwords(people[..1])
   })

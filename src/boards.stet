@@ -42,6 +42,7 @@ pub data Board {
   stack: List<Card>,
   runs: List<ShownRun>,
   original: List<Step>?,
+  scratch_order: List<Card>?,  // The viewer's own, or none while it follows the stack.
 }
 
 // Gives none until the room's first spill.
@@ -103,6 +104,7 @@ fn board(db: State, viewer: Member, number: Int) -> Board {
       result: played.runs[index].result,
     }),
     original: seen.original,
+    scratch_order: access.scratch_order(db, viewer, number),
     players,
   }
 }

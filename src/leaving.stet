@@ -94,6 +94,7 @@ fn delete_room(edit db: State, id: Str) {
   _ = db.flags.remove_range(:under(id))
   _ = db.notes.remove_range(:under(id))
   _ = db.guesses.remove_range(:under(id))
+  _ = db.scratch_orders.remove_range(:under(id))
 }
 
 // A room is only deleted, and a round is only called off, by someone who was warned of that.

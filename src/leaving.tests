@@ -14,7 +14,7 @@ import ./seating { code_of, gathered }
 import ./spilling { board_of, dealt_in }
 import ./state { Note, sample_deal }
 import ./boards
-import ./worksheets
+import ./worksheets { set_scratch }
 
 with scenarios
 
@@ -176,6 +176,7 @@ test "when the last person leaves, the room is gone and their other rooms aren't
     people[0].send(Server.markings.set_flag(name, :later))
     people[1].send(Server.markings.set_note(name, "doubles?"))
     people[1].send(Server.worksheets.set_guess(name, :double))
+    set_scratch(people[1], id, "DCBA")
     people[0].send(Server.leaving.leave(id, :the_round))
     people[1].send(Server.leaving.leave(id, :the_room))
     expect people[0].send(Server.seating.enter(code)) fails e and e.kind is :not_found
@@ -194,13 +195,26 @@ test "deleting a room leaves none of its rows, and all of another's" {
     db.flags.put((id, 1, 0), :stay)
     db.notes.put((id, 1, 2, "ann"), Private<Note>("ann", "doubles?"))
     db.guesses.put((id, 1, 2, "ann"), Private<Instruction>("ann", :double))
+    db.scratch_orders.put((id, 1, "ann"), Private("ann", sample_round().stack))
   }
 
   delete_room(edit db, "gone")
-  State { names: _, rooms: rooms_left, rounds, given_names, deals, lines, flags, notes, guesses } =
-    db
+  State {
+    names: _,
+    rooms: rooms_left,
+    rounds,
+    given_names,
+    deals,
+    lines,
+    flags,
+    notes,
+    guesses,
+    scratch_orders,
+  } = db
+
   expect rooms_left.all().keys() == ["kept"]
   expect given_names.all().keys() == [("kept", "ann")]
   expect [rounds.size(), deals.size(), lines.size(), flags.size(), notes.size()] == [1; 5]
   expect guesses.all().keys() == [("kept", 1, 2, "ann")]
+  expect scratch_orders.all().keys() == [("kept", 1, "ann")]
 }

@@ -27,6 +27,7 @@ claim never uses private_rows.read_as except [
   access.trial_run,
   access.note_on,
   access.guess_on,
+  access.scratch_order,
   state.State.rules,
 ]
 
@@ -39,6 +40,8 @@ claim never uses access.note_on except [boards.latest, boards.past]
 claim never uses access.note_on except [boards.add_routes]
 claim never uses access.guess_on except [boards.latest, boards.past]
 claim never uses access.guess_on except [boards.add_routes]
+claim never uses access.scratch_order except [boards.latest, boards.past]
+claim never uses access.scratch_order except [boards.add_routes]
 
 // There are no free trials. The claims on `finish` say that it saves each one as a run. No other
 // file's export can call it, since a caller could read the result and then throw the run away.

@@ -49,7 +49,19 @@ pub fn replaces_invitation(before: State, after: State, user: Str) -> Bool {
 }
 
 pub fn deletes_rooms_whole(before: State, after: State, user: Str) -> Bool {
-  State { names: _, rooms, rounds, given_names, deals, lines, flags, notes, guesses } = after
+  State {
+    names: _,
+    rooms,
+    rounds,
+    given_names,
+    deals,
+    lines,
+    flags,
+    notes,
+    guesses,
+    scratch_orders,
+  } = after
+
   rooms.all_changes(before.rooms, (id, old_room, new_room) => {
     (some(was), none) = (old_room, new_room) else return true
     was.people.all(person => person == user)
@@ -60,6 +72,7 @@ pub fn deletes_rooms_whole(before: State, after: State, user: Str) -> Bool {
       and flags.count_under(id) == 0
       and notes.count_under(id) == 0
       and guesses.count_under(id) == 0
+      and scratch_orders.count_under(id) == 0
   })
 }
 
@@ -117,10 +130,20 @@ pub fn changes_own_notes(before: State, after: State, user: Str) -> Bool {
 }
 
 pub fn changes_own_worksheet(before: State, after: State, user: Str) -> Bool {
-  after.guesses.all_changes(before.guesses, ((room_id, _, _, writer), _, guess) => {
+  own_guesses = after.guesses.all_changes(before.guesses, ((room_id, _, _, writer), _, guess) => {
     written = guess else return writer == user or not after.rooms.has(room_id)
     writer == user and written.owner == user
   })
+
+  own_orders = after.scratch_orders.all_changes(
+    before.scratch_orders,
+    ((room_id, _, writer), _, order) => {
+      written = order else return writer == user or not after.rooms.has(room_id)
+      writer == user and written.owner == user
+    },
+  )
+
+  own_guesses and own_orders
 }
 
 // A round's flags, notes and worksheets are part of its record once it's over.
@@ -131,6 +154,10 @@ pub fn marks_only_in_play(before: State, after: State) -> Bool {
       before.guesses,
       (key, _, _) => may_mark(before, after, key.0, key.1),
     )
+    and after.scratch_orders.all_changes(
+      before.scratch_orders,
+      (key, _, _) => may_mark(before, after, key.0, key.1),
+    )
 }
 
 fn may_mark(before: State, after: State, room_id: Str, number: Int) -> Bool {
@@ -138,12 +165,25 @@ fn may_mark(before: State, after: State, room_id: Str, number: Int) -> Bool {
 }
 
 pub fn keeps_strangers_out(before: State, after: State, user: Str) -> Bool {
-  State { names: _, rooms: _, rounds, given_names: _, deals, lines, flags, notes, guesses } = after
+  State {
+    names: _,
+    rooms: _,
+    rounds,
+    given_names: _,
+    deals,
+    lines,
+    flags,
+    notes,
+    guesses,
+    scratch_orders,
+  } = after
+
   rounds.all_changes(before.rounds, (key, _, _) => is_in(before, key.0, user))
     and deals.all_changes(before.deals, (key, _, _) => is_in(before, key.0, user))
     and flags.all_changes(before.flags, (key, _, _) => is_in(before, key.0, user))
     and notes.all_changes(before.notes, (key, _, _) => is_in(before, key.0, user))
     and guesses.all_changes(before.guesses, (key, _, _) => is_in(before, key.0, user))
+    and scratch_orders.all_changes(before.scratch_orders, (key, _, _) => is_in(before, key.0, user))
     // Coming in adds a line.
     and lines.all_changes(before.lines, (key, _, _) => {
       is_in(before, key.0, user) or is_in(after, key.0, user)

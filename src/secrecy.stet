@@ -4,6 +4,7 @@ import calls { CallError, Seen }
 import error
 import server/backend { Tx, User }
 import server/private_rows { Private }
+import ../share/cards { Card }
 import ../share/invitation_code
 import ../share/machine { Instruction }
 import ./access
@@ -197,8 +198,19 @@ fn refusal_of_turn(
 }
 
 spec fn agree_but_for_deals(one: State, other: State) -> Bool {
-  State { names, rooms: rooms_saved, rounds, given_names, deals: _, lines, flags, notes, guesses } =
-    one
+  State {
+    names,
+    rooms: rooms_saved,
+    rounds,
+    given_names,
+    deals: _,
+    lines,
+    flags,
+    notes,
+    guesses,
+    scratch_orders,
+  } = one
+
   identical(names.contents(), other.names.contents())
     and identical(rooms_saved.contents(), other.rooms.contents())
     and identical(rounds.contents(), other.rounds.contents())
@@ -207,6 +219,7 @@ spec fn agree_but_for_deals(one: State, other: State) -> Bool {
     and identical(flags.contents(), other.flags.contents())
     and identical(notes.contents(), other.notes.contents())
     and identical(guesses.contents(), other.guesses.contents())
+    and identical(scratch_orders.contents(), other.scratch_orders.contents())
 }
 
 // ## Pencil notes
@@ -246,6 +259,28 @@ pub fn others_guesses_change_no_reply(
     db.guesses.put(key, Private(key.3, made))
   } else {
     db.guesses.remove(key)
+  }
+
+  after = outcome(() => reply_to(db, user, query))
+  proof_only(identical(before, after))
+}
+
+// Nor does arranging a scratch order, or dropping it.
+pub fn others_scratch_orders_change_no_reply(
+  edit db: State,
+  user: User,
+  query: Query,
+  key: (Text, Int, Text),
+  order: List<Card>?,
+) -> ProofOnly<Bool> fails nothing {
+  proved require key.2 != user.id
+  claim result
+
+  before = outcome(() => reply_to(db, user, query))
+  if order is some(arranged) {
+    db.scratch_orders.put(key, Private(key.2, arranged))
+  } else {
+    db.scratch_orders.remove(key)
   }
 
   after = outcome(() => reply_to(db, user, query))

@@ -11,7 +11,7 @@ import ./rigging { Draws, QueuedDraws, play_rigged, spill_rigged }
 import ./seating { code_of, gathered }
 import ./spilling { board_of }
 import ./turns { play_turn }
-import ./worksheets
+import ./worksheets { RoundName, guess }
 
 // The outsider holds "add 1" and "halve", here numbered 0 and 1, and the other player holds 2
 // and 3. This gives those cards the numbers that they have when the outsider is in this seat.
@@ -76,9 +76,10 @@ test "neither the host, a guest nor a watcher can tell what the others' cards ar
         Server.markings.set_flag(CardName { room_id: id, round: 1, card: stack[0] }, :stay)
       )
 
-      // This is right in one world only.
+      // The guess is right in one world only, and so is the order.
+      guess(person, id, stack[1], :triple)
       person.send(
-        Server.worksheets.set_guess(CardName { room_id: id, round: 1, card: stack[1] }, :triple)
+        Server.worksheets.set_scratch_order(RoundName { room_id: id, round: 1 }, first.original)
       )
     }
 

@@ -3,6 +3,7 @@ import server/members
 import server/private_rows { Private }
 import server/saved_state
 import server/store
+import ../share/cards { Card }
 import ../share/flag { Flag }
 import ../share/machine { Instruction }
 import ./deal { Deal }
@@ -40,6 +41,9 @@ pub type State {
   // By room, round, card and writer. Each is owned by its writer.
   pub notes: store.Table<(Text, Int, Int, Text), Private<Note>> = store.Table(),
   pub guesses: store.Table<(Text, Int, Int, Text), Private<Instruction>> = store.Table(),
+
+  // By room, round and writer, who owns it. With their guesses, this is their worksheet.
+  pub scratch_orders: store.Table<(Text, Int, Text), Private<List<Card>>> = store.Table(),
 }
 
 pub State is store.Tables
@@ -69,6 +73,7 @@ pub State is saved_state.Stored {
       flags: _,
       notes: _,
       guesses: _,
+      scratch_orders: _,
     } = after
 
     user = copy tx.user_id

@@ -135,6 +135,7 @@ fn delete_room(edit db: State, kept_table: Str = "") {
   if kept_table != "flags" { db.flags.clear() }
   if kept_table != "notes" { db.notes.clear() }
   if kept_table != "guesses" { db.guesses.clear() }
+  if kept_table != "scratch_orders" { db.scratch_orders.clear() }
 }
 
 test "only the last to leave deletes a room, and all its history goes too" {
@@ -146,10 +147,11 @@ test "only the last to leave deletes a room, and all its history goes too" {
   alone.lines.put(("room", 1), Line { author_id: "bo", at: Moment.epoch(), event: :left })
   alone.flags.put(("room", 1, 2), :stay)
   alone.notes.put(("room", 1, 0, "bo"), Private<Note>("bo", "doubles?"))
-  put_guess(edit alone, "bo")
+  for part in WorksheetPart.all { fill_in(edit alone, part, "bo") }
   expect broken_by("ann", alone, db => delete_room(edit db)) is none
 
-  kept_table = each("rounds", "given_names", "deals", "lines", "flags", "notes", "guesses")
+  kept_table =
+    each("rounds", "given_names", "deals", "lines", "flags", "notes", "guesses", "scratch_orders")
   expect broken_by("ann", alone, db => delete_room(edit db, kept_table)) == rule
 }
 
@@ -374,19 +376,25 @@ test "only its writer changes a pencil note" {
   expect broken_by("bo", noted, db => db.notes.remove(key)) == rule
 }
 
-fn put_guess(edit db: State, writer: Str, owner: Str? = none) {
-  db.guesses.put(("room", 1, 0, writer), Private<Instruction>(owner else writer, :double))
+type WorksheetPart = guess | scratch_order
+
+fn fill_in(edit db: State, part: WorksheetPart, writer: Str, owner: Str? = none) {
+  match part {
+    :guess => db.guesses.put(("room", 1, 0, writer), Private(owner else writer, Instruction.double))
+    :scratch_order =>
+      db.scratch_orders.put(("room", 1, writer), Private(owner else writer, sample_round().stack))
+  }
 }
 
 test "only its owner changes a worksheet" {
-  rule = "only its owner changes a worksheet"
-  expect broken_by("bo", db => put_guess(edit db, "bo")) is none
-  expect broken_by("ann", db => put_guess(edit db, "bo", owner: each("ann", "bo"))) == rule
-  expect broken_by("bo", db => put_guess(edit db, "bo", owner: "ann")) == rule
+  (rule, part) = ("only its owner changes a worksheet", each(WorksheetPart.all))
+  expect broken_by("bo", db => fill_in(edit db, part, "bo")) is none
+  expect broken_by("ann", db => fill_in(edit db, part, "bo", owner: each("ann", "bo"))) == rule
+  expect broken_by("bo", db => fill_in(edit db, part, "bo", owner: "ann")) == rule
 
   var used = sample_state()
-  put_guess(edit used, "bo")
-  expect broken_by("ann", used, db => db.guesses.clear()) == rule
+  fill_in(edit used, part, "bo")
+  expect broken_by("ann", used, db => { db = sample_state() }) == rule
 }
 
 test "cards are only marked during their round" {
@@ -395,7 +403,8 @@ test "cards are only marked during their round" {
   expect broken_by("bo", between_rounds(), db => db.flags.put(("room", 1, 2), :later)) == rule
   expect broken_by("bo", between_rounds(), db => db.notes.put(("room", number, 0, "bo"), note))
     == rule
-  expect broken_by("bo", between_rounds(), db => put_guess(edit db, "bo")) == rule
+  expect broken_by("bo", between_rounds(), db => fill_in(edit db, each(WorksheetPart.all), "bo"))
+    == rule
 }
 
 test "only the people in a room do anything in it" {
@@ -403,7 +412,7 @@ test "only the people in a room do anything in it" {
   note = Private<Note>("mal", "doubles?")
   expect broken_by("mal", db => db.lines.put(("room", 1), hello_from("mal"))) == rule
   expect broken_by("mal", db => db.notes.put(("room", 1, 0, "mal"), note)) == rule
-  expect broken_by("mal", db => put_guess(edit db, "mal")) == rule
+  expect broken_by("mal", db => fill_in(edit db, each(WorksheetPart.all), "mal")) == rule
   expect broken_by("mal", db => db.deals.put(("room", 2), Private("room", sample_deal()))) == rule
 
   // Holding cards isn't enough.

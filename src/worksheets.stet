@@ -3,6 +3,7 @@
 import calls
 import server/backend { User }
 import server/private_rows { Private }
+import ../share/cards { Card }
 import ../share/machine { Instruction }
 import ./access
 import ./markings { CardName }
@@ -34,6 +35,35 @@ export mutation set_guess(user: User, edit db: State, name: CardName, guess: Ins
   }
 
   db.guesses.put(row_key, Private(writer.id, instruction))
+}
+
+pub data RoundName { room_id: Text, round: Int }
+
+// Passing none has it follow the stack again.
+export mutation set_scratch_order(user: User, edit db: State, name: RoundName, order: List<Card>?) {
+  spec key = (name.room_id, name.round, user.id)
+  claim succeeds
+    == (open_round(old db, user.id, name.room_id, name.round) is some(current)
+      and if order is some(wanted) { cards.is_full_stack(wanted, 2 * current.players.size) })
+
+  // It's saved as it was given, and nothing else changes.
+  claim if succeeds {
+    db.scratch_orders.row(key) == order.map(it => Private(user.id, it))
+  }
+
+  claim db.scratch_orders.differs_only_at(old db.scratch_orders, key)
+  claim identical(db, State { ..old db, scratch_orders: db.scratch_orders })
+
+  writer = access.member(db, user, name.room_id)
+  played = access.round_in_play(db, writer, name.round)
+
+  row_key = (name.room_id, name.round, writer.id)
+  arranged = order else return db.scratch_orders.remove(row_key)
+  if not cards.is_full_stack(arranged, played.stack.size) {
+    fail calls.invalid("An order needs each of the round's cards exactly once.")
+  }
+
+  db.scratch_orders.put(row_key, Private(writer.id, arranged))
 }
 
 // The round, if the user is in its room and it's in play.

@@ -6,18 +6,25 @@ import ../share/trays { Tray }
 import ./account { joined }
 import ./leaving
 import ./main { play }
+import ./rigging { order_of }
 import ./seating { code_of }
 import ./spilling { board_of, dealt_in }
 import ./talk
 import ./turns { play_turn, win }
 import ./rooms
-import ./boards
+import ./round { Move }
+import ./boards { Board }
 
 with scenarios
 
 // Guesses a card in the room's first round.
 pub fn guess(person: TestClient, id: Str, card: Card, instruction: Instruction?) {
   person.send(Server.worksheets.set_guess(CardName { room_id: id, round: 1, card }, instruction))
+}
+
+pub fn set_scratch(person: TestClient, id: Str, letters: Str?) {
+  name = RoundName { room_id: id, round: 1 }
+  person.send(Server.worksheets.set_scratch_order(name, letters.map(it => order_of(it))))
 }
 
 pub fn guesses_of(person: TestClient, id: Str) -> List<Instruction?> {
@@ -83,11 +90,43 @@ test "nobody guesses their own card, one that isn't there, or one in another's r
   })
 }
 
+test "a scratch order is its writer's alone, and stays as it is until it's dropped" {
+  play(() => {
+    (id, people) = dealt_in(["Ann", "Bo"])
+    (ann, bo) = (copy people[0], copy people[1])
+    (anns, bos, log) = (board_of(ann, id), board_of(bo, id), ann.send(Server.talk.recent(id)))
+    set_scratch(bo, id, "BDAC")
+    expect board_of(bo, id) == Board { ..bos, scratch_order: order_of("BDAC") }
+    expect board_of(ann, id) == anns and ann.send(Server.talk.recent(id)) == log
+
+    play_turn(people, id, Move { card: 0, place: each(0, 3) })
+    expect board_of(bo, id).scratch_order == order_of("BDAC")
+    set_scratch(bo, id, none)
+    expect board_of(bo, id).scratch_order is none
+  })
+}
+
+test "a scratch order needs each of the round's cards exactly once" {
+  play(() => {
+    (id, people) = dealt_in(["Ann", "Bo", "Cy"], :tides)
+    set_scratch(people[0], id, "AEDCFB")
+    before = board_of(people[0], id)
+    for letters in ["AACDEF", "ABCDE", "ABCDEG", "ABCDEFG", "ABCDEFA", ""] {
+      expect set_scratch(people[0], id, letters) fails e
+        and e.message == "An order needs each of the round's cards exactly once."
+    }
+
+    expect set_scratch(joined("Mal"), id, "ABCDEF") fails e and e.kind is :not_found
+    expect board_of(people[0], id) == before
+  })
+}
+
 test "a watcher's worksheet outlasts a restart, and their leaving" {
   play(() => {
     (id, people) = dealt_in(["Ann", "Bo"])
     cy = latecomer("Cy", people[0], id)
     guess(cy, id, 0, :triple)
+    set_scratch(cy, id, "BDAC")
     before = board_of(cy, id)
     cy.send(Server.leaving.leave(id, :their_seat))
     expect guess(cy, id, 1, :double) fails e and e.kind is :not_found
@@ -106,6 +145,7 @@ test "however a round ends, its worksheets are frozen and private, and the next 
     (id, people) = dealt_in(["Ann", "Bo"])
     (ann, cy) = (copy people[0], latecomer("Cy", people[0], id))
     guess(cy, id, 0, :triple)
+    set_scratch(cy, id, "BDAC")
     match each(Ending.all) {
       :won => win(people, id)
       :lost => for _ in 0..5 { play_turn(people, id, spends_run: true) }
@@ -115,14 +155,19 @@ test "however a round ends, its worksheets are frozen and private, and the next 
 
     frozen = board_of(cy, id)
     expect frozen.cards.map(it => it.guess) == [some(:triple), none, none, none]
-    expect guesses_of(ann, id).all(it => it is none)
+    expect frozen.scratch_order == order_of("BDAC")
+    expect guesses_of(ann, id).all(it => it is none) and board_of(ann, id).scratch_order is none
 
     ann.send(Server.spilling.spill(id, :payroll, ann.send(Server.rooms.show(id)).people.size))
     for late in [some(Instruction.double), none] {
       expect guess(cy, id, 0, late) fails e and e.message == "That round is over."
     }
 
-    expect guesses_of(cy, id).all(it => it is none)
+    for late in [some("ABCD"), none] {
+      expect set_scratch(cy, id, late) fails e and e.message == "That round is over."
+    }
+
+    expect guesses_of(cy, id).all(it => it is none) and board_of(cy, id).scratch_order is none
     expect cy.send(Server.boards.past(id, 1)) == frozen
   })
 }
