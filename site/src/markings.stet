@@ -7,7 +7,7 @@ import ../../src/boards { Board, ShownCard }
 import ../../src/markings { CardName, Note }
 import ./punched_card { Letter }
 
-fn name_in(board: Board, card: Card) -> CardName {
+pub fn name_in(board: Board, card: Card) -> CardName {
   CardName { room_id: board.turn.room_id, round: board.turn.round, card }
 }
 
@@ -60,7 +60,7 @@ pub view PencilNote(board: Board, shown: ShownCard) {
   <input
     class="pencil"
     aria-label="Your private note on {cards.letter(shown.card)}"
-    placeholder="your guess…"
+    placeholder="your note…"
     maxlength="40"
     autocomplete="off"
     value={Server.markings.set_note.pending_for(@name)?.note else shown.note}

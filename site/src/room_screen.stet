@@ -1,13 +1,16 @@
 // A room, where the game is played.
 import tab
 import widgets/dialog
+import ../../share/cards { Card }
 import ../../src/boards { Board }
 import ../../src/rooms { ShownRoom }
 import ../../src/talk { ShownLine }
 import ../../src/turns
+import ../../src/worksheets
 import ./ending { Ending }
+import ./guesses { Guesses }
 import ./layout { Shell }
-import ./markings { FlagPanel }
+import ./markings { FlagPanel, name_in }
 import ./people { People }
 import ./printouts { OriginalPrintout, Printouts }
 import ./spill_form { SpillForm }
@@ -55,8 +58,25 @@ view RoomScreen(id: Text) at "/rooms/{id}" in Shell {
         <Ending board={board}/>
       }
     }
-    <PlayArea room={@room} latest={@latest} lines={@lines}/>
+    <PlayArea
+      room={@room}
+      latest={@latest.map(board => with_unsaved_worksheet(board))}
+      lines={@lines}
+    />
   </main>
+}
+
+// The sums follow a change to the worksheet at once. One that the round's end has overtaken will be
+// refused, so it isn't shown.
+fn with_unsaved_worksheet(take board: Board) -> Board {
+  if board.outcome is not :in_play { return board }
+  for card in 0..board.cards.size {
+    if Server.worksheets.set_guess.pending_for(name_in(board, Card(card))) is some(call) {
+      board.cards[card].guess = call.guess
+    }
+  }
+
+  board
 }
 
 // What belongs to a round starts afresh with the next. The talk and the people are outside any `if`
@@ -84,6 +104,7 @@ view PlayArea(room: ShownRoom, latest: Board?, lines: List<ShownLine>) {
 }
 
 view RoundPanels(room: ShownRoom, board: Board) {
+  if board.outcome is :in_play { <Guesses board={board}/> }
   <Printouts board={board}/>
   if board.outcome is :in_play and board.my_seat is not none { <FlagPanel board={board}/> }
   if board.outcome is not :in_play { <SpillForm room={room} last_tray={board.tray}/> }
