@@ -22,6 +22,9 @@
 .brand { font-family: var(--font-heading) }
 .faces { display: flex; gap: 0.25rem }
 
+/* A number that rests on a guess. */
+.guessed { font-style: italic; text-decoration: underline dotted; text-underline-offset: 0.2em }
+
 /* These may hold a long name, and the number at its end has to show. */
 dialog, hgroup, h2 { overflow-wrap: anywhere }
 

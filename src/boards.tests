@@ -231,7 +231,7 @@ test "each warning about a run is given whenever it's true, whether or not the o
 
 // ## Printouts
 
-fn on_printout(tab: BrowserTab, title: Str, selector: Str) -> List<Text> {
+pub fn on_printout(tab: BrowserTab, title: Str, selector: Str) -> List<Text> {
   tab.texts(css(".printout[aria-label='{title}'] {selector}"))
 }
 

@@ -1,12 +1,12 @@
 // The worksheet's guesses at what the others' cards say.
 import icons { Icon }
 import ../../share/cards { Card }
-import ../../share/machine { Instruction }
 import ../../share/wording
 import ../../src/boards { Board, ShownCard }
 import ../../src/worksheets
 import ./markings { name_in }
 import ./punched_card { Letter }
+import ./run_checks { Verdicts, believed }
 
 pub view Guesses(board: Board) {
   <section class="card stack worksheet" aria-label="Your worksheet">
@@ -17,6 +17,7 @@ pub view Guesses(board: Board) {
     <ul class="guesses">
       for shown in board.cards if not shown.is_mine { <GuessRow board={board} shown={shown}/> }
     </ul>
+    if not board.runs.is_empty() { <Verdicts board={board}/> }
   </section>
 }
 
@@ -53,9 +54,4 @@ view GuessRow(board: Board, shown: ShownCard) {
 fn repeated_by(shown: ShownCard, all: [ShownCard]) -> List<Card> {
   guess = shown.guess else return []
   all.filter(other => other.card != shown.card and believed(other) == guess).map(it => it.card)
-}
-
-// What a card says if the viewer can read it, and otherwise their guess.
-pub fn believed(shown: ShownCard) -> Instruction? {
-  if shown.face is none { shown.guess } else { shown.face }
 }
