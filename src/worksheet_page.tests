@@ -1,10 +1,13 @@
 // These scenes use the worksheet on the page. Most begin with the round in rigging.tests.
 import test_tabs { BrowserTab, css }
-import server/scenarios { becomes_true }
+import server/scenarios { becomes_true, kill, start }
 import ../share/machine { Instruction }
-import ./boards { on_printout }
-import ./rigging { Draws, QueuedDraws, after_two_runs, play_rigged }
-import ./worksheets { guesses_of, latecomer }
+import ./boards { on_printout, stack_on }
+import ./rigging { Draws, QueuedDraws, after_two_runs, order_of, play_rigged }
+import ./round { Move }
+import ./spilling { board_of }
+import ./turns { arrange, play_turn }
+import ./worksheets { guesses_of, latecomer, set_scratch }
 
 with scenarios, test_tabs, Draws = QueuedDraws {}
 
@@ -144,5 +147,109 @@ test "for a watcher, the whole run is one stretch" {
     pick(di, ["E No guess"])
     expect verdicts_on(di) == both_need_more
     expect on_printout(di, "Run 1", ".guessed") == ["6→11", "11→14"]
+  })
+}
+
+// ## Looking ahead
+
+fn stack_forecast(tab: BrowserTab) -> Text { tab.texts(css(".stack-panel .forecast")).join("") }
+fn scratch_forecast(tab: BrowserTab) -> Text { tab.texts(css(".scratch .forecast")).join("") }
+fn scratch_on(tab: BrowserTab) -> Text { tab.texts(css(".scratch .letter")).join("") }
+fn scratch_numbers(tab: BrowserTab) -> List<Text> { tab.texts(css(".scratch .after .guessed")) }
+
+fn move_by_keys(tab: BrowserTab, letter: Str, arrows: [Str]) {
+  tab.press_in("Move scratch card {letter}", "space")
+  for arrow in arrows { tab.press(arrow) }
+  tab.press("space")
+}
+
+// E and F are wrong.
+const anns_guesses: [Str] = ["C Add 5", "D Halve, rounding down", "E Subtract 3", "F Add 8"]
+
+test "the stack says what it would give, with a move that's being tried, or what's missing" {
+  play_rigged(() => {
+    (id, people) = after_two_runs()
+    ann = people[0].open_tab("/rooms/{id}")
+    pick(ann, ["C Add 5", "E Add 1"])
+    expect stack_forecast(ann) == "Guess D and F to see what the stack gives by your guesses."
+    expect scratch_numbers(ann) == ["11", "14", "15"]
+    pick(ann, ["D Halve, rounding down", "F Add 4"])
+    expect stack_forecast(ann) == "By your guesses, the stack gives 22, which is 10 too low."
+    pick(ann, anns_guesses)
+    expect stack_forecast(ann) == "By your guesses, the stack gives 26, which is 6 too low."
+
+    // A real run of this would give 28.
+    for _ in 0..2 { ann.click("Move A down") }
+    expect stack_forecast(ann) == "By your guesses, the stack gives 30, which is 2 too low."
+    expect scratch_on(ann) == "CAEDFB"
+    ann.click("Put it back")
+    expect stack_forecast(ann) == "By your guesses, the stack gives 26, which is 6 too low."
+  })
+}
+
+test "a scratch order that reaches the answer wins nothing, and is kept until it's sent back" {
+  set_time_limit(2m)
+  play_rigged(() => {
+    (id, people) = after_two_runs()
+    (ann, bo) = (people[0].open_tab("/rooms/{id}"), people[1].open_tab("/rooms/{id}"))
+    bos_screen = bo.screen()
+    pick(ann, anns_guesses)
+    move_by_keys(ann, "C", ["down", "down", "down"])
+    expect scratch_on(ann) == "AEDCFB" and scratch_numbers(ann) == ["9", "6", "3", "8", "16", "32"]
+    expect scratch_forecast(ann)
+      == "By your guesses, this order gives 32, which is the answer. Only a real run can win."
+    scenarios.wait(5s)
+    expect ann.is_visible("3 runs left") and stack_on(ann).join("") == "CAEDFB"
+    expect bo.screen() == bos_screen
+
+    kill()
+    start([])
+    phone = people[0].open_tab("/rooms/{id}", browser: "phone")
+    expect phone.value("Your guess for E") == "Subtract 3"
+    expect scratch_on(phone) == "AEDCFB" and scratch_numbers(phone) == scratch_numbers(ann)
+
+    play_turn(people, id, Move { card: 1, place: 0 })
+    expect becomes_true(5s, () => stack_on(phone)[0] == "B") and scratch_on(phone) == "AEDCFB"
+    arrange(people, id, order_of("AEDCFB"))
+    play_turn(people, id, spends_run: true)
+    expect becomes_true(5s, () => phone.is_visible("2 runs left"))
+    expect on_printout(phone, "Run 3", "footer strong") == ["30"]
+    expect verdicts_on(phone) == both_fit + ["Run 3 doesn't fit"]
+    expect misses_on(phone) == ["16 by your guesses, but 15 entered B"]
+
+    play_turn(people, id, Move { card: 4, place: 0 })
+    expect becomes_true(5s, () => stack_on(phone)[0] == "E") and scratch_on(phone) == "AEDCFB"
+    phone.click("Back to the stack")
+    expect scratch_on(phone) == "EADCFB"
+    play_turn(people, id, Move { card: 1, place: 1 })
+    expect becomes_true(5s, () => scratch_on(phone) == "EBADCF")
+  })
+}
+
+test "a scratch card can be moved by touch, and one that's put back isn't a rearrangement" {
+  play_rigged(() => {
+    (id, people) = after_two_runs()
+    bo = people[1].open_tab("/rooms/{id}")
+    bo.resize(320, 600)
+    move_by_keys(bo, "E", ["down", "up"])
+    expect bo.is_disabled("Back to the stack") and board_of(people[1], id).scratch_order is none
+
+    bo.tap("Move scratch card E")
+    bo.tap(css(".scratch li:first-child"))
+    expect scratch_on(bo) == "ECADFB"
+    expect board_of(people[1], id).scratch_order == order_of("ECADFB")
+  })
+}
+
+test "scratch moves build on each other while they're still being saved" {
+  play_rigged(() => {
+    (id, people) = after_two_runs()
+    ann = people[0].open_tab("/rooms/{id}")
+    ann.set_network(each(:late_request(3s), :lost_reply(1)))
+    move_by_keys(ann, "C", ["down"])
+    move_by_keys(ann, "B", ["up"])
+    expect scratch_on(ann) == "ACEDBF"
+    scenarios.wait(40s)
+    expect board_of(people[0], id).scratch_order == order_of("ACEDBF")
   })
 }

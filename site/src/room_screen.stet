@@ -13,6 +13,7 @@ import ./layout { Shell }
 import ./markings { FlagPanel, name_in }
 import ./people { People }
 import ./printouts { OriginalPrintout, Printouts }
+import ./scratch_order { ScratchOrder }
 import ./spill_form { SpillForm }
 import ./stack { Stack }
 import ./status_bar { StatusBar }
@@ -60,15 +61,15 @@ view RoomScreen(id: Text) at "/rooms/{id}" in Shell {
     }
     <PlayArea
       room={@room}
-      latest={@latest.map(board => with_unsaved_worksheet(board))}
+      latest={@latest.map(board => with_unsaved_guesses(board))}
       lines={@lines}
     />
   </main>
 }
 
-// The sums follow a change to the worksheet at once. One that the round's end has overtaken will be
-// refused, so it isn't shown.
-fn with_unsaved_worksheet(take board: Board) -> Board {
+// The sums follow a guess at once. One that the round's end has overtaken will be refused, so it
+// isn't shown.
+fn with_unsaved_guesses(take board: Board) -> Board {
   if board.outcome is not :in_play { return board }
   for card in 0..board.cards.size {
     if Server.worksheets.set_guess.pending_for(name_in(board, Card(card))) is some(call) {
@@ -107,7 +108,11 @@ view RoundPanels(room: ShownRoom, board: Board) {
   if board.outcome is :in_play { <Guesses board={board}/> }
   <Printouts board={board}/>
   if board.outcome is :in_play and board.my_seat is not none { <FlagPanel board={board}/> }
-  if board.outcome is not :in_play { <SpillForm room={room} last_tray={board.tray}/> }
+  if board.outcome is :in_play {
+    <ScratchOrder board={board}/>
+  } else {
+    <SpillForm room={room} last_tray={board.tray}/>
+  }
 }
 
 view CallOffButton(room_id: Text, number: Int) {

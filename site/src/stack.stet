@@ -5,6 +5,7 @@ import extra/sortable { Sortable }
 import ../../share/cards { Card }
 import ../../src/boards { Board, ShownCard, Turn }
 import ../../src/round { Move }
+import ./forecast { Forecast }
 import ./markings { FlagTag, PencilNote }
 import ./punched_card { PunchedCard }
 import ./turn_buttons { TurnButtons }
@@ -45,6 +46,9 @@ pub view Stack(board: Board) {
         }
       </Pile>
     </Ends>
+    if board.outcome is :in_play {
+      <Forecast board={board} order={@order} subject="the stack"/>
+    }
     if board.is_my_turn {
       <TurnButtons
         key={board.turn.count}
