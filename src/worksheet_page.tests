@@ -253,3 +253,68 @@ test "scratch moves build on each other while they're still being saved" {
     expect board_of(people[0], id).scratch_order == order_of("ACEDBF")
   })
 }
+
+// ## Once the round is over
+
+fn total_on(tab: BrowserTab) -> List<Text> { tab.texts(css(".guess-total")) }
+
+// Each guessed card's letter, its true face, the mark and the guess, from the top of the stack.
+fn marks_on(tab: BrowserTab) -> List<Text> {
+  parts = css(".punched-card:has(.marked-guess) :is(.letter, .words strong, .marked-guess > *)")
+  tab.texts(parts).chunks(4).map(card => card.join(" | "))
+}
+
+const anns_marks: List<Text> = [
+  "C | Add 5 | Right | Your guess: Add 5",
+  "E | Subtract 2 | Wrong | Your guess: Subtract 3",
+  "D | Halve, rounding down | Right | Your guess: Halve, rounding down",
+  "F | Add 7 | Wrong | Your guess: Add 8",
+]
+
+test "the end of a round marks each person's own guesses, and past rounds show the same" {
+  set_time_limit(2m)
+  play_rigged(() => {
+    (id, people) = after_two_runs()
+    (ann, bo) = (people[0].open_tab("/rooms/{id}"), people[1].open_tab("/rooms/{id}"))
+    di = latecomer("Di", people[0], id).open_tab("/rooms/{id}")
+    pick(ann, anns_guesses)
+    set_scratch(people[0], id, "AEDCFB")
+    pick(di, right_guesses)
+    pick(di, ["B No guess"])
+    expect total_on(di).is_empty() and marks_on(di).is_empty()
+
+    ann.click("Call off the round")
+    ann.click("Call it off")
+    expect becomes_true(5s, () => total_on(di) == ["You guessed 5 of 6 cards right"])
+    expect total_on(ann) == ["You guessed 2 of 4 cards right"] and marks_on(ann) == anns_marks
+    expect bo.is_visible("This round was called off")
+      and total_on(bo).is_empty()
+      and marks_on(bo).is_empty()
+    expect ann.count(css(".worksheet, .scratch, .forecast, .fit, .miss, .guessed")) == 0
+    expect on_printout(ann, "Run 2", ".numbers")
+      == ["6→11", "11→14", "14→12", "12→6", "6→13", "13→26"]
+
+    ann.click("Spill the tray")
+    expect "CDEFGH".chars.list().all(letter => ann.value("Your guess for {letter}") == "")
+    expect scratch_on(ann) == stack_on(ann).join("") and total_on(ann).is_empty()
+    ann.visit("/rooms/{id}/rounds/1")
+    expect total_on(ann) == ["You guessed 2 of 4 cards right"] and marks_on(ann) == anns_marks
+    expect ann.count(css(".worksheet, .scratch, .forecast, .fit, .miss, .guessed")) == 0
+  })
+}
+
+test "a guess that arrives after the round has ended is never counted" {
+  play_rigged(() => {
+    (id, people) = after_two_runs()
+    bo = people[1].open_tab("/rooms/{id}")
+    pick(bo, ["A Add 4"])
+    bo.set_network(:late_request(10s))
+    pick(bo, ["A Add 3"])
+    people[0].send(Server.turns.call_off(id, 1))
+    expect becomes_true(20s, () => not total_on(bo).is_empty())
+    expect total_on(bo) == ["You guessed 0 of 4 cards right"]
+    expect becomes_true(20s, () => bo.has_text(css("body"), "That round is over."))
+    scenarios.wait(30s)  // for any copy that was sent again
+    expect marks_on(bo) == ["A | Add 3 | Wrong | Your guess: Add 4"]
+  })
+}

@@ -1,6 +1,7 @@
 // How a round ended.
 import icons { Icon }
 import ../../src/boards { Board }
+import ./guesses { GuessTotal }
 
 pub view Ending(board: Board) {
   <section class="ending {board.outcome.name}" role="status">
@@ -8,6 +9,7 @@ pub view Ending(board: Board) {
     <div>
       <h2>{headline(board)}</h2>
       <p>{explanation(board)}</p>
+      <GuessTotal board={board}/>
     </div>
   </section>
 }

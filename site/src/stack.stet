@@ -6,6 +6,7 @@ import ../../share/cards { Card }
 import ../../src/boards { Board, ShownCard, Turn }
 import ../../src/round { Move }
 import ./forecast { Forecast }
+import ./guesses { MarkedGuess }
 import ./markings { FlagTag, PencilNote }
 import ./punched_card { PunchedCard }
 import ./turn_buttons { TurnButtons }
@@ -38,6 +39,8 @@ pub view Stack(board: Board) {
             if board.outcome is :in_play {
               if shown.flag is some(flag) { <FlagTag flag={flag}/> }
               if not shown.is_mine { <PencilNote board={board} shown={shown}/> }
+            } else {
+              <MarkedGuess shown={shown}/>
             }
             if may_move(shown, board.is_my_turn, @move) {
               <Arrows card={card} order={@order} on.slide={slide(card, value)}/>
@@ -71,7 +74,7 @@ fn may_move(shown: ShownCard, is_my_turn: Bool, move: Move?) -> Bool {
   is_my_turn and shown.is_mine and (move is none or move?.card == shown.card)
 }
 
-// Once a card is face up, its caption has the viewer's guess, to compare with the truth.
+// Once a card is face up, its caption has the viewer's note, to compare with the truth.
 fn caption(shown: ShownCard) -> Text {
   if shown.is_mine { return "Yours" }
   if shown.face is none or shown.note.is_empty() { return shown.holder }
