@@ -38,6 +38,14 @@ dialog, hgroup, h2 { overflow-wrap: anywhere }
 
 @media (min-width: 60rem) {
   .play-area { grid-template-columns: 28rem minmax(0, 1fr) }
+
+  /* The scratch order comes right under the stack, and the talk right under the panels. */
+  .play-area:has(> .company) { grid-template-areas: "stack panels" "stack company"; grid-template-rows: auto 1fr }
+  .play-area:has(> .scratch) { grid-template-areas: "stack panels" "scratch panels" "scratch company"; grid-template-rows: auto auto 1fr }
+  .play-area:has(> .company) > :first-child { grid-area: stack }
+  .play-area > .panels { grid-area: panels }
+  .play-area > .scratch { grid-area: scratch }
+  .play-area > .company { grid-area: company }
 }
 
 .sign-in { width: 100%; max-width: 24rem; margin-inline: auto }

@@ -39,18 +39,24 @@ pub fn play_rigged(scene: fn()) {
   }, settings: server_settings(), scene)
 }
 
-// Has the host spill the tide tables, and the dealer come up with just this deal and stack.
-pub fn spill_rigged(host: TestClient, id: Str, dealt: Deal, stack: [Card]) -> Reply {
-  twists = dealt.faces.filter(face => Tray.tides.twists().has(face))
+// Has the host spill the tray, and the dealer come up with just this deal and stack.
+pub fn spill_rigged(
+  host: TestClient,
+  id: Str,
+  dealt: Deal,
+  stack: [Card],
+  tray: Tray = :tides,
+) -> Reply {
+  twists = dealt.faces.filter(face => tray.twists().has(face))
   plain = dealt.faces.filter(face => plain_cards.has(face))
   in_order = List.filled_by(stack.size, number => Card(number))
-  Draws.queue(draws_for(Tray.tides.twists(), twists))
+  Draws.queue(draws_for(tray.twists(), twists))
   Draws.queue(draws_for(plain_cards, plain))
   Draws.queue(draws_for(twists + plain, dealt.faces))
   Draws.queue([dealt.start - 2])
   Draws.queue(draws_for(in_order, dealt.original))
   Draws.queue(draws_for(in_order, stack))
-  host.post_call(Server.spilling.spill(id, :tides, stack.size / 2))
+  host.post_call(Server.spilling.spill(id, tray, stack.size / 2))
 }
 
 fn draws_for<T: Copy + Owned + Equal>(box: [T], hand: [T]) -> List<Int> {

@@ -2,18 +2,21 @@
 import test_tabs { BrowserTab, css }
 import server/scenarios { becomes_true, kill, start }
 import ../share/machine { Instruction }
+import ../share/cards { Card }
 import ./boards { on_printout, stack_on }
-import ./rigging { Draws, QueuedDraws, after_two_runs, order_of, play_rigged }
+import ./rigging { Draws, QueuedDraws, after_two_runs, order_of, play_rigged, spill_rigged }
+import ./deal { Deal }
+import ./seating { gathered }
 import ./round { Move }
-import ./spilling { board_of }
-import ./turns { arrange, play_turn }
-import ./worksheets { guesses_of, latecomer, set_scratch }
+import ./spilling { board_of, dealt_in }
+import ./turns { arrange, play_turn, puzzle_of }
+import ./worksheets { guess, guesses_of, latecomer, set_scratch }
 
 with scenarios, test_tabs, Draws = QueuedDraws {}
 
 // Each is a card's letter and a guess, as in "C Add 5".
 fn pick(tab: BrowserTab, guesses: [Str]) {
-  for guess in guesses { tab.type("Your guess for {guess[..1]}", guess[2..]) }
+  for words in guesses { tab.type("Your guess for {words[..1]}", words[2..]) }
 }
 
 fn repeats_on(tab: BrowserTab) -> List<Text> { tab.texts(css(".guesses .repeat")) }
@@ -317,4 +320,68 @@ test "a guess that arrives after the round has ended is never counted" {
     scenarios.wait(30s)  // for any copy that was sent again
     expect marks_on(bo) == ["A | Add 3 | Wrong | Your guess: Add 4"]
   })
+}
+
+// ## The other trays, and a phone
+
+test "a watcher's scratch order of a comet goes below zero, as a real run would" {
+  play_rigged(() => {
+    (id, people) = gathered(["Ann", "Bo"])
+    dealt = Deal {
+      start: 2,
+      answer: 66,
+      faces: [:add(9), :double, :triple, :reverse_digits],
+      original: order_of("ABCD"),
+    }
+
+    expect spill_rigged(people[0], id, dealt, order_of("BDCA"), :comet).status() == 200
+    cy = latecomer("Cy", people[0], id).open_tab("/rooms/{id}")
+    pick(cy, [
+      "B Subtract 5",
+      "D Halve, rounding down",
+      "C Take it from 50",
+      "A Reverse the digits",
+    ])
+    expect scratch_numbers(cy) == ["-3", "-2", "52", "25"]
+    expect scratch_forecast(cy) == "By your guesses, this order gives 25, which is 41 too low."
+  })
+}
+
+test "a full room's worksheet fits a narrow phone, with the largest numbers" {
+  set_time_limit(2m)
+  play_rigged(() => {
+    (id, people) = gathered(["Ann", "Bo", "Cy", "Di", "Maximilian-Alexander-III"])
+    faces: List<Instruction> = [
+      :reverse_digits, :triple, :take_from(50), :add(1), :add(2),
+      :add(3), :add(4), :add(5), :subtract(1), :subtract(2),
+    ]
+
+    // Ann's cards are on top, and make 63 of the 12.
+    dealt = Deal { start: 12, answer: 15, faces, original: order_of("CDEFGHIJAB") }
+    expect spill_rigged(people[0], id, dealt, order_of("ABCDEFGHIJ"), :comet).status() == 200
+    for _ in 0..4 { play_turn(people, id, spends_run: true) }
+    play_turn(people, id)
+    for card in 2..10 { guess(people[0], id, Card(card), :triple) }
+    ann = people[0].open_tab("/rooms/{id}")
+    ann.resize(320, 640)
+    anything = css(
+      "html, .play-area section, .play-area section :not(.sr-only, .shortened, option, wbr, svg *)"
+    )
+    expect scratch_numbers(ann).last() == "413343"
+    expect ann.count(css(".guessed")) >= 4 * 8 and repeats_on(ann).size == 8
+    expect not ann.overflows_horizontally(anything)
+
+    // The turn's buttons are still with the stack, and the verdicts with the guesses.
+    expect gap_between(ann, ".pile", ".turn-buttons") < 130.0
+    expect gap_between(ann, ".guesses", ".verdicts") < 20.0
+
+    people[0].send(Server.turns.call_off(id, 1))
+    expect becomes_true(5s, () => marks_on(ann).size == 8)
+    expect not ann.overflows_horizontally(anything)
+  })
+}
+
+fn gap_between(tab: BrowserTab, upper: Str, lower: Str) -> F64 {
+  above = tab.bounding_box(css(upper))
+  (tab.bounding_box(css(lower)).y - above.y - above.height).abs()
 }

@@ -72,7 +72,7 @@ pub view MarkedGuess(shown: ShownCard) {
         <Icon name={icons.x}/> "Wrong"
       }
     </b>
-    <span>"Your guess: {guess.wording()}"</span>
+    <span>"Your guess: " <i>{guess.wording()}</i></span>
   </span>
 }
 

@@ -60,7 +60,7 @@ pub view PencilNote(board: Board, shown: ShownCard) {
   <input
     class="pencil"
     aria-label="Your private note on {cards.letter(shown.card)}"
-    placeholder="your note…"
+    placeholder="note…"
     maxlength="40"
     autocomplete="off"
     value={Server.markings.set_note.pending_for(@name)?.note else shown.note}

@@ -21,13 +21,13 @@
 .printout footer strong { font-size: 1.5rem }
 .exact { border-color: #2b7a4b; box-shadow: 0 0 0 1px #2b7a4b }
 .exact footer :is(strong, small) { color: #1d6a3c; font-weight: 700 }
-.symbol { color: #4f5d50; font-size: 0.72rem }
+.symbol { margin-inline-end: auto; color: #4f5d50; font-size: 0.72rem }
 .numbers { margin-inline-start: auto; white-space: nowrap }
 .numbers.guessed { text-align: end; white-space: normal }
 .miss { flex-basis: 100%; margin-top: 0.15rem; font-size: 0.72rem }
 .printout .fit { justify-content: center; font-size: 0.72rem }
 .miss, .does_not_fit { color: #a3260f; font-weight: 700 }
-:is(.miss, .fit) :global(svg) { display: inline; flex: none; vertical-align: -0.2em }
+:is(.miss, .fit) :global(svg) { display: inline; flex: none; margin-inline-end: 0.2rem; vertical-align: -0.2em }
 .hidden { color: #7c8a7c }
 .unspent { display: grid; place-items: center; min-height: 7rem; margin: 0; border: 1px dashed var(--input); color: var(--muted-foreground); font: 0.8rem var(--typewriter) }
 

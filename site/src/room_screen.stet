@@ -83,23 +83,20 @@ fn with_unsaved_guesses(take board: Board) -> Board {
 // What belongs to a round starts afresh with the next. The talk and the people are outside any `if`
 // or `key`, so that a spill doesn't interrupt someone who is typing.
 view PlayArea(room: ShownRoom, latest: Board?, lines: List<ShownLine>) {
-  <div class.play-area={latest is not none}>
+  <div class={if latest is none { "stack" } else { "play-area" }}>
     if latest is some(board) {
       <div class="stack" key={board.turn.round}>
         <Stack board={board}/>
         <OriginalPrintout board={board}/>
       </div>
+      <div class="stack panels"><RoundPanels key={board.turn.round} room={room} board={board}/></div>
+      if board.outcome is :in_play { <ScratchOrder key={board.turn.round} board={board}/> }
+    } else {
+      <SpillForm room={room}/>
     }
-    <div class="stack">
-      if latest is some(board) {
-        <RoundPanels key={board.turn.round} room={room} board={board}/>
-      } else {
-        <SpillForm room={room}/>
-      }
-      <div class="company">
-        <TableTalk room_id={room.id} lines={lines}/>
-        <People room={room}/>
-      </div>
+    <div class="company">
+      <TableTalk room_id={room.id} lines={lines}/>
+      <People room={room}/>
     </div>
   </div>
 }
@@ -108,11 +105,7 @@ view RoundPanels(room: ShownRoom, board: Board) {
   if board.outcome is :in_play { <Guesses board={board}/> }
   <Printouts board={board}/>
   if board.outcome is :in_play and board.my_seat is not none { <FlagPanel board={board}/> }
-  if board.outcome is :in_play {
-    <ScratchOrder board={board}/>
-  } else {
-    <SpillForm room={room} last_tray={board.tray}/>
-  }
+  if board.outcome is not :in_play { <SpillForm room={room} last_tray={board.tray}/> }
 }
 
 view CallOffButton(room_id: Text, number: Int) {

@@ -35,7 +35,7 @@ pub fn miss_at(checked: CheckedRun, steps: [Step], place: Int) -> Text? {
 pub view FitIcon(fit: Fit) {
   <Icon
     name={match fit {
-      :does_not_fit => icons.x
+      :does_not_fit => icons.triangle_alert
       :needs_guesses => icons.ellipsis
       :fits => icons.check
     }}

@@ -1,5 +1,5 @@
 .scratch { --gap: 0.5rem }
-.scratch-start, .scratch-cards { max-width: 26rem; margin: 0 }
+.scratch-start, .scratch-cards { margin: 0 }
 .scratch-start { display: flex; justify-content: space-between; padding-inline: 0.5rem }
 .scratch-start strong, .after { font-family: var(--typewriter) }
 .scratch-cards { display: grid; grid-template-columns: minmax(0, 1fr); gap: 0.2rem; padding: 0 }
