@@ -3,6 +3,7 @@ import test_tabs { BrowserTab, css }
 import server/scenarios { becomes_true, kill, start }
 import ../share/machine { Instruction }
 import ../share/cards { Card }
+import ./account { joined }
 import ./boards { on_printout, stack_on }
 import ./rigging { Draws, QueuedDraws, after_two_runs, order_of, play_rigged, spill_rigged }
 import ./deal { Deal }
@@ -384,4 +385,13 @@ test "a full room's worksheet fits a narrow phone, with the largest numbers" {
 fn gap_between(tab: BrowserTab, upper: Str, lower: Str) -> F64 {
   above = tab.bounding_box(css(upper))
   (tab.bounding_box(css(lower)).y - above.y - above.height).abs()
+}
+
+test "how to play explains the worksheet" {
+  play_rigged(() => {
+    ann = joined("Ann").open_tab("/how-to-play")
+    for words in ["private worksheet", "needs more guesses", "by your guesses", "scratch order"] {
+      expect ann.has_text(css(".steps"), words)
+    }
+  })
 }
