@@ -1,4 +1,5 @@
-// These scenes start the server on a room that was saved before rooms gave out names.
+// These scenes start the server on a room that was saved before rooms gave out names, and before
+// rounds had worksheets.
 import server/members
 import server/private_rows { Private }
 import server/rules
@@ -15,9 +16,10 @@ import ./room { Room, RoomIndexes }
 import ./round { Round, sample_round }
 import ./seating
 import ./spilling { board_of }
-import ./state { RoundKey, UserName, sample_deal }
+import ./state { Note, RoundKey, UserName, sample_deal }
 import ./talk
 import ./turns { play_turn }
+import ./worksheets { guess, guesses_of, set_scratch }
 
 with scenarios
 
@@ -28,6 +30,7 @@ type OlderState {
   rounds: store.Table<RoundKey, Round> = store.Table(),
   deals: store.Table<RoundKey, Private<Deal>> = store.Table(),
   lines: store.Table<(Text, Int), Line> = store.Table(),
+  notes: store.Table<(Text, Int, Int, Text), Private<Note>> = store.Table(),
 }
 
 OlderState is store.Tables
@@ -60,6 +63,7 @@ fn save_older_room() -> u8 {
       db.rooms.put("room", Room { name: "Night shift", people: players, invitation: code })
       db.lines.put(("room", 1), Line { author_id: gone, at: tx.now, event: :left })
       db.rounds.put(("room", 1), Round { ..sample_round(), players, stack: [2, 0, 3, 1, 4, 5] })
+      db.notes.put(("room", 1, 2, ann), Private<Note>(ann, "adds?"))
       db.deals.put(("room", 1), Private("room", Deal {
         ..sample_deal(),
         faces: sample_deal().faces + [:add(5), :subtract(5)],
@@ -113,5 +117,20 @@ test "someone who had left an older room is named if they return, and so is an o
     expect bo.send(Server.talk.recent("room"))[0].author == "ANN"
     for person in [copy gone, copy unseen] { _ = person.send(Server.seating.enter(code)) }
     expect names_in("room", unseen) == ["Ann", "Bo", "Ann (2)", "ANN (3)", "\u{3164}"]
+  })
+}
+
+test "an older round has its pencil notes and an empty worksheet, and plays on" {
+  play_upgraded(accounts => {
+    players = accounts[1..4].reversed()
+    opened = board_of(players[0], "room")
+    expect opened.cards.map(it => it.note) == ["", "", "adds?", "", "", ""]
+    expect opened.cards.all(it => it.guess is none) and opened.scratch_order is none
+
+    guess(players[0], "room", 2, :add(2))
+    set_scratch(players[0], "room", "FEDCBA")
+    play_turn(players, "room", spends_run: true)
+    expect guesses_of(players[0], "room")[2]?.wording() == "Add 2"
+    expect board_of(players[0], "room").runs[0].result == 23
   })
 }
