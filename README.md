@@ -2,7 +2,7 @@
 
 A cooperative puzzle for two to five friends, in the browser. The host spills the punched cards of an old calculation, and each player picks up two that only they can read. Taking turns to move their own cards, they have five trial runs to find any order that gives the old answer.
 
-Friends meet in a private room by a link, and see each other's moves as they happen. There are three trays of rising difficulty, table talk, flags for hinting, private pencil notes, and a record of past rounds. SPEC.md is the brief, and NOTES.md has the rules.
+Friends meet in a private room by a link, and see each other's moves as they happen. There are three trays of rising difficulty, table talk, flags for hinting, private pencil notes, a private worksheet that does the sums for your guesses, and a record of past rounds. SPEC.md is the brief, and NOTES.md has the rules.
 
     stet run --watch    # serves it at http://127.0.0.1:8081, and prints each sign-up's mailed code
     stet test           # runs the tests, which need Node 22.15 or later, and Chromium
@@ -13,7 +13,7 @@ A second Ann in a room goes by "Ann (2)". Names are compared apart from case, wh
 To try it alone, create a second account in a private window.
 
 ## What's proved
-The proofs are about calls that return. They take Stet's store and sign-in as given, and say nothing of the page.
+The proofs are about calls that return. They take Stet's store and sign-in as given, and say nothing of the page, apart from the worksheet's sums.
 
 ### What can be saved
 No call to the server can save a change that breaks one of these (`State.rules` in src/state.stet), even a call that's added later. They're also checked on every change. Rows that an earlier release saved aren't checked again.
@@ -22,21 +22,21 @@ No call to the server can save a change that breaks one of these (`State.rules` 
 - However a turn ends, it counts once, and goes to the next seat with a fresh two minutes. Nothing else changes that clock.
 - A run is spent only by the player whose turn it is, and is put down to them. It records the true result for the stack as it lay, and is never taken back.
 - Only the host, or a player who is leaving, calls a round off. The room's latest round ends if one of its players goes.
-- A deal, its start and its answer never change until the room is deleted. Nor does a round that's over, or its flags and notes.
+- A deal, its start and its answer never change until the room is deleted. Nor does a round that's over, or its flags, notes and worksheets.
 - People seat only themselves, and only the host unseats someone else. They stay in the order that they came, so a guest can't make themselves the host. Only the host changes the room's name or invitation.
 - Only the people in a room do anything in it. Only the last to leave deletes it, and all its history goes too.
 - Whoever comes into a room is given a name there. It matches no other that the room has given out, and never changes until the room is deleted. Which names count as matching is only tested.
-- Nobody writes a line as your account, flags your cards or changes your pencil notes. A line is never rewritten, and is only dropped with its room, or once there's one that's 100 newer.
+- Nobody writes a line as your account, flags your cards, or changes your pencil notes or your worksheet. A line is never rewritten, and is only dropped with its room, or once there's one that's 100 newer.
 
 ### What stays secret
 src/secrecy.stet makes a call in two worlds that differ only in a secret, and proves that the replies and refusals are the same.
-- While a round is in play, no query tells you anything of the others' cards or the original order, beyond the answer, the results of spent runs and your own cards' inputs. That goes for the host and for a watcher too.
+- While a round is in play, no query tells you anything of the others' cards or the original order, beyond the answer, the results of spent runs and your own cards' inputs. That goes for the host and for a watcher too, and whatever is on your worksheet. Its sums are done on your page, from your own board.
 - Ending a turn is accepted or refused in the same words whatever the cards are. What it saves depends on them only by the result of a run that it spends.
-- No query tells you anything of someone else's pencil notes.
+- No query tells you anything of someone else's pencil notes, guesses or scratch order, during a round or after it.
 - Asking for a room that you aren't in, or for its board, record or talk, gets the refusal that an empty server would give. Your list of rooms has only rooms that you're in.
 - A code that no room has, such as one that was replaced, is refused just as a made-up one is, both for looking at the invitation and for coming in.
 
-Only `turns.finish` can try a stack, and it's proved to do so at most once, and to save the result as a run. The compiler checks that apart from that and the store's rules, only the two board queries can open a saved deal or note, and that no export in another file calls any of those three (src/main.stet). An export beside them, in src/turns.stet or src/boards.stet, could call one and throw the run away, or pass it a made-up state. That none does is only tested.
+Only `turns.finish` can try a stack, and it's proved to do so at most once, and to save the result as a run. The compiler checks that apart from that and the store's rules, only the two board queries can open a saved deal, note or worksheet, and that no export in another file calls any of those three (src/main.stet). An export beside them, in src/turns.stet or src/boards.stet, could call one and throw the run away, or pass it a made-up state. That none does is only tested.
 
 These proofs cover the queries that are listed in `secrecy.Query`, which today is all of them. They don't cover how long a reply takes, a panic, or what the spill does with a deal before it's saved.
 
@@ -51,6 +51,13 @@ These proofs cover the queries that are listed in `secrecy.Query`, which today i
 - The name that's chosen for a newcomer has a number only if it needs one, and then the lowest that's free (`naming.free_name`). That it's made from their account's name, and that each screen shows it, is only tested.
 - The host can replace the invitation at any time, and nobody else can. That changes nothing but the room's code and the log. That the log gets just its one line is only tested.
 
+### The worksheet
+- A guess is accepted exactly when you're in the room, the round is in play, the card is someone else's and the guess is on the tray's list. A scratch order is accepted exactly when you're in the room, the round is in play and it passes the test that the real stack has to. So neither depends on the cards. What's on each list, and that the test asks for each card exactly once, are only tested.
+- Each is saved as it was given, and changes no other row: no stack, run, turn, clock, flag or log line. That it comes back on your board is only tested.
+- The sums (site/src/sums.stet) work each card as the machine does, start again from each true number, and stop at an unguessed card. A run doesn't fit exactly when a fully guessed stretch ends on the wrong number, and fits exactly when none does and no guess is missing.
+- Right guesses never make a run not fit, and only ever give the numbers that a real run would.
+- That the page gives the sums the right cards and shows their answers is only tested, and so are the two numbers on a mark, the repeats, and the marks and the total after a round.
+
 ## What's checked on every call
 - The dealer tries deals until it has one that doesn't land solved.
 - Replacing the invitation, or showing someone out, leaves the room with a different code. This isn't proved, since the new code is random.
@@ -63,16 +70,16 @@ These proofs cover the queries that are listed in `secrecy.Query`, which today i
 - That a flag or a note is saved as it was given.
 - What each tray holds, that the dealer shuffles fairly, and that the original order stays between 1 and 200.
 - The rest of each reply, such as the names, flags and notes on a board, the log's wording, and the record of past rounds.
-- That the people in a room that an earlier release saved are named when the server starts.
+- That the people in a room that an earlier release saved are named when the server starts, and that its round plays on with empty worksheets.
 - Lost replies, races, crashes and restarts.
-- Accounts, and everything on the page.
+- Accounts, and everything else on the page.
 
 ## Finding your way
 - share/ has what both sides use: the instructions, the stack and the trays.
 - src/ is the server. Start at round.stet and sight.stet. access.stet says who may do what, fair_play.stet and room_rules.stet have the store's rules, secrecy.stet proves that secrets are kept, and routes.stet lists the files that the page calls.
-- site/src/ is the page, and room_screen.stet is where the game is played.
+- site/src/ is the page, and room_screen.stet is where the game is played. The worksheet is in guesses.stet, run_checks.stet, forecast.stet and scratch_order.stet, and its arithmetic in sums.stet.
 
-The page uses Stet's look, sortable list, data table, dialogs, toasts, tooltips, avatars and icons. It leaves out `widgets/shortcuts`, since the sortable list already takes the keyboard and a stray key shouldn't spend a run, and `widgets/tabs`, since players compare the stack with the runs side by side. A printout is a list and not a data table, since its order is the point and can't be sorted. A pencil note is saved by a plain optimistic update and not by `typing.saver`, since it's a few words with one writer, and can't be saved after its round anyway.
+The page uses Stet's look, sortable list, data table, dialogs, toasts, tooltips, avatars and icons. It leaves out `widgets/shortcuts`, since the sortable list already takes the keyboard and a stray key shouldn't spend a run, and `widgets/tabs`, since players compare the stack with the runs side by side. A guess is picked from the browser's own select and not from `widgets/menus`, since its options are plain words and a phone has its own picker for those. A printout is a list and not a data table, since its order is the point and can't be sorted. A pencil note is saved by a plain optimistic update and not by `typing.saver`, since it's a few words with one writer, and can't be saved after its round anyway.
 
 ## Putting it online
 Stet's pages are experimental, and `stet doc KNOWN.pages` lists their known bugs.
@@ -83,4 +90,4 @@ For a hosting service, run `stet release --verify --target x86_64-linux-gnu` and
 - DATA is the folder that it saves in, which has to be on a disk that lasts. After the first start, set DATA_THERE=1, so that it won't start empty if that disk is missing. Back it up with `out/backup --from FOLDER --to NEW_FOLDER`, and never with cp.
 - SMTP is the mail relay's HOST:PORT, and SMTP_LOGIN is user:password@HOST if it needs a login. MAIL_FROM is the sender's address, and SITE_URL is where a mail's links lead. Without these the server starts, but nobody can create an account. SMTP=log prints each mail instead.
 
-The first start on rooms that were saved before rooms gave out names takes one write to the disk for each person in each room. Back up first, since the earlier release won't start on the data afterwards.
+The first start on rooms that were saved before rooms gave out names takes one write to the disk for each person in each room. Back up first, since the earlier release won't start on the data afterwards. Nor will a release from before the worksheet, once this one has started on its data.
