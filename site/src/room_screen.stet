@@ -89,7 +89,9 @@ view PlayArea(room: ShownRoom, latest: Board?, lines: List<ShownLine>) {
         <Stack board={board}/>
         <OriginalPrintout board={board}/>
       </div>
-      <div class="stack panels"><RoundPanels key={board.turn.round} room={room} board={board}/></div>
+      <div class="stack panels">
+        <RoundPanels key={board.turn.round} room={room} board={board}/>
+      </div>
       if board.outcome is :in_play { <ScratchOrder key={board.turn.round} board={board}/> }
     } else {
       <SpillForm room={room}/>
