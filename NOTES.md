@@ -34,6 +34,11 @@ There are none.
 18. Nobody else can read or change my worksheet, even the host, and even after the round.
 19. Using it changes nothing in the game: no stack, run, turn, clock, flag or log line.
 
+**The score**
+
+20. Nobody else can see my score or any part of it, even the host.
+21. My score is the same wherever it's shown, and no other room's rounds count toward it.
+
 ## Other rules
 - Anyone can create an account, and open a room, of which they're the host. Nobody is in charge of the whole site.
 - A new account's name has up to 24 characters. It's refused, with the reason, if it's only white space and invisible characters, or has a control or text-direction character. An account that already has such a name still works.
@@ -61,7 +66,7 @@ There are none.
 - If the room has changed so that leaving or showing someone out would end more than its warning said, it's refused, and can be asked for again.
 - If the host leaves, whoever has been there longest takes over. When the last person leaves, the room and all its history are deleted.
 - A player can flag their own cards "earlier", "stay" or "later" at any time in a round, for all to see. Moving a card takes its flag off.
-- Anyone in the room can pencil a private note of up to 40 characters on another's card, during a round. It's saved as it's typed.
+- Anyone in the room can pencil a private note of up to 40 characters on another's card, during a round. It's saved as it's typed. After the round it's captioned "your note", and earns nothing.
 - Everyone in the room, even a watcher, has a worksheet for the round, which they can use on anyone's turn. It's saved as they go, and is still there if they leave and return. Each round's starts empty, and they all go when the room is deleted.
 - I can keep one guess on each card that isn't mine, of any instruction that the round's tray can hold. One that's the same as a card of mine, or as another of my guesses, is marked as a repeat of those cards, and is still used.
 - A stretch is an unbroken series of other people's cards in a run. My printouts work each one forward from its true number by my guesses, as far as its first unguessed card. One that's fully guessed and ends on the wrong number is marked, with both numbers.
@@ -70,4 +75,8 @@ There are none.
 - In my scratch order I can move anyone's card. It shows the number after each card up to the first unguessed one, and how far its result is from the answer. It has each of the round's cards exactly once, or it's refused.
 - The scratch order follows the real stack, without any move that I'm still trying, until I first rearrange it. It then stays as I left it until I press "Back to the stack", even if the two come to match.
 - However a round ends, its worksheets are frozen. The forecasts, verdicts, repeat marks and scratch order go. Each guess is shown beside the true card as right or wrong, with a total out of all the cards that weren't mine, unless I made no guess. Past rounds show the same.
+- My score in a room adds up those totals, for each round there in which I have a guess, whether I played or watched, and however it ended. A guess that I cleared is no guess. Rounds that an earlier release saved count, and the score is still there if I leave and return.
+- A round counts only once it's over, since until then the score would tell me whether a guess is right (rule 17).
+- The top of my worksheet gives my score, unless I have none. Past rounds gives it as "Your guesses", or says "None yet". Its table has each round's part, or a dash, and sorts those by the number right, with a dash lower than 0. All three follow the game without a reload.
+- On a screen too narrow for two columns, such as a phone's, one tap by the stack jumps to the talk, and one there jumps back. A move that I'm trying stays as it is.
 - A room keeps the last 100 lines of its talk and moves. A newcomer can read those, and its past rounds.
