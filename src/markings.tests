@@ -63,7 +63,7 @@ test "a pencil note lasts through a reload, and is only its writer's" with test_
     expect board_of(people[each(1, 2)], id).cards.all(it => it.note == "")
 
     people[0].send(Server.turns.call_off(id, 1))
-    expect becomes_true(5s, () => ann.is_visible("Cy · you guessed “doubles?”"))
+    expect becomes_true(5s, () => ann.is_visible("Cy · your note “doubles?”"))
   })
 }
 
@@ -127,7 +127,7 @@ test "the longest note can be read in full once the round is over" with test_tab
     people[0].send(Server.turns.call_off(id, 1))
     ann = people[0].open_tab("/rooms/{id}")
     ann.resize(each(360, 1280), 900)
-    caption = css(".words small", text: "Maximilian-Alexander-III · you guessed “{note}”")
+    caption = css(".words small", text: "Maximilian-Alexander-III · your note “{note}”")
     expect not ann.overflows_horizontally(caption) and not ann.overflows_horizontally(css("html"))
   })
 }

@@ -78,7 +78,7 @@ fn may_move(shown: ShownCard, is_my_turn: Bool, move: Move?) -> Bool {
 fn caption(shown: ShownCard) -> Text {
   if shown.is_mine { return "Yours" }
   if shown.face is none or shown.note.is_empty() { return shown.holder }
-  "{shown.holder} · you guessed “{shown.note}”"
+  "{shown.holder} · your note “{shown.note}”"
 }
 
 pub view Ends(start: Int, answer: Int, children: view()) {
