@@ -7,6 +7,7 @@ import ../share/cards { Card }
 import ../share/flag { Flag }
 import ../share/invitation_code
 import ../share/machine { Instruction }
+import ../share/score { Score }
 import ./deal { Deal }
 import ./line { Line }
 import ./room { Room }
@@ -152,6 +153,13 @@ pub fn guess_on(db: State, viewer: Member, number: Int, card: Card) -> Instructi
   guess =
     stored.read(private_rows.read_as(viewer.id)) else panic("a guess is saved under its writer")
   some(guess)
+}
+
+// The viewer's own score in one round, if it's over and they have a guess in it.
+pub fn score_in(db: State, viewer: Member, number: Int) -> Score? {
+  played = numbered_round(db, viewer, number)
+  guesses = List.filled_by(played.stack.size, card => guess_on(db, viewer, number, Card(card)))
+  sight.score_of(played, deal_of(db, viewer, number), viewer.id, guesses)
 }
 
 // The viewer's own scratch order, if they've arranged one.

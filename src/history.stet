@@ -1,6 +1,7 @@
 // A room's record of the rounds that it has played.
 import fields
 import server/backend { User }
+import ../share/score { Score }
 import ../share/trays { Tray }
 import ./access
 import ./round { Outcome }
@@ -13,13 +14,15 @@ pub data PastRound {
   outcome: Outcome,
   runs: Int,
   turns: Int,
+  score: Score?,  // The viewer's own, or none if they have no guess in it.
 }
 
 pub PastRound is fields.Fields
 
 // Gives the rounds that are over, oldest first.
 export query rounds(user: User, db: State, id: Text) -> List<PastRound> {
-  access.rounds(db, access.member(db, user, id))
+  viewer = access.member(db, user, id)
+  access.rounds(db, viewer)
     .filter(((_, played)) => not played.is_in_play())
     .map(((key, played)) => PastRound {
       number: key.1,
@@ -28,5 +31,6 @@ export query rounds(user: User, db: State, id: Text) -> List<PastRound> {
       outcome: played.outcome(),
       runs: played.runs.size,
       turns: played.turns_taken,
+      score: access.score_in(db, viewer, key.1),
     })
 }

@@ -15,6 +15,7 @@ import server/saved_state
 import ./access
 import ./account
 import ./boards
+import ./history
 import ./naming
 import ./routes
 import ./secrecy  // so that its claims are proved
@@ -24,6 +25,7 @@ import ./turns
 // Only these functions can look inside a saved deal, pencil note or worksheet.
 claim never uses private_rows.read_as except [
   access.sight_of,
+  access.score_in,
   access.trial_run,
   access.note_on,
   access.guess_on,
@@ -38,10 +40,15 @@ claim never uses access.sight_of except [boards.latest, boards.past]
 claim never uses access.sight_of except [boards.add_routes]
 claim never uses access.note_on except [boards.latest, boards.past]
 claim never uses access.note_on except [boards.add_routes]
-claim never uses access.guess_on except [boards.latest, boards.past]
-claim never uses access.guess_on except [boards.add_routes]
+claim never uses access.guess_on except [boards.latest, boards.past, access.score_in]
+claim never uses access.guess_on except [boards.add_routes, access.score_in]
 claim never uses access.scratch_order except [boards.latest, boards.past]
 claim never uses access.scratch_order except [boards.add_routes]
+
+// A score only leaves by the record of past rounds, which secrecy.stet compares too. No other file's
+// export can ask for that, about a state in which it has made a round look over.
+claim never uses access.score_in except [history.rounds]
+claim never uses access.score_in except [history.add_routes]
 
 // There are no free trials. The claims on `finish` say that it saves each one as a run. No other
 // file's export can call it, since a caller could read the result and then throw the run away.

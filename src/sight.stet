@@ -1,6 +1,7 @@
 // What one person may know of a deal. This is the only way from a Deal to a screen.
 import ../share/cards { Card }
 import ../share/machine { Instruction }
+import ../share/score { Score }
 import ./deal { Deal }
 import ./round { Round }
 
@@ -36,6 +37,20 @@ pub fn of(played: Round, dealt: Deal, viewer: Str) -> Sight {
     runs: played.runs.map(run => steps(played, dealt, viewer, run.stack)),
     original: if played.is_in_play() { none } else { steps(played, dealt, viewer, dealt.original) },
   }
+}
+
+// `guesses` are the viewer's, by card. There's no score until the round is over, since it would say
+// whether a guess is right.
+pub fn score_of(played: Round, dealt: Deal, viewer: Str, guesses: [Instruction?]) -> Score? {
+  if played.is_in_play() or guesses.all(guess => guess is none) { return none }
+  var marked = Score { right: 0, out_of: 0 }
+  for card, guess in guesses {
+    if played.players[cards.holder(Card(card))] == viewer { continue }
+    marked.out_of += 1
+    if guess == some(dealt.faces[card]) { marked.right += 1 }
+  }
+
+  marked
 }
 
 fn steps(played: Round, dealt: Deal, viewer: Str, stack: [Card]) -> List<Step> {

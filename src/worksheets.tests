@@ -17,9 +17,8 @@ import ./boards { Board }
 
 with scenarios
 
-// Guesses a card in the room's first round.
-pub fn guess(person: TestClient, id: Str, card: Card, instruction: Instruction?) {
-  person.send(Server.worksheets.set_guess(CardName { room_id: id, round: 1, card }, instruction))
+pub fn guess(person: TestClient, id: Str, card: Card, instruction: Instruction?, round: Int = 1) {
+  person.send(Server.worksheets.set_guess(CardName { room_id: id, round, card }, instruction))
 }
 
 pub fn set_scratch(person: TestClient, id: Str, letters: Str?) {

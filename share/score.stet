@@ -1,0 +1,21 @@
+// How well someone has guessed the others' cards, in one round or in all of a room's.
+
+// `out_of` counts every card that wasn't theirs, whether or not they guessed it.
+pub data Score { right: Int, out_of: Int }
+
+// A round without a guess has no score, and adds nothing. Returns none if they're all like that.
+pub fn total(parts: [Score?]) -> Score? {
+  if parts.all(part => part is none) { return none }
+  Score {
+    right: parts.sum(part => part?.right else 0),
+    out_of: parts.sum(part => part?.out_of else 0),
+  }
+}
+
+pub fn Score.wording(self) -> Text { "{@right} of {@out_of}" }
+
+expect total([]) is none and total([none, none]) is none
+expect total([none, Score { right: 0, out_of: 6 }])?.wording() == "0 of 6"
+
+expect total([Score { right: 2, out_of: 4 }, none, Score { right: 3, out_of: 6 }])?.wording()
+  == "5 of 10"

@@ -1,0 +1,65 @@
+// Each person's guessing score, as the server works it out.
+import server/scenarios { TestClient }
+import ../share/cards { Card }
+import ../share/machine { Instruction }
+import ../share/trays { Tray }
+import ./history
+import ./leaving
+import ./main { play }
+import ./spilling { board_of, dealt_in }
+import ./turns { play_turn, puzzle_of, win }
+import ./worksheets { guess, latecomer }
+
+with scenarios
+
+// Looks over the players' shoulders, and has someone guess the others' cards in the latest round.
+// In `marks`, "r" is a right guess, "w" a wrong one, "c" a right one that's then cleared, and "."
+// none.
+pub fn guess_by_marks(person: TestClient, players: [TestClient], id: Str, marks: Str) {
+  (seen, truth) = (board_of(person, id), puzzle_of(players, id).wordings)
+  for place, shown in seen.cards.filter(it => not it.is_mine) {
+    mark = marks.bytes.get(place) else '.'
+    if mark == '.' { continue }
+    picked = seen.tray.instructions()
+      .first_where(it => (it.wording() == truth[shown.card]) == (mark != 'w'))
+    guess(person, id, shown.card, picked, round: seen.turn.round)
+    if mark == 'c' { guess(person, id, shown.card, none, round: seen.turn.round) }
+  }
+}
+
+// From the first round on.
+pub fn scores_of(person: TestClient, id: Str) -> List<Text> {
+  person.send(Server.history.rounds(id)).map(past => past.score?.wording() else "none")
+}
+
+type Ending = won | lost | called_off | player_left
+
+test "a round is scored once it's over, however it ends, for a player and for a watcher" {
+  play(() => {
+    (id, players) = dealt_in(["Ann", "Bo", "Cy"])
+    (ann, bo, di) = (copy players[0], copy players[1], latecomer("Di", players[0], id))
+    guess_by_marks(ann, players, id, "rw.r")
+    guess_by_marks(bo, players, id, "c")
+    guess_by_marks(di, players, id, "...w")
+    expect [ann, bo, di].all(person => scores_of(person, id).is_empty())
+
+    match each(Ending.all) {
+      :won => win(players, id)
+      :lost => for _ in 0..5 { play_turn(players, id, spends_run: true) }
+      :called_off => ann.send(Server.turns.call_off(id, 1))
+      :player_left => players[2].send(Server.leaving.leave(id, :the_round))
+    }
+
+    expect [ann, bo, di].flat_map(person => scores_of(person, id)) == ["2 of 4", "none", "0 of 6"]
+    expect scores_of(latecomer("Ed", ann, id), id) == ["none"]
+  })
+}
+
+test "only the last guess on a card counts" {
+  play(() => {
+    (id, players) = dealt_in(["Ann", "Bo", "Cy"])
+    for marks in ["rwrw", "wr.r", "..c"] { guess_by_marks(players[1], players, id, marks) }
+    players[0].send(Server.turns.call_off(id, 1))
+    expect scores_of(players[1], id) == ["2 of 4"]
+  })
+}
