@@ -29,11 +29,11 @@ test "the record counts wins and losses, and leaves out a round that's in play" 
 
     bo = people[1].open_tab("/rooms/{id}")
     bo.click("Past rounds")
-    expect bo.texts(css(".stats dd")) == ["2", "1", "3 runs"]
+    expect bo.texts(css(".stats dd")) == ["2", "1", "None yet", "3 runs"]
     expect bo.texts(css(".row-link")) == ["Round 4", "Round 3", "Round 2", "Round 1"]
     expect bo.texts(css("tbody .badge")) == ["Won", "Called off", "Lost", "Won"]
     expect bo.texts(css("tbody tr:nth-child(3) > *"))
-      == ["Round 2", "Comet's orbit", "Lost", "2", "5", "6"]
+      == ["Round 2", "Comet's orbit", "Lost", "2", "5", "6", "—"]
 
     bo.click("Round 1")
     expect bo.is_visible("The deck gives {first.answer} again!")
@@ -46,7 +46,7 @@ test "a round that's in play, or isn't there, can't be opened as a past one" {
     (id, people) = dealt_in(["Ann", "Bo"])
     bo = people[1].open_tab("/rooms/{id}/rounds")
     expect bo.is_visible("No round has ended yet.")
-    expect bo.texts(css(".stats dd")) == ["0", "0", "None yet"]
+    expect bo.texts(css(".stats dd")) == ["0", "0", "None yet", "None yet"]
     bo.visit("/rooms/{id}/rounds/1")
     expect bo.is_visible("That round is still being played.")
     bo.visit("/rooms/{id}/rounds/2")

@@ -1,5 +1,7 @@
 // A room's past rounds, as a list and one at a time.
+import fields
 import extra/data_table
+import ../../share/score
 import ../../src/boards
 import ../../src/history { PastRound }
 import ../../src/rooms
@@ -31,23 +33,34 @@ view Tally(past: List<PastRound>) {
     <div><dt>"Won"</dt><dd>{@wins.size}</dd></div>
     <div><dt>"Lost"</dt><dd>{past.count(it => it.outcome is :lost)}</dd></div>
     <div>
+      <dt>"Your guesses"</dt>
+      <dd>{score.total(past.map(it => it.score))?.wording() else "None yet"}</dd>
+    </div>
+    <div>
       <dt>"Quickest win"</dt>
       <dd>{@wins.map(it => it.runs).min()?.with_noun("run", "runs") else "None yet"}</dd>
     </div>
   </dl>
 }
 
+// The table would put a blank last in both directions, so `rank` gives a dash a number to sort by.
+data RoundRow { round: PastRound, rank: Int }
+
+RoundRow is fields.Fields
+
 view RoundTable(room_id: Text, past: List<PastRound>) {
   live columns = [
-    data_table.column("number", "Round", width: 110),
-    data_table.column("tray", "Tray"),
-    data_table.column("outcome", "Outcome"),
-    data_table.column("players", "Players"),
-    data_table.column("runs", "Runs"),
-    data_table.column("turns", "Turns"),
+    data_table.column("round.number", "Round", width: 110),
+    data_table.column("round.tray", "Tray"),
+    data_table.column("round.outcome", "Outcome"),
+    data_table.column("round.players", "Players"),
+    data_table.column("round.runs", "Runs"),
+    data_table.column("round.turns", "Turns"),
+    data_table.column("rank", "Your guesses"),
   ]
 
-  live table = data_table.table(past, it => "{it.number}", @columns, default_sort: "-number")
+  live rows = past.map(round => RoundRow { round, rank: round.score?.right else -1 })
+  live table = data_table.table(@rows, it => "{it.round.number}", @columns, default_sort: "-round.number")
 
   <data_table.Table
     class="record"
@@ -57,11 +70,12 @@ view RoundTable(room_id: Text, past: List<PastRound>) {
   >
     view cell(row, field) {
       match field {
-        "number" => <a class="row-link" href="/rooms/{room_id}/rounds/{row.number}">
-          "Round {row.number}"
+        "round.number" => <a class="row-link" href="/rooms/{room_id}/rounds/{row.round.number}">
+          "Round {row.round.number}"
         </a>
-        "tray" => "{row.tray.title}"
-        "outcome" => <OutcomeBadge outcome={row.outcome}/>
+        "round.tray" => "{row.round.tray.title}"
+        "round.outcome" => <OutcomeBadge outcome={row.round.outcome}/>
+        "rank" => "{row.round.score?.wording() else "—"}"
         else => "{@table.cell_text(row, field)}"
       }
     }
