@@ -34,3 +34,8 @@ export query rounds(user: User, db: State, id: Text) -> List<PastRound> {
       score: access.score_in(db, viewer, key.1),
     })
 }
+
+// The viewer's score in the room, or none if they have no guess in any round that's over.
+export query my_score(user: User, db: State, id: Text) -> Score? {
+  score.total(rounds(user, db, id).map(past => past.score))
+}

@@ -1,11 +1,15 @@
 // These scenes read the guessing score back from the page, over an evening in one room.
 import test_tabs { BrowserTab, css }
-import server/scenarios { TestClient, becomes_true }
+import server/scenarios { TestClient, becomes_true, kill, start }
+import ./account { joined }
+import ./leaving
 import ./main { play }
 import ./score { guess_by_marks }
+import ./seating { code_of }
 import ./spilling { dealt_in }
-import ./turns { play_turn, win }
+import ./turns { play_turn, puzzle_of, win }
 import ./worksheets { latecomer }
+import ./history
 
 with scenarios, test_tabs
 
@@ -44,6 +48,12 @@ fn after_three_rounds() -> (Text, List<TestClient>) {
 // The score at the top of Past rounds, and then each row's.
 fn scores_on(tab: BrowserTab) -> List<Text> {
   tab.texts(css(".stats > :nth-child(3) dd, tbody tr:has(.row-link) > :last-child"))
+}
+
+fn so_far_on(tab: BrowserTab) -> List<Text> { tab.texts(css(".worksheet .score-so-far")) }
+
+fn so_far(wording: Str) -> List<Text> {
+  ["So far in this room you've guessed {wording} cards right"]
 }
 
 fn rounds_on(tab: BrowserTab) -> List<Text> { tab.texts(css(".row-link")) }
@@ -109,5 +119,99 @@ test "a long evening's score covers every page of the table, and fits a narrow p
     ann.resize(320, 640)
     expect scores_on(ann)[..2] == ["102 of 102", "2 of 2"] and rounds_on(ann).size < 51
     expect not ann.overflows_horizontally(css("html, .stats, .stats *, .record, .record tbody *"))
+
+    players[0].send(Server.spilling.spill(id, :payroll, 2))
+    ann.click("Back to the room")
+    expect becomes_true(5s, () => so_far_on(ann) == so_far("102 of 102"))
+    expect not ann.overflows_horizontally(css("html, .worksheet, .score-so-far"))
+  })
+}
+
+// ## On the worksheet
+
+test "the score outlasts leaving and a restart, and a round with only a note adds nothing" {
+  set_time_limit(2m)
+  play(() => {
+    (id, people) = after_three_rounds()
+    people[3].send(Server.leaving.leave(id, :their_seat))
+    _ = people[3].send(Server.seating.enter(code_of(people[0], id)))
+    kill()
+    start([])
+    people[0].send(Server.spilling.spill(id, :payroll, 4))
+    tabs = people.map(person => person.open_tab("/rooms/{id}"))
+    expect tabs.map(tab => so_far_on(tab))
+      == [so_far("5 of 10"), so_far("6 of 12"), [], so_far("7 of 12")]
+    expect tabs[2].is_visible("Your worksheet") and tabs[3].value("Your guess for A") == ""
+
+    truth = copy puzzle_of(people, id).wordings[2]
+    tabs[0].type("Your private note on C", truth)
+    people[0].send(Server.turns.call_off(id, 4))
+    expect becomes_true(5s, () => tabs[0].is_visible("Bo · your note “{truth}”"))
+    expect not tabs[0].has_text(css("main"), "ou guessed")
+    for tab in tabs { tab.click("Past rounds") }
+    expect tabs.map(tab => scores_on(tab)[..2].join(", "))
+      == ["5 of 10, —", "6 of 12, —", "None yet, —", "7 of 12, —"]
+  })
+}
+
+type Absence = watching | hidden | offline | score_lost
+
+test "an open worksheet leaves out the round in play, and has it in the next with no reload" {
+  set_time_limit(2m)
+  play(() => {
+    (id, people) = win_round_one()
+    ann = people[0].open_tab("/rooms/{id}")
+    people[0].send(Server.spilling.spill(id, :tides, 4))
+    guess_by_marks(people[0], people, id, "r.r.r")
+    expect becomes_true(5s, () => so_far_on(ann) == so_far("2 of 4"))
+    expect so_far_on(people[0].open_tab("/rooms/{id}", browser: "phone")) == so_far("2 of 4")
+
+    absence = each(Absence.all)
+    match absence {
+      :watching => {}
+      :hidden => ann.hide()
+      :offline => ann.set_network(:offline)
+      :score_lost => ann.set_network(:lost_request(1000), only: "/_calls/history/my_score")
+    }
+
+    people[0].send(Server.turns.call_off(id, 2))
+    people[0].send(Server.spilling.spill(id, :tides, 4))
+    scenarios.wait(2m)
+    if absence is :hidden { ann.show() } else { ann.set_network(:ok) }
+    expect becomes_true(45s, () => so_far_on(ann) == so_far("5 of 10"))
+  })
+}
+
+test "each room has a score of its own, and a stranger can ask for neither" {
+  set_time_limit(2m)
+  play(() => {
+    ((first, people), mal) = (after_three_rounds(), joined("Mal"))
+    pair = people[..2]
+    second = pair[0].send(Server.seating.open("Annex"))
+    _ = pair[1].send(Server.seating.enter(code_of(pair[0], second)))
+    tabs = pair.map(person => person.open_tab("/rooms/{second}/rounds"))
+    expect tabs.all(tab => scores_on(tab)[0] == "None yet")
+
+    pair[0].send(Server.spilling.spill(second, :payroll, 2))
+    guess_by_marks(pair[0], pair, second, "rr")
+    pair[0].send(Server.turns.call_off(second, 1))
+    expect becomes_true(5s, () => scores_on(tabs[0]) == ["2 of 2", "2 of 2"])
+    for (id, players, wording) in [(second, 2, "2 of 2"), (first, 4, "5 of 10")] {
+      pair[0].send(Server.spilling.spill(id, :payroll, players))
+      tabs[0].visit("/rooms/{id}")
+      expect so_far_on(tabs[0]) == so_far(wording)
+      tabs[0].click("Past rounds")
+      expect scores_on(tabs[0])[0] == wording
+    }
+
+    refusal = "You aren't in that room. Ask someone there for an invitation."
+    for id in [first, second, "no-such-room"] {
+      expect mal.send(Server.history.my_score(id)) fails e
+        and e.kind is :not_found
+        and e.message == refusal
+      expect mal.send(Server.history.rounds(id)) fails e
+        and e.kind is :not_found
+        and e.message == refusal
+    }
   })
 }

@@ -7,6 +7,7 @@ import server/private_rows { Private }
 import ../share/cards { Card }
 import ../share/invitation_code
 import ../share/machine { Instruction }
+import ../share/score { Score }
 import ./access
 import ./account
 import ./boards { Board, Turn }
@@ -28,6 +29,7 @@ pub type Query =
   | latest_board(id: Text)
   | past_board(id: Text, number: Int)
   | history(id: Text)
+  | my_score(id: Text)
   | talk(id: Text)
 
 type Reply =
@@ -37,6 +39,7 @@ type Reply =
   | invitation(Invitation)
   | board(Board?)
   | history(List<PastRound>)
+  | score(Score?)
   | talk(List<ShownLine>)
 
 type Outcome<T, E> = replied(T) | refused(E)
@@ -55,6 +58,7 @@ fn reply_to(db: State, user: User, query: Query) -> Reply {
     :latest_board(id) => :board(boards.latest(user, db, id))
     :past_board(id, number) => :board(boards.past(user, db, id, number))
     :history(id) => :history(history.rounds(user, db, id))
+    :my_score(id) => :score(history.my_score(user, db, id))
     :talk(id) => :talk(talk.recent(user, db, id))
   }
 }
@@ -296,7 +300,7 @@ pub fn strangers_learn_nothing(db: State, user: User, query: Query) -> ProofOnly
   claim result
 
   is_stranger = match query {
-    :room(id) | :latest_board(id) | :past_board(id, _) | :history(id) | :talk(id) =>
+    :room(id) | :latest_board(id) | :past_board(id, _) | :history(id) | :my_score(id) | :talk(id) =>
       db.rooms.get(id)?.people.has(user.id) != true
     :my_name | :my_rooms | :invitation(_) => false
   }

@@ -1,8 +1,10 @@
 // The worksheet's guesses at what the others' cards say.
 import icons { Icon }
 import ../../share/cards { Card }
+import ../../share/score { Score }
 import ../../share/wording
 import ../../src/boards { Board, ShownCard }
+import ../../src/history
 import ../../src/worksheets
 import ./markings { name_in }
 import ./punched_card { Letter }
@@ -14,11 +16,33 @@ pub view Guesses(board: Board) {
       <h2>"Your worksheet"</h2>
       <p>"Guess the others' cards, and it does the sums. Only you can see it."</p>
     </hgroup>
+    <ScoreSoFar key={board.turn.round} room_id={board.turn.room_id}/>
     <ul class="guesses">
       for shown in board.cards if not shown.is_mine { <GuessRow board={board} shown={shown}/> }
     </ul>
     if not board.runs.is_empty() { <Verdicts board={board}/> }
   </section>
+}
+
+// The score only changes when a round ends, and it takes the room's whole history to work out. So
+// it's asked for once in each round, and not again at every save as a live query would be.
+view ScoreSoFar(room_id: Text) {
+  var so_far: Score? = none
+
+  task ask_until_answered {
+    loop {
+      @so_far = await Server.history.my_score(room_id) catch _ {
+        await sleep(5s)
+        continue
+      }
+
+      return
+    }
+  }
+
+  if @so_far is some(total) {
+    <p class="score-so-far">"So far in this room you've guessed {total.wording()} cards right"</p>
+  }
 }
 
 view GuessRow(board: Board, shown: ShownCard) {
