@@ -10,11 +10,13 @@ import ./markings { CardName }
 import ./reset { reset_spare_passwords }
 import ./rigging { order_of }
 import ./round { Move }
+import ./scoring { guess_by_marks }
 import ./seating { code_of, gathered }
 import ./spilling { board_of, dealt_in }
 import ./talk
 import ./turns { play_turn }
 import ./worksheets { RoundName, set_scratch }
+import ./history
 
 // This fails if a user can see or change what's another's. It finds each export by itself.
 test "each route keeps users apart" with scenarios {
@@ -124,5 +126,26 @@ test "the host can't tell that another player has used their worksheet" with sce
     })
 
     reset_spare_passwords(people[..1])
+  })
+}
+
+test "the host can't tell what another player has scored" with scenarios {
+  set_time_limit(5m)
+  two_worlds.run(play, worlds => {
+    (id, people) = dealt_in(["Ann", "Bo"])
+    for person in people { guess_by_marks(person, people, id, "rr") }
+    name = CardName { room_id: id, round: 1, card: 0 }
+    _ = worlds.secretly(
+      owner: people[1],
+      outsiders: [copy people[0]],
+      () => people[1].post_call(Server.worksheets.set_guess(name, none)),
+    )
+
+    people[0].send(Server.markings.set_flag(name, :later))
+    people[0].send(Server.markings.set_note(CardName { ..name, card: 2 }, "doubles?"))
+    people[0].send(Server.turns.call_off(id, 1))
+    expect people[0].send(Server.history.my_score(id))?.wording() == "2 of 2"
+    reset_spare_passwords(people[..1])
+    worlds.also_get(["/rooms/{id}", "/rooms/{id}/rounds", "/rooms/{id}/rounds/1"])
   })
 }

@@ -1,13 +1,16 @@
-// These scenes start the server on a room that was saved before rooms gave out names, and before
-// rounds had worksheets.
+// These scenes start the server on a room that an earlier release saved. The first is from before
+// rooms gave out names, and before rounds had worksheets.
+import test_tabs { css }
 import server/members
 import server/private_rows { Private }
 import server/rules
 import server/saved_state
 import server/scenarios { TestClient, anonymous, as_user, kill, run_command, start }
 import server/store
+import ../share/machine { Instruction }
 import ./account { joined_as }
 import ./deal { Deal }
+import ./given_name { GivenNameIndexes }
 import ./leaving
 import ./line { Line }
 import ./main { serve, server_settings }
@@ -20,6 +23,7 @@ import ./state { Note, RoundKey, UserName, sample_deal }
 import ./talk
 import ./turns { play_turn }
 import ./worksheets { guess, guesses_of, set_scratch }
+import ./history
 
 with scenarios
 
@@ -86,12 +90,14 @@ fn play_upgraded(scene: fn([TestClient])) {
     () => {
       expect run_command("", program: "older").exit_code == 0
       start([])
-      scene(List.filled_by(account_names.size, i => {
-        signing_in = Server.account.sign_in("person{i}@example.com", "a-password")
-        as_user("person{i}").with_login(anonymous().post_call(signing_in))
-      }))
+      scene(List.filled_by(account_names.size, i => signed_in("person{i}")))
     },
   )
+}
+
+fn signed_in(mailbox: Str) -> TestClient {
+  signing_in = Server.account.sign_in("{mailbox}@example.com", "a-password")
+  as_user(mailbox).with_login(anonymous().post_call(signing_in))
 }
 
 test "an older room's people are numbered in the order that they came, and play on" {
@@ -133,4 +139,63 @@ test "an older round has its pencil notes and an empty worksheet, and plays on" 
     expect guesses_of(players[0], "room")[2]?.wording() == "Add 2"
     expect board_of(players[0], "room").runs[0].result == 23
   })
+}
+
+// ## From before there were scores
+
+type UnscoredState {
+  rooms: store.Table<Text, Room, store.InMemory, RoomIndexes> = store.Table(),
+  rounds: store.Table<RoundKey, Round> = store.Table(),
+  given_names: store.Table<(Text, Text), Text, store.InMemory, GivenNameIndexes> = store.Table(),
+  deals: store.Table<RoundKey, Private<Deal>> = store.Table(),
+  guesses: store.Table<(Text, Int, Int, Text), Private<Instruction>> = store.Table(),
+}
+
+UnscoredState is store.Tables
+
+UnscoredState is saved_state.Stored {
+  keeps_members = true
+  keeps_jobs = true
+
+  fn rules(_before: UnscoredState, _after: UnscoredState, edit _tx: saved_state.Tx) {}
+}
+
+// Ann and Bo have finished a round, in which she guessed one of his cards rightly.
+fn save_unscored_room() -> u8 {
+  older = saved_state.Database<UnscoredState>.new()
+  with saved_state.Store = older.open(state.store_options) {
+    password = members.hash_password("a-password", older)
+    older.change(rules.no_caller(), (db, tx) => {
+      var players = List<Text>()
+      for i, name in ["Ann", "Bo"] {
+        players.push(members.add_account(edit tx, "person{i}@example.com", password, older).id)
+        db.given_names.put(("room", players[i]), name)
+      }
+
+      db.rooms.put("room", Room { name: "Night shift", people: players, invitation: code })
+      db.rounds.put(("room", 1), Round { ..sample_round(), players, is_called_off: true })
+      db.deals.put(("room", 1), Private("room", sample_deal()))
+      db.guesses.put(("room", 1, 3, players[0]), Private(players[0], Instruction.double))
+    })
+  } catch e {
+    panic("{e}")
+  }
+
+  0
+}
+
+test "a round that ended before there were scores counts toward one" with test_tabs {
+  scenarios.run(
+    serve,
+    autostart: false,
+    settings: server_settings(),
+    other_programs: _ => save_unscored_room(),
+    () => {
+      expect run_command("", program: "older").exit_code == 0
+      start([])
+      ann = signed_in("person0").open_tab("/rooms/room/rounds")
+      expect ann.texts(css(".stats dd")) == ["0", "0", "1 of 2", "None yet"]
+      expect signed_in("person1").send(Server.history.my_score("room")) is none
+    },
+  )
 }

@@ -4,7 +4,7 @@ import server/scenarios { TestClient, becomes_true, kill, start }
 import ./account { joined }
 import ./leaving
 import ./main { play }
-import ./score { guess_by_marks }
+import ./scoring { guess_by_marks }
 import ./seating { code_of }
 import ./spilling { dealt_in }
 import ./turns { play_turn, puzzle_of, win }
