@@ -28,6 +28,7 @@ test "when the host leaves mid-round, it's called off and the next to have come 
   play(() => {
     (id, people) = dealt_in(["Ann", "Bo", "Cy"])
     (ann, bo) = (people[0].open_tab("/rooms/{id}"), people[1].open_tab("/rooms/{id}"))
+    ann.resize(1280, 2400)  // so that the hover needs no scroll, which can cancel its tooltip
     ann.hover("Leave the room")
     expect becomes_true(2s, () => ann.texts(css("[role=tooltip]")) == ["Leave the room"])
     ann.click(role(:button, "Leave the room"))
