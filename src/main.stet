@@ -45,8 +45,8 @@ claim never uses access.guess_on except [boards.add_routes, access.score_in]
 claim never uses access.scratch_order except [boards.latest, boards.past]
 claim never uses access.scratch_order except [boards.add_routes]
 
-// A score only leaves by the record of past rounds, which secrecy.stet compares too. No other file's
-// export can ask for that, about a state in which it has made a round look over.
+// A score only leaves by the record of past rounds, which secrecy.stet compares too. No other
+// file's export can ask for that, about a state in which it has made a round look over.
 claim never uses access.score_in except [history.rounds]
 claim never uses access.score_in except [history.add_routes]
 

@@ -1,8 +1,5 @@
 // Each person's guessing score, as the server works it out.
 import server/scenarios { TestClient }
-import ../share/cards { Card }
-import ../share/machine { Instruction }
-import ../share/trays { Tray }
 import ./history
 import ./leaving
 import ./main { play }

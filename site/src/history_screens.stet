@@ -60,7 +60,8 @@ view RoundTable(room_id: Text, past: List<PastRound>) {
   ]
 
   live rows = past.map(round => RoundRow { round, rank: round.score?.right else -1 })
-  live table = data_table.table(@rows, it => "{it.round.number}", @columns, default_sort: "-round.number")
+  live table =
+    data_table.table(@rows, it => "{it.round.number}", @columns, default_sort: "-round.number")
 
   <data_table.Table
     class="record"
