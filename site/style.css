@@ -32,6 +32,7 @@ dialog, hgroup, h2 { overflow-wrap: anywhere }
 .room > header { display: flex; flex-wrap: wrap; align-items: center; justify-content: space-between; gap: 0.5rem 1rem }
 .room h1 { overflow-wrap: anywhere }
 .play-area { display: grid; grid-template-columns: minmax(0, 1fr); align-items: start; gap: 1rem }
+.jump-target { scroll-margin-top: 3.75rem }
 .company { display: flex; flex-wrap: wrap; gap: 1rem }
 .company > * { flex: 1 1 16rem; align-content: start; min-width: 0 }
 .company > :first-child { flex: 3 1 22rem }

@@ -9,6 +9,7 @@ import ../../src/turns
 import ../../src/worksheets
 import ./ending { Ending }
 import ./guesses { Guesses }
+import ./jumps { JumpToStack, JumpToTalk }
 import ./layout { Shell }
 import ./markings { FlagPanel, name_in }
 import ./people { People }
@@ -86,7 +87,7 @@ view PlayArea(room: ShownRoom, latest: Board?, lines: List<ShownLine>) {
   <div class={if latest is none { "stack" } else { "play-area" }}>
     if latest is some(board) {
       <div class="stack" key={board.turn.round}>
-        <Stack board={board}/>
+        <Stack board={board}><JumpToTalk/></Stack>
         <OriginalPrintout board={board}/>
       </div>
       <div class="stack panels">
@@ -97,7 +98,9 @@ view PlayArea(room: ShownRoom, latest: Board?, lines: List<ShownLine>) {
       <SpillForm room={room}/>
     }
     <div class="company">
-      <TableTalk room_id={room.id} lines={lines}/>
+      <TableTalk room_id={room.id} lines={lines}>
+        if latest is not none { <JumpToStack/> }
+      </TableTalk>
       <People room={room}/>
     </div>
   </div>

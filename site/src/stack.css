@@ -1,4 +1,5 @@
 .stack-panel { display: grid; grid-template-columns: minmax(0, 1fr); gap: 0.5rem; padding: 0.9rem; border: 1px solid var(--border); border-radius: var(--radius); background: var(--card) }
+.deck { display: flex; flex-direction: column; gap: 0.5rem }
 .pile { display: grid; grid-template-columns: minmax(0, 1fr); gap: 0.3rem; margin: 0; padding: 0; list-style: none }
 .pile :global(.sortable-row) { position: relative; margin: 0; padding: 0; border: 0; background: none; box-shadow: none }
 

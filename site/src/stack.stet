@@ -7,6 +7,7 @@ import ../../src/boards { Board, ShownCard, Turn }
 import ../../src/round { Move }
 import ./forecast { Forecast }
 import ./guesses { MarkedGuess }
+import ./jumps
 import ./markings { FlagTag, PencilNote }
 import ./punched_card { PunchedCard }
 import ./turn_buttons { TurnButtons }
@@ -14,7 +15,8 @@ import ./turn_buttons { TurnButtons }
 // A plan is only for the turn that it was made in.
 data Plan { turn: Turn, move: Move }
 
-pub view Stack(board: Board) {
+// `children` go at its head.
+pub view Stack(board: Board, children: view() = view() {}) {
   var plan: Plan? = none
   live move: Move? = if @plan is some(plan) and board.is_my_turn and plan.turn == board.turn {
     plan.move
@@ -30,25 +32,28 @@ pub view Stack(board: Board) {
     @plan = if is_back { none } else { Plan { turn: board.turn, move: Move { card, place } } }
   }
 
-  <section class="stack-panel" aria-label="The stack">
-    <Ends start={board.start} answer={board.answer}>
-      <Pile order={@order} on.slide={slide(value.card, value.place)}>
-        view row(card) {
-          shown = board.cards[card]
-          <PunchedCard card={card} face={shown.face} caption={caption(shown)}>
-            if board.outcome is :in_play {
-              if shown.flag is some(flag) { <FlagTag flag={flag}/> }
-              if not shown.is_mine { <PencilNote board={board} shown={shown}/> }
-            } else {
-              <MarkedGuess shown={shown}/>
-            }
-            if may_move(shown, board.is_my_turn, @move) {
-              <Arrows card={card} order={@order} on.slide={slide(card, value)}/>
-            }
-          </PunchedCard>
-        }
-      </Pile>
-    </Ends>
+  <section class="stack-panel jump-target" aria-label="The stack" id={jumps.stack_id} tabindex="-1">
+    <div class="deck">
+      children()
+      <Ends start={board.start} answer={board.answer}>
+        <Pile order={@order} on.slide={slide(value.card, value.place)}>
+          view row(card) {
+            shown = board.cards[card]
+            <PunchedCard card={card} face={shown.face} caption={caption(shown)}>
+              if board.outcome is :in_play {
+                if shown.flag is some(flag) { <FlagTag flag={flag}/> }
+                if not shown.is_mine { <PencilNote board={board} shown={shown}/> }
+              } else {
+                <MarkedGuess shown={shown}/>
+              }
+              if may_move(shown, board.is_my_turn, @move) {
+                <Arrows card={card} order={@order} on.slide={slide(card, value)}/>
+              }
+            </PunchedCard>
+          }
+        </Pile>
+      </Ends>
+    </div>
     if board.outcome is :in_play {
       <Forecast board={board} order={@order} subject="the stack"/>
     }

@@ -1,3 +1,5 @@
+.heading { display: flex; align-items: start; justify-content: space-between; gap: 0.5rem }
+.heading hgroup { margin: 0 }
 .lines { display: grid; align-content: start; gap: 0.3rem; height: 14rem; overflow-y: auto }
 .line { display: flex; align-items: baseline; justify-content: space-between; gap: 0.75rem; padding-inline: 0.6rem; color: var(--muted-foreground); font-size: 0.8125rem }
 .line small { flex: none; color: var(--muted-foreground) }

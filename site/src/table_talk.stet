@@ -2,15 +2,20 @@
 import icons { Icon }
 import widgets/relative_time { RelativeTime }
 import ../../src/talk { ShownLine }
+import ./jumps
 
-pub view TableTalk(room_id: Text, lines: List<ShownLine>) {
+// `children` go at its head.
+pub view TableTalk(room_id: Text, lines: List<ShownLine>, children: view()) {
   var sent_count = 0
 
-  <section class="card stack">
-    <hgroup>
-      <h2>"Table talk"</h2>
-      <p>"A good house rule: hint all you like, but don't name your cards."</p>
-    </hgroup>
+  <section class="card stack jump-target" id={jumps.talk_id} tabindex="-1">
+    <div class="heading">
+      <hgroup>
+        <h2>"Table talk"</h2>
+        <p>"A good house rule: hint all you like, but don't name your cards."</p>
+      </hgroup>
+      children()
+    </div>
     <div class="lines" role="log" aria-label="Table talk" tabindex="0" follow={@sent_count}>
       if lines.is_empty() { <p class="muted">"Nobody has said anything yet."</p> }
       for shown in lines {
