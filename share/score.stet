@@ -5,6 +5,12 @@ pub data Score { right: Int, out_of: Int }
 
 // A round without a guess has no score, and adds nothing. Returns none if they're all like that.
 pub fn total(parts: [Score?]) -> Score? {
+  claim (result is none) == every part in parts { part is none }
+  claim if result is some(whole) {
+    whole.right == parts.filter_map(part => part).sum(part => part.right)
+      and whole.out_of == parts.filter_map(part => part).sum(part => part.out_of)
+  }
+
   if parts.all(part => part is none) { return none }
   Score {
     right: parts.sum(part => part?.right else 0),

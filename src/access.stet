@@ -156,10 +156,33 @@ pub fn guess_on(db: State, viewer: Member, number: Int, card: Card) -> Instructi
 }
 
 // The viewer's own score in one round, if it's over and they have a guess in it.
-pub fn score_in(db: State, viewer: Member, number: Int) -> Score? {
-  played = numbered_round(db, viewer, number)
+pub fn score_in(db: State, viewer: Member, number: Int, played: Round) -> Score? {
+  claim if db.rounds.row((viewer.room_id, number)) is some(saved) and identical(saved, played) {
+    is_true_score(result, db, viewer.id, viewer.room_id, number)
+  }
+
   guesses = List.filled_by(played.stack.size, card => guess_on(db, viewer, number, Card(card)))
   sight.score_of(played, deal_of(db, viewer, number), viewer.id, guesses)
+}
+
+// It's the score that this person's saved guesses earn against that round's saved deal.
+pub spec fn is_true_score(
+  given: Score?,
+  db: State,
+  person: Str,
+  room_id: Str,
+  number: Int,
+) -> Bool {
+  played = db.rounds.row((room_id, number)) else return false
+  dealt = saved_deal(db, room_id, number) else return false
+  guesses =
+    range_list(0, played.stack.size).map(card => saved_guess(db, person, room_id, number, card))
+  sight.is_score(given, played, dealt, person, guesses)
+}
+
+spec fn saved_guess(db: State, person: Str, room_id: Str, number: Int, card: Int) -> Instruction? {
+  stored = try db.guesses.row((room_id, number, card, person))
+  stored.read(private_rows.read_as(person))
 }
 
 // The viewer's own scratch order, if they've arranged one.

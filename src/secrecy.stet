@@ -65,7 +65,7 @@ fn reply_to(db: State, user: User, query: Query) -> Reply {
 
 // ## The cards
 
-// No query but the board depends at all on a deal that's in play.
+// No query but the board depends at all on a deal that's in play, so a score is never a hint.
 pub fn cards_change_no_other_reply(
   edit db: State,
   user: User,
@@ -79,6 +79,7 @@ pub fn cards_change_no_other_reply(
   before = outcome(() => reply_to(db, user, query))
   db.deals.put(key, Private(key.0, other))
   after = outcome(() => reply_to(db, user, query))
+  prove identical(before, after) by { cases query }
   proof_only(identical(before, after))
 }
 
@@ -240,14 +241,19 @@ pub fn others_notes_change_no_reply(
   claim result
 
   before = outcome(() => reply_to(db, user, query))
+  one = past_rounds_behind(db, user, query)
   if note is some(text) { db.notes.put(key, Private(key.3, text)) } else { db.notes.remove(key) }
   after = outcome(() => reply_to(db, user, query))
+  other = past_rounds_behind(db, user, query)
+  prove identical(one, other)
+  prove identical(before, after) by { cases query }
   proof_only(identical(before, after))
 }
 
 // ## Worksheets
 
-// Making, changing or clearing a guess makes no difference to anyone else, in any round.
+// Making, changing or clearing a guess makes no difference to anyone else, in any round. So nobody
+// else can tell any part of its writer's score.
 pub fn others_guesses_change_no_reply(
   edit db: State,
   user: User,
@@ -259,6 +265,7 @@ pub fn others_guesses_change_no_reply(
   claim result
 
   before = outcome(() => reply_to(db, user, query))
+  one = past_rounds_behind(db, user, query)
   if guess is some(made) {
     db.guesses.put(key, Private(key.3, made))
   } else {
@@ -266,7 +273,21 @@ pub fn others_guesses_change_no_reply(
   }
 
   after = outcome(() => reply_to(db, user, query))
+  other = past_rounds_behind(db, user, query)
+
+  // These steps take the prover through the past rounds, which a score is added up from.
+  prove one.size == other.size
+  prove every i in 0..one.size { identical(one[i].score, other[i].score) }
+  prove identical(one, other)
+  prove identical(before, after) by { cases query }
   proof_only(identical(before, after))
+}
+
+fn past_rounds_behind(db: State, user: User, query: Query) -> List<PastRound> {
+  match query {
+    :history(id) | :my_score(id) => history.rounds(user, db, id) catch _ { [] }
+    else => []
+  }
 }
 
 // Nor does arranging a scratch order, or dropping it.
@@ -288,6 +309,7 @@ pub fn others_scratch_orders_change_no_reply(
   }
 
   after = outcome(() => reply_to(db, user, query))
+  prove identical(before, after) by { cases query }
   proof_only(identical(before, after))
 }
 

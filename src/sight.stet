@@ -42,9 +42,20 @@ pub fn of(played: Round, dealt: Deal, viewer: Str) -> Sight {
 // `guesses` are the viewer's, by card. There's no score until the round is over, since it would say
 // whether a guess is right.
 pub fn score_of(played: Round, dealt: Deal, viewer: Str, guesses: [Instruction?]) -> Score? {
+  claim is_score(result, played, dealt, viewer, guesses)
+
+  // Nobody is credited with more cards than they guessed, or than they could have.
+  claim if result is some(marked) {
+    0 <= marked.right <= marked.out_of and marked.right <= guesses.count(guess => guess is not none)
+  }
+
   if played.is_in_play() or guesses.all(guess => guess is none) { return none }
   var marked = Score { right: 0, out_of: 0 }
   for card, guess in guesses {
+    invariant marked.out_of == others_among(card, played, viewer).size
+    invariant marked.right
+      == others_among(card, played, viewer).count(it => is_right(guesses, dealt, it))
+
     if played.players[cards.holder(Card(card))] == viewer { continue }
     marked.out_of += 1
     if guess == some(dealt.faces[card]) { marked.right += 1 }
@@ -84,6 +95,32 @@ pub spec fn is_printout(
         seen[place].input is some(input) and input == dealt.number_after(stack[..place])
       }
   }
+}
+
+// It counts the cards that were rightly guessed, out of all that weren't the viewer's. There's one
+// exactly when the round is over and they have a guess in it.
+pub spec fn is_score(
+  given: Score?,
+  played: Round,
+  dealt: Deal,
+  viewer: Str,
+  guesses: [Instruction?],
+) -> Bool {
+  has_score = not played.is_in_play() and any guess in guesses { guess is not none }
+  marked = given else return not has_score
+  others = others_among(guesses.size, played, viewer)
+  has_score
+    and marked.out_of == others.size
+    and marked.right == others.count(card => is_right(guesses, dealt, card))
+}
+
+// Those of the first `count` cards that aren't the viewer's.
+spec fn others_among(count: Int, played: Round, viewer: Str) -> [Int] {
+  range_list(0, count).filter(card => played.players.get(card / 2) != viewer)
+}
+
+spec fn is_right(guesses: [Instruction?], dealt: Deal, card: Int) -> Bool {
+  guesses.get(card) is some(some(guess)) and dealt.faces.get(card) == some(guess)
 }
 
 // The claims use this and not `may_read`, so that a slip in one is noticed.
