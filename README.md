@@ -2,7 +2,7 @@
 
 A cooperative puzzle for two to five friends, in the browser. The host spills the punched cards of an old calculation, and each player picks up two that only they can read. Taking turns to move their own cards, they have five trial runs to find any order that gives the old answer.
 
-Friends meet in a private room by a link, and see each other's moves as they happen. There are three trays of rising difficulty, table talk, flags for hinting, private pencil notes, a private worksheet that does the sums for your guesses, and a record of past rounds. SPEC.md is the brief, and NOTES.md has the rules.
+Friends meet in a private room by a link, and see each other's moves as they happen. There are three trays of rising difficulty, table talk, flags for hinting, private pencil notes, a private worksheet that does the sums for your guesses, a private score of how many were right, and a record of past rounds. SPEC.md is the brief, and NOTES.md has the rules.
 
     stet run --watch    # serves it at http://127.0.0.1:8081, and prints each sign-up's mailed code
     stet test           # runs the tests, which need Node 22.15 or later, and Chromium
@@ -13,7 +13,7 @@ A second Ann in a room goes by "Ann (2)". Names are compared apart from case, wh
 To try it alone, create a second account in a private window.
 
 ## What's proved
-The proofs are about calls that return. They take Stet's store and sign-in as given, and say nothing of the page, apart from the worksheet's sums.
+The proofs are about calls that return. They take Stet's store and sign-in as given, and say nothing of the page, apart from the worksheet's sums and the adding up of a score.
 
 ### What can be saved
 No call to the server can save a change that breaks one of these (`State.rules` in src/state.stet), even a call that's added later. They're also checked on every change. Rows that an earlier release saved aren't checked again.
@@ -30,13 +30,13 @@ No call to the server can save a change that breaks one of these (`State.rules` 
 
 ### What stays secret
 src/secrecy.stet makes a call in two worlds that differ only in a secret, and proves that the replies and refusals are the same.
-- While a round is in play, no query tells you anything of the others' cards or the original order, beyond the answer, the results of spent runs and your own cards' inputs. That goes for the host and for a watcher too, and whatever is on your worksheet. Its sums are done on your page, from your own board.
+- While a round is in play, no query tells you anything of the others' cards or the original order, beyond the answer, the results of spent runs and your own cards' inputs. That goes for the host and for a watcher too, and whatever is on your worksheet. Its sums are done on your page, from your own board, and your score leaves out the round.
 - Ending a turn is accepted or refused in the same words whatever the cards are. What it saves depends on them only by the result of a run that it spends.
-- No query tells you anything of someone else's pencil notes, guesses or scratch order, during a round or after it.
-- Asking for a room that you aren't in, or for its board, record or talk, gets the refusal that an empty server would give. Your list of rooms has only rooms that you're in.
+- No query tells you anything of someone else's pencil notes, guesses or scratch order, during a round or after it. So none tells you any part of their score.
+- Asking for a room that you aren't in, or for its board, record, score or talk, gets the refusal that an empty server would give. Your list of rooms has only rooms that you're in.
 - A code that no room has, such as one that was replaced, is refused just as a made-up one is, both for looking at the invitation and for coming in.
 
-Only `turns.finish` can try a stack, and it's proved to do so at most once, and to save the result as a run. The compiler checks that apart from that and the store's rules, only the two board queries can open a saved deal, note or worksheet, and that no export in another file calls any of those three (src/main.stet). An export beside them, in src/turns.stet or src/boards.stet, could call one and throw the run away, or pass it a made-up state. That none does is only tested.
+Only `turns.finish` can try a stack, and it's proved to do so at most once, and to save the result as a run. The compiler checks that apart from that and the store's rules, only the two board queries and the record of past rounds can open a saved deal, note or worksheet, and that no export in another file calls any of those four (src/main.stet). An export beside them, in src/turns.stet, src/boards.stet or src/history.stet, could call one and throw the run away, or pass it a made-up state. That none does is only tested.
 
 These proofs cover the queries that are listed in `secrecy.Query`, which today is all of them. They don't cover how long a reply takes, a panic, or what the spill does with a deal before it's saved.
 
@@ -58,6 +58,12 @@ These proofs cover the queries that are listed in `secrecy.Query`, which today i
 - Right guesses never make a run not fit, and only ever give the numbers that a real run would.
 - That the page gives the sums the right cards and shows their answers is only tested, and so are the two numbers on a mark, the repeats, and the marks and the total after a round.
 
+### The score
+- Anyone in a room can get its record, which has each of that room's rounds that's over, once, and no other (`history.lists_each_round_once`).
+- A round there has a score exactly when you have a saved guess in it. That counts your guesses that match its deal, out of all its cards that weren't yours (`access.is_true_score`). It's never more than the cards that you guessed.
+- The score that's sent for your worksheet is the sum of those, and there's none exactly when no round has one (`score.total`).
+- That the top of Past rounds adds up the same rows, that a round's own "You guessed…" agrees with its row, and that each screen shows, sorts and refreshes the score are only tested.
+
 ## What's checked on every call
 - The dealer tries deals until it has one that doesn't land solved.
 - Replacing the invitation, or showing someone out, leaves the room with a different code. This isn't proved, since the new code is random.
@@ -69,15 +75,17 @@ These proofs cover the queries that are listed in `secrecy.Query`, which today i
 - That a fair call to open or enter a room, or to talk, is accepted, and the limit of 20 rooms.
 - That a flag or a note is saved as it was given.
 - What each tray holds, that the dealer shuffles fairly, and that the original order stays between 1 and 200.
-- The rest of each reply, such as the names, flags and notes on a board, the log's wording, and the record of past rounds.
-- That the people in a room that an earlier release saved are named when the server starts, and that its round plays on with empty worksheets.
+- The rest of each reply, such as the names, flags and notes on a board, the log's wording, and the other columns of past rounds.
+- That the people in a room that an earlier release saved are named when the server starts, and that its round plays on with empty worksheets. That its finished rounds count toward a score.
 - Lost replies, races, crashes and restarts.
 - Accounts, and everything else on the page.
 
 ## Finding your way
 - share/ has what both sides use: the instructions, the stack and the trays.
-- src/ is the server. Start at round.stet and sight.stet. access.stet says who may do what, fair_play.stet and room_rules.stet have the store's rules, secrecy.stet proves that secrets are kept, and routes.stet lists the files that the page calls.
-- site/src/ is the page, and room_screen.stet is where the game is played. The worksheet is in guesses.stet, run_checks.stet, forecast.stet and scratch_order.stet, and its arithmetic in sums.stet.
+- src/ is the server. Start at round.stet and sight.stet. access.stet says who may do what, fair_play.stet and room_rules.stet have the store's rules, secrecy.stet proves that secrets are kept, history.stet gives past rounds and scores, and routes.stet lists the files that the page calls.
+- site/src/ is the page, and room_screen.stet is where the game is played. The worksheet is in guesses.stet, run_checks.stet, forecast.stet and scratch_order.stet, and its arithmetic in sums.stet. jumps.stet takes a phone between the stack and the talk.
+
+A score isn't saved, but worked out from the room's saved guesses and deals. That takes about 13 ms for 3,000 rounds of five players, so the worksheet asks for it once in each round, and not at every save.
 
 The page uses Stet's look, sortable list, data table, dialogs, toasts, tooltips, avatars and icons. It leaves out `widgets/shortcuts`, since the sortable list already takes the keyboard and a stray key shouldn't spend a run, and `widgets/tabs`, since players compare the stack with the runs side by side. A guess is picked from the browser's own select and not from `widgets/menus`, since its options are plain words and a phone has its own picker for those. A printout is a list and not a data table, since its order is the point and can't be sorted. A pencil note is saved by a plain optimistic update and not by `typing.saver`, since it's a few words with one writer, and can't be saved after its round anyway.
 
