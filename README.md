@@ -8,12 +8,12 @@ Friends meet in a private room by a link, and see each other's moves as they hap
     stet test           # runs the tests, which need Node 22.15 or later, and Chromium
     stet prove          # proves the claims
 
-A second Ann in a room goes by "Ann (2)". Names are compared apart from case, white space and invisible characters. Look-alike letters aren't caught, so an "Аnn" with a Cyrillic А gets no number. An older account whose name is invisible or reads backwards keeps that name, though no new account can have one.
+A second Ann in a room goes by "Ann (2)". Names are compared apart from case, white space and invisible characters. Look-alike letters aren't caught, so an "Аnn" with a Cyrillic А gets no number. A blank that Unicode counts as visible, such as U+2800, isn't caught either, and can even be a whole name. A new account's name can't otherwise be invisible or read backwards, but an older account keeps such a name.
 
 To try it alone, create a second account in a private window.
 
 ## What's proved
-The proofs are about calls that return. They take Stet's store and sign-in as given, and say nothing of the page, apart from the worksheet's sums and the adding up of a score.
+The proofs are about the server, the worksheet's sums and the adding up of a score. They take Stet's store and sign-in as given, and don't rule out a call that panics or never answers. The rest of the page is only tested.
 
 ### What can be saved
 No call to the server can save a change that breaks one of these (`State.rules` in src/state.stet), even a call that's added later. They're also checked on every change. Rows that an earlier release saved aren't checked again.
@@ -29,38 +29,43 @@ No call to the server can save a change that breaks one of these (`State.rules` 
 - Nobody writes a line as your account, flags your cards, or changes your pencil notes or your worksheet. A line is never rewritten, and is only dropped with its room, or once there's one that's 100 newer.
 
 ### What stays secret
-src/secrecy.stet makes a call in two worlds that differ only in a secret, and proves that the replies and refusals are the same.
+A *query* is a call that only reads, such as asking for the board. src/secrecy.stet proves that its reply or refusal would be the same if the secret were different.
 - While a round is in play, no query tells you anything of the others' cards or the original order, beyond the answer, the results of spent runs and your own cards' inputs. That goes for the host and for a watcher too, and whatever is on your worksheet. Its sums are done on your page, from your own board, and your score leaves out the round.
 - Ending a turn is accepted or refused in the same words whatever the cards are. What it saves depends on them only by the result of a run that it spends.
 - No query tells you anything of someone else's pencil notes, guesses or scratch order, during a round or after it. So none tells you any part of their score.
 - Asking for a room that you aren't in, or for its board, record, score or talk, gets the refusal that an empty server would give. Your list of rooms has only rooms that you're in.
 - A code that no room has, such as one that was replaced, is refused just as a made-up one is, both for looking at the invitation and for coming in.
 
-Only `turns.finish` can try a stack, and it's proved to do so at most once, and to save the result as a run. The compiler checks that apart from that and the store's rules, only the two board queries and the record of past rounds can open a saved deal, note or worksheet, and that no export in another file calls any of those four (src/main.stet). An export beside them, in src/turns.stet, src/boards.stet or src/history.stet, could call one and throw the run away, or pass it a made-up state. That none does is only tested.
+Nobody gets a free run. Only ending a turn can try a stack, and it does so at most once, and saves the result as a run.
 
-These proofs cover the queries that are listed in `secrecy.Query`, which today is all of them. They don't cover how long a reply takes, a panic, or what the spill does with a deal before it's saved.
+The compiler checks that only four calls can read a saved deal, note or worksheet: ending a turn, the current board, a past board and the record of past rounds (src/main.stet). The store's rules can too. No call in another file can use those four.
+
+These proofs have three limits.
+- They're about secrets that are already saved. That spilling the tray or pencilling a note doesn't also give it away, as by copying it into the log, is only tested.
+- Another call in src/turns.stet, src/boards.stet or src/history.stet could misuse one of the four, as by trying a stack and not saving the run. That none does is only tested.
+- They cover the queries in `secrecy.Query`, which today is all of them, but not what a panic or the time that a reply takes might give away.
 
 ### What you're shown, and what's accepted
 - A board has its round's start, answer, stack and outcome. You can read your own cards on it, and every card once the round is over. Each printout lists its run's own stack and result, and each input that it shows is the number that entered that card (`boards.is_true_board`).
 - The machine adds, subtracts, doubles, triples, halves and reverses as a separate description of the cards says (`machine.as_worded`). That a card's words match it is only tested.
 - A round is won exactly when a run gave the answer, in whatever order, and is no longer in play after five runs (`Round.outcome`).
 - Every fair turn is accepted, and makes just the move and the run that were asked for. No card is lost. A turn is refused if it's sent again, or names one that has already ended.
-- A skip, calling off, a flag, a pencil note, a spill, leaving and showing someone out each succeed exactly when the rules allow them. For a spill and for showing out, that's proved of the change that saves them. That the dealer ever finishes is only tested, and so is the limit of 500 spills a day.
-- Leaving or showing someone out deletes the room or calls a round off only if the call says that its sender was warned of that. That the page sends the warning that it showed is only tested.
+- A skip, calling off, a flag, a pencil note, a spill, leaving and showing someone out are each accepted exactly when the rules allow them. That a skip, calling off, a flag, a note or a spill then takes effect is only tested. For a spill and for showing out, the proof covers only the step that saves them, so it leaves out the dealing and the limit of 500 spills a day.
+- Leaving or showing someone out deletes the room or calls a round off only if the call says that its sender was warned of that. The warning doesn't say which round. That the page sends the warning that it showed is only tested.
 - Entering a code seats you in the room that has that invitation, and no other. Tidying what was typed is only tested.
 - The name that's chosen for a newcomer has a number only if it needs one, and then the lowest that's free (`naming.free_name`). That it's made from their account's name, and that each screen shows it, is only tested.
 - The host can replace the invitation at any time, and nobody else can. That changes nothing but the room's code and the log. That the log gets just its one line is only tested.
 
 ### The worksheet
-- A guess is accepted exactly when you're in the room, the round is in play, the card is someone else's and the guess is on the tray's list. A scratch order is accepted exactly when you're in the room, the round is in play and it passes the test that the real stack has to. So neither depends on the cards. What's on each list, and that the test asks for each card exactly once, are only tested.
+- A guess is accepted exactly when you're in the room, the round is in play, the card is someone else's and the guess is on the tray's list. A scratch order is accepted exactly when you're in the room, the round is in play and it passes the same check as the real stack. So neither depends on what the cards say. What's on each tray's list, and that the check asks for each card exactly once, are only tested.
 - Each is saved as it was given, and changes no other row: no stack, run, turn, clock, flag or log line. That it comes back on your board is only tested.
 - The sums (site/src/sums.stet) work each card as the machine does, start again from each true number, and stop at an unguessed card. A run doesn't fit exactly when a fully guessed stretch ends on the wrong number, and fits exactly when none does and no guess is missing.
 - Right guesses never make a run not fit, and only ever give the numbers that a real run would.
-- That the page gives the sums the right cards and shows their answers is only tested, and so are the two numbers on a mark, the repeats, and the marks and the total after a round.
+- That the page gives the sums the right cards and shows their answers is only tested, and so are the guessed numbers on a printout, the two numbers on a mark, the repeats, and the marks and the total after a round.
 
 ### The score
 - Anyone in a room can get its record, which has each of that room's rounds that's over, once, and no other (`history.lists_each_round_once`).
-- A round there has a score exactly when you have a saved guess in it. That counts your guesses that match its deal, out of all its cards that weren't yours (`access.is_true_score`). It's never more than the cards that you guessed.
+- You have a score for a round there exactly when you have a saved guess in it. It's the cards that you guessed right, out of all that weren't yours (`access.is_true_score`). It's never more than the cards that you guessed.
 - The score that's sent for your worksheet is the sum of those, and there's none exactly when no round has one (`score.total`).
 - That the top of Past rounds adds up the same rows, that a round's own "You guessed…" agrees with its row, and that each screen shows, sorts and refreshes the score are only tested.
 
@@ -72,9 +77,10 @@ These proofs cover the queries that are listed in `secrecy.Query`, which today i
 ## What's only tested
 - That the whole server keeps the cards secret, including the spill and the page as the server draws it. src/secrecy.tests plays one pair of deals through every route, apart from those that can end the round.
 - That no other route gets you into a room, that a code is hard to guess, and that an invitation shows just the room's name and who is there.
-- That a fair call to open or enter a room, or to talk, is accepted, and the limit of 20 rooms.
+- That a fair call is accepted, if it's to open or enter a room, to talk, or to see an invitation, a room, its board, its talk or the worksheet's score.
+- The limits of 20 rooms each and 500 spills a day.
 - That a flag or a note is saved as it was given.
-- What each tray holds, that the dealer shuffles fairly, and that the original order stays between 1 and 200.
+- What each tray holds, that the dealer finishes and shuffles fairly, and that the original order stays between 1 and 200.
 - The rest of each reply, such as the names, flags and notes on a board, the log's wording, and the other columns of past rounds.
 - That the people in a room that an earlier release saved are named when the server starts, and that its round plays on with empty worksheets. That its finished rounds count toward a score.
 - Lost replies, races, crashes and restarts.
