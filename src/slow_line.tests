@@ -3,12 +3,15 @@ import net
 import tasks
 import test_tabs { BrowserTab, css }
 import server/scenarios { TestClient, becomes_true }
+import ../share/cards { Card }
 import ../share/machine { Instruction }
 import ./boards { Board }
 import ./leaving
 import ./main { serve, server_settings }
+import ./seating { code_of }
 import ./spilling { board_of, dealt_in }
 import ./turns { play_turn }
+import ./worksheet_page { move_by_keys }
 
 with scenarios, test_tabs, Lag = SetLag {}
 
@@ -128,4 +131,128 @@ test "a long note and the guess after it are kept, whoever then ends the round" 
       == [if is_right { "Right" } else { "Wrong" }, "Your guess: Double"]
     expect not ann.screen().contains("That round is over.")
   })
+}
+
+// ## Any marks, and whatever comes next
+
+// Bo's and Cy's.
+type OthersCard = Int where 2 <= it <= 5
+
+// Each takes a fifth of a second. `next_guess` is what an arrow key does in a list of guesses.
+type Stroke = types(OthersCard) | rubs_out(OthersCard) | next_guess(OthersCard) | slides(OthersCard)
+
+// What someone has put on each card, and their scratch order.
+data Marks { notes: List<Text>, guesses: List<Instruction?>, scratch_order: List<Card>? }
+
+fn marks_in(board: Board) -> Marks {
+  Marks {
+    notes: board.cards.map(it => it.note),
+    guesses: board.cards.map(it => it.guess),
+    scratch_order: board.scratch_order,
+  }
+}
+
+// Makes each stroke on the page, and returns the marks that they should leave.
+fn make_strokes(tab: BrowserTab, board: Board, strokes: [Stroke]) -> Marks {
+  (began, choices) = (Clock.now(), board.tray.instructions())
+  var marks = marks_in(board)
+  for index, stroke in strokes {
+    wait_until(began + 200ms * index)
+    match stroke {
+      :types(card) => {
+        pencil(tab, cards.letter(Card(card)), "{index % 10}")
+        marks.notes[card].add("{index % 10}")
+      }
+      :rubs_out(card) => {
+        tab.press_in("Your private note on {cards.letter(Card(card))}", "end")
+        tab.press("backspace")
+        marks.notes[card].truncate(max(0, marks.notes[card].size - 1))
+      }
+      :next_guess(card) => {
+        place = choices.find_where(it => marks.guesses[card] == it) else -1
+        next = choices[(place + 1) % choices.size]
+        tab.type("Your guess for {cards.letter(Card(card))}", next.wording())
+        marks.guesses[card] = next
+      }
+      :slides(card) => {
+        var order = copy (marks.scratch_order else board.stack)
+        from = order.find(Card(card)) else panic("an order has every card")
+        move_by_keys(tab, cards.letter(Card(card)), [if from == 0 { "down" } else { "up" }])
+        order.swap(from, if from == 0 { 1 } else { from - 1 })
+        marks.scratch_order = order
+      }
+    }
+  }
+
+  marks
+}
+
+type NextStep = nothing | pass | last_run | flag | call_off | leave | show_out
+
+fn take_step(tab: BrowserTab, step: NextStep) {
+  labels: List<Str> = match step {
+    :nothing => []
+    :pass => ["Pass"]
+    :last_run => ["Run as it is", "Run it"]
+    :flag => ["Flag A stay"]
+    :call_off => ["Call off the round", "Call it off"]
+    :leave => ["Leave the room", "Leave"]
+    :show_out => ["Show Bo out", "Show them out"]
+  }
+
+  for label in labels { tab.click(label) }
+}
+
+fn has_taken_effect(step: NextStep, board: Board) -> Bool {
+  match step {
+    :nothing => true
+    :pass => board.seat_to_play == 1
+    :last_run => board.outcome is :lost
+    :flag => board.cards[0].flag is not none
+    :call_off | :leave | :show_out => board.outcome is :called_off
+  }
+}
+
+// Ann marks the cards on a slow line, and takes one more step.
+fn check_keeps_up(strokes: [Stroke], step: NextStep, reply_time: Duration) {
+  play_lagging(() => {
+    (id, people) = dealt_in(["Ann", "Bo", "Cy"])
+    for turn in 0..6 { play_turn(people, id, spends_run: turn < 4) }
+    (ann, opened) = (people[0].open_tab("/rooms/{id}"), board_of(people[0], id))
+    Lag.set(reply_time)
+    marks = make_strokes(ann, opened, strokes)
+    for card in 2..6 {
+      expect ann.value("Your private note on {cards.letter(Card(card))}") == marks.notes[card]
+    }
+
+    began = Clock.now()
+    take_step(ann, step)
+    wait_until(began + reply_time * 3)
+    Lag.set(0s)
+    expect has_taken_effect(step, board_of(people[2], id))
+    if step is :leave {
+      _ = people[0].send(Server.seating.enter(code_of(people[2], id)))
+    }
+
+    expect marks_in(board_of(people[0], id)) == marks
+
+    // Nothing older is still on its way.
+    scenarios.wait(10s)
+    expect marks_in(board_of(people[0], id)) == marks
+  })
+}
+
+test "whatever follows some marks is saved within three replies, and so are they" {
+  set_time_limit(3m)
+  strokes: List<Stroke> = [2, 3, 4, 5].flat_map(card => [:types(card), :next_guess(card)])
+  check_keeps_up(strokes + [:slides(4), :types(2)], each(NextStep.all), 1200ms)
+}
+
+test "any notes, guesses and scratch moves are saved within three replies" (
+  strokes: [Stroke; 16],
+  step: NextStep,
+  is_very_slow: Bool,
+) {
+  set_time_limit(3m)
+  check_keeps_up(strokes, step, if is_very_slow { 1200ms } else { 600ms })
 }

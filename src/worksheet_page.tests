@@ -161,7 +161,7 @@ fn scratch_forecast(tab: BrowserTab) -> Text { tab.texts(css(".scratch .forecast
 fn scratch_on(tab: BrowserTab) -> Text { tab.texts(css(".scratch .letter")).join("") }
 fn scratch_numbers(tab: BrowserTab) -> List<Text> { tab.texts(css(".scratch .after .guessed")) }
 
-fn move_by_keys(tab: BrowserTab, letter: Str, arrows: [Str]) {
+pub fn move_by_keys(tab: BrowserTab, letter: Str, arrows: [Str]) {
   tab.press_in("Move scratch card {letter}", "space")
   for arrow in arrows { tab.press(arrow) }
   tab.press("space")
