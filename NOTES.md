@@ -39,6 +39,10 @@ There are none.
 20. Nobody else can see my score or any part of it, even the host.
 21. My score is the same wherever it's shown, and no other room's rounds count toward it.
 
+**A slow line**
+
+22. A note or a guess that I finished before ending my turn is kept, even if that turn ends the round.
+
 ## Other rules
 - Anyone can create an account, and open a room, of which they're the host. Nobody is in charge of the whole site.
 - A new account's name has up to 24 characters. It's refused, with the reason, if it's only white space and invisible characters, or has a control or text-direction character. An account that already has such a name still works.
@@ -67,6 +71,7 @@ There are none.
 - If the host leaves, whoever has been there longest takes over. When the last person leaves, the room and all its history are deleted.
 - A player can flag their own cards "earlier", "stay" or "later" at any time in a round, for all to see. Moving a card takes its flag off.
 - Anyone in the room can pencil a private note of up to 40 characters on another's card, during a round. It's saved as it's typed. After the round it's captioned "your note", and earns nothing.
+- However long a note is, the server has all of it, and whatever I do next, within three replies' time. That goes for guesses and scratch moves too. Older text never replaces newer. What an outage or the round's end stops from being saved is taken back, with a notice that names it.
 - Everyone in the room, even a watcher, has a worksheet for the round, which they can use on anyone's turn. It's saved as they go, and is still there if they leave and return. Each round's starts empty, and they all go when the room is deleted.
 - I can keep one guess on each card that isn't mine, of any instruction that the round's tray can hold. One that's the same as a card of mine, or as another of my guesses, is marked as a repeat of those cards, and is still used.
 - A stretch is an unbroken series of other people's cards in a run. My printouts work each one forward from its true number by my guesses, as far as its first unguessed card. One that's fully guessed and ends on the wrong number is marked, with both numbers.

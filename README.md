@@ -89,11 +89,11 @@ These proofs have three limits.
 ## Finding your way
 - share/ has what both sides use: the instructions, the stack and the trays.
 - src/ is the server. Start at round.stet and sight.stet. access.stet says who may do what, fair_play.stet and room_rules.stet have the store's rules, secrecy.stet proves that secrets are kept, history.stet gives past rounds and scores, and routes.stet lists the files that the page calls.
-- site/src/ is the page, and room_screen.stet is where the game is played. The worksheet is in guesses.stet, run_checks.stet, forecast.stet and scratch_order.stet, and its arithmetic in sums.stet. jumps.stet takes a phone between the stack and the talk.
+- site/src/ is the page, and room_screen.stet is where the game is played. The worksheet is in guesses.stet, run_checks.stet, forecast.stet and scratch_order.stet, and its arithmetic in sums.stet. saving.stet sends the notes and the worksheet to the server. jumps.stet takes a phone between the stack and the talk.
 
 A score isn't saved, but worked out from the room's saved guesses and deals. That takes about 13 ms for 3,000 rounds of five players, so the worksheet asks for it once in each round, and not at every save.
 
-The page uses Stet's look, sortable list, data table, dialogs, toasts, tooltips, avatars and icons. It leaves out `widgets/shortcuts`, since the sortable list already takes the keyboard and a stray key shouldn't spend a run, and `widgets/tabs`, since players compare the stack with the runs side by side. A guess is picked from the browser's own select and not from `widgets/menus`, since its options are plain words and a phone has its own picker for those. A printout is a list and not a data table, since its order is the point and can't be sorted. A pencil note is saved by a plain optimistic update and not by `typing.saver`, since it's a few words with one writer, and can't be saved after its round anyway.
+The page uses Stet's look, sortable list, data table, dialogs, toasts, tooltips, avatars and icons. It leaves out `widgets/shortcuts`, since the sortable list already takes the keyboard and a stray key shouldn't spend a run, and `widgets/tabs`, since players compare the stack with the runs side by side. A guess is picked from the browser's own select and not from `widgets/menus`, since its options are plain words and a phone has its own picker for those. A printout is a list and not a data table, since its order is the point and can't be sorted. A pencil note isn't saved by `typing.saver`, since it's a few words with one writer, can't be saved after its round, and has to keep its place in line with the guesses and the turn.
 
 ## Putting it online
 Stet's pages are experimental, and `stet doc KNOWN.pages` lists their known bugs.

@@ -77,6 +77,11 @@ fn try_everything(players: [TestClient], id: Str, name: Str) {
   host.send(
     Server.worksheets.set_scratch_order(RoundName { room_id: id, round: 2 }, order_of("FEDCBA"))
   )
+  host.send(Server.worksheets.save(RoundName { room_id: id, round: 2 }, [
+    :note(3, "from {name}"),
+    :guess(3, :double),
+    :scratch_order(order_of("EFDCBA")),
+  ]))
   host.send(Server.talk.say(id, "Hello from {name}"))
 }
 

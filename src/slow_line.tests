@@ -133,6 +133,42 @@ test "a long note and the guess after it are kept, whoever then ends the round" 
   })
 }
 
+test "a note is all saved though its writer at once leaves the screen, or signs out" {
+  set_time_limit(2m)
+  play_lagging(() => {
+    (id, people) = dealt_in(["Ann", "Bo"])
+    ann = people[0].open_tab("/rooms/{id}")
+    Lag.set(1200ms)
+    pencil(ann, "C", "add 7")
+    ann.click(each("Past rounds", "Sign out"))
+    scenarios.wait(10s)
+    expect scenarios.stored_rows("notes").map(row => row.value.contains("add 7")) == [true]
+  })
+}
+
+test "a long outage takes back all that was waiting, and the next note is saved" {
+  play_lagging(() => {
+    (id, people) = dealt_in(["Ann", "Bo"])
+    ann = people[0].open_tab("/rooms/{id}")
+    ann.set_network(:offline)
+    pencil(ann, "C", "add 7")
+    ann.type("Your guess for C", "Double")
+    scenarios.wait(45s)
+    ann.set_network(:ok)
+    scenarios.wait(30s)
+    expect ann.value("Your private note on C") == "" and ann.value("Your guess for C") == ""
+    expect ann.has_text(
+      css("body"),
+      "While saving your note on C, “add 7”; your guess for C: The server can't be reached.",
+    )
+
+    pencil(ann, "D", "halves")
+    scenarios.wait(1s)
+    saved = board_of(people[0], id)
+    expect saved.cards.map(it => it.note) == ["", "", "", "halves"] and saved.cards[2].guess is none
+  })
+}
+
 // ## Any marks, and whatever comes next
 
 // Bo's and Cy's.

@@ -4,9 +4,10 @@ import calls
 import server/backend { User }
 import server/private_rows { Private }
 import ../share/cards { Card }
+import ../share/limits { max_cards }
 import ../share/machine { Instruction }
 import ./access
-import ./markings { CardName }
+import ./markings { CardName, Note }
 import ./round { Round }
 import ./state { State }
 
@@ -64,6 +65,34 @@ export mutation set_scratch_order(user: User, edit db: State, name: RoundName, o
   }
 
   db.scratch_orders.put(row_key, Private(writer.id, arranged))
+}
+
+// One thing that someone has written for themselves.
+pub type Mark = note(Card, Note) | guess(Card, Instruction?) | scratch_order(List<Card>?)
+
+// That's enough for a note and a guess on every card, and a scratch order.
+pub type Marks = List<Mark> where it.size <= 2 * max_cards + 1
+
+// Saves several marks in one call, so that on a slow line they don't each wait for a reply.
+export mutation save(user: User, edit db: State, name: RoundName, marks: Marks) {
+  claim identical(db, State {
+    ..old db,
+    notes: db.notes,
+    guesses: db.guesses,
+    scratch_orders: db.scratch_orders,
+  })
+
+  for mark in marks {
+    match mark {
+      :note(card, note) => markings.set_note(user, edit db, name.card(card), note)
+      :guess(card, guess) => set_guess(user, edit db, name.card(card), guess)
+      :scratch_order(order) => set_scratch_order(user, edit db, name, order)
+    }
+  }
+}
+
+fn RoundName.card(self, card: Card) -> CardName {
+  CardName { room_id: @room_id, round: @round, card }
 }
 
 // The round, if the user is in its room and it's in play.

@@ -186,3 +186,23 @@ test "when everyone guesses at once as the round ends, each has just their accep
     }
   })
 }
+
+test "several marks are saved together, or none is if one is refused" {
+  play(() => {
+    (id, people) = dealt_in(["Ann", "Bo"])
+    name = RoundName { room_id: id, round: 1 }
+    marks: List<Mark> = [:note(2, "adds?"), :guess(3, :double), :scratch_order(order_of("DCBA"))]
+    opened = board_of(people[0], id)
+    refused: Mark =
+      each(:note(0, "mine"), :guess(4, :double), :guess(2, :halve), :scratch_order(order_of("AB")))
+    expect people[0].post_call(Server.worksheets.save(name, Marks(marks + [refused]))).status()
+      is 400..=404
+    expect board_of(people[0], id) == opened
+
+    people[0].send(Server.worksheets.save(name, Marks(marks)))
+    saved = board_of(people[0], id)
+    expect saved.cards.map(it => it.note) == ["", "", "adds?", ""]
+    expect saved.cards.map(it => it.guess?.wording() else "") == ["", "", "", "Double"]
+    expect saved.scratch_order == order_of("DCBA")
+  })
+}

@@ -1,6 +1,10 @@
 // The page. Each screen is a view with an address, in one of the files that's imported here.
 import calls { CallError }
 import site
+import ../../src/leaving
+import ../../src/markings
+import ../../src/turns
+import ../../src/worksheets
 import ./layout { Layout }
 import ./account_screen
 import ./history_screens
@@ -9,9 +13,21 @@ import ./invitation_screen
 import ./reset_screens
 import ./room_screen
 import ./rules_screen
+import ./saving
 import ./welcome { Welcome }
 
 const config = site.Config {}
+
+// The page never saves a mark by itself, since those would pile up on a slow line.
+claim before Server.markings.set_note(_, _) { false }
+claim before Server.worksheets.set_guess(_, _) { false }
+claim before Server.worksheets.set_scratch_order(_, _) { false }
+
+// Unsent marks go ahead of each call that ends a turn of one's own, or can end the round.
+claim before Server.turns.finish(_, _, _) { saving.send_now called }
+claim before Server.turns.call_off(_, _) { saving.send_now called }
+claim before Server.leaving.leave(_, _) { saving.send_now called }
+claim before Server.leaving.show_out(_, _, _) { saving.send_now called }
 
 // This takes a screen's place if there's no such address, or if a query that the screen awaits is
 // refused.

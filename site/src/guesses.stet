@@ -5,10 +5,9 @@ import ../../share/score { Score }
 import ../../share/wording
 import ../../src/boards { Board, ShownCard }
 import ../../src/history
-import ../../src/worksheets
-import ./markings { name_in }
 import ./punched_card { Letter }
 import ./run_checks { Verdicts, believed }
+import ./saving
 
 pub view Guesses(board: Board) {
   <section class="card stack worksheet" aria-label="Your worksheet">
@@ -51,7 +50,7 @@ view GuessRow(board: Board, shown: ShownCard) {
 
   fn save(picked: Str) {
     guess = @choices.first_where(choice => choice.wording() == picked)
-    Server.worksheets.set_guess(name_in(board, shown.card), guess)
+    saving.save(board, :guess(shown.card, guess))
   }
 
   <li>

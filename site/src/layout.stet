@@ -6,6 +6,7 @@ import widgets/dialog
 import widgets/toasts
 import widgets/tooltips
 import ../../src/account
+import ./saving
 import ./sign_in { SignInAgain }
 
 // Goes around every screen.
@@ -45,7 +46,15 @@ pub view Shell(children: view()) in Layout {
       </nav>
       <div class="row">
         <a href="/account" aria-label="Your account"><Avatar name={@name}/></a>
-        <button class="ghost small" on.click={Server.sign_out("/")}>"Sign out"</button>
+        <button
+          class="ghost small"
+          on.click={
+            saving.send_now()
+            Server.sign_out("/")
+          }
+        >
+          "Sign out"
+        </button>
       </div>
     </header>
     children()

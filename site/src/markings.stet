@@ -6,8 +6,9 @@ import ../../share/flag { Flag }
 import ../../src/boards { Board, ShownCard }
 import ../../src/markings { CardName, Note }
 import ./punched_card { Letter }
+import ./saving
 
-pub fn name_in(board: Board, card: Card) -> CardName {
+fn name_in(board: Board, card: Card) -> CardName {
   CardName { room_id: board.turn.room_id, round: board.turn.round, card }
 }
 
@@ -48,13 +49,11 @@ pub view FlagTag(flag: Flag) {
   <span class="flag"><Icon name={icon}/>{flag.label}</span>
 }
 
-// A note is saved at each keystroke, since the round can end while the cursor is still in it.
+// A note is saved as it's typed, since the round can end while the cursor is still in it.
 pub view PencilNote(board: Board, shown: ShownCard) {
-  live name = name_in(board, shown.card)
-
   fn save(typed: Str) {
     note = Note.of(typed) else fail calls.invalid("Keep a note to 40 characters.")
-    Server.markings.set_note(@name, note)
+    saving.save(board, :note(shown.card, note))
   }
 
   <input
@@ -63,7 +62,7 @@ pub view PencilNote(board: Board, shown: ShownCard) {
     placeholder="note…"
     maxlength="40"
     autocomplete="off"
-    value={Server.markings.set_note.pending_for(@name)?.note else shown.note}
+    value={shown.note}
     on.input={save(value)}
   />
 }

@@ -9,6 +9,7 @@ import ../../share/limits { max_players }
 import ../../src/leaving
 import ../../src/rooms { Person, ShownRoom }
 import ../../src/seating
+import ./saving
 
 pub view People(room: ShownRoom) {
   <section class="card stack people">
@@ -65,6 +66,7 @@ fn leave(room: ShownRoom, me: Person) {
     accept: "Leave",
     is_destructive: true,
   ) {
+    saving.send_now()
     await Server.leaving.leave(room.id, me.loss)
     router.replace("/")
   }
@@ -80,6 +82,7 @@ fn show_out(room: ShownRoom, person: Person) {
   )
 
   if is_sure {
+    saving.send_now()
     await Server.leaving.show_out(room.id, person.id, person.loss)
   }
 }

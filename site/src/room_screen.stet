@@ -1,19 +1,18 @@
 // A room, where the game is played.
 import tab
 import widgets/dialog
-import ../../share/cards { Card }
 import ../../src/boards { Board }
 import ../../src/rooms { ShownRoom }
 import ../../src/talk { ShownLine }
 import ../../src/turns
-import ../../src/worksheets
 import ./ending { Ending }
 import ./guesses { Guesses }
 import ./jumps { JumpToStack, JumpToTalk }
 import ./layout { Shell }
-import ./markings { FlagPanel, name_in }
+import ./markings { FlagPanel }
 import ./people { People }
 import ./printouts { OriginalPrintout, Printouts }
+import ./saving
 import ./scratch_order { ScratchOrder }
 import ./spill_form { SpillForm }
 import ./stack { Stack }
@@ -62,23 +61,10 @@ view RoomScreen(id: Text) at "/rooms/{id}" in Shell {
     }
     <PlayArea
       room={@room}
-      latest={@latest.map(board => with_unsaved_guesses(board))}
+      latest={@latest.map(board => saving.with_unsaved_marks(board))}
       lines={@lines}
     />
   </main>
-}
-
-// The sums follow a guess at once. One that the round's end has overtaken will be refused, so it
-// isn't shown.
-fn with_unsaved_guesses(take board: Board) -> Board {
-  if board.outcome is not :in_play { return board }
-  for card in 0..board.cards.size {
-    if Server.worksheets.set_guess.pending_for(name_in(board, Card(card))) is some(call) {
-      board.cards[card].guess = call.guess
-    }
-  }
-
-  board
 }
 
 // What belongs to a round starts afresh with the next. The talk and the people are outside any `if`
@@ -123,7 +109,9 @@ view CallOffButton(room_id: Text, number: Int) {
       is_destructive: true,
     )
 
-    if is_sure { await Server.turns.call_off(room_id, number) }
+    if not is_sure { return }
+    saving.send_now()
+    await Server.turns.call_off(room_id, number)
   }
 
   <button class="ghost" on.click={await call_off()}>"Call off the round"</button>

@@ -2,26 +2,19 @@
 import extra/sortable { Sortable }
 import ../../share/cards { Card }
 import ../../src/boards { Board, ShownCard }
-import ../../src/worksheets { RoundName }
 import ./forecast { Forecast }
 import ./punched_card { Letter }
+import ./saving
 import ./sums { Sum }
 
 pub view ScratchOrder(board: Board) {
-  live name = RoundName { room_id: board.turn.room_id, round: board.turn.round }
-  live arranged = if Server.worksheets.set_scratch_order.pending_for(@name) is some(call) {
-    call.order
-  } else {
-    board.scratch_order
-  }
-
-  live order = @arranged else board.stack
+  live order = board.scratch_order else board.stack
   live worked = forecast.sums_of(board, @order)
 
   // Putting a card down where it was isn't rearranging.
   fn slide(card: Card, place: Int) {
     after = cards.moved(@order, card, place) else return
-    if after != @order { Server.worksheets.set_scratch_order(@name, after) }
+    if after != @order { saving.save(board, :scratch_order(after)) }
   }
 
   <section class="card stack scratch" aria-label="Your scratch order">
@@ -49,12 +42,12 @@ pub view ScratchOrder(board: Board) {
     <div class="row">
       <button
         class="small"
-        disabled={@arranged is none}
-        on.click={Server.worksheets.set_scratch_order(@name, none)}
+        disabled={board.scratch_order is none}
+        on.click={saving.save(board, :scratch_order(none))}
       >
         "Back to the stack"
       </button>
-      if @arranged is none { <small class="muted">"It's following the stack."</small> }
+      if board.scratch_order is none { <small class="muted">"It's following the stack."</small> }
     </div>
   </section>
 }

@@ -8,10 +8,16 @@ import ../../share/wording
 import ../../src/boards { Board }
 import ../../src/round { Move }
 import ../../src/turns
+import ./saving
 
 // `order` is the stack after `move`.
 pub view TurnButtons(board: Board, move: Move?, order: List<Card>, on.undo) {
   live decision = calls.deciding_on(board.turn)
+
+  fn end_turn(spends_run: Bool) {
+    saving.send_now()
+    await Server.turns.finish(@decision.seen, move, spends_run)
+  }
 
   fn end_with_run() {
     warnings = run_warnings(board, order)
@@ -25,7 +31,7 @@ pub view TurnButtons(board: Board, move: Move?, order: List<Card>, on.undo) {
       if not is_sure { return }
     }
 
-    await Server.turns.finish(@decision.seen, move, true)
+    await end_turn(spends_run: true)
   }
 
   <div class="turn-buttons">
@@ -38,7 +44,7 @@ pub view TurnButtons(board: Board, move: Move?, order: List<Card>, on.undo) {
         <p>"Move one of your cards, or leave the stack as it is."</p>
       }
     </div>
-    <button on.click={await Server.turns.finish(@decision.seen, move, false)}>
+    <button on.click={await end_turn(spends_run: false)}>
       if move is none { "Pass" } else { "Move only" }
     </button>
     <button class="primary" on.click={await end_with_run()}>
