@@ -18,7 +18,7 @@ fn accounts_named(names: [Str]) -> List<TestClient> {
 }
 
 // Like `gathered`, for people whose names may be the same.
-fn namesakes(names: [Str]) -> (Text, List<TestClient>) {
+pub fn namesakes(names: [Str]) -> (Text, List<TestClient>) {
   people = accounts_named(names)
   id = people[0].send(Server.seating.open("Night shift"))
   for guest in people[1..] { _ = guest.send(Server.seating.enter(code_of(people[0], id))) }
