@@ -1,11 +1,15 @@
 // A name in a script that's written from right to left mustn't reorder what's beside it.
-import test_tabs { css }
+import calls { Seen }
+import test_tabs { BrowserTab, css }
 import server/scenarios
+import ./leaving
 import ./main { play }
-import ./naming { namesakes }
-import ./spilling
+import ./markings { CardName }
+import ./naming { accounts_named, namesakes }
+import ./seating { code_of }
+import ./spilling { board_of }
 import ./talk
-import ./turns
+import ./turns { play_turn }
 
 with scenarios, test_tabs
 
@@ -53,5 +57,77 @@ test "a past round lists its players from left to right" {
     ann = people[2].open_tab("/rooms/{id}/rounds/1")
     expect ann.texts(css("main > header p"))
       == ["Mill payroll · \u{2068}דנה\u{2069}, \u{2068}علي\u{2069}, Ann"]
+  })
+}
+
+// ## Any such name, wherever it's shown
+
+// Each of these can reorder the text after a name. An open bracket does it by pairing with a later
+// one, as in a Hebrew message that has a smiley.
+table Trouble | text: Str {
+  hebrew      | "דנה"
+  arabic      | "علي"
+  arabic_five | "\u{665}"
+  thaana      | "\u{78B}"
+  ligature    | "\u{FEFB}"
+  adlam       | "\u{1E900}"
+  frown       | ":("
+  square      | "["
+  wide        | "\u{FF08}"
+}
+
+// The name begins with Zz, so that's in the outline wherever the name isn't kept apart.
+fn check_shows(tab: BrowserTab, phrases: [Str]) {
+  shown = outline(tab.texts(css("body"))[0])
+  expect not shown.contains("Zz")
+  expect phrases.filter(phrase => not shown.contains(phrase)).is_empty()
+}
+
+test "on every screen, a name is kept apart from what's beside it" (troubles: [Trouble; 2]) {
+  set_time_limit(2m)
+  name: Text = "Zz{troubles.map(it => it.text).join(" 5 ")}"
+  play(() => {
+    [ann, first, second] = accounts_named(["Ann", name, name]) else panic("there are three")
+    id = ann.send(Server.seating.open(seating.RoomName(name)))
+    for guest in [copy first, copy second] {
+      _ = guest.send(Server.seating.enter(code_of(ann, id)))
+    }
+
+    ann.send(Server.spilling.spill(id, :payroll, 3))
+    for spends_run in [false, true] {
+      play_turn([copy ann, copy first], id, spends_run: spends_run)
+    }
+
+    ann.send(Server.markings.set_note(CardName { room_id: id, round: 1, card: 2 }, "12, 15"))
+    first.send(Server.talk.say(id, "5 → 12"))
+
+    tab = ann.open_tab("/")
+    check_shows(tab, ["Ann, □, □ (2)", "□ (2)'s turn"])
+    tab.visit("/join/{code_of(ann, id)}")
+    check_shows(tab, ["In the room: Ann, □, □ (2)"])
+    tab.visit("/rooms/{id}")
+    check_shows(tab, ["□ (2)'s turn", "□: 5 → 12", "□ spent run 1"])
+    expect ann.send(Server.turns.skip(Seen.of(board_of(ann, id).turn))) fails e
+      and outline(e.message).starts_with("Give □ (2) a little longer.")
+
+    scenarios.wait(2m)
+    check_shows(tab, ["Skip □ (2)'s turn"])
+    tab.click(css(".status-bar button"))
+    tab.click(css(".people li:last-child button"))
+    check_shows(tab, ["Ann skipped □ (2)'s turn.", "Show □ (2) out?"])
+    tab.click("Show them out")
+    tab.click("Leave the room")
+    check_shows(tab, ["Ann showed □ (2) out.", "□ · your note “12, 15”", "Leave □?"])
+    for address in ["/rooms/{id}/rounds", "/rooms/{id}/rounds/1"] {
+      tab.visit(address)
+      check_shows(tab, ["□"])
+    }
+
+    // Now the first of them is the host.
+    ann.send(Server.leaving.leave(id, :their_seat))
+    _ = ann.send(Server.seating.enter(code_of(first, id)))
+    tab.visit("/rooms/{id}")
+    check_shows(tab, ["Waiting for □ to spill the tray"])
+    check_shows(first.open_tab("/rooms/{id}"), ["□ (you)"])
   })
 }

@@ -13,7 +13,7 @@ import ./turns { play_turn }
 
 with scenarios
 
-fn accounts_named(names: [Str]) -> List<TestClient> {
+pub fn accounts_named(names: [Str]) -> List<TestClient> {
   List.filled_by(names.size, i => joined_as(names[i], "person{i}"))
 }
 
