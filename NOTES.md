@@ -27,27 +27,29 @@ There are none.
 14. Once the host has replaced the invitation, the old one lets nobody in and shows nothing of the room.
 15. Replacing the invitation changes nothing else, apart from its line in the log.
 16. No two people in a room go by matching names, and nobody's name there ever changes.
+17. A name never changes how anything beside it reads.
 
 **The worksheet**
 
-17. During a round, my worksheet tells me nothing that I couldn't work out from my own screen. It's never a free run.
-18. Nobody else can read or change my worksheet, even the host, and even after the round.
-19. Using it changes nothing in the game: no stack, run, turn, clock, flag or log line.
+18. During a round, my worksheet tells me nothing that I couldn't work out from my own screen. It's never a free run.
+19. Nobody else can read or change my worksheet, even the host, and even after the round.
+20. Using it changes nothing in the game: no stack, run, turn, clock, flag or log line.
 
 **The score**
 
-20. Nobody else can see my score or any part of it, even the host.
-21. My score is the same wherever it's shown, and no other room's rounds count toward it.
+21. Nobody else can see my score or any part of it, even the host.
+22. My score is the same wherever it's shown, and no other room's rounds count toward it.
 
 **A slow line**
 
-22. A note or a guess that I finished before ending my turn is kept, even if that turn ends the round.
+23. A note or a guess that I finished before ending my turn is kept, even if that turn ends the round.
 
 ## Other rules
 - Anyone can create an account, and open a room, of which they're the host. Nobody is in charge of the whole site.
 - A new account's name has up to 24 characters. It's refused, with the reason, if it's only white space and invisible characters, or has a control or text-direction character. An account that already has such a name still works.
 - Someone who first enters a room goes by their own name there, unless it matches one that the room has given out. Then they get " (2)", " (3)" or the lowest number that makes it match none. The number doesn't count toward the 24 characters, and is never cut off, even on a phone.
 - Two names match if they're the same apart from case, white space, and Unicode's control and default-ignorable characters. An accented letter is the same whether it was typed as one character or two.
+- A message follows its writer's name, and looks the same whoever sent it. A name in Hebrew or Arabic reads from right to left within itself, and any number is on its right. Lists of names run from left to right.
 - That name is theirs until the room is deleted, even if they leave, and the room uses it wherever it names them. Their account and their other rooms are unaffected.
 - In a room that was saved before rooms gave out names, the people there are named as the server starts, in the order that they came. Someone who had already gone is shown by their account's name, and is named as a newcomer if they return. Names inside its old log lines stay as they were.
 - A room seats up to five, and a round needs at least two. A person can be in up to 20 rooms.
@@ -81,7 +83,7 @@ There are none.
 - The scratch order follows the real stack, without any move that I'm still trying, until I first rearrange it. It then stays as I left it until I press "Back to the stack", even if the two come to match.
 - However a round ends, its worksheets are frozen. The forecasts, verdicts, repeat marks and scratch order go. Each guess is shown beside the true card as right or wrong, with a total out of all the cards that weren't mine, unless I made no guess. Past rounds show the same.
 - My score in a room adds up those totals, for each round there in which I have a guess, whether I played or watched, and however it ended. A guess that I cleared is no guess. Rounds that an earlier release saved count, and the score is still there if I leave and return.
-- A round counts only once it's over, since until then the score would tell me whether a guess is right (rule 17).
+- A round counts only once it's over, since until then the score would tell me whether a guess is right (rule 18).
 - The top of my worksheet gives my score, unless I have none. Past rounds gives it as "Your guesses", or says "None yet". Its table has each round's part, or a dash, and sorts those by the number right, with a dash lower than 0. All three follow the game without a reload.
 - On a screen too narrow for two columns, such as a phone's, one tap by the stack jumps to the talk, and one there jumps back. A move that I'm trying stays as it is.
 - A room keeps the last 100 lines of its talk and moves. A newcomer can read those, and its past rounds.

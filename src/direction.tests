@@ -2,7 +2,9 @@
 import calls { Seen }
 import test_tabs { BrowserTab, css }
 import server/scenarios
+import ../share/name_text
 import ./leaving
+import ./line { Event }
 import ./main { play }
 import ./markings { CardName }
 import ./naming { accounts_named, namesakes }
@@ -42,6 +44,7 @@ test "a hint follows its writer's name, and reads the same whoever sent it" {
     }
 
     ann = people[2].open_tab("/rooms/{id}")
+    expect ann.texts(css(".people .avatar")) == ["ד", "ع", "A"]
     expect ann.bounding_boxes(css(".speech b")).map(box => box.x)
       == ann.bounding_boxes(css(".speech p")).map(box => box.x)
     expect ann.texts(css(".speech p")).map(outline)
@@ -130,4 +133,34 @@ test "on every screen, a name is kept apart from what's beside it" (troubles: [T
     check_shows(tab, ["Waiting for □ to spill the tray"])
     check_shows(first.open_tab("/rooms/{id}"), ["□ (you)"])
   })
+}
+
+// ## Names that only an older account can have
+
+table Stray     | text: Str {
+  letter        | "x"
+  hebrew        | "ד"
+  override      | "\u{202E}"
+  embedding_end | "\u{202C}"
+  mark          | "\u{200F}"
+  isolate       | "\u{2067}"
+  isolate_end   | "\u{2069}"
+  line_end      | "\n"
+  paragraph_end | "\u{2029}"
+}
+
+test "no character lets a name out of its isolate, even in a line that was saved" (
+  strays: List<Stray>,
+  is_numbered: Bool,
+) {
+  (own, number) = (strays.map(it => it.text).join(""), if is_numbered { " (12)" } else { "" })
+  expected = if strays.all(it => it is :letter) { own } else { "□" }
+  name: Text = "{own}{number}"
+  shown = name_text.isolated(name)
+  expect outline("{shown}: 5 → 12") == "{expected}{number}: 5 → 12"
+  expect name_text.visible_part(shown) == name_text.visible_part(name)
+  for saved in [name, shown] {
+    expect Event.showed_out(saved).words() == "showed {shown} out."
+    expect Event.skipped(saved).words() == "skipped {shown}'s turn."
+  }
 }

@@ -1,12 +1,14 @@
 // What people go by in a room, so that two of the same name can be told apart.
 import server/rules
+import ../share/name_text
 import ./account
 import ./given_name
 import ./state { database, State }
 
-// Someone who left before rooms gave out names has only their account's.
+// The name is fit to show beside any text. Someone who left before rooms gave out names has only
+// their account's.
 pub fn name_in(db: State, room_id: Str, person_id: Str) -> Text {
-  db.given_names.get((room_id, person_id)) else account.name_of(db, person_id)
+  name_text.isolated(db.given_names.get((room_id, person_id)) else account.name_of(db, person_id))
 }
 
 // Someone who has been in the room before keeps the name that they had.

@@ -15,7 +15,7 @@ export query mine(user: User, db: State) -> List<ListedRoom> {
 
   access.rooms(db, user).map(((id, saved)) => ListedRoom {
     id,
-    name: saved.name,
+    name: saved.shown_name(),
     people: saved.people.map(person => naming.name_in(db, id, person)),
     activity: activity_in(db, access.member(db, user, id)),
   })
@@ -53,7 +53,7 @@ export query show(user: User, db: State, id: Text) -> ShownRoom {
 
   ShownRoom {
     id,
-    name: member.room.name,
+    name: member.room.shown_name(),
     invitation: member.room.invitation,
     people,
     is_host: member.is_host(),

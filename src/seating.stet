@@ -34,7 +34,7 @@ pub data Invitation { room_name: Text, people: List<Text>, is_full: Bool, my_roo
 export query invitation(user: User, db: State, code: Text) -> Invitation {
   (id, invited) = access.invited_room(db, code)
   Invitation {
-    room_name: invited.name,
+    room_name: invited.shown_name(),
     people: invited.people.map(person => naming.name_in(db, id, person)),
     is_full: invited.people.size >= max_players,
     my_room_id: if invited.people.has(user.id) { id } else { none },

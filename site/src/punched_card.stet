@@ -1,6 +1,7 @@
 // A punched card, face up or face down.
 import ../../share/cards { Card }
 import ../../share/machine { Instruction }
+import ../../share/name_text
 
 // `children` go at the card's right-hand end.
 pub view PunchedCard(card: Card, face: Instruction?, caption: Str, children: view()) {
@@ -23,11 +24,11 @@ pub view PunchedCard(card: Card, face: Instruction?, caption: Str, children: vie
 
 // A card's back has little room, so a name may be cut short there, but not its number.
 view HolderName(name: Str) {
-  (start, bracketed) = name.cut_text(" (")
+  (own, number) = name_text.cut_number(name)
 
   <small>
-    <span class="shortened">{start}</span>
-    if bracketed is some(rest) { " ({rest}" }
+    <span class="shortened">{own}</span>
+    {number}
   </small>
 }
 
