@@ -1,9 +1,14 @@
 // Whatever is on a card has to fit on it, even on the narrowest phone.
-import test_tabs { BoundingBox, BrowserTab, css }
-import server/scenarios
+import test_tabs { BoundingBox, BrowserTab, css, open_blank_tab }
+import server/scenarios { becomes_true }
+import ../share/flag { Flag }
+import ./account { sign_in_by_form }
 import ./deal { Deal }
+import ./markings { CardName }
 import ./rigging { Draws, QueuedDraws, order_of, play_rigged, spill_rigged }
 import ./seating { gathered }
+import ./turns { play_turn }
+import ./worksheets { guess }
 
 with scenarios, test_tabs, Draws = QueuedDraws {}
 
@@ -49,5 +54,67 @@ test "at 320 px, a flagged card shows all of its instruction, its flag and both 
       == ["Double", "Earlier", "Halve, rounding down", "Later"]
     expect ann.count(css(".pile .arrows button")) == 4
     check_cards(ann)
+  })
+}
+
+// Between them, these have every kind of instruction.
+const comet_deals: List<Deal> = [
+  Deal {
+    start: 6,
+    answer: 13,
+    faces: [:double, :halve, :triple, :subtract(5)],
+    original: [0, 1, 2, 3],
+  },
+  Deal {
+    start: 6,
+    answer: 97,
+    faces: [:take_from(50), :reverse_digits, :double, :add(9)],
+    original: [0, 1, 2, 3],
+  },
+]
+
+// These are on both sides of each width at which the layout changes.
+const widths = [320, 340, 360, 390, 480, 481, 959, 960, 1280]
+
+fn check_at_each_width(tab: BrowserTab) {
+  for width in widths {
+    tab.resize(width, 800)
+    check_cards(tab)
+  }
+}
+
+test "any instruction fits on its card at any width, with any flag, arrows or marked guess" {
+  set_time_limit(3m)
+  names: List<Str> = ["Ann", "Maximilian-Alexander-III"]
+  (dealt, seat, is_touch_screen) = (each(comet_deals), each(0, 1), each(false, true))
+  play_rigged(() => {
+    (id, people) = gathered(names)
+    expect spill_rigged(people[0], id, dealt, order_of("DCBA"), :comet).status() == 200
+    if seat == 1 { play_turn(people, id) }
+    tab = open_blank_tab()
+    if is_touch_screen { tab.add_touch_screen() }
+    tab.visit("/rooms/{id}")
+    sign_in_by_form(tab, names[seat], "a-password")
+    check_at_each_width(tab)
+
+    for flag in Flag.all {
+      for card in dealt.original {
+        name = CardName { room_id: id, round: 1, card }
+        people[card / 2].send(Server.markings.set_flag(name, flag))
+      }
+
+      expect becomes_true(5s, () => tab.count(css(".pile .flag", text: flag.label)) == 4)
+      check_at_each_width(tab)
+    }
+
+    for card in dealt.original.filter(it => it / 2 != seat) {
+      guess(people[seat], id, card, :halve)
+    }
+
+    people[0].send(Server.turns.call_off(id, 1))
+    expect becomes_true(5s, () => tab.count(css(".pile .marked-guess")) == 2)
+    check_at_each_width(tab)
+    tab.visit("/how-to-play")
+    check_at_each_width(tab)
   })
 }
