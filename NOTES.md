@@ -72,6 +72,7 @@ There are none.
 - If the room has changed so that leaving or showing someone out would end more than its warning said, it's refused, and can be asked for again.
 - If the host leaves, whoever has been there longest takes over. When the last person leaves, the room and all its history are deleted.
 - A player can flag their own cards "earlier", "stay" or "later" at any time in a round, for all to see. Moving a card takes its flag off.
+- At 320 px and wider, a card shows the whole of its instruction, its flag and both arrows, with none over another.
 - Anyone in the room can pencil a private note of up to 40 characters on another's card, during a round. It's saved as it's typed. After the round it's captioned "your note", and earns nothing.
 - However long a note is, the server has all of it, and whatever I do next, within three replies' time. That goes for guesses and scratch moves too. Older text never replaces newer. What an outage or the round's end stops from being saved is taken back, with a notice that names it.
 - Everyone in the room, even a watcher, has a worksheet for the round, which they can use on anyone's turn. It's saved as they go, and is still there if they leave and return. Each round's starts empty, and they all go when the room is deleted.

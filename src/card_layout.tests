@@ -74,7 +74,7 @@ const comet_deals: List<Deal> = [
 ]
 
 // These are on both sides of each width at which the layout changes.
-const widths = [320, 340, 360, 390, 480, 481, 959, 960, 1280]
+const widths = [320, 340, 360, 400, 401, 480, 481, 959, 960, 1280]
 
 fn check_at_each_width(tab: BrowserTab) {
   for width in widths {

@@ -41,3 +41,12 @@
 
 /* On a phone, the words need the room more than the holes do. */
 @media (max-width: 30rem) { .punched-card:has(:global(.arrows)) .holes { display: none } }
+
+/* A small phone has no room for a flag between the words and the arrows, so it goes under the words. */
+@media (max-width: 25rem) {
+  .face-up:has(:global(.flag)) { display: grid; grid-template: "letter words arrows" "letter flag arrows" / auto minmax(0, 1fr) auto; row-gap: 0.15rem; padding-bottom: 0.5rem }
+  .face-up > .letter { grid-area: letter }
+  .face-up > .words { grid-area: words }
+  .face-up > :global(.flag) { grid-area: flag; justify-self: start }
+  .face-up > :global(.arrows) { grid-area: arrows }
+}
