@@ -10,6 +10,7 @@ import server/store
 import ../share/machine { Instruction }
 import ./account { joined_as }
 import ./deal { Deal }
+import ./first_turn { openers }
 import ./given_name { GivenNameIndexes }
 import ./leaving
 import ./line { Line }
@@ -22,7 +23,7 @@ import ./spilling { board_of }
 import ./state { Note, RoundKey, UserName, sample_deal }
 import ./talk
 import ./turns { play_turn }
-import ./worksheets { guess, guesses_of, set_scratch }
+import ./worksheets { guess, guesses_of, latecomer, set_scratch }
 import ./history
 
 with scenarios
@@ -196,6 +197,52 @@ test "a round that ended before there were scores counts toward one" with test_t
       ann = signed_in("person0").open_tab("/rooms/room/rounds")
       expect ann.texts(css(".stats dd")) == ["0", "0", "1 of 2", "None yet"]
       expect signed_in("person1").send(Server.history.my_score("room")) is none
+    },
+  )
+}
+
+// ## From before the first turn followed the last round's
+
+// Bo and Ann have finished three rounds. Bo began the third, which ended after this many turns.
+fn save_three_rounds(turns_taken: Int) -> u8 {
+  older = saved_state.Database<UnscoredState>.new()
+  with saved_state.Store = older.open(state.store_options) {
+    password = members.hash_password("a-password", older)
+    older.change(rules.no_caller(), (db, tx) => {
+      var players = List<Text>()
+      for i, name in ["Bo", "Ann"] {
+        players.push(members.add_account(edit tx, "person{i}@example.com", password, older).id)
+        db.given_names.put(("room", players[i]), name)
+      }
+
+      db.rooms.put("room", Room { name: "Night shift", people: players, invitation: code })
+      for number in 1..=3 {
+        seat_to_play = (number - 1 + turns_taken) % 2
+        played = Round { ..sample_round(), players, seat_to_play, turns_taken, is_called_off: true }
+        db.rounds.put(("room", number), played)
+        db.deals.put(("room", number), Private("room", sample_deal()))
+      }
+    })
+  } catch e {
+    panic("{e}")
+  }
+
+  0
+}
+
+test "the first turn goes on from a round that an earlier release saved" {
+  turns_taken = each(0, 3)
+  scenarios.run(
+    serve,
+    autostart: false,
+    settings: server_settings(),
+    other_programs: _ => save_three_rounds(turns_taken),
+    () => {
+      expect run_command("", program: "older").exit_code == 0
+      start([])
+      bo = signed_in("person0")
+      _ = latecomer("Cy", bo, "room")
+      expect openers(3, bo, "room") == ["Ann", "Cy", "Bo"]
     },
   )
 }
