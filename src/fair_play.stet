@@ -30,6 +30,14 @@ pub fn spills_in_order(before: State, after: State, time: Moment) -> Bool {
   })
 }
 
+pub fn changes_opener(before: State, after: State) -> Bool {
+  after.rounds.all_changes(before.rounds, ((room_id, number), old_round, new_round) => {
+    (none, some(spilled)) = (old_round, new_round) else return true
+    last = before.rounds.get((room_id, number - 1)) else return true
+    spilled.player_to_play() != last.opener()
+  })
+}
+
 pub fn keeps_deals(before: State, after: State) -> Bool {
   after.deals.all_changes(before.deals, (key, old_deal, _) => {
     old_deal is none or not after.rooms.has(key.0)

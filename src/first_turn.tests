@@ -6,7 +6,8 @@ import ./seating { code_of, gathered }
 import ./spilling { board_of }
 import ./worksheets { latecomer }
 import ./rooms
-import ./turns
+import ./turns { play_turn }
+import ./boards
 
 with scenarios
 
@@ -63,5 +64,63 @@ test "the host begins once all of the last round's players have gone" {
     (cy, _) = (latecomer("Cy", people[0], id), latecomer("Di", people[0], id))
     for person in people { leave(person, id) }
     expect openers(2, cy, id) == ["Cy", "Di"]
+  })
+}
+
+// ## Anyone coming and going, and rounds of any length
+
+type Person = Int where 0 <= it <= 4
+type TurnCount = Int where 0 <= it <= 6
+
+// Someone who is in the room leaves it, and anyone else comes in. A round is left in play, and so
+// is ended by a player's leaving, or else by the host before the next.
+type Happening = comes_or_goes(Person) | round(TurnCount)
+
+// `last_order` is the last round's order of play, which began with its opener.
+fn opener_by_hand(present: [Int], last_order: [Int]) -> Int {
+  last_opener = last_order.first() else return present[0]
+  if present.last() == last_opener { return present[0] }
+  if present.find(last_opener) is some(place) { return present[place + 1] }
+  for person in last_order {
+    if present.has(person) { return person }
+  }
+
+  present[0]
+}
+
+test "whoever comes and goes, the right person begins, and never twice running" (
+  happenings: [Happening; 30],
+) {
+  set_time_limit(2m)
+  names: List<Str> = ["Ann", "Bo", "Cy", "Di", "Ed"]
+  play(() => {
+    (id, people) = gathered(names)
+    var present: List<Int> = [0, 1, 2, 3, 4], last_order = List<Int>()
+    for happening in happenings {
+      host = copy people[present[0]]
+      match happening {
+        :comes_or_goes(person) if not present.has(person) => {
+          _ = people[person].send(Server.seating.enter(code_of(host, id)))
+          present.push(person)
+        }
+        _ if present.size == 1 => {}
+        :comes_or_goes(person) => {
+          people[person].send(Server.leaving.leave(id, :the_round))
+          present.retain(other => other != person)
+        }
+        :round(turn_count) => {
+          if host.send(Server.boards.latest(id)) is some(last) and last.outcome is :in_play {
+            host.send(Server.turns.call_off(id, last.turn.round))
+          }
+
+          host.send(Server.spilling.spill(id, :payroll, present.size))
+          seat = board_of(host, id).seat_to_play
+          expect last_order.first() != present[seat]
+          expect present[seat] == opener_by_hand(present, last_order)
+          last_order = present[seat..] + present[..seat]
+          for _ in 0..turn_count { play_turn(present.map(person => copy people[person]), id) }
+        }
+      }
+    }
   })
 }

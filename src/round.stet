@@ -51,6 +51,17 @@ pub fn Round.is_in_play(self) -> Bool {
 
 pub fn Round.player_to_play(self) -> Str { @players[@seat_to_play] }
 
+// The seat that had the first turn. This needn't be saved, since each turn moves on by one seat.
+fn Round.opening_seat(self) -> Int {
+  claim 0 <= result < @players.size
+  claim if @turns_taken == 0 { result == @seat_to_play }
+
+  (@seat_to_play - @turns_taken).floor_mod(@players.size)
+}
+
+// Whoever began the round.
+pub fn Round.opener(self) -> Str { @players[@opening_seat()] }
+
 pub fn Round.is_waiting_for(self, player: Str) -> Bool {
   @is_in_play() and @player_to_play() == player
 }
@@ -82,6 +93,8 @@ pub fn Round.stack_after(self, move: Move?) -> List<Card> {
 
 // Ends the turn with the cards lying as in `stack`. If they were run, pass what came out.
 pub fn Round.after_turn(self, stack: List<Card>, result_of_run: Int?, now: Moment) -> Round {
+  claim result.opener() == @opener()
+
   var runs = copy @runs
   if result_of_run is some(result) { runs.push(Run { seat: @seat_to_play, stack, result }) }
 

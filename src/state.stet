@@ -178,6 +178,10 @@ pub State is saved_state.Stored {
     )
     proved require kept_spills
 
+    kept_opener =
+      tx.keeps_rule("nobody begins two rounds running", fair_play.changes_opener(before, after))
+    proved require kept_opener
+
     kept_order = tx.keeps_rule(
       "a round starts afresh, once the one before it is over",
       fair_play.spills_in_order(before, after, tx.now),

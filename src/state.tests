@@ -170,6 +170,11 @@ test "only the host spills the tray, and everyone is dealt in" {
     == rule
 }
 
+test "nobody begins two rounds running" {
+  expect broken_by_spill("ann", Round { ..second_round(), seat_to_play: 0 })
+    == "nobody begins two rounds running"
+}
+
 test "a round starts afresh, once the one before it is over" {
   rule = "a round starts afresh, once the one before it is over"
   expect broken_by("ann", db => spill(edit db, 2, second_round())) == rule
@@ -178,7 +183,6 @@ test "a round starts afresh, once the one before it is over" {
   begun = each(
     Round { ..second_round(), runs: after_runs([21]).runs },
     Round { ..second_round(), is_called_off: true },
-    Round { ..second_round(), seat_to_play: 0 },
     Round { ..second_round(), turns_taken: 1 },
     Round { ..second_round(), turn_began: Moment.epoch() - 2m },
   )
