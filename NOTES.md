@@ -17,32 +17,33 @@ There are none.
 7. Any run that gives the exact answer wins, whether or not its order is the original.
 8. A round that's over never changes.
 9. A turn counts once, even if it's sent twice, and one from a screen that's out of date is refused.
+10. Nobody begins two rounds running in a room, whoever comes or goes.
 
 **The room**
 
-10. Only the people in a room can see it or do anything in it. The only way in is its invitation, which shows just the room's name and who is there.
-11. Only the host can spill the tray, show someone out or change the invitation. People stay in the order that they came, so nobody can make themselves the host.
-12. Nobody can speak as me, flag my cards, or read my pencil notes.
-13. Leaving, or showing someone out, never ends a round or deletes the room unless I was warned that it would.
-14. Once the host has replaced the invitation, the old one lets nobody in and shows nothing of the room.
-15. Replacing the invitation changes nothing else, apart from its line in the log.
-16. No two people in a room go by matching names, and nobody's name there ever changes.
-17. A name never changes how anything beside it reads.
+11. Only the people in a room can see it or do anything in it. The only way in is its invitation, which shows just the room's name and who is there.
+12. Only the host can spill the tray, show someone out or change the invitation. People stay in the order that they came, so nobody can make themselves the host.
+13. Nobody can speak as me, flag my cards, or read my pencil notes.
+14. Leaving, or showing someone out, never ends a round or deletes the room unless I was warned that it would.
+15. Once the host has replaced the invitation, the old one lets nobody in and shows nothing of the room.
+16. Replacing the invitation changes nothing else, apart from its line in the log.
+17. No two people in a room go by matching names, and nobody's name there ever changes.
+18. A name never changes how anything beside it reads.
 
 **The worksheet**
 
-18. During a round, my worksheet tells me nothing that I couldn't work out from my own screen. It's never a free run.
-19. Nobody else can read or change my worksheet, even the host, and even after the round.
-20. Using it changes nothing in the game: no stack, run, turn, clock, flag or log line.
+19. During a round, my worksheet tells me nothing that I couldn't work out from my own screen. It's never a free run.
+20. Nobody else can read or change my worksheet, even the host, and even after the round.
+21. Using it changes nothing in the game: no stack, run, turn, clock, flag or log line.
 
 **The score**
 
-21. Nobody else can see my score or any part of it, even the host.
-22. My score is the same wherever it's shown, and no other room's rounds count toward it.
+22. Nobody else can see my score or any part of it, even the host.
+23. My score is the same wherever it's shown, and no other room's rounds count toward it.
 
 **A slow line**
 
-23. A note or a guess that I finished before ending my turn is kept, even if that turn ends the round.
+24. A note or a guess that I finished before ending my turn is kept, even if that turn ends the round.
 
 ## Other rules
 - Anyone can create an account, and open a room, of which they're the host. Nobody is in charge of the whole site.
@@ -55,7 +56,8 @@ There are none.
 - A room seats up to five, and a round needs at least two. A person can be in up to 20 rooms.
 - Past rounds are kept until their room is deleted.
 - A host has 500 spills a day. One that's refused counts too, and a restart of the server clears the count.
-- The host plays too. The first turn goes round the room from one round to the next.
+- The host plays too, and begins a room's first round.
+- If whoever began the last round is in the room, the next person in the room's order begins, and after the last comes the host. Otherwise it's the first person after them, in the last round's order of play, who is in the room. If there's none, the host begins. The last round counts however it ended, and even if an earlier release saved it.
 - Only a run wins, and the fifth miss loses.
 - A player may pass, and still spend a run.
 - Once a round is over, the whole room sees every card, every number and the original order.
@@ -84,7 +86,7 @@ There are none.
 - The scratch order follows the real stack, without any move that I'm still trying, until I first rearrange it. It then stays as I left it until I press "Back to the stack", even if the two come to match.
 - However a round ends, its worksheets are frozen. The forecasts, verdicts, repeat marks and scratch order go. Each guess is shown beside the true card as right or wrong, with a total out of all the cards that weren't mine, unless I made no guess. Past rounds show the same.
 - My score in a room adds up those totals, for each round there in which I have a guess, whether I played or watched, and however it ended. A guess that I cleared is no guess. Rounds that an earlier release saved count, and the score is still there if I leave and return.
-- A round counts only once it's over, since until then the score would tell me whether a guess is right (rule 18).
+- A round counts only once it's over, since until then the score would tell me whether a guess is right (rule 19).
 - The top of my worksheet gives my score, unless I have none. Past rounds gives it as "Your guesses", or says "None yet". Its table has each round's part, or a dash, and sorts those by the number right, with a dash lower than 0. All three follow the game without a reload.
 - On a screen too narrow for two columns, such as a phone's, one tap by the stack jumps to the talk, and one there jumps back. A move that I'm trying stays as it is.
 - A room keeps the last 100 lines of its talk and moves. A newcomer can read those, and its past rounds.

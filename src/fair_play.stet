@@ -24,10 +24,22 @@ pub fn spills_in_order(before: State, after: State, time: Moment) -> Bool {
       and before.rounds.get((room_id, number - 1))?.is_in_play() != true
       and spilled.runs.is_empty()
       and not spilled.is_called_off
-      and spilled.seat_to_play == (number - 1) % spilled.players.size
+      and is_begun_in_turn(spilled, before.rounds.get((room_id, number - 1)))
       and spilled.turns_taken == 0
       and spilled.turn_began == time
   })
+}
+
+// The host has the first seat.
+fn is_begun_in_turn(spilled: Round, last_round: Round?) -> Bool {
+  (players, seat) = (spilled.players, spilled.seat_to_play)
+  last = last_round else return seat == 0
+  if players.has(last.opener()) {
+    return players[if seat == 0 { players.size - 1 } else { seat - 1 }] == last.opener()
+  }
+
+  next = last.order_of_play().first_where(player => players.has(player)) else return seat == 0
+  players[seat] == next
 }
 
 pub fn changes_opener(before: State, after: State) -> Bool {

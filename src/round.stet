@@ -62,6 +62,26 @@ fn Round.opening_seat(self) -> Int {
 // Whoever began the round.
 pub fn Round.opener(self) -> Str { @players[@opening_seat()] }
 
+// Its players, beginning with the opener.
+pub fn Round.order_of_play(self) -> List<Text> {
+  @players[@opening_seat()..] + @players[..@opening_seat()]
+}
+
+// Which of the people who are now in the room begins the round after this one.
+pub fn Round.next_opening_seat(self, people: [Text]) -> Int {
+  // A room never seats anyone twice (`room_rules.keeps_seats_in_order`).
+  require people.size >= min_players
+    and every seat in 0..people.size { not people[..seat].has(people[seat]) }
+  claim 0 <= result < people.size and people[result] != @opener()
+
+  if people.find(@opener()) is some(seat) { return (seat + 1) % people.size }
+  for player in @order_of_play() {
+    if people.find(player) is some(seat) { return seat }
+  }
+
+  0
+}
+
 pub fn Round.is_waiting_for(self, player: Str) -> Bool {
   @is_in_play() and @player_to_play() == player
 }

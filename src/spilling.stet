@@ -40,16 +40,14 @@ NewRound is backend.Change {
         and (old db).rounds.row((@room_id, count))?.is_in_play() != true)
 
     host = access.host(db, user, @room_id, "spill the tray")
-    if access.latest_round(db, host)?.is_in_play() == true {
-      fail calls.invalid("A round is already in play.")
-    }
+    last = access.latest_round(db, host)
+    if last?.is_in_play() == true { fail calls.invalid("A round is already in play.") }
 
     if host.room.people.size != @player_count {
       fail calls.invalid("Someone has just come or gone. Check who's here, and spill it again.")
     }
 
-    earlier_rounds = access.round_count(db, host)
-    key = (@room_id, earlier_rounds + 1)
+    key = (@room_id, access.round_count(db, host) + 1)
     db.deals.insert(key, Private(@room_id, @spill.deal))
     db.rounds.insert(key, Round {
       players: host.room.people,
@@ -57,7 +55,7 @@ NewRound is backend.Change {
       start: @spill.deal.start,
       answer: @spill.deal.answer,
       stack: @spill.stack,
-      seat_to_play: earlier_rounds % @player_count,
+      seat_to_play: last?.next_opening_seat(host.room.people) else 0,
       turn_began: tx.now,
     })
 

@@ -175,6 +175,24 @@ test "nobody begins two rounds running" {
     == "nobody begins two rounds running"
 }
 
+test "the first turn goes to the next person, and not just to a different one" {
+  (people, due) = each(
+    (["ann", "bo", "cy"], 1),  // Ann began the last round, and is still here.
+    (["cy", "bo", "ann"], 0),
+    (["cy", "di", "bo"], 2),  // She has gone, and Bo played after her.
+    (["cy", "di", "ed"], 0),  // Both have gone.
+  )
+
+  var before = between_rounds()
+  players = people.map(person => Text(person))
+  seat(edit before, players)
+  first = each(0..3)
+  spilled = Round { ..sample_round(), players, stack: [2, 0, 3, 1, 4, 5], seat_to_play: first }
+  var after = copy before
+  after.rounds.put(("room", 2), spilled)
+  expect fair_play.spills_in_order(before, after, Moment.epoch()) == (first == due)
+}
+
 test "a round starts afresh, once the one before it is over" {
   rule = "a round starts afresh, once the one before it is over"
   expect broken_by("ann", db => spill(edit db, 2, second_round())) == rule
