@@ -102,6 +102,8 @@ For a hosting service, run `stet release --verify --target x86_64-linux-gnu` and
 - HOST=0.0.0.0 serves other machines, and PORT is 8080 by default. HOSTS lists the names that people call it by, separated by commas, such as notes.example.com or a router's nas.lan or nas.fritz.box. The server refuses any other, apart from an address or a local name such as localhost.
 - STET_BEHIND_PROXY=https says that a proxy in front of it handles TLS. With no proxy, as on a local network, set it to `none`. Passwords and cookies then travel unencrypted.
 - DATA is the folder that it saves in, which has to be on a disk that lasts. After the first start, set DATA_THERE=1, so that it won't start empty if that disk is missing. Back it up with `out/backup --from FOLDER --to NEW_FOLDER`, and never with cp.
-- SMTP is the mail relay's HOST:PORT, and SMTP_LOGIN is user:password@HOST if it needs a login. MAIL_FROM is the sender's address, and SITE_URL is where a mail's links lead. Without these the server starts, but nobody can create an account. SMTP=log prints each mail instead.
+- SMTP is the mail relay's HOST:PORT, and SMTP_LOGIN is user:password@HOST if it needs a login. MAIL_FROM is the sender's address, and SITE_URL is where a mail's links lead. Without these the server starts, but nobody can create an account.
+
+**A server that other machines can reach needs a mail relay,** even on a local network. SMTP=log prints each mail instead of sending it, but only works on a server that's just for its own machine, as when that's the only setting. With settings for other machines, such as HOST=0.0.0.0 or HOSTS=nas.lan, creating an account is refused with "This site can't send email yet."
 
 The first start on rooms that were saved before rooms gave out names takes one write to the disk for each person in each room. Back up first, since the earlier release won't start on the data afterwards. Nor will a release from before the worksheet, once this one has started on its data.
