@@ -8,9 +8,18 @@ Friends meet in a private room by a link, and see each other's moves as they hap
     stet test           # runs the tests, which need Node 22.15 or later, and Chromium
     stet prove          # proves the claims
 
-A second Ann in a room goes by "Ann (2)". Names are compared apart from case, white space and invisible characters. Look-alike letters aren't caught, so an "Аnn" with a Cyrillic А gets no number. A blank that Unicode counts as visible, such as U+2800, isn't caught either, and can even be a whole name. A new account's name can't otherwise be invisible or read backwards, but an older account keeps such a name.
+A second Ann in a room goes by "Ann (2)". Names are compared apart from case, white space and invisible characters. A new account's name can't be invisible or read backwards, but an older account keeps such a name.
 
 To try it alone, create a second account in a private window.
+
+## Known limits
+- Look-alike names get no number, such as an "Аnn" with a Cyrillic А. Nor does a name with a blank that Unicode counts as visible, such as U+2800, and that can even be a whole name.
+- Turkish names that differ only in the case of an i, such as Işık and IŞIK, get no number either.
+- The warning about leaving doesn't name its round. If it's left open until the next is spilled, Leave calls that one off.
+- In an outage of over 30 seconds, unsaved notes, guesses and scratch moves are taken back, with a notice, and aren't sent later.
+- A new room has no link to Past rounds until its first spill.
+- Past rounds forgets its sort and page when you come back from a round. Choosing enough rows for one page hides that choice until a reload.
+- The Skip button and the talk's times go by your device's clock. If that's fast, the button shows early, and the server refuses the skip.
 
 ## What's proved
 The proofs are about the server, the worksheet's sums and the adding up of a score. They take Stet's store and sign-in as given, and don't rule out a call that panics or never answers. The rest of the page is only tested.
