@@ -60,11 +60,8 @@ fn can_reorder(name: Str) -> Bool {
 
 // These are the blocks that Unicode keeps for such scripts.
 fn is_right_to_left(char: Char) -> Bool {
-  char is '\u{590}'..='\u{8FF}'
-    | '\u{FB1D}'..='\u{FDFF}'
-    | '\u{FE70}'..='\u{FEFE}'
-    | '\u{10800}'..='\u{10FFF}'
-    | '\u{1E800}'..='\u{1EFFF}'
+  char is '\u{590}'..='\u{8FF}' | '\u{FB1D}'..='\u{FDFF}' | '\u{FE70}'..='\u{FEFE}'
+    | '\u{10800}'..='\u{10FFF}' | '\u{1E800}'..='\u{1EFFF}'
 }
 
 fn ends_paragraph(char: Char) -> Bool {

@@ -81,10 +81,10 @@ test "neither the host, a guest nor a watcher can tell what the others' cards ar
       person.send(
         Server.worksheets.set_scratch_order(RoundName { room_id: id, round: 1 }, first.original)
       )
-      person.send(Server.worksheets.save(
-        RoundName { room_id: id, round: 1 },
-        [:guess(stack[1], :triple), :scratch_order(first.original)],
-      ))
+      person.send(Server.worksheets.save(RoundName { room_id: id, round: 1 }, [
+        :guess(stack[1], :triple),
+        :scratch_order(first.original),
+      ]))
     }
 
     reset_spare_passwords([outsider, watcher])

@@ -23,7 +23,9 @@ pub view People(room: ShownRoom) {
 }
 
 // The initials of "Ann (2)" are "A2", where they would otherwise be "A(".
-pub view Initials(name: Str) { <Avatar name={name_text.without_isolate_marks(name).replace(" (", " ")}/> }
+pub view Initials(name: Str) {
+  <Avatar name={name_text.without_isolate_marks(name).replace(" (", " ")}/>
+}
 
 view PersonRow(room: ShownRoom, person: Person) {
   <li>
