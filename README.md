@@ -8,7 +8,7 @@ Friends meet in a private room by a link, and see each other's moves as they hap
     stet test           # runs the tests, which need Node 22.15 or later, and Chromium
     stet prove          # proves the claims
 
-A second Ann in a room goes by "Ann (2)". Names are compared apart from case, white space and invisible characters. A new account's name can't be invisible or read backwards, but an older account keeps such a name.
+A second Ann in a room goes by "Ann (2)". Names are compared apart from case, white space and invisible characters. A new account's name can't be all invisible characters or read backwards, but an older account keeps such a name.
 
 To try it alone, create a second account in a private window.
 
@@ -22,11 +22,12 @@ To try it alone, create a second account in a private window.
 - The Skip button and the talk's times go by your device's clock. If that's fast, the button shows early, and the server refuses the skip.
 
 ## What's proved
-The proofs are about the server, the worksheet's sums and the adding up of a score. They take Stet's store and sign-in as given, and don't rule out a call that panics or never answers. The rest of the page is only tested.
+The proofs are about the server, the worksheet's sums, the adding up of a score, and which saves the page makes. They take Stet's store and sign-in as given, and don't rule out a call that panics or never answers. The rest of the page is only tested.
 
 ### What can be saved
 No call to the server can save a change that breaks one of these (`State.rules` in src/state.stet), even a call that's added later. They're also checked on every change. Rows that an earlier release saved aren't checked again.
 - Only the host spills the tray, once the last round is over, and everyone in the room is dealt in. The original order gives the answer, and the order that the cards land in doesn't.
+- Nobody begins two rounds running. The host begins the first, and each later one is begun by the person whom NOTES.md names. Who began a round is worked out from whose turn it is and how many have been taken, and no turn changes that answer.
 - The stack changes only on your turn, by one card of your own. Someone else can skip your turn only if they're playing and two minutes have gone by, and that moves and spends nothing.
 - However a turn ends, it counts once, and goes to the next seat with a fresh two minutes. Nothing else changes that clock.
 - A run is spent only by the player whose turn it is, and is put down to them. It records the true result for the stack as it lay, and is never taken back.
@@ -68,6 +69,8 @@ These proofs have three limits.
 ### The worksheet
 - A guess is accepted exactly when you're in the room, the round is in play, the card is someone else's and the guess is on the tray's list. A scratch order is accepted exactly when you're in the room, the round is in play and it passes the same check as the real stack. So neither depends on what the cards say. What's on each tray's list, and that the check asks for each card exactly once, are only tested.
 - Each is saved as it was given, and changes no other row: no stack, run, turn, clock, flag or log line. That it comes back on your board is only tested.
+- The page sends notes, guesses and scratch orders in batches, by `worksheets.save`, which changes nothing but notes and worksheets. That it saves each as it would be saved alone, or else none of them, is only tested.
+- The page never sends one by itself. Before it ends your turn, calls a round off, leaves or shows someone out, it always calls the code that sends those that are waiting (site/src/app.stet). That they then all arrive first, and within three replies, is only tested.
 - The sums (site/src/sums.stet) work each card as the machine does, start again from each true number, and stop at an unguessed card. A run doesn't fit exactly when a fully guessed stretch ends on the wrong number, and fits exactly when none does and no guess is missing.
 - Right guesses never make a run not fit, and only ever give the numbers that a real run would.
 - That the page gives the sums the right cards and shows their answers is only tested, and so are the guessed numbers on a printout, the two numbers on a mark, the repeats, and the marks and the total after a round.
@@ -81,6 +84,7 @@ These proofs have three limits.
 ## What's checked on every call
 - The dealer tries deals until it has one that doesn't land solved.
 - Replacing the invitation, or showing someone out, leaves the room with a different code. This isn't proved, since the new code is random.
+- Before it chooses who begins, a spill checks that the room doesn't list anyone twice.
 - A saved round has two to five players, two cards for each, and at most five runs.
 
 ## What's only tested
@@ -92,11 +96,13 @@ These proofs have three limits.
 - What each tray holds, that the dealer finishes and shuffles fairly, and that the original order stays between 1 and 200.
 - The rest of each reply, such as the names, flags and notes on a board, the log's wording, and the other columns of past rounds.
 - That the people in a room that an earlier release saved are named when the server starts, and that its round plays on with empty worksheets. That its finished rounds count toward a score.
+- That a name never reorders what's beside it. The tests check that any name that could is between Unicode's isolate marks on every screen, and that Chromium draws a speaker's name at the left.
+- That whatever is on a card fits on it, at ten widths from 320 px.
 - Lost replies, races, crashes and restarts.
 - Accounts, and everything else on the page.
 
 ## Finding your way
-- share/ has what both sides use: the instructions, the stack and the trays.
+- share/ has what both sides use: the instructions, the stack, the trays, and how a name is shown.
 - src/ is the server. Start at round.stet and sight.stet. access.stet says who may do what, fair_play.stet and room_rules.stet have the store's rules, secrecy.stet proves that secrets are kept, history.stet gives past rounds and scores, and routes.stet lists the files that the page calls.
 - site/src/ is the page, and room_screen.stet is where the game is played. The worksheet is in guesses.stet, run_checks.stet, forecast.stet and scratch_order.stet, and its arithmetic in sums.stet. saving.stet sends the notes and the worksheet to the server. jumps.stet takes a phone between the stack and the talk.
 

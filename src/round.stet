@@ -64,6 +64,11 @@ pub fn Round.opener(self) -> Str { @players[@opening_seat()] }
 
 // Its players, beginning with the opener.
 pub fn Round.order_of_play(self) -> List<Text> {
+  claim result.size == @players.size
+  claim every turn in 0..result.size {
+    result[turn] == @players[(@opening_seat() + turn) % @players.size]
+  }
+
   @players[@opening_seat()..] + @players[..@opening_seat()]
 }
 
