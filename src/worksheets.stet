@@ -70,8 +70,9 @@ export mutation set_scratch_order(user: User, edit db: State, name: RoundName, o
 // One thing that someone has written for themselves.
 pub type Mark = note(Card, Note) | guess(Card, Instruction?) | scratch_order(List<Card>?)
 
-// That's enough for a note and a guess on every card, and a scratch order.
-pub type Marks = List<Mark> where it.size <= 2 * max_cards + 1
+// That's enough for a note and a guess on every card, and a scratch order. It's never empty, since
+// it's each mark that checks who is saving it.
+pub type Marks = List<Mark> where 1 <= it.size <= 2 * max_cards + 1
 
 // Saves several marks in one call, so that on a slow line they don't each wait for a reply.
 export mutation save(user: User, edit db: State, name: RoundName, marks: Marks) {

@@ -206,3 +206,13 @@ test "several marks are saved together, or none is if one is refused" {
     expect saved.scratch_order == order_of("DCBA")
   })
 }
+
+test "a stranger can't save marks in a room" {
+  play(() => {
+    ((id, _), mal) = (dealt_in(["Ann", "Bo"]), joined("Mal"))
+    mark: Mark = each(:note(2, "adds?"), :guess(3, :double), :scratch_order(none))
+    expect mal.send(Server.worksheets.save(RoundName { room_id: id, round: 1 }, [mark])) fails e
+      and e.kind is :not_found
+    expect Marks.of([]) is none
+  })
+}
