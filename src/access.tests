@@ -4,19 +4,21 @@ import server/scenarios { TestClient, anonymous }
 import server/two_worlds
 import ../share/trays { Tray }
 import ./account { joined }
-import ./leaving { id_in }
+import ./history
+import ./leaving
 import ./main { play }
 import ./markings { CardName }
 import ./reset { reset_spare_passwords }
-import ./rigging { order_of }
 import ./round { Move }
-import ./scoring { guess_by_marks }
-import ./seating { code_of, gathered }
-import ./spilling { board_of, dealt_in }
+import ./samples { order_of }
+import ./scenes {
+  board_of, code_of, dealt_in, gathered, guess_by_marks, id_in, play_turn, set_scratch,
+}
+import ./seating
+import ./spilling
 import ./talk
-import ./turns { play_turn }
-import ./worksheets { RoundName, set_scratch }
-import ./history
+import ./turns
+import ./worksheets { RoundName }
 
 // This fails if a user can see or change what's another's. It finds each export by itself.
 test "each route keeps users apart" with scenarios {

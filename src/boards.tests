@@ -3,18 +3,15 @@ import test_tabs { BrowserTab, css }
 import server/scenarios { TestClient, becomes_true }
 import ./account { joined }
 import ./main { play }
+import ./puzzles { Puzzle }
 import ./round { Move }
-import ./seating { code_of, gathered }
-import ./spilling { board_of, dealt_in }
-import ./turns { Puzzle, arrange, play_turn, puzzle_of }
+import ./scenes { arrange, board_of, code_of, dealt_in, gathered, play_turn, puzzle_of }
+import ./screens { letters_of, on_printout, stack_on }
+import ./seating
+import ./spilling
+import ./turns
 
 with scenarios, test_tabs
-
-pub fn letters_of(stack: [Card]) -> List<Text> {
-  stack.map(card => Text("ABCDEFGHIJ"[card..card + 1]))
-}
-
-pub fn stack_on(tab: BrowserTab) -> List<Text> { tab.texts(css(".stack-panel .pile .letter")) }
 
 test "a host who is alone is told to invite someone" {
   play(() => {
@@ -230,10 +227,6 @@ test "each warning about a run is given whenever it's true, whether or not the o
 }
 
 // ## Printouts
-
-pub fn on_printout(tab: BrowserTab, title: Str, selector: Str) -> List<Text> {
-  tab.texts(css(".printout[aria-label='{title}'] {selector}"))
-}
 
 // The lines that a printout should have for someone who can read the cards of these seats.
 fn expected_lines(puzzle: Puzzle, stack: [Card], seats: [Int]) -> List<Text> {

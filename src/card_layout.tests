@@ -5,10 +5,10 @@ import ../share/flag { Flag }
 import ./account { sign_in_by_form }
 import ./deal { Deal }
 import ./markings { CardName }
-import ./rigging { Draws, QueuedDraws, order_of, play_rigged, spill_rigged }
-import ./seating { gathered }
-import ./turns { play_turn }
-import ./worksheets { guess }
+import ./rigging { Draws, QueuedDraws, play_rigged, spill_rigged }
+import ./samples { order_of }
+import ./scenes { gathered, guess, play_turn }
+import ./turns
 
 with scenarios, test_tabs, Draws = QueuedDraws {}
 

@@ -1,20 +1,4 @@
-// This works a card out from its wording, as a player would, and shares no code with the machine.
-pub fn by_hand(wording: Str, number: Int) -> Int {
-  amount = wording.cut_last(' ').1?.to_int() else 0
-  match wording.words().list()[0] {
-    "Add" => number + amount
-    "Subtract" => number - amount
-    "Double" => number + number
-    "Triple" => number + number + number
-    "Halve," => (number - number.floor_mod(2)) / 2
-    "Take" => amount - number
-    "Reverse" => {
-      digits = "{number.abs()}".bytes.reversed().utf8_lossy().to_int() else panic("not digits")
-      if number < 0 { -digits } else { digits }
-    }
-    else => panic("an unknown card")
-  }
-}
+import ./puzzles { by_hand }
 
 fn worked_out(dealt: Deal, stack: [Card]) -> Int {
   var number = dealt.start

@@ -7,11 +7,11 @@ import ./leaving
 import ./line { Event }
 import ./main { play }
 import ./markings { CardName }
-import ./naming { accounts_named, namesakes }
-import ./seating { code_of }
-import ./spilling { board_of }
+import ./scenes { accounts_named, board_of, code_of, namesakes, play_turn }
+import ./seating
+import ./spilling
 import ./talk
-import ./turns { play_turn }
+import ./turns
 
 with scenarios, test_tabs
 

@@ -1,25 +1,14 @@
 // Who begins each round, as people come and go.
 import server/scenarios { TestClient }
+import ./boards
 import ./leaving
 import ./main { play }
-import ./seating { code_of, gathered }
-import ./spilling { board_of }
-import ./worksheets { latecomer }
-import ./rooms
-import ./turns { play_turn }
-import ./boards
+import ./scenes { board_of, code_of, gathered, latecomer, openers, play_turn }
+import ./seating
+import ./spilling
+import ./turns
 
 with scenarios
-
-// Has the host spill this many rounds, and call each off. Returns who began them.
-pub fn openers(count: Int, host: TestClient, id: Str) -> List<Text> {
-  List.filled_by(count, _ => {
-    host.send(Server.spilling.spill(id, :payroll, host.send(Server.rooms.show(id)).people.size))
-    spilled = board_of(host, id)
-    host.send(Server.turns.call_off(id, spilled.turn.round))
-    spilled.players[spilled.seat_to_play]
-  })
-}
 
 fn leave(person: TestClient, id: Str) { person.send(Server.leaving.leave(id, :their_seat)) }
 

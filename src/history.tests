@@ -1,10 +1,12 @@
 import test_tabs { css }
 import server/scenarios
 import ./account { joined }
-import ./boards { letters_of, stack_on }
+import ./boards
 import ./main { play }
-import ./spilling { board_of, dealt_in }
-import ./turns { play_turn, win }
+import ./scenes { board_of, dealt_in, play_turn, win }
+import ./screens { letters_of, stack_on }
+import ./spilling
+import ./turns
 
 with scenarios, test_tabs
 

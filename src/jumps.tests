@@ -1,11 +1,11 @@
 // Jumping between the stack and the talk on a phone.
 import test_tabs { BrowserTab, css }
 import server/scenarios { becomes_true }
-import ./boards { letters_of, stack_on }
 import ./main { play }
-import ./seating { gathered }
-import ./spilling { board_of, dealt_in }
-import ./turns { play_turn }
+import ./scenes { board_of, dealt_in, gathered, play_turn }
+import ./screens { letters_of, stack_on }
+import ./spilling
+import ./turns
 
 with scenarios, test_tabs
 

@@ -5,23 +5,19 @@ import server/private_rows { Private }
 import server/scenarios { TestClient, becomes_true }
 import ../share/machine { Instruction }
 import ./account { joined }
+import ./boards
 import ./line { Line }
 import ./main { play }
 import ./markings { CardName }
 import ./rooms
-import ./round { sample_round }
-import ./seating { code_of, gathered }
-import ./spilling { board_of, dealt_in }
-import ./state { Note, sample_deal }
-import ./boards
-import ./worksheets { set_scratch }
+import ./samples { sample_deal, sample_round }
+import ./scenes { board_of, code_of, dealt_in, gathered, id_in, set_scratch }
+import ./seating
+import ./spilling
+import ./state { Note }
+import ./worksheets
 
 with scenarios
-
-pub fn id_in(person: TestClient, room_id: Str) -> Text {
-  everyone = person.send(Server.rooms.show(room_id)).people
-  copy (everyone.first_where(it => it.is_me) else panic("they're in the room")).id
-}
 
 test "when the host leaves mid-round, it's called off and the next to have come hosts"
     with test_tabs {

@@ -3,10 +3,10 @@ import server/scenarios { becomes_true }
 import ./account { joined }
 import ./main { play }
 import ./round { Move }
-import ./seating { code_of }
-import ./spilling { board_of, dealt_in }
+import ./scenes { board_of, code_of, dealt_in, play_turn }
+import ./seating
 import ./talk
-import ./turns { play_turn }
+import ./turns
 
 with scenarios
 

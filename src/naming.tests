@@ -2,32 +2,17 @@ import tasks
 import test_tabs { BrowserTab, css }
 import server/scenarios { TestClient, becomes_true, kill, start }
 import ./account { joined_as }
-import ./leaving { id_in }
+import ./leaving
 import ./main { play }
 import ./markings { CardName }
 import ./rooms
-import ./seating { code_of }
+import ./scenes { accounts_named, code_of, id_in, names_in, namesakes, play_turn }
+import ./seating
 import ./spilling
 import ./talk
-import ./turns { play_turn }
+import ./turns
 
 with scenarios
-
-pub fn accounts_named(names: [Str]) -> List<TestClient> {
-  List.filled_by(names.size, i => joined_as(names[i], "person{i}"))
-}
-
-// Like `gathered`, for people whose names may be the same.
-pub fn namesakes(names: [Str]) -> (Text, List<TestClient>) {
-  people = accounts_named(names)
-  id = people[0].send(Server.seating.open("Night shift"))
-  for guest in people[1..] { _ = guest.send(Server.seating.enter(code_of(people[0], id))) }
-  (id, people)
-}
-
-pub fn names_in(id: Str, member: TestClient) -> List<Text> {
-  member.send(Server.rooms.show(id)).people.map(it => it.name)
-}
 
 test "namesakes are numbered as they come in, and only in that room" {
   play(() => {

@@ -10,21 +10,20 @@ import server/store
 import ../share/machine { Instruction }
 import ./account { joined_as }
 import ./deal { Deal }
-import ./first_turn { openers }
 import ./given_name { GivenNameIndexes }
+import ./history
 import ./leaving
 import ./line { Line }
 import ./main { serve, server_settings }
-import ./naming { names_in }
 import ./room { Room, RoomIndexes }
-import ./round { Round, sample_round }
+import ./round { Round }
+import ./samples { sample_deal, sample_round }
+import ./scenes {
+  board_of, guess, guesses_of, latecomer, names_in, openers, play_turn, set_scratch,
+}
 import ./seating
-import ./spilling { board_of }
-import ./state { Note, RoundKey, UserName, sample_deal }
+import ./state { Note, RoundKey, UserName }
 import ./talk
-import ./turns { play_turn }
-import ./worksheets { guess, guesses_of, latecomer, set_scratch }
-import ./history
 
 with scenarios
 

@@ -5,9 +5,9 @@ import ../share/trays { Tray, plain_cards }
 import ./deal { Deal }
 import ./main { serve, server_settings }
 import ./round { Move }
-import ./seating { gathered }
-import ./spilling { board_of }
-import ./turns { play_turn, puzzle_of }
+import ./samples { order_of }
+import ./scenes { board_of, gathered, play_turn, puzzle_of }
+import ./spilling
 
 // The numbers that the server is to draw next.
 pub port Draws {
@@ -70,9 +70,6 @@ fn draws_for<T: Copy + Owned + Equal>(box: [T], hand: [T]) -> List<Int> {
 
   draws
 }
-
-// As in "CAB".
-pub fn order_of(letters: Str) -> List<Card> { letters.bytes.map(letter => Card(letter - 'A')) }
 
 // Ann, Bo and Cy have spent two runs of the tide tables, and it's Ann's turn. Returns the room's
 // id, and them.

@@ -2,9 +2,9 @@ import test_tabs { css, open_tab }
 import server/scenarios { anonymous, becomes_true, kill, start }
 import ./account { join_by_form, joined }
 import ./main { play }
-import ./seating { code_of, gathered }
-import ./spilling { dealt_in }
-import ./turns { play_turn }
+import ./scenes { code_of, dealt_in, gathered, play_turn }
+import ./seating
+import ./turns
 
 with scenarios
 

@@ -1,24 +1,4 @@
-// Ann holds cards 0 and 1, and it's her turn. Bo holds 2 and 3.
-pub fn sample_round() -> Round {
-  Round {
-    players: ["ann", "bo"],
-    tray: :payroll,
-    start: 3,
-    answer: 21,
-    stack: [2, 0, 3, 1],
-    seat_to_play: 0,
-    turn_began: Moment.epoch(),
-  }
-}
-
-pub fn after_runs(results: [Int]) -> Round {
-  var current = sample_round()
-  for result in results {
-    current = current.after_turn(current.stack, result, Moment.epoch())
-  }
-
-  current
-}
+import ./samples { after_runs, sample_round }
 
 test "a player moves one of their own cards, or none" {
   expect sample_round().stack_after(Move { card: 1, place: 0 }) == [1, 2, 0, 3]

@@ -2,14 +2,13 @@
 import test_tabs { BrowserTab, css }
 import server/scenarios { TestClient, becomes_true, kill, start }
 import ./account { joined }
+import ./history
 import ./leaving
 import ./main { play }
-import ./scoring { guess_by_marks }
-import ./seating { code_of }
-import ./spilling { dealt_in }
-import ./turns { play_turn, puzzle_of, win }
-import ./worksheets { latecomer }
-import ./history
+import ./scenes { code_of, dealt_in, guess_by_marks, latecomer, play_turn, puzzle_of, win }
+import ./seating
+import ./spilling
+import ./turns
 
 with scenarios, test_tabs
 

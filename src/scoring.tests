@@ -3,26 +3,10 @@ import server/scenarios { TestClient }
 import ./history
 import ./leaving
 import ./main { play }
-import ./spilling { board_of, dealt_in }
-import ./turns { play_turn, puzzle_of, win }
-import ./worksheets { guess, latecomer }
+import ./scenes { dealt_in, guess_by_marks, latecomer, play_turn, win }
+import ./turns
 
 with scenarios
-
-// Looks over the players' shoulders, and has someone guess the others' cards in the latest round.
-// In `marks`, "r" is a right guess, "w" a wrong one, "c" a right one that's then cleared, and "."
-// none.
-pub fn guess_by_marks(person: TestClient, players: [TestClient], id: Str, marks: Str) {
-  (seen, truth) = (board_of(person, id), puzzle_of(players, id).wordings)
-  for place, shown in seen.cards.filter(it => not it.is_mine) {
-    mark = marks.bytes.get(place) else '.'
-    if mark == '.' { continue }
-    picked = seen.tray.instructions()
-      .first_where(it => (it.wording() == truth[shown.card]) == (mark != 'w'))
-    guess(person, id, shown.card, picked, round: seen.turn.round)
-    if mark == 'c' { guess(person, id, shown.card, none, round: seen.turn.round) }
-  }
-}
 
 // From the first round on.
 pub fn scores_of(person: TestClient, id: Str) -> List<Text> {

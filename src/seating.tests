@@ -2,26 +2,15 @@ import tasks
 import test_tabs { BrowserTab, css, open_tab }
 import server/scenarios { TestClient, becomes_true }
 import ./account { join_by_form, joined }
-import ./boards { stack_on }
+import ./boards
 import ./leaving
 import ./main { play }
 import ./rooms
-import ./spilling { board_of, dealt_in }
-import ./turns { play_turn }
+import ./scenes { board_of, code_of, dealt_in, gathered, play_turn }
+import ./screens { stack_on }
+import ./turns
 
 with scenarios
-
-// Has the first of these people open a room, and the rest come in. Returns its id, and them.
-pub fn gathered(names: [Str]) -> (Text, List<TestClient>) {
-  people = names.map(name => joined(name))
-  id = people[0].send(Server.seating.open("Night shift"))
-  for guest in people[1..] { _ = guest.send(Server.seating.enter(code_of(people[0], id))) }
-  (id, people)
-}
-
-pub fn code_of(member: TestClient, id: Str) -> Text {
-  member.send(Server.rooms.show(id)).invitation
-}
 
 test "a friend with no account follows the copied link, and appears in the room" with test_tabs {
   play(() => {

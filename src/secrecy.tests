@@ -8,10 +8,10 @@ import ./account { joined }
 import ./markings { CardName }
 import ./reset { reset_spare_passwords }
 import ./rigging { Draws, QueuedDraws, play_rigged, spill_rigged }
-import ./seating { code_of, gathered }
-import ./spilling { board_of }
-import ./turns { play_turn }
-import ./worksheets { RoundName, guess }
+import ./scenes { board_of, code_of, gathered, guess, play_turn }
+import ./seating
+import ./turns
+import ./worksheets { RoundName }
 
 // The outsider holds "add 1" and "halve", here numbered 0 and 1, and the other player holds 2
 // and 3. This gives those cards the numbers that they have when the outsider is in this seat.

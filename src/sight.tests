@@ -1,5 +1,4 @@
-import ./round { after_runs }
-import ./state { sample_deal }
+import ./samples { after_runs, sample_deal }
 
 // The sample's stack is add 2, add 7, double, subtract 1. So 3 becomes 5, 12, 24 and 23.
 fn inputs_seen(played: Round, viewer: Str) -> List<Int?> {

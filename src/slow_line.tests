@@ -8,10 +8,9 @@ import ../share/machine { Instruction }
 import ./boards { Board }
 import ./leaving
 import ./main { serve, server_settings }
-import ./seating { code_of }
-import ./spilling { board_of, dealt_in }
-import ./turns { play_turn }
-import ./worksheet_page { move_by_keys }
+import ./scenes { board_of, code_of, dealt_in, play_turn }
+import ./screens { move_by_keys }
+import ./seating
 
 with scenarios, test_tabs, Lag = SetLag {}
 

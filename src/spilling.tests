@@ -2,21 +2,11 @@ import server/scenarios { TestClient }
 import ./account { joined }
 import ./boards { Board }
 import ./main { play }
-import ./seating { code_of, gathered }
+import ./scenes { board_of, code_of, dealt_in, gathered }
+import ./seating
 import ./turns
 
 with scenarios
-
-// Gathers these people, and has the first spill the tray. Returns the room's id, and them.
-pub fn dealt_in(names: [Str], tray: Tray = :payroll) -> (Text, List<TestClient>) {
-  (id, people) = gathered(names)
-  people[0].send(Server.spilling.spill(id, tray, people.size))
-  (id, people)
-}
-
-pub fn board_of(person: TestClient, id: Str) -> Board {
-  person.send(Server.boards.latest(id)) else panic("the tray hasn't been spilled")
-}
 
 test "everyone picks up two cards, and shares the start, the answer and the stack" {
   play(() => {

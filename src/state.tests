@@ -2,7 +2,8 @@
 // would notice if a rule were weakened or removed. Each names the rule that should refuse, since
 // another one may refuse the same change.
 import ../share/cards { Card }
-import ./round { Run, after_runs, sample_round }
+import ./round { Run }
+import ./samples { after_runs, sample_deal, sample_round }
 
 // Ann hosts a room, and has spilled the tray for herself and Bo.
 fn sample_state() -> State {
@@ -19,16 +20,6 @@ fn with_round(current: Round) -> State {
 }
 
 fn between_rounds() -> State { with_round(after_runs([21])) }
-
-// 3 becomes 10, 20, 19 and 21.
-pub fn sample_deal() -> Deal {
-  Deal {
-    start: 3,
-    answer: 21,
-    faces: [:add(7), :subtract(1), :add(2), :double],
-    original: [0, 3, 1, 2],
-  }
-}
 
 fn spill(edit db: State, number: Int, spilled: Round) {
   db.rounds.put(("room", number), spilled)

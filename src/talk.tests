@@ -2,13 +2,14 @@ import tasks
 import test_tabs { css }
 import server/scenarios { TestClient, becomes_true }
 import ./account { joined }
-import ./main { play }
-import ./round { Move, Outcome }
-import ./seating { code_of, gathered }
-import ./spilling { board_of, dealt_in }
-import ./turns { play_turn, puzzle_of, win }
 import ./boards
 import ./leaving
+import ./main { play }
+import ./round { Move, Outcome }
+import ./scenes { board_of, code_of, dealt_in, gathered, play_turn, puzzle_of, win }
+import ./seating
+import ./spilling
+import ./turns
 
 with scenarios
 

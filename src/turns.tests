@@ -1,65 +1,14 @@
 import tasks
 import test_tabs
 import server/scenarios { TestClient, becomes_true, kill, start }
-import ../share/cards { Card }
 import ../share/trays { Tray }
 import ./account { joined }
-import ./dealer { by_hand }
 import ./main { play }
-import ./seating { code_of }
-import ./spilling { board_of, dealt_in }
+import ./scenes { arrange, board_of, code_of, dealt_in, play_turn, puzzle_of, win }
+import ./seating
+import ./spilling
 
 with scenarios
-
-// What a test knows by looking over every player's shoulder.
-pub data Puzzle { start: Int, answer: Int, wordings: List<Text> }
-
-pub fn puzzle_of(players: [TestClient], id: Str) -> Puzzle {
-  faces = players.flat_map(player => board_of(player, id).cards.filter_map(shown => shown.face))
-  seen = board_of(players[0], id)
-  Puzzle { start: seen.start, answer: seen.answer, wordings: faces.map(face => face.wording()) }
-}
-
-// The number that enters each card, and then the one that comes out.
-pub fn Puzzle.numbers(self, stack: [Card]) -> List<Int> {
-  var numbers: List<Int> = [@start]
-  for place, card in stack { numbers.push(by_hand(@wordings[card], numbers[place])) }
-  numbers
-}
-
-pub fn Puzzle.solutions(self) -> List<List<Card>> {
-  orders_of(@wordings.size).filter(stack => @numbers(stack).last() == @answer)
-}
-
-fn orders_of(count: Int) -> List<List<Card>> {
-  var orders: List<List<Card>> = [[]]
-  for card in 0..count {
-    orders = orders.flat_map(order => {
-      List.filled_by(card + 1, place => order[..place] + [Card(card)] + order[place..])
-    })
-  }
-
-  orders
-}
-
-// Has whoever's turn it is play it.
-pub fn play_turn(players: [TestClient], id: Str, move: Move? = none, spends_run: Bool = false) {
-  seen = board_of(players[0], id)
-  players[seen.seat_to_play].send(Server.turns.finish(Seen.of(seen.turn), move, spends_run))
-}
-
-// Puts the stack in this order from the top down, with each card moved by its holder.
-pub fn arrange(players: [TestClient], id: Str, order: [Card]) {
-  for place, card in order {
-    while board_of(players[0], id).seat_to_play != card / 2 { play_turn(players, id) }
-    play_turn(players, id, Move { card, place })
-  }
-}
-
-pub fn win(players: [TestClient], id: Str) {
-  arrange(players, id, puzzle_of(players, id).solutions()[0])
-  play_turn(players, id, spends_run: true)
-}
 
 test "a run shows everyone the result, and each player only their own cards' inputs" {
   play(() => {

@@ -4,14 +4,15 @@ import server/scenarios { becomes_true, kill, start }
 import ../share/machine { Instruction }
 import ../share/cards { Card }
 import ./account { joined }
-import ./boards { on_printout, stack_on }
-import ./rigging { Draws, QueuedDraws, after_two_runs, order_of, play_rigged, spill_rigged }
 import ./deal { Deal }
-import ./seating { gathered }
+import ./rigging { Draws, QueuedDraws, after_two_runs, play_rigged, spill_rigged }
 import ./round { Move }
-import ./spilling { board_of, dealt_in }
-import ./turns { arrange, play_turn, puzzle_of }
-import ./worksheets { guess, guesses_of, latecomer, set_scratch }
+import ./samples { order_of }
+import ./scenes {
+  arrange, board_of, gathered, guess, guesses_of, latecomer, play_turn, set_scratch,
+}
+import ./screens { move_by_keys, on_printout, stack_on }
+import ./turns
 
 with scenarios, test_tabs, Draws = QueuedDraws {}
 
@@ -160,12 +161,6 @@ fn stack_forecast(tab: BrowserTab) -> Text { tab.texts(css(".stack-panel .foreca
 fn scratch_forecast(tab: BrowserTab) -> Text { tab.texts(css(".scratch .forecast")).join("") }
 fn scratch_on(tab: BrowserTab) -> Text { tab.texts(css(".scratch .letter")).join("") }
 fn scratch_numbers(tab: BrowserTab) -> List<Text> { tab.texts(css(".scratch .after .guessed")) }
-
-pub fn move_by_keys(tab: BrowserTab, letter: Str, arrows: [Str]) {
-  tab.press_in("Move scratch card {letter}", "space")
-  for arrow in arrows { tab.press(arrow) }
-  tab.press("space")
-}
 
 // E and F are wrong.
 const anns_guesses: [Str] = ["C Add 5", "D Halve, rounding down", "E Subtract 3", "F Add 8"]

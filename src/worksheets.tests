@@ -4,38 +4,21 @@ import server/scenarios { TestClient, kill, start }
 import ../share/cards { Card }
 import ../share/trays { Tray }
 import ./account { joined }
+import ./boards { Board }
 import ./leaving
 import ./main { play }
-import ./rigging { order_of }
-import ./seating { code_of }
-import ./spilling { board_of, dealt_in }
-import ./talk
-import ./turns { play_turn, win }
 import ./rooms
 import ./round { Move }
-import ./boards { Board }
+import ./samples { order_of }
+import ./scenes {
+  board_of, code_of, dealt_in, guess, guesses_of, latecomer, play_turn, set_scratch, win,
+}
+import ./seating
+import ./spilling
+import ./talk
+import ./turns
 
 with scenarios
-
-pub fn guess(person: TestClient, id: Str, card: Card, instruction: Instruction?, round: Int = 1) {
-  person.send(Server.worksheets.set_guess(CardName { room_id: id, round, card }, instruction))
-}
-
-pub fn set_scratch(person: TestClient, id: Str, letters: Str?) {
-  name = RoundName { room_id: id, round: 1 }
-  person.send(Server.worksheets.set_scratch_order(name, letters.map(it => order_of(it))))
-}
-
-pub fn guesses_of(person: TestClient, id: Str) -> List<Instruction?> {
-  board_of(person, id).cards.map(shown => shown.guess)
-}
-
-// Has someone new come into the host's room.
-pub fn latecomer(name: Str, host: TestClient, id: Str) -> TestClient {
-  person = joined(name)
-  _ = person.send(Server.seating.enter(code_of(host, id)))
-  person
-}
 
 test "a guess is made, changed and cleared on anyone's turn, and nobody else sees a change" {
   play(() => {
