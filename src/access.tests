@@ -12,7 +12,7 @@ import ./reset { reset_spare_passwords }
 import ./round { Move }
 import ./samples { order_of }
 import ./scenes {
-  board_of, code_of, dealt_in, gathered, guess_by_marks, id_in, play_turn, set_scratch,
+  board_of, code_of, dealt_in, gathered, guess_by_marks, id_in, latecomer, play_turn, set_scratch,
 }
 import ./seating
 import ./spilling
@@ -42,12 +42,9 @@ test "each route keeps users apart" with scenarios {
 
 // This is called for each of two hosts, on one server.
 fn set_up_users(name: Str) -> Customer {
-  (host, friend, guest) = (joined(name), joined("friend-{name}"), joined("guest-{name}"))
+  host = joined(name)
   id = host.send(Server.seating.open("{name}'s room"))
-  for person in [copy friend, copy guest] {
-    _ = person.send(Server.seating.enter(code_of(host, id)))
-  }
-
+  (friend, guest) = (latecomer("friend-{name}", host, id), latecomer("guest-{name}", host, id))
   showing_out = host.new_call(Server.leaving.show_out(id, id_in(guest, id), :the_round))
   try_everything([copy host, copy friend, copy guest], id, name)
 

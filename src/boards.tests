@@ -1,13 +1,11 @@
 // These scenes read a round back from the page, and compare it with what a test works out by hand.
 import test_tabs { BrowserTab, css }
 import server/scenarios { TestClient, becomes_true }
-import ./account { joined }
 import ./main { play }
 import ./puzzles { Puzzle }
 import ./round { Move }
-import ./scenes { arrange, board_of, code_of, dealt_in, gathered, play_turn, puzzle_of }
+import ./scenes { arrange, board_of, code_of, dealt_in, gathered, latecomer, play_turn, puzzle_of }
 import ./screens { letters_of, on_printout, stack_on }
-import ./seating
 import ./spilling
 import ./turns
 
@@ -71,8 +69,8 @@ test "a tab that's in the background says whose turn it is, well before that can
 
 test "a latecomer is told that they're watching, and sees only backs" {
   play(() => {
-    ((id, people), cy) = (dealt_in(["Ann", "Bo"]), joined("Cy"))
-    _ = cy.send(Server.seating.enter(code_of(people[0], id)))
+    (id, people) = dealt_in(["Ann", "Bo"])
+    cy = latecomer("Cy", people[0], id)
     (tab, notice) =
       (cy.open_tab("/rooms/{id}"), "You're watching, and will be dealt into the next round.")
     expect tab.is_visible(notice) and not people[1].open_tab("/rooms/{id}").is_visible(notice)

@@ -94,7 +94,7 @@ test "any instruction fits on its card at any width, with any flag, arrows or ma
     tab = open_blank_tab()
     if is_touch_screen { tab.add_touch_screen() }
     tab.visit("/rooms/{id}")
-    sign_in_by_form(tab, names[seat], "a-password")
+    sign_in_by_form(tab, "person{seat}", "a-password")
     check_at_each_width(tab)
 
     for flag in Flag.all {

@@ -7,7 +7,7 @@ import ./leaving
 import ./line { Event }
 import ./main { play }
 import ./markings { CardName }
-import ./scenes { accounts_named, board_of, code_of, namesakes, play_turn }
+import ./scenes { accounts_named, board_of, code_of, gathered, play_turn }
 import ./seating
 import ./spilling
 import ./talk
@@ -38,7 +38,7 @@ const hints: [Str] = ["5 → 12 on card C", "-3 went into C", "12, 15, 18 went i
 
 test "a hint follows its writer's name, and reads the same whoever sent it" {
   play(() => {
-    (id, people) = namesakes(["דנה", "علي", "Ann"])
+    (id, people) = gathered(["דנה", "علي", "Ann"])
     for person in people {
       for hint in hints { person.send(Server.talk.say(id, talk.Message(hint))) }
     }
@@ -54,7 +54,7 @@ test "a hint follows its writer's name, and reads the same whoever sent it" {
 
 test "a past round lists its players from left to right" {
   play(() => {
-    (id, people) = namesakes(["דנה", "علي", "Ann"])
+    (id, people) = gathered(["דנה", "علي", "Ann"])
     people[0].send(Server.spilling.spill(id, :payroll, 3))
     people[0].send(Server.turns.call_off(id, 1))
     ann = people[2].open_tab("/rooms/{id}/rounds/1")

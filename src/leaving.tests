@@ -11,7 +11,7 @@ import ./main { play }
 import ./markings { CardName }
 import ./rooms
 import ./samples { sample_deal, sample_round }
-import ./scenes { board_of, code_of, dealt_in, gathered, id_in, set_scratch }
+import ./scenes { board_of, code_of, dealt_in, gathered, id_in, latecomer, set_scratch }
 import ./seating
 import ./spilling
 import ./state { Note }
@@ -91,8 +91,8 @@ test "a departure goes ahead if it now costs less than its warning said" {
 
 test "a watcher can come and go without ending the round" {
   play(() => {
-    ((id, people), cy) = (dealt_in(["Ann", "Bo"]), joined("Cy"))
-    _ = cy.send(Server.seating.enter(code_of(people[0], id)))
+    (id, people) = dealt_in(["Ann", "Bo"])
+    cy = latecomer("Cy", people[0], id)
     cy.send(Server.leaving.leave(id, :their_seat))
     expect board_of(people[0], id).outcome is :in_play
   })

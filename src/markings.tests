@@ -1,10 +1,8 @@
 import test_tabs { css }
 import server/scenarios { becomes_true }
-import ./account { joined }
 import ./main { play }
 import ./round { Move }
-import ./scenes { board_of, code_of, dealt_in, play_turn }
-import ./seating
+import ./scenes { board_of, code_of, dealt_in, latecomer, play_turn }
 import ./talk
 import ./turns
 
@@ -42,8 +40,8 @@ test "a card that's put back where it was keeps its flag, and the turn is a pass
 
 test "a watcher can pencil a note, but can't flag a card" {
   play(() => {
-    ((id, people), cy) = (dealt_in(["Ann", "Bo"]), joined("Cy"))
-    _ = cy.send(Server.seating.enter(code_of(people[0], id)))
+    (id, people) = dealt_in(["Ann", "Bo"])
+    cy = latecomer("Cy", people[0], id)
     name = CardName { room_id: id, round: 1, card: 0 }
     cy.send(Server.markings.set_note(name, "doubles?"))
     expect board_of(cy, id).cards[0].note == "doubles?"

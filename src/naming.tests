@@ -6,7 +6,7 @@ import ./leaving
 import ./main { play }
 import ./markings { CardName }
 import ./rooms
-import ./scenes { accounts_named, code_of, id_in, names_in, namesakes, play_turn }
+import ./scenes { accounts_named, code_of, gathered, id_in, names_in, play_turn }
 import ./seating
 import ./spilling
 import ./talk
@@ -16,7 +16,7 @@ with scenarios
 
 test "namesakes are numbered as they come in, and only in that room" {
   play(() => {
-    (id, people) = namesakes(["Ann", "ann", "Ann\u{200B}", "Ann (2)"])
+    (id, people) = gathered(["Ann", "ann", "Ann\u{200B}", "Ann (2)"])
     expect names_in(id, people[0]) == ["Ann", "ann (2)", "Ann\u{200B} (3)", "Ann (2) (2)"]
     expect names_in(people[1].send(Server.seating.open("Early shift")), people[1]) == ["ann"]
     expect people[1].send(Server.account.my_name()) == "ann"
@@ -25,7 +25,7 @@ test "namesakes are numbered as they come in, and only in that room" {
 
 test "a name outlasts leaving, and a restart" with test_tabs {
   play(() => {
-    (id, people) = namesakes(["Bo", "Ann", "Ann"])
+    (id, people) = gathered(["Bo", "Ann", "Ann"])
     (bo, code) = (copy people[0], code_of(people[0], id))
     bo.send(Server.spilling.spill(id, :payroll, 3))
     for spends_run in [false, false, true] { play_turn(people, id, spends_run: spends_run) }
@@ -47,7 +47,7 @@ test "a name outlasts leaving, and a restart" with test_tabs {
 
 test "every screen calls the second Ann by her number" with test_tabs {
   play(() => {
-    (id, people) = namesakes(["Bo", "Ann", "Ann"])
+    (id, people) = gathered(["Bo", "Ann", "Ann"])
     people[0].send(Server.spilling.spill(id, :payroll, 3))
     for _ in 0..2 { play_turn(people, id) }
     for ann in people[1..] { ann.send(Server.talk.say(id, "Hello")) }
@@ -166,7 +166,7 @@ fn cuts_off_a_number(tab: BrowserTab) -> Bool {
 test "a number is never cut off, even after the longest name" with test_tabs {
   (name, width) = each(("W".repeat(24), 320), (Text("Maximilian Alexander III"), each(360, 1280)))
   play(() => {
-    (id, people) = namesakes([name, name, "Bo"])
+    (id, people) = gathered([name, name, "Bo"])
     people[0].send(Server.spilling.spill(id, :payroll, 3))
     for spends_run in [false, true, false, false] { play_turn(people, id, spends_run: spends_run) }
     people[1].send(Server.markings.set_flag(CardName { room_id: id, round: 1, card: 2 }, :earlier))

@@ -6,6 +6,7 @@ import ../share/machine { Instruction }
 import ../share/trays { Tray }
 import ./account { joined, joined_as }
 import ./boards { Board }
+import ./leaving
 import ./markings { CardName }
 import ./puzzles { Puzzle }
 import ./rooms
@@ -18,20 +19,13 @@ import ./worksheets { RoundName }
 
 // ## Rooms
 
+// The names may be the same, since the addresses are person0@example.com and so on.
 pub fn accounts_named(names: [Str]) -> List<TestClient> {
   List.filled_by(names.size, i => joined_as(names[i], "person{i}"))
 }
 
 // Has the first of these people open a room, and the rest come in. Returns its id, and them.
 pub fn gathered(names: [Str]) -> (Text, List<TestClient>) {
-  people = names.map(name => joined(name))
-  id = people[0].send(Server.seating.open("Night shift"))
-  for guest in people[1..] { _ = guest.send(Server.seating.enter(code_of(people[0], id))) }
-  (id, people)
-}
-
-// Like `gathered`, for people whose names may be the same.
-pub fn namesakes(names: [Str]) -> (Text, List<TestClient>) {
   people = accounts_named(names)
   id = people[0].send(Server.seating.open("Night shift"))
   for guest in people[1..] { _ = guest.send(Server.seating.enter(code_of(people[0], id))) }
@@ -94,6 +88,18 @@ pub fn arrange(players: [TestClient], id: Str, order: [Card]) {
 pub fn win(players: [TestClient], id: Str) {
   arrange(players, id, puzzle_of(players, id).solutions()[0])
   play_turn(players, id, spends_run: true)
+}
+
+pub type Ending = won | lost | called_off | player_left
+
+// Ends a round in which no run has been spent. It's the last of the players who leaves.
+pub fn end_round(players: [TestClient], id: Str, ending: Ending) {
+  match ending {
+    :won => win(players, id)
+    :lost => for _ in 0..5 { play_turn(players, id, spends_run: true) }
+    :called_off => players[0].send(Server.turns.call_off(id, board_of(players[0], id).turn.round))
+    :player_left => players[players.size - 1].send(Server.leaving.leave(id, :the_round))
+  }
 }
 
 // Has the host spill this many rounds, and call each off. Returns who began them.

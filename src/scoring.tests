@@ -1,19 +1,16 @@
 // Each person's guessing score, as the server works it out.
 import server/scenarios { TestClient }
 import ./history
-import ./leaving
 import ./main { play }
-import ./scenes { dealt_in, guess_by_marks, latecomer, play_turn, win }
+import ./scenes { Ending, dealt_in, end_round, guess_by_marks, latecomer, play_turn, win }
 import ./turns
 
 with scenarios
 
 // From the first round on.
-pub fn scores_of(person: TestClient, id: Str) -> List<Text> {
+fn scores_of(person: TestClient, id: Str) -> List<Text> {
   person.send(Server.history.rounds(id)).map(past => past.score?.wording() else "none")
 }
-
-type Ending = won | lost | called_off | player_left
 
 test "a round is scored once it's over, however it ends, for a player and for a watcher" {
   play(() => {
@@ -24,13 +21,7 @@ test "a round is scored once it's over, however it ends, for a player and for a 
     guess_by_marks(di, players, id, "...w")
     expect [ann, bo, di].all(person => scores_of(person, id).is_empty())
 
-    match each(Ending.all) {
-      :won => win(players, id)
-      :lost => for _ in 0..5 { play_turn(players, id, spends_run: true) }
-      :called_off => ann.send(Server.turns.call_off(id, 1))
-      :player_left => players[2].send(Server.leaving.leave(id, :the_round))
-    }
-
+    end_round(players, id, each(Ending.all))
     expect [ann, bo, di].flat_map(person => scores_of(person, id)) == ["2 of 4", "none", "0 of 6"]
     expect scores_of(latecomer("Ed", ann, id), id) == ["none"]
   })

@@ -2,7 +2,7 @@ import server/scenarios { TestClient }
 import ./account { joined }
 import ./boards { Board }
 import ./main { play }
-import ./scenes { board_of, code_of, dealt_in, gathered }
+import ./scenes { board_of, code_of, dealt_in, gathered, latecomer }
 import ./seating
 import ./turns
 
@@ -41,8 +41,8 @@ test "only the host can spill, for two or more, and not during a round" {
 
 test "someone who comes in during a round watches it, and reads no cards" {
   play(() => {
-    ((id, people), cy) = (dealt_in(["Ann", "Bo"]), joined("Cy"))
-    _ = cy.send(Server.seating.enter(code_of(people[0], id)))
+    (id, people) = dealt_in(["Ann", "Bo"])
+    cy = latecomer("Cy", people[0], id)
     seen = board_of(cy, id)
     expect seen.my_seat is none and seen.players == ["Ann", "Bo"]
     expect seen.cards.all(it => it.face is none and not it.is_mine)

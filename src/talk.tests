@@ -6,8 +6,7 @@ import ./boards
 import ./leaving
 import ./main { play }
 import ./round { Move, Outcome }
-import ./scenes { board_of, code_of, dealt_in, gathered, play_turn, puzzle_of, win }
-import ./seating
+import ./scenes { board_of, code_of, dealt_in, gathered, latecomer, play_turn, puzzle_of, win }
 import ./spilling
 import ./turns
 
@@ -79,11 +78,7 @@ fn bring_about(happening: Happening, edit people: List<TestClient>, id: Str, new
     :win if is_in_play => win(people, id)
     :call_off if is_in_play => host.send(Server.turns.call_off(id, board_of(host, id).turn.round))
     :talk => host.send(Server.talk.say(id, "Hello"))
-    :arrival if people.size < 3 => {
-      guest = joined(newcomer)
-      _ = guest.send(Server.seating.enter(code_of(host, id)))
-      people.push(guest)
-    }
+    :arrival if people.size < 3 => people.push(latecomer(newcomer, host, id))
     :host_leaves if host.send(Server.account.my_name()) == "Ann" =>
       people.remove(0).send(Server.leaving.leave(id, :the_round))
     else => {}

@@ -4,8 +4,7 @@ import server/scenarios { TestClient, becomes_true, kill, start }
 import ../share/trays { Tray }
 import ./account { joined }
 import ./main { play }
-import ./scenes { arrange, board_of, code_of, dealt_in, play_turn, puzzle_of, win }
-import ./seating
+import ./scenes { arrange, board_of, code_of, dealt_in, latecomer, play_turn, puzzle_of, win }
 import ./spilling
 
 with scenarios
@@ -59,8 +58,8 @@ test "the fifth miss loses, there's no sixth run, and the next round starts one 
 
 test "the server refuses another's card, another's turn, a watcher and a stranger" {
   play(() => {
-    ((id, players), cy) = (dealt_in(["Ann", "Bo"]), joined("Cy"))
-    _ = cy.send(Server.seating.enter(code_of(players[0], id)))
+    (id, players) = dealt_in(["Ann", "Bo"])
+    cy = latecomer("Cy", players[0], id)
     before = board_of(players[0], id)
     move_bos = Server.turns.finish(Seen.of(before.turn), Move { card: 2, place: 0 }, true)
 
@@ -121,8 +120,8 @@ test "a round carries on after a restart and a week away" {
 
 test "another player can skip a turn after two minutes, which changes nothing else" with test_tabs {
   play(() => {
-    ((id, players), cy) = (dealt_in(["Ann", "Bo"]), joined("Cy"))
-    _ = cy.send(Server.seating.enter(code_of(players[0], id)))
+    (id, players) = dealt_in(["Ann", "Bo"])
+    cy = latecomer("Cy", players[0], id)
     (before, bo) = (board_of(players[1], id), players[1].open_tab("/rooms/{id}"))
     skipping = Server.turns.skip(Seen.of(before.turn))
 

@@ -11,7 +11,8 @@ import ./rooms
 import ./round { Move }
 import ./samples { order_of }
 import ./scenes {
-  board_of, code_of, dealt_in, guess, guesses_of, latecomer, play_turn, set_scratch, win,
+  Ending, board_of, code_of, dealt_in, end_round, guess, guesses_of, latecomer, play_turn,
+  set_scratch, win,
 }
 import ./seating
 import ./spilling
@@ -120,21 +121,13 @@ test "a watcher's worksheet outlasts a restart, and their leaving" {
   })
 }
 
-type Ending = won | lost | called_off | player_left
-
 test "however a round ends, its worksheets are frozen and private, and the next one's are empty" {
   play(() => {
     (id, people) = dealt_in(["Ann", "Bo"])
     (ann, cy) = (copy people[0], latecomer("Cy", people[0], id))
     guess(cy, id, 0, :triple)
     set_scratch(cy, id, "BDAC")
-    match each(Ending.all) {
-      :won => win(people, id)
-      :lost => for _ in 0..5 { play_turn(people, id, spends_run: true) }
-      :called_off => ann.send(Server.turns.call_off(id, 1))
-      :player_left => people[1].send(Server.leaving.leave(id, :the_round))
-    }
-
+    end_round(people, id, each(Ending.all))
     frozen = board_of(cy, id)
     expect frozen.cards.map(it => it.guess) == [some(:triple), none, none, none]
     expect frozen.scratch_order == order_of("BDAC")
