@@ -6,7 +6,7 @@ import ./account { sign_in_by_form }
 import ./deal { Deal }
 import ./markings { CardName }
 import ./rigging { Draws, QueuedDraws, play_rigged, spill_rigged }
-import ./samples { order_of }
+import ./samples { double_and_halve, order_of }
 import ./scenes { gathered, guess, play_turn }
 import ./turns
 
@@ -38,14 +38,7 @@ fn check_cards(tab: BrowserTab) {
 test "at 320 px, a flagged card shows all of its instruction, its flag and both arrows" {
   play_rigged(() => {
     (id, people) = gathered(["Ann", "Bo"])
-    dealt = Deal {
-      start: 6,
-      answer: 7,
-      faces: [:double, :halve, :add(3), :subtract(2)],
-      original: order_of("ABCD"),
-    }
-
-    expect spill_rigged(people[0], id, dealt, order_of("CABD")).status() == 200
+    expect spill_rigged(people[0], id, double_and_halve(), order_of("CADB")).status() == 200
     ann = people[0].open_tab("/rooms/{id}")
     ann.resize(320, 640)
     ann.tap("Flag A earlier")

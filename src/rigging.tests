@@ -5,7 +5,7 @@ import ../share/trays { Tray, plain_cards }
 import ./deal { Deal }
 import ./main { serve, server_settings }
 import ./round { Move }
-import ./samples { order_of }
+import ./samples { double_and_halve, order_of }
 import ./scenes { board_of, gathered, play_turn, puzzle_of }
 import ./spilling
 
@@ -13,16 +13,25 @@ import ./spilling
 pub port Draws {
   queue(numbers: [Int])
   next() -> Int?
+
+  // Whether the server has drawn just the numbers that were last queued, and no more.
+  came_out_even() -> Bool
 }
 
-pub shared type QueuedDraws { pub left: Deque<Int> = Deque() }
+pub shared type QueuedDraws { pub left: Deque<Int> = Deque(), pub has_run_out: Bool = false }
 
 pub QueuedDraws is Draws {
   fn queue(edit self, numbers: [Int]) {
     for number in numbers { @left.push_back(number) }
+    @has_run_out = false
   }
 
-  fn next(edit self) -> Int? { @left.pop_front() }
+  fn next(edit self) -> Int? {
+    if @left.is_empty() { @has_run_out = true }
+    @left.pop_front()
+  }
+
+  fn came_out_even(self) -> Bool { @left.is_empty() and not @has_run_out }
 }
 
 type RiggedRandom {}
@@ -39,7 +48,10 @@ pub fn play_rigged(scene: fn()) {
   }, settings: server_settings(), scene)
 }
 
-// Has the host spill the tray, and the dealer come up with just this deal and stack.
+pub type NotDealt {}
+
+// Has the host spill the tray, and the dealer come up with just this deal and stack. Fails if the
+// dealer throws them away and draws again, as it does if the stack already gives the answer.
 pub fn spill_rigged(
   host: TestClient,
   id: Str,
@@ -56,7 +68,12 @@ pub fn spill_rigged(
   Draws.queue([dealt.start - 2])
   Draws.queue(draws_for(in_order, dealt.original))
   Draws.queue(draws_for(in_order, stack))
-  host.post_call(Server.spilling.spill(id, tray, stack.size / 2))
+  reply = host.post_call(Server.spilling.spill(id, tray, stack.size / 2))
+
+  // The dealer works the answer out for itself.
+  has_true_answer = dealt.result_of(dealt.original) == dealt.answer
+  if not Draws.came_out_even() or not has_true_answer { fail NotDealt {} }
+  reply
 }
 
 fn draws_for<T: Copy + Owned + Equal>(box: [T], hand: [T]) -> List<Int> {
@@ -99,5 +116,18 @@ test "a rigged round has just the cards and the runs that were asked for"
     expect seen.runs.map(run => (run.steps.map(step => step.card), run.result))
       == [(order_of("CAEFBD"), 19), (order_of("CAEDFB"), 26)]
     expect (seen.start, seen.answer, seen.stack) == (6, 32, order_of("CAEDFB")) and seen.is_my_turn
+  })
+}
+
+test "a deal that wouldn't be played as it's written is noticed"
+    with scenarios, Draws = QueuedDraws {} {
+  (dealt, stack) = each(
+    (double_and_halve(), "CABD"),  // This stack already gives the answer.
+    (Deal { ..double_and_halve(), answer: 9 }, "CBAD"),
+  )
+
+  play_rigged(() => {
+    (id, people) = gathered(["Ann", "Bo"])
+    expect spill_rigged(people[0], id, dealt, order_of(stack)) fails NotDealt {}
   })
 }

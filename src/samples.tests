@@ -37,3 +37,13 @@ pub fn sample_deal() -> Deal {
     original: [0, 3, 1, 2],
   }
 }
+
+// A deal of the tide tables, in which 6 becomes 12, 6, 9 and 7.
+pub fn double_and_halve() -> Deal {
+  Deal {
+    start: 6,
+    answer: 7,
+    faces: [:double, :halve, :add(3), :subtract(2)],
+    original: order_of("ABCD"),
+  }
+}
