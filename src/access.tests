@@ -11,9 +11,7 @@ import ./markings { CardName }
 import ./reset { reset_spare_passwords }
 import ./round { Move }
 import ./samples { order_of }
-import ./scenes {
-  board_of, code_of, dealt_in, gathered, guess_by_marks, id_in, latecomer, play_turn, set_scratch,
-}
+import ./scenes { board_of, code_of, dealt_in, gathered, guess_by_marks, id_in, latecomer, play_turn, set_scratch }
 import ./seating
 import ./spilling
 import ./talk

@@ -1,9 +1,10 @@
 // Who begins each round, as people come and go.
+import calls { Seen }
 import server/scenarios { TestClient }
 import ./boards
 import ./leaving
 import ./main { play }
-import ./scenes { board_of, code_of, gathered, latecomer, openers, play_turn }
+import ./scenes { board_of, code_of, gathered, id_in, latecomer, openers, play_turn }
 import ./seating
 import ./spilling
 import ./turns
@@ -53,6 +54,25 @@ test "the host begins once all of the last round's players have gone" {
     (cy, _) = (latecomer("Cy", people[0], id), latecomer("Di", people[0], id))
     for person in people { leave(person, id) }
     expect openers(2, cy, id) == ["Cy", "Di"]
+  })
+}
+
+test "a skip doesn't change who begins next, and showing the opener out passes it on" {
+  play(() => {
+    (id, people) = gathered(["Ann", "Bo", "Cy"])
+    [ann, bo, cy] = people else panic("there are three")
+    expect openers(1, ann, id) == ["Ann"]
+
+    ann.send(Server.spilling.spill(id, :payroll, 3))
+    expect board_of(bo, id).is_my_turn
+    scenarios.wait(2m)
+    cy.send(Server.turns.skip(Seen.of(board_of(cy, id).turn)))
+    ann.send(Server.turns.call_off(id, 2))
+
+    ann.send(Server.spilling.spill(id, :payroll, 3))
+    expect board_of(cy, id).is_my_turn
+    ann.send(Server.leaving.show_out(id, id_in(cy, id), :the_round))
+    expect openers(1, ann, id) == ["Ann"]
   })
 }
 

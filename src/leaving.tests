@@ -11,7 +11,7 @@ import ./main { play }
 import ./markings { CardName }
 import ./rooms
 import ./samples { sample_deal, sample_round }
-import ./scenes { board_of, code_of, dealt_in, gathered, id_in, latecomer, set_scratch }
+import ./scenes { board_of, code_of, dealt_in, gathered, id_in, latecomer, names_in, set_scratch }
 import ./seating
 import ./spilling
 import ./state { Note }
@@ -95,6 +95,27 @@ test "a watcher can come and go without ending the round" {
     cy = latecomer("Cy", people[0], id)
     cy.send(Server.leaving.leave(id, :their_seat))
     expect board_of(people[0], id).outcome is :in_play
+  })
+}
+
+test "showing a watcher out leaves the round in play, until the host really calls it off"
+    with test_tabs {
+  play(() => {
+    (id, people) = dealt_in(["Ann", "Bo"])
+    (_, old_code) = (latecomer("Cy", people[0], id), code_of(people[0], id))
+    ann = people[0].open_tab("/rooms/{id}")
+    ann.click("Show Cy out")
+    expect ann.has_text(css("dialog"), "Show Cy out?") and not ann.has_text(css("dialog"), "called")
+    ann.click("Show them out")
+    expect names_in(id, people[0]) == ["Ann", "Bo"] and code_of(people[0], id) != old_code
+    expect board_of(people[0], id).outcome is :in_play
+
+    ann.click("Call off the round")
+    ann.click("Keep playing")
+    expect board_of(people[0], id).outcome is :in_play
+    ann.click("Call off the round")
+    ann.click("Call it off")
+    expect ann.is_visible("None were spent.")
   })
 }
 

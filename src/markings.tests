@@ -3,6 +3,7 @@ import server/scenarios { becomes_true }
 import ./main { play }
 import ./round { Move }
 import ./scenes { board_of, code_of, dealt_in, latecomer, play_turn }
+import ./screens { stack_on }
 import ./talk
 import ./turns
 
@@ -62,6 +63,23 @@ test "a pencil note lasts through a reload, and is only its writer's" with test_
 
     people[0].send(Server.turns.call_off(id, 1))
     expect becomes_true(5s, () => ann.is_visible("Cy · your note “doubles?”"))
+  })
+}
+
+test "a blank note rubs one out, and any other keeps its spaces" with test_tabs {
+  play(() => {
+    (id, people) = dealt_in(["Ann", "Bo"])
+    ann = people[0].open_tab("/rooms/{id}")
+    ann.type("Your private note on C", "adds?")
+    expect board_of(people[0], id).cards[2].note == "adds?"
+    ann.type("Your private note on C", "   ")
+    ann.type("Your private note on D", " 7 ")
+    expect board_of(people[0], id).cards.map(it => it.note) == ["", "", "", " 7 "]
+
+    people[0].send(Server.turns.call_off(id, 1))
+    expect becomes_true(5s, () => ann.is_visible("This round was called off"))
+    place = stack_on(ann).find("C") else panic("C is in the stack")
+    expect ann.texts(css(".pile .words small"))[place] == "Bo"
   })
 }
 

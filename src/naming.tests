@@ -76,6 +76,14 @@ test "every screen calls the second Ann by her number" with test_tabs {
   })
 }
 
+test "a name's own brackets aren't taken for a number, and aren't an initial" with test_tabs {
+  play(() => {
+    (id, people) = gathered(["Ann (Mum)", "Ann (Mum)", "Bo"])
+    expect names_in(id, people[2]) == ["Ann (Mum)", "Ann (Mum) (2)", "Bo"]
+    expect people[2].open_tab("/rooms/{id}").texts(css(".people .avatar")) == ["AM", "A2", "B"]
+  })
+}
+
 test "namesakes who come in at once get a number each" {
   play(() => {
     people = accounts_named(["Ann", "Ann", "Ann", "Ann"])

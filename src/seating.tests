@@ -46,6 +46,27 @@ test "a code can be typed loosely, and a wrong one is explained" with test_tabs 
   })
 }
 
+test "a full room's link turns a newcomer away, and takes a member back in" with test_tabs {
+  play(() => {
+    (id, people) = gathered(["Ann", "Bo", "Cy", "Di", "Ed"])
+    link: Text = "/join/{code_of(people[0], id)}"
+    (flo, bo) = (joined("Flo").open_tab(link), people[1].open_tab(link))
+    expect flo.is_visible("Every seat is taken. Try again when someone has left.")
+    expect not flo.is_visible("Take a seat")
+    bo.click("Go back to your seat")
+    expect bo.address() == "/rooms/{id}"
+  })
+}
+
+test "a code with no letters or digits is explained" with test_tabs {
+  play(() => {
+    flo = joined("Flo").open_tab("/")
+    flo.type("Invitation code", "--")
+    flo.click("Find the room")
+    expect flo.is_visible("Enter the code's letters and digits.")
+  })
+}
+
 test "coming in twice takes one seat, and a stranger can't look in" {
   play(() => {
     (id, people) = gathered(["Ann", "Bo"])

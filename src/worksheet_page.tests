@@ -7,7 +7,7 @@ import ./account { joined }
 import ./deal { Deal }
 import ./rigging { Draws, QueuedDraws, after_two_runs, play_rigged, spill_rigged }
 import ./round { Move }
-import ./samples { order_of }
+import ./samples { double_and_halve, order_of }
 import ./scenes {
   arrange, board_of, gathered, guess, guesses_of, latecomer, play_turn, set_scratch,
 }
@@ -88,6 +88,19 @@ fn misses_on(tab: BrowserTab) -> List<Text> {
 
 const both_fit: List<Text> = ["Run 1 fits", "Run 2 fits"]
 const both_need_more: List<Text> = ["Run 1 needs more guesses", "Run 2 needs more guesses"]
+
+test "with no guesses, a printout has just the reader's own numbers and the result" {
+  play_rigged(() => {
+    (id, people) = gathered(["Ann", "Bo"])
+    expect spill_rigged(people[0], id, double_and_halve(), order_of("CBAD")).status() == 200
+    ann = people[0].open_tab("/rooms/{id}")
+    expect ann.texts(css(".stack-end")) == ["Start with 6", "The answer should be 7"]
+    ann.click("Run as it is")
+    expect on_printout(ann, "Run 1", ".letter") == ["C", "B", "A", "D"]
+    expect on_printout(ann, "Run 1", ".numbers") == ["···", "9→4", "4→8", "···"]
+    expect on_printout(ann, "Run 1", "footer > *") == ["6", "1 too low"]
+  })
+}
 
 test "a printout works each stretch as far as its first unguessed card" {
   play_rigged(() => {

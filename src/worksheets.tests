@@ -1,6 +1,6 @@
 // What the server saves of a worksheet, and what it refuses.
 import tasks
-import server/scenarios { TestClient, kill, start }
+import server/scenarios { Reply, TestClient, kill, start }
 import ../share/cards { Card }
 import ../share/trays { Tray }
 import ./account { joined }
@@ -181,6 +181,36 @@ test "several marks are saved together, or none is if one is refused" {
     expect saved.cards.map(it => it.guess?.wording() else "") == ["", "", "", "Double"]
     expect saved.scratch_order == order_of("DCBA")
   })
+}
+
+test "one call saves up to 21 things in order, until the round is over" {
+  play(() => {
+    (id, people) = dealt_in(["Ann", "Bo"])
+    (ann, name) = (copy people[0], RoundName { room_id: id, round: 1 })
+    ann.send(Server.worksheets.save(name, [
+      :note(2, "one"),
+      :guess(3, :double),
+      :note(2, "two"),
+      :guess(3, none),
+    ]))
+    expect board_of(ann, id).cards[2].note == "two" and guesses_of(ann, id)[3] is none
+
+    expect save_numbered_notes(ann, id, 21).status() == 200
+    expect board_of(ann, id).cards[2].note == "21"
+    expect save_numbered_notes(ann, id, 22).status() == 400
+    expect board_of(ann, id).cards[2].note == "21"
+
+    ann.send(Server.turns.call_off(id, 1))
+    expect ann.send(Server.worksheets.save(name, [:note(2, "late")])) fails e
+      and e.message == "That round is over."
+  })
+}
+
+// This writes the request by hand, since the page couldn't send too many.
+fn save_numbered_notes(person: TestClient, id: Str, count: Int) -> Reply {
+  notes = List.filled_by(count, i => "\{\"note\": [2, \"{i + 1}\"]}").join(", ")
+  body = "\{\"name\": \{\"room_id\": \"{id}\", \"round\": 1}, \"marks\": [{notes}]}"
+  person.with_header("idempotency-key", "notes-{count}").post("/_calls/worksheets/save", body)
 }
 
 test "a stranger can't save marks in a room" {
