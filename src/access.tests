@@ -2,21 +2,24 @@ import calls { Seen }
 import server/access_test { Customer }
 import server/scenarios { TestClient, anonymous }
 import server/two_worlds
+import ../share/round_name { CardName, RoundName }
 import ../share/trays { Tray }
 import ./account { joined }
 import ./history
 import ./leaving
 import ./main { play }
-import ./markings { CardName }
+import ./markings
 import ./reset { reset_spare_passwords }
 import ./round { Move }
 import ./samples { order_of }
-import ./scenes { board_of, code_of, dealt_in, gathered, guess_by_marks, id_in, latecomer, play_turn, set_scratch }
+import ./scenes {
+  board_of, code_of, dealt_in, gathered, guess_by_marks, id_in, latecomer, play_turn, set_scratch,
+}
 import ./seating
 import ./spilling
 import ./talk
 import ./turns
-import ./worksheets { RoundName }
+import ./worksheets
 
 // This fails if a user can see or change what's another's. It finds each export by itself.
 test "each route keeps users apart" with scenarios {

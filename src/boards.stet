@@ -4,6 +4,7 @@ import server/backend { User }
 import ../share/cards { Card }
 import ../share/flag { Flag }
 import ../share/machine { Instruction }
+import ../share/round_name { Turn }
 import ../share/trays { Tray }
 import ./access { Member }
 import ./naming
@@ -23,9 +24,6 @@ pub data ShownCard {
 }
 
 pub data ShownRun { key number: Int, spent_by: Text, steps: List<Step>, result: Int }
-
-// Names one turn of one round, so that a screen that's out of date can't play a later one.
-pub data Turn { room_id: Text, round: Int, count: Int }
 
 pub data Board {
   turn: Turn,

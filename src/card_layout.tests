@@ -2,9 +2,10 @@
 import test_tabs { BoundingBox, BrowserTab, css, open_blank_tab }
 import server/scenarios { becomes_true }
 import ../share/flag { Flag }
+import ../share/round_name { CardName }
 import ./account { sign_in_by_form }
 import ./deal { Deal }
-import ./markings { CardName }
+import ./markings
 import ./rigging { Draws, QueuedDraws, play_rigged, spill_rigged }
 import ./samples { double_and_halve, order_of }
 import ./scenes { gathered, guess, play_turn }

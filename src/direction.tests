@@ -3,10 +3,11 @@ import calls { Seen }
 import test_tabs { BrowserTab, css }
 import server/scenarios
 import ../share/name_text
+import ../share/round_name { CardName }
 import ./leaving
 import ./line { Event }
 import ./main { play }
-import ./markings { CardName }
+import ./markings
 import ./scenes { accounts_named, board_of, code_of, gathered, play_turn }
 import ./seating
 import ./spilling

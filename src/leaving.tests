@@ -4,11 +4,12 @@ import test_tabs { css, role }
 import server/private_rows { Private }
 import server/scenarios { TestClient, becomes_true }
 import ../share/machine { Instruction }
+import ../share/round_name { CardName }
 import ./account { joined }
 import ./boards
 import ./line { Line }
 import ./main { play }
-import ./markings { CardName }
+import ./markings
 import ./rooms
 import ./samples { sample_deal, sample_round }
 import ./scenes { board_of, code_of, dealt_in, gathered, id_in, latecomer, names_in, set_scratch }

@@ -2,15 +2,12 @@
 import calls
 import server/backend { User }
 import server/private_rows { Private }
-import ../share/cards { Card }
 import ../share/flag { Flag }
+import ../share/round_name { CardName }
 import ./access
 import ./state { State }
 
 pub type Note = state.Note
-
-// One card in one round.
-pub data CardName { room_id: Text, round: Int, card: Card }
 
 // Passing none takes the flag off.
 export mutation set_flag(user: User, edit db: State, name: CardName, flag: Flag?) {

@@ -1,5 +1,6 @@
 import test_tabs { css }
 import server/scenarios { becomes_true }
+import ../share/round_name { CardName }
 import ./main { play }
 import ./round { Move }
 import ./scenes { board_of, code_of, dealt_in, latecomer, play_turn }

@@ -1,10 +1,11 @@
 import tasks
 import test_tabs { BrowserTab, css }
 import server/scenarios { TestClient, becomes_true, kill, start }
+import ../share/round_name { CardName }
 import ./account { joined_as }
 import ./leaving
 import ./main { play }
-import ./markings { CardName }
+import ./markings
 import ./rooms
 import ./scenes { accounts_named, code_of, gathered, id_in, names_in, play_turn }
 import ./seating

@@ -17,7 +17,9 @@ import ./main { serve, server_settings }
 import ./room { Room, RoomIndexes }
 import ./round { Round }
 import ./samples { sample_deal, sample_round }
-import ./scenes { board_of, guess, guesses_of, latecomer, names_in, openers, play_turn, set_scratch }
+import ./scenes {
+  board_of, guess, guesses_of, latecomer, names_in, openers, play_turn, set_scratch,
+}
 import ./seating
 import ./state { Note, RoundKey, UserName }
 import ./talk

@@ -3,11 +3,11 @@ import calls { Seen }
 import server/scenarios { TestClient }
 import ../share/cards { Card }
 import ../share/machine { Instruction }
+import ../share/round_name { CardName, RoundName }
 import ../share/trays { Tray }
 import ./account { joined, joined_as }
 import ./boards { Board }
 import ./leaving
-import ./markings { CardName }
 import ./puzzles { Puzzle }
 import ./rooms
 import ./round { Move }
@@ -15,7 +15,7 @@ import ./samples { order_of }
 import ./seating
 import ./spilling
 import ./turns
-import ./worksheets { RoundName }
+import ./worksheets
 
 // ## Rooms
 

@@ -7,10 +7,11 @@ import server/private_rows { Private }
 import ../share/cards { Card }
 import ../share/invitation_code
 import ../share/machine { Instruction }
+import ../share/round_name { Turn }
 import ../share/score { Score }
 import ./access
 import ./account
-import ./boards { Board, Turn }
+import ./boards { Board }
 import ./deal { Deal }
 import ./history { PastRound }
 import ./rooms { ListedRoom, ShownRoom }

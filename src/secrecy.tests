@@ -4,14 +4,15 @@ import server/scenarios { TestClient }
 import server/two_worlds
 import ../share/cards { Card }
 import ../share/machine { Instruction }
+import ../share/round_name { CardName, RoundName }
 import ./account { joined }
-import ./markings { CardName }
+import ./markings
 import ./reset { reset_spare_passwords }
 import ./rigging { Draws, QueuedDraws, play_rigged, spill_rigged }
 import ./scenes { board_of, code_of, gathered, guess, play_turn }
 import ./seating
 import ./turns
-import ./worksheets { RoundName }
+import ./worksheets
 
 // The outsider holds "add 1" and "halve", here numbered 0 and 1, and the other player holds 2
 // and 3. This gives those cards the numbers that they have when the outsider is in this seat.

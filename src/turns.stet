@@ -3,8 +3,8 @@ import calls { Seen }
 import server/backend { Tx, User }
 import ../share/cards
 import ../share/limits { patience }
+import ../share/round_name { Turn }
 import ./access { Member }
-import ./boards { Turn }
 import ./line { Event }
 import ./naming
 import ./round { Move, Round }

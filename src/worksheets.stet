@@ -6,8 +6,9 @@ import server/private_rows { Private }
 import ../share/cards { Card }
 import ../share/limits { max_cards }
 import ../share/machine { Instruction }
+import ../share/round_name { CardName, RoundName }
 import ./access
-import ./markings { CardName, Note }
+import ./markings { Note }
 import ./round { Round }
 import ./state { State }
 
@@ -37,8 +38,6 @@ export mutation set_guess(user: User, edit db: State, name: CardName, guess: Ins
 
   db.guesses.put(row_key, Private(writer.id, instruction))
 }
-
-pub data RoundName { room_id: Text, round: Int }
 
 // Passing none has it follow the stack again.
 export mutation set_scratch_order(user: User, edit db: State, name: RoundName, order: List<Card>?) {
@@ -90,10 +89,6 @@ export mutation save(user: User, edit db: State, name: RoundName, marks: Marks) 
       :scratch_order(order) => set_scratch_order(user, edit db, name, order)
     }
   }
-}
-
-fn RoundName.card(self, card: Card) -> CardName {
-  CardName { room_id: @room_id, round: @round, card }
 }
 
 // The round, if the user is in its room and it's in play.

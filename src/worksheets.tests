@@ -2,6 +2,7 @@
 import tasks
 import server/scenarios { Reply, TestClient, kill, start }
 import ../share/cards { Card }
+import ../share/round_name { CardName, RoundName }
 import ../share/trays { Tray }
 import ./account { joined }
 import ./boards { Board }

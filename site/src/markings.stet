@@ -3,20 +3,17 @@ import calls
 import icons { Icon }
 import ../../share/cards { Card }
 import ../../share/flag { Flag }
+import ../../share/round_name { CardName }
 import ../../src/boards { Board, ShownCard }
-import ../../src/markings { CardName, Note }
+import ../../src/markings { Note }
 import ./punched_card { Letter }
 import ./saving
-
-fn name_in(board: Board, card: Card) -> CardName {
-  CardName { room_id: board.turn.room_id, round: board.turn.round, card }
-}
 
 pub view FlagPanel(board: Board) {
   <section class="card flag-panel">
     <hgroup><h2>"Flag your cards"</h2><p>"Show everyone which way they want to go."</p></hgroup>
     for shown in board.cards if shown.is_mine {
-      <FlagChoice name={name_in(board, shown.card)} chosen={shown.flag}/>
+      <FlagChoice name={board.turn.round_name().card(shown.card)} chosen={shown.flag}/>
     }
   </section>
 }

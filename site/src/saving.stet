@@ -4,21 +4,18 @@
 // a slow line. Instead, the marks that are made while one call is on its way all go in the next.
 import calls { CallError }
 import ../../share/cards
+import ../../share/round_name { RoundName }
 import ../../src/boards { Board }
-import ../../src/worksheets { Mark, Marks, RoundName }
+import ../../src/worksheets { Mark, Marks }
 
 data Batch { name: RoundName, marks: List<Mark> }
 
 var unsent: Batch? = none
 
 pub fn save(board: Board, mark: Mark) {
-  name = round_of(board)
+  name = board.turn.round_name()
   if @unsent?.name != name { send_now() }
   @unsent = Batch { name, marks: merged(@unsent?.marks else [], [mark]) }
-}
-
-fn round_of(board: Board) -> RoundName {
-  RoundName { room_id: board.turn.room_id, round: board.turn.round }
 }
 
 fn merged(older: [Mark], newer: [Mark]) -> List<Mark> {
@@ -64,7 +61,7 @@ fn label(mark: Mark) -> Text {
 // A mark shows at once. One that the round's end has overtaken will be refused, so it isn't shown.
 pub fn with_unsaved_marks(take board: Board) -> Board {
   if board.outcome is not :in_play { return board }
-  for mark in unsaved_marks(round_of(board)) {
+  for mark in unsaved_marks(board.turn.round_name()) {
     match mark {
       :note(card, note) => board.cards[card].note = note
       :guess(card, guess) => board.cards[card].guess = guess

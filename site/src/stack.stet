@@ -3,7 +3,8 @@
 import icons { Icon }
 import extra/sortable { Sortable }
 import ../../share/cards { Card }
-import ../../src/boards { Board, ShownCard, Turn }
+import ../../share/round_name { Turn }
+import ../../src/boards { Board, ShownCard }
 import ../../src/round { Move }
 import ./forecast { Forecast }
 import ./guesses { MarkedGuess }
