@@ -9,11 +9,12 @@ import ../share/invitation_code
 import ../share/machine { Instruction }
 import ../share/score { Score }
 import ./deal { Deal }
+import ./keys { RoundKey }
 import ./line { Line }
 import ./room { Room }
 import ./round { Round }
 import ./sight { Sight }
-import ./state { RoundKey, State }
+import ./state { State }
 
 // The rooms that the user is in, with their ids, newest first.
 pub fn rooms(db: State, user: User) -> List<(Text, Room)> {
@@ -66,7 +67,7 @@ pub fn lines(db: State, viewer: Member) -> List<((Text, Int), Line)> {
 pub fn round_count(db: State, viewer: Member) -> Int { db.rounds.count_under(viewer.room_id) }
 
 pub fn latest_round(db: State, viewer: Member) -> Round? {
-  db.rounds.get((viewer.room_id, round_count(db, viewer)))
+  db.rounds.get(keys.for_round(viewer, round_count(db, viewer)))
 }
 
 pub fn rounds(db: State, viewer: Member) -> List<(RoundKey, Round)> {
@@ -74,7 +75,7 @@ pub fn rounds(db: State, viewer: Member) -> List<(RoundKey, Round)> {
 }
 
 pub fn numbered_round(db: State, viewer: Member, number: Int) -> Round {
-  db.rounds.get((viewer.room_id, number)) else fail calls.not_found("There's no such round.")
+  db.rounds.get(keys.for_round(viewer, number)) else fail calls.not_found("There's no such round.")
 }
 
 pub fn round_in_play(db: State, viewer: Member, number: Int) -> Round {
@@ -111,7 +112,7 @@ pub fn trial_run(db: State, viewer: Member, number: Int, stack: [Card]) -> Int {
 }
 
 fn deal_of(db: State, viewer: Member, number: Int) -> Deal {
-  stored = db.deals.get((viewer.room_id, number)) else panic("a round is saved with its deal")
+  stored = db.deals.get(keys.for_round(viewer, number)) else panic("a round is saved with its deal")
   stored.read(private_rows.read_as(viewer.room_id)) else panic("a room owns its deals")
 }
 
@@ -138,18 +139,18 @@ pub fn check_is_anothers(played: Round, viewer: Member, card: Card, action: Str)
 }
 
 pub fn flag_on(db: State, viewer: Member, number: Int, card: Card) -> Flag? {
-  db.flags.get((viewer.room_id, number, Int(card)))
+  db.flags.get(keys.for_flag(viewer, number, card))
 }
 
 // The viewer's own note, which is blank if they haven't made one.
 pub fn note_on(db: State, viewer: Member, number: Int, card: Card) -> Text {
-  stored = db.notes.get((viewer.room_id, number, Int(card), viewer.id)) else return ""
+  stored = db.notes.get(keys.for_note_or_guess(viewer, number, card)) else return ""
   stored.read(private_rows.read_as(viewer.id)) else panic("a note is saved under its writer")
 }
 
 // The viewer's own guess, if they've made one.
 pub fn guess_on(db: State, viewer: Member, number: Int, card: Card) -> Instruction? {
-  stored = try db.guesses.get((viewer.room_id, number, Int(card), viewer.id))
+  stored = try db.guesses.get(keys.for_note_or_guess(viewer, number, card))
   guess =
     stored.read(private_rows.read_as(viewer.id)) else panic("a guess is saved under its writer")
   some(guess)
@@ -187,7 +188,7 @@ spec fn saved_guess(db: State, person: Str, room_id: Str, number: Int, card: Int
 
 // The viewer's own scratch order, if they've arranged one.
 pub fn scratch_order(db: State, viewer: Member, number: Int) -> List<Card>? {
-  stored = try db.scratch_orders.get((viewer.room_id, number, viewer.id))
+  stored = try db.scratch_orders.get(keys.for_scratch_order(viewer, number))
   order =
     stored.read(private_rows.read_as(viewer.id)) else panic("an order is saved under its writer")
   some(order)

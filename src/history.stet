@@ -30,14 +30,14 @@ export query rounds(user: User, db: State, id: Text) -> List<PastRound> {
   viewer = access.member(db, user, id)
   access.rounds(db, viewer)
     .filter(((_, played)) => not played.is_in_play())
-    .map(((key, played)) => PastRound {
-      number: key.1,
+    .map((((_, number), played)) => PastRound {
+      number,
       tray: played.tray,
       players: played.players.size,
       outcome: played.outcome(),
       runs: played.runs.size,
       turns: played.turns_taken,
-      score: access.score_in(db, viewer, key.1, played),
+      score: access.score_in(db, viewer, number, played),
     })
 }
 

@@ -5,6 +5,7 @@ import server/private_rows { Private }
 import ../share/flag { Flag }
 import ../share/round_name { CardName }
 import ./access
+import ./keys
 import ./state { State }
 
 pub type Note = state.Note
@@ -16,7 +17,7 @@ export mutation set_flag(user: User, edit db: State, name: CardName, flag: Flag?
   player = access.member(db, user, name.room_id)
   access.check_holds(access.round_in_play(db, player, name.round), player, name.card)
 
-  key = (name.room_id, name.round, Int(name.card))
+  key = keys.for_flag(player, name.round, name.card)
   if flag is some(chosen) { db.flags.put(key, chosen) } else { db.flags.remove(key) }
 }
 
@@ -28,7 +29,7 @@ export mutation set_note(user: User, edit db: State, name: CardName, note: Note)
   played = access.round_in_play(db, writer, name.round)
   access.check_is_anothers(played, writer, name.card, "pencil notes on")
 
-  key = (name.room_id, name.round, Int(name.card), writer.id)
+  key = keys.for_note_or_guess(writer, name.round, name.card)
   if note.is_blank() { db.notes.remove(key) } else { db.notes.put(key, Private(writer.id, note)) }
 }
 

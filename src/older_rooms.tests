@@ -11,6 +11,7 @@ import ./account { joined_as }
 import ./deal { Deal }
 import ./given_name { GivenNameIndexes }
 import ./history
+import ./keys { NoteOrGuessKey, RoundKey }
 import ./leaving
 import ./line { Line }
 import ./main { serve, server_settings }
@@ -21,7 +22,7 @@ import ./scenes {
   board_of, guess, guesses_of, latecomer, names_in, openers, play_turn, set_scratch,
 }
 import ./seating
-import ./state { Note, RoundKey, UserName }
+import ./state { Note, UserName }
 import ./talk
 
 with scenarios
@@ -84,7 +85,7 @@ type OlderState {
   rounds: store.Table<RoundKey, Round> = store.Table(),
   deals: store.Table<RoundKey, Private<Deal>> = store.Table(),
   lines: store.Table<(Text, Int), Line> = store.Table(),
-  notes: store.Table<(Text, Int, Int, Text), Private<Note>> = store.Table(),
+  notes: store.Table<NoteOrGuessKey, Private<Note>> = store.Table(),
 }
 
 OlderState is store.Tables
@@ -163,7 +164,7 @@ type UnscoredState {
   rounds: store.Table<RoundKey, Round> = store.Table(),
   given_names: store.Table<(Text, Text), Text, store.InMemory, GivenNameIndexes> = store.Table(),
   deals: store.Table<RoundKey, Private<Deal>> = store.Table(),
-  guesses: store.Table<(Text, Int, Int, Text), Private<Instruction>> = store.Table(),
+  guesses: store.Table<NoteOrGuessKey, Private<Instruction>> = store.Table(),
 }
 
 UnscoredState is store.Tables

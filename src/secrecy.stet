@@ -14,10 +14,11 @@ import ./account
 import ./boards { Board }
 import ./deal { Deal }
 import ./history { PastRound }
+import ./keys { NoteOrGuessKey, RoundKey, ScratchOrderKey }
 import ./rooms { ListedRoom, ShownRoom }
 import ./round { Move, Round }
 import ./seating { Invitation }
-import ./state { Note, RoundKey, State }
+import ./state { Note, State }
 import ./talk { ShownLine }
 import ./turns
 
@@ -66,6 +67,11 @@ fn reply_to(db: State, user: User, query: Query) -> Reply {
 
 // ## The cards
 
+fn replace_deal(edit db: State, key: RoundKey, other: Deal) {
+  (room_id, _) = key
+  db.deals.put(key, Private(room_id, other))
+}
+
 // No query but the board depends at all on a deal that's in play, so a score is never a hint.
 pub fn cards_change_no_other_reply(
   edit db: State,
@@ -78,7 +84,7 @@ pub fn cards_change_no_other_reply(
   claim result
 
   before = outcome(() => reply_to(db, user, query))
-  db.deals.put(key, Private(key.0, other))
+  replace_deal(edit db, key, other)
   after = outcome(() => reply_to(db, user, query))
   prove identical(before, after) by { cases query }
   proof_only(identical(before, after))
@@ -117,10 +123,10 @@ pub fn hidden_cards_change_no_board(
     and look_alike(first, second, played, user.id)
   claim result
 
-  db.deals.put(key, Private(key.0, first))
+  replace_deal(edit db, key, first)
   spec first_world = db
   before = outcome(() => boards.latest(user, db, id))
-  db.deals.put(key, Private(key.0, second))
+  replace_deal(edit db, key, second)
   after = outcome(() => boards.latest(user, db, id))
 
   // These steps take the prover through the two boards, a part at a time.
@@ -131,7 +137,7 @@ pub fn hidden_cards_change_no_board(
     prove one.turn == other.turn
     prove number == db.rounds.count_in(:under(id))
     prove one.cards.size == other.cards.size and one.runs.size == other.runs.size
-    prove if number == key.1 and id == key.0 {
+    prove if key == (id, number) {
       identical(one_deal, first) and identical(other_deal, second)
     } else {
       identical(one_deal, other_deal)
@@ -168,7 +174,7 @@ pub fn cards_change_only_a_runs_result(
   proved require identical(db, other_db) and identical(tx, same_tx)
   claim result
 
-  other_db.deals.put(key, Private(key.0, other))
+  replace_deal(edit other_db, key, other)
   one = refusal_of_turn(edit db, edit tx, user, seen, move, spends_run)
   two = refusal_of_turn(edit other_db, edit same_tx, user, seen, move, spends_run)
   spec played = (seen.value.room_id, seen.value.round)
@@ -228,22 +234,37 @@ spec fn agree_but_for_deals(one: State, other: State) -> Bool {
     and identical(scratch_orders.contents(), other.scratch_orders.contents())
 }
 
-// ## Pencil notes
+// ## Pencil notes and worksheets
+
+fn writer_of(key: NoteOrGuessKey) -> Str {
+  (_, _, _, writer) = key
+  writer
+}
+
+fn arranger_of(key: ScratchOrderKey) -> Str {
+  (_, _, arranger) = key
+  arranger
+}
 
 // Writing, changing or rubbing out a note makes no difference to anyone but its writer.
 pub fn others_notes_change_no_reply(
   edit db: State,
   user: User,
   query: Query,
-  key: (Text, Int, Int, Text),
+  key: NoteOrGuessKey,
   note: Note?,
 ) -> ProofOnly<Bool> fails nothing {
-  proved require key.3 != user.id
+  proved require writer_of(key) != user.id
   claim result
 
   before = outcome(() => reply_to(db, user, query))
   one = past_rounds_behind(db, user, query)
-  if note is some(text) { db.notes.put(key, Private(key.3, text)) } else { db.notes.remove(key) }
+  if note is some(text) {
+    db.notes.put(key, Private(writer_of(key), text))
+  } else {
+    db.notes.remove(key)
+  }
+
   after = outcome(() => reply_to(db, user, query))
   other = past_rounds_behind(db, user, query)
   prove identical(one, other)
@@ -251,24 +272,22 @@ pub fn others_notes_change_no_reply(
   proof_only(identical(before, after))
 }
 
-// ## Worksheets
-
 // Making, changing or clearing a guess makes no difference to anyone else, in any round. So nobody
 // else can tell any part of its writer's score.
 pub fn others_guesses_change_no_reply(
   edit db: State,
   user: User,
   query: Query,
-  key: (Text, Int, Int, Text),
+  key: NoteOrGuessKey,
   guess: Instruction?,
 ) -> ProofOnly<Bool> fails nothing {
-  proved require key.3 != user.id
+  proved require writer_of(key) != user.id
   claim result
 
   before = outcome(() => reply_to(db, user, query))
   one = past_rounds_behind(db, user, query)
   if guess is some(made) {
-    db.guesses.put(key, Private(key.3, made))
+    db.guesses.put(key, Private(writer_of(key), made))
   } else {
     db.guesses.remove(key)
   }
@@ -296,15 +315,15 @@ pub fn others_scratch_orders_change_no_reply(
   edit db: State,
   user: User,
   query: Query,
-  key: (Text, Int, Text),
+  key: ScratchOrderKey,
   order: List<Card>?,
 ) -> ProofOnly<Bool> fails nothing {
-  proved require key.2 != user.id
+  proved require arranger_of(key) != user.id
   claim result
 
   before = outcome(() => reply_to(db, user, query))
   if order is some(arranged) {
-    db.scratch_orders.put(key, Private(key.2, arranged))
+    db.scratch_orders.put(key, Private(arranger_of(key), arranged))
   } else {
     db.scratch_orders.remove(key)
   }

@@ -7,6 +7,7 @@ import ../share/limits { max_players, max_spills_a_day, min_players }
 import ../share/trays { Tray }
 import ./access
 import ./dealer { PlayerCount, Spill }
+import ./keys
 import ./round { Round }
 import ./state { State }
 import ./talk
@@ -47,7 +48,8 @@ NewRound is backend.Change {
       fail calls.invalid("Someone has just come or gone. Check who's here, and spill it again.")
     }
 
-    key = (@room_id, access.round_count(db, host) + 1)
+    number = access.round_count(db, host) + 1
+    key = keys.for_round(host, number)
     db.deals.insert(key, Private(@room_id, @spill.deal))
     db.rounds.insert(key, Round {
       players: host.room.people,
@@ -59,6 +61,6 @@ NewRound is backend.Change {
       turn_began: tx.now,
     })
 
-    talk.record(edit db, tx, @room_id, :spilled(@tray, key.1))
+    talk.record(edit db, tx, @room_id, :spilled(@tray, number))
   }
 }

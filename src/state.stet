@@ -9,6 +9,7 @@ import ../share/machine { Instruction }
 import ./deal { Deal }
 import ./fair_play
 import ./given_name { GivenNameIndexes }
+import ./keys { FlagKey, NoteOrGuessKey, RoundKey, ScratchOrderKey }
 import ./line { Line }
 import ./room { Room, RoomIndexes }
 import ./room_rules
@@ -19,9 +20,6 @@ pub type UserName = Text
   where not it.is_blank() and it.char_count() <= 24, "Enter a name of up to 24 characters."
 
 pub type Note = Text where it.char_count() <= 40, "Keep a note to 40 characters."
-
-// A room's id, and the round's number there. The first is 1.
-pub type RoundKey = (Text, Int)
 
 pub type State {
   // By user id. A room names people after these, and never shows an email address.
@@ -35,15 +33,13 @@ pub type State {
 
   // Each is owned by its room. main.stet lists the only code that can look inside one.
   pub deals: store.Table<RoundKey, Private<Deal>> = store.Table(),
-  pub lines: store.Table<(Text, Int), Line> = store.Table(),       // by room and number
-  pub flags: store.Table<(Text, Int, Int), Flag> = store.Table(),  // by room, round and card
+  pub lines: store.Table<(Text, Int), Line> = store.Table(),  // by room and number
+  pub flags: store.Table<FlagKey, Flag> = store.Table(),
 
-  // By room, round, card and writer. Each is owned by its writer.
-  pub notes: store.Table<(Text, Int, Int, Text), Private<Note>> = store.Table(),
-  pub guesses: store.Table<(Text, Int, Int, Text), Private<Instruction>> = store.Table(),
-
-  // By room, round and writer, who owns it. With their guesses, this is their worksheet.
-  pub scratch_orders: store.Table<(Text, Int, Text), Private<List<Card>>> = store.Table(),
+  // Each of these is owned by its writer.
+  pub notes: store.Table<NoteOrGuessKey, Private<Note>> = store.Table(),
+  pub guesses: store.Table<NoteOrGuessKey, Private<Instruction>> = store.Table(),
+  pub scratch_orders: store.Table<ScratchOrderKey, Private<List<Card>>> = store.Table(),
 }
 
 pub State is store.Tables

@@ -378,7 +378,7 @@ test "only its holder flags a card" {
 
 test "only its writer changes a pencil note" {
   rule = "only its writer changes a pencil note"
-  key: (Text, Int, Int, Text) = ("room", 1, 2, "ann")
+  key: NoteOrGuessKey = ("room", 1, 2, "ann")
   note = Private<Note>("ann", "doubles?")
   expect broken_by("ann", db => db.notes.put(key, note)) is none
   expect broken_by("bo", db => db.notes.put(key, note)) == rule

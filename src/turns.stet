@@ -5,6 +5,7 @@ import ../share/cards
 import ../share/limits { patience }
 import ../share/round_name { Turn }
 import ./access { Member }
+import ./keys
 import ./line { Event }
 import ./naming
 import ./round { Move, Round }
@@ -63,7 +64,7 @@ export mutation finish(
 
   stack = current.stack_after(move)
   output = if spends_run { some(access.trial_run(db, player, turn.round, stack)) } else { none }
-  db.rounds.put((turn.room_id, turn.round), current.after_turn(stack, output, tx.now))
+  db.rounds.put(keys.for_round(player, turn.round), current.after_turn(stack, output, tx.now))
 
   slide = slide_in(current, move)
   if slide is some(event) { talk.record(edit db, tx, turn.room_id, event) }
@@ -74,7 +75,7 @@ export mutation finish(
   }
 
   // A flag was about the place that its card has left.
-  if slide is some(:moved(card, _, _)) { db.flags.remove((turn.room_id, turn.round, Int(card))) }
+  if slide is some(:moved(card, _, _)) { db.flags.remove(keys.for_flag(player, turn.round, card)) }
 }
 
 // What the room is told of a move. Putting a card back where it was isn't one.
@@ -102,7 +103,7 @@ export mutation skip(user: User, edit db: State, edit tx: Tx, seen: Seen<Turn>) 
     fail calls.invalid("Give {name} a little longer. A turn can be skipped after two minutes.")
   }
 
-  db.rounds.put((turn.room_id, turn.round), current.after_turn(current.stack, none, tx.now))
+  db.rounds.put(keys.for_round(player, turn.round), current.after_turn(current.stack, none, tx.now))
   talk.record(edit db, tx, turn.room_id, :skipped(name))
 }
 
@@ -117,7 +118,7 @@ export mutation call_off(user: User, edit db: State, edit tx: Tx, id: Text, numb
 
 pub fn end_early(edit db: State, tx: Tx, caller: Member, number: Int) {
   current = access.round_in_play(db, caller, number)
-  db.rounds.put((caller.room_id, number), Round { ..current, is_called_off: true })
+  db.rounds.put(keys.for_round(caller, number), Round { ..current, is_called_off: true })
   talk.record(edit db, tx, caller.room_id, :called_off)
 }
 

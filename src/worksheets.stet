@@ -8,6 +8,7 @@ import ../share/limits { max_cards }
 import ../share/machine { Instruction }
 import ../share/round_name { CardName, RoundName }
 import ./access
+import ./keys
 import ./markings { Note }
 import ./round { Round }
 import ./state { State }
@@ -30,7 +31,7 @@ export mutation set_guess(user: User, edit db: State, name: CardName, guess: Ins
   played = access.round_in_play(db, writer, name.round)
   access.check_is_anothers(played, writer, name.card, "guess")
 
-  row_key = (name.room_id, name.round, Int(name.card), writer.id)
+  row_key = keys.for_note_or_guess(writer, name.round, name.card)
   instruction = guess else return db.guesses.remove(row_key)
   if not played.tray.instructions().has(instruction) {
     fail calls.invalid("This round's tray has no such card.")
@@ -57,7 +58,7 @@ export mutation set_scratch_order(user: User, edit db: State, name: RoundName, o
   writer = access.member(db, user, name.room_id)
   played = access.round_in_play(db, writer, name.round)
 
-  row_key = (name.room_id, name.round, writer.id)
+  row_key = keys.for_scratch_order(writer, name.round)
   arranged = order else return db.scratch_orders.remove(row_key)
   if not cards.is_full_stack(arranged, played.stack.size) {
     fail calls.invalid("An order needs each of the round's cards exactly once.")
