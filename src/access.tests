@@ -13,7 +13,7 @@ import ./reset { reset_spare_passwords }
 import ./round { Move }
 import ./samples { order_of }
 import ./scenes {
-  board_of, code_of, dealt_in, gathered, guess_by_marks, id_in, latecomer, play_turn, set_scratch,
+  board_of, code_of, dealt_in, gathered, guess_by_pattern, id_in, latecomer, play_turn, set_scratch,
 }
 import ./seating
 import ./spilling
@@ -138,7 +138,7 @@ test "the host can't tell what another player has scored" with scenarios {
   set_time_limit(5m)
   two_worlds.run(play, worlds => {
     (id, people) = dealt_in(["Ann", "Bo"])
-    for person in people { guess_by_marks(person, people, id, "rr") }
+    for person in people { guess_by_pattern(person, people, id, "rr") }
     name = CardName { room_id: id, round: 1, card: 0 }
     _ = worlds.secretly(
       owner: people[1],

@@ -149,7 +149,7 @@ test "the longest note can be read in full once the round is over" with test_tab
   })
 }
 
-test "nobody flags another's card, or marks one that isn't in play" {
+test "nobody flags another's card, or puts anything on one that isn't in play" {
   play(() => {
     (id, people) = dealt_in(["Ann", "Bo"])
     bos = CardName { room_id: id, round: 1, card: 2 }

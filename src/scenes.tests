@@ -119,17 +119,17 @@ pub fn guess(person: TestClient, id: Str, card: Card, instruction: Instruction?,
 }
 
 // Looks over the players' shoulders, and has someone guess the others' cards in the latest round.
-// In `marks`, "r" is a right guess, "w" a wrong one, "c" a right one that's then cleared, and "."
+// In `pattern`, "r" is a right guess, "w" a wrong one, "c" a right one that's then cleared, and "."
 // none.
-pub fn guess_by_marks(person: TestClient, players: [TestClient], id: Str, marks: Str) {
+pub fn guess_by_pattern(person: TestClient, players: [TestClient], id: Str, pattern: Str) {
   (seen, truth) = (board_of(person, id), puzzle_of(players, id).wordings)
   for place, shown in seen.cards.filter(it => not it.is_mine) {
-    mark = marks.bytes.get(place) else '.'
-    if mark == '.' { continue }
+    letter = pattern.bytes.get(place) else '.'
+    if letter == '.' { continue }
     picked = seen.tray.instructions()
-      .first_where(it => (it.wording() == truth[shown.card]) == (mark != 'w'))
+      .first_where(it => (it.wording() == truth[shown.card]) == (letter != 'w'))
     guess(person, id, shown.card, picked, round: seen.turn.round)
-    if mark == 'c' { guess(person, id, shown.card, none, round: seen.turn.round) }
+    if letter == 'c' { guess(person, id, shown.card, none, round: seen.turn.round) }
   }
 }
 

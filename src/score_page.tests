@@ -5,7 +5,7 @@ import ./account { joined }
 import ./history
 import ./leaving
 import ./main { play }
-import ./scenes { code_of, dealt_in, guess_by_marks, latecomer, play_turn, puzzle_of, win }
+import ./scenes { code_of, dealt_in, guess_by_pattern, latecomer, play_turn, puzzle_of, win }
 import ./seating
 import ./spilling
 import ./turns
@@ -16,24 +16,24 @@ with scenarios, test_tabs
 fn win_round_one() -> (Text, List<TestClient>) {
   (id, players) = dealt_in(["Ann", "Bo", "Cy"])
   di = latecomer("Di", players[0], id)
-  guess_by_marks(players[0], players, id, "rwwr")
-  guess_by_marks(players[2], players, id, "c")
-  guess_by_marks(di, players, id, "rr.rrr")
+  guess_by_pattern(players[0], players, id, "rwwr")
+  guess_by_pattern(players[2], players, id, "c")
+  guess_by_pattern(di, players, id, "rr.rrr")
   win(players, id)
   (id, players + [di])
 }
 
 fn lose_round_two(people: [TestClient], id: Str) {
   people[0].send(Server.spilling.spill(id, :tides, 4))
-  guess_by_marks(people[0], people, id, "r.r.r")
-  guess_by_marks(people[1], people, id, "w")
+  guess_by_pattern(people[0], people, id, "r.r.r")
+  guess_by_pattern(people[1], people, id, "w")
   for _ in 0..5 { play_turn(people, id, spends_run: true) }
 }
 
 fn call_off_round_three(people: [TestClient], id: Str) {
   people[0].send(Server.spilling.spill(id, :comet, 4))
-  guess_by_marks(people[1], people, id, "rrrrrr")
-  guess_by_marks(people[3], people, id, "wrwwrw")
+  guess_by_pattern(people[1], people, id, "rrrrrr")
+  guess_by_pattern(people[3], people, id, "wrwwrw")
   people[0].send(Server.turns.call_off(id, 3))
 }
 
@@ -110,7 +110,7 @@ test "a long evening's score covers every page of the table, and fits a narrow p
     players[0].send(Server.turns.call_off(id, 1))
     for number in 2..=52 {
       players[0].send(Server.spilling.spill(id, :payroll, 2))
-      guess_by_marks(players[0], players, id, "rr")
+      guess_by_pattern(players[0], players, id, "rr")
       players[0].send(Server.turns.call_off(id, number))
     }
 
@@ -161,7 +161,7 @@ test "an open worksheet leaves out the round in play, and has it in the next wit
     (id, people) = win_round_one()
     ann = people[0].open_tab("/rooms/{id}")
     people[0].send(Server.spilling.spill(id, :tides, 4))
-    guess_by_marks(people[0], people, id, "r.r.r")
+    guess_by_pattern(people[0], people, id, "r.r.r")
     expect becomes_true(5s, () => so_far_on(ann) == so_far("2 of 4"))
     expect so_far_on(people[0].open_tab("/rooms/{id}", browser: "phone")) == so_far("2 of 4")
 
@@ -192,7 +192,7 @@ test "each room has a score of its own, and a stranger can ask for neither" {
     expect tabs.all(tab => scores_on(tab)[0] == "None yet")
 
     pair[0].send(Server.spilling.spill(second, :payroll, 2))
-    guess_by_marks(pair[0], pair, second, "rr")
+    guess_by_pattern(pair[0], pair, second, "rr")
     pair[0].send(Server.turns.call_off(second, 1))
     expect becomes_true(5s, () => scores_on(tabs[0]) == ["2 of 2", "2 of 2"])
     for (id, players, wording) in [(second, 2, "2 of 2"), (first, 4, "5 of 10")] {

@@ -2,7 +2,7 @@
 import server/scenarios { TestClient }
 import ./history
 import ./main { play }
-import ./scenes { Ending, dealt_in, end_round, guess_by_marks, latecomer, play_turn, win }
+import ./scenes { Ending, dealt_in, end_round, guess_by_pattern, latecomer, play_turn, win }
 import ./turns
 
 with scenarios
@@ -16,9 +16,9 @@ test "a round is scored once it's over, however it ends, for a player and for a 
   play(() => {
     (id, players) = dealt_in(["Ann", "Bo", "Cy"])
     (ann, bo, di) = (copy players[0], copy players[1], latecomer("Di", players[0], id))
-    guess_by_marks(ann, players, id, "rw.r")
-    guess_by_marks(bo, players, id, "c")
-    guess_by_marks(di, players, id, "...w")
+    guess_by_pattern(ann, players, id, "rw.r")
+    guess_by_pattern(bo, players, id, "c")
+    guess_by_pattern(di, players, id, "...w")
     expect [ann, bo, di].all(person => scores_of(person, id).is_empty())
 
     end_round(players, id, each(Ending.all))
@@ -30,7 +30,7 @@ test "a round is scored once it's over, however it ends, for a player and for a 
 test "only the last guess on a card counts" {
   play(() => {
     (id, players) = dealt_in(["Ann", "Bo", "Cy"])
-    for marks in ["rwrw", "wr.r", "..c"] { guess_by_marks(players[1], players, id, marks) }
+    for pattern in ["rwrw", "wr.r", "..c"] { guess_by_pattern(players[1], players, id, pattern) }
     players[0].send(Server.turns.call_off(id, 1))
     expect scores_of(players[1], id) == ["2 of 4"]
   })

@@ -168,7 +168,7 @@ test "a long outage takes back all that was waiting, and the next note is saved"
   })
 }
 
-// ## Any marks, and whatever comes next
+// ## Any jottings, and whatever comes next
 
 // Bo's and Cy's.
 type OthersCard = Int where 2 <= it <= 5
@@ -177,49 +177,49 @@ type OthersCard = Int where 2 <= it <= 5
 type Stroke = types(OthersCard) | rubs_out(OthersCard) | next_guess(OthersCard) | slides(OthersCard)
 
 // What someone has put on each card, and their scratch order.
-data Marks { notes: List<Text>, guesses: List<Instruction?>, scratch_order: List<Card>? }
+data Written { notes: List<Text>, guesses: List<Instruction?>, scratch_order: List<Card>? }
 
-fn marks_in(board: Board) -> Marks {
-  Marks {
+fn written_in(board: Board) -> Written {
+  Written {
     notes: board.cards.map(it => it.note),
     guesses: board.cards.map(it => it.guess),
     scratch_order: board.scratch_order,
   }
 }
 
-// Makes each stroke on the page, and returns the marks that they should leave.
-fn make_strokes(tab: BrowserTab, board: Board, strokes: [Stroke]) -> Marks {
+// Makes each stroke on the page, and returns what they should leave.
+fn make_strokes(tab: BrowserTab, board: Board, strokes: [Stroke]) -> Written {
   (began, choices) = (Clock.now(), board.tray.instructions())
-  var marks = marks_in(board)
+  var written = written_in(board)
   for index, stroke in strokes {
     wait_until(began + 200ms * index)
     match stroke {
       :types(card) => {
         pencil(tab, cards.letter(Card(card)), "{index % 10}")
-        marks.notes[card].add("{index % 10}")
+        written.notes[card].add("{index % 10}")
       }
       :rubs_out(card) => {
         tab.press_in("Your private note on {cards.letter(Card(card))}", "end")
         tab.press("backspace")
-        marks.notes[card].truncate(max(0, marks.notes[card].size - 1))
+        written.notes[card].truncate(max(0, written.notes[card].size - 1))
       }
       :next_guess(card) => {
-        place = choices.find_where(it => marks.guesses[card] == it) else -1
+        place = choices.find_where(it => written.guesses[card] == it) else -1
         next = choices[(place + 1) % choices.size]
         tab.type("Your guess for {cards.letter(Card(card))}", next.wording())
-        marks.guesses[card] = next
+        written.guesses[card] = next
       }
       :slides(card) => {
-        var order = copy (marks.scratch_order else board.stack)
+        var order = copy (written.scratch_order else board.stack)
         from = order.find(Card(card)) else panic("an order has every card")
         move_by_keys(tab, cards.letter(Card(card)), [if from == 0 { "down" } else { "up" }])
         order.swap(from, if from == 0 { 1 } else { from - 1 })
-        marks.scratch_order = order
+        written.scratch_order = order
       }
     }
   }
 
-  marks
+  written
 }
 
 type NextStep = nothing | pass | last_run | flag | call_off | leave | show_out
@@ -248,16 +248,16 @@ fn has_taken_effect(step: NextStep, board: Board) -> Bool {
   }
 }
 
-// Ann marks the cards on a slow line, and takes one more step.
+// Ann writes on the cards on a slow line, and takes one more step.
 fn check_keeps_up(strokes: [Stroke], step: NextStep, reply_time: Duration) {
   play_lagging(() => {
     (id, people) = dealt_in(["Ann", "Bo", "Cy"])
     for turn in 0..6 { play_turn(people, id, spends_run: turn < 4) }
     (ann, opened) = (people[0].open_tab("/rooms/{id}"), board_of(people[0], id))
     Lag.set(reply_time)
-    marks = make_strokes(ann, opened, strokes)
+    written = make_strokes(ann, opened, strokes)
     for card in 2..6 {
-      expect ann.value("Your private note on {cards.letter(Card(card))}") == marks.notes[card]
+      expect ann.value("Your private note on {cards.letter(Card(card))}") == written.notes[card]
     }
 
     began = Clock.now()
@@ -269,15 +269,15 @@ fn check_keeps_up(strokes: [Stroke], step: NextStep, reply_time: Duration) {
       _ = people[0].send(Server.seating.enter(code_of(people[2], id)))
     }
 
-    expect marks_in(board_of(people[0], id)) == marks
+    expect written_in(board_of(people[0], id)) == written
 
     // Nothing older is still on its way.
     scenarios.wait(10s)
-    expect marks_in(board_of(people[0], id)) == marks
+    expect written_in(board_of(people[0], id)) == written
   })
 }
 
-test "whatever follows some marks is saved within three replies, and so are they" {
+test "whatever follows some jottings is saved within three replies, and so are they" {
   set_time_limit(3m)
   strokes: List<Stroke> = [2, 3, 4, 5].flat_map(card => [:types(card), :next_guess(card)])
   check_keeps_up(strokes + [:slides(4), :types(2)], each(NextStep.all), 1200ms)

@@ -164,19 +164,22 @@ test "when everyone guesses at once as the round ends, each has just their accep
   })
 }
 
-test "several marks are saved together, or none is if one is refused" {
+test "several jottings are saved together, or none is if one is refused" {
   play(() => {
     (id, people) = dealt_in(["Ann", "Bo"])
     name = RoundName { room_id: id, round: 1 }
-    marks: List<Mark> = [:note(2, "adds?"), :guess(3, :double), :scratch_order(order_of("DCBA"))]
+    jottings: List<Jotting> = [
+      :note(2, "adds?"), :guess(3, :double), :scratch_order(order_of("DCBA")),
+    ]
     opened = board_of(people[0], id)
-    refused: Mark =
+    refused: Jotting =
       each(:note(0, "mine"), :guess(4, :double), :guess(2, :halve), :scratch_order(order_of("AB")))
-    expect people[0].post_call(Server.worksheets.save(name, Marks(marks + [refused]))).status()
+    expect people[0].post_call(Server.worksheets.save(name, Jottings(jottings + [refused])))
+        .status()
       is 400..=404
     expect board_of(people[0], id) == opened
 
-    people[0].send(Server.worksheets.save(name, Marks(marks)))
+    people[0].send(Server.worksheets.save(name, Jottings(jottings)))
     saved = board_of(people[0], id)
     expect saved.cards.map(it => it.note) == ["", "", "adds?", ""]
     expect saved.cards.map(it => it.guess?.wording() else "") == ["", "", "", "Double"]
@@ -184,7 +187,7 @@ test "several marks are saved together, or none is if one is refused" {
   })
 }
 
-test "one call saves up to 21 things in order, until the round is over" {
+test "one call saves up to 21 jottings in order, until the round is over" {
   play(() => {
     (id, people) = dealt_in(["Ann", "Bo"])
     (ann, name) = (copy people[0], RoundName { room_id: id, round: 1 })
@@ -214,12 +217,12 @@ fn save_numbered_notes(person: TestClient, id: Str, count: Int) -> Reply {
   person.with_header("idempotency-key", "notes-{count}").post("/_calls/worksheets/save", body)
 }
 
-test "a stranger can't save marks in a room" {
+test "a stranger can't save jottings in a room" {
   play(() => {
     ((id, _), mal) = (dealt_in(["Ann", "Bo"]), joined("Mal"))
-    mark: Mark = each(:note(2, "adds?"), :guess(3, :double), :scratch_order(none))
-    expect mal.send(Server.worksheets.save(RoundName { room_id: id, round: 1 }, [mark])) fails e
+    jotting: Jotting = each(:note(2, "adds?"), :guess(3, :double), :scratch_order(none))
+    expect mal.send(Server.worksheets.save(RoundName { room_id: id, round: 1 }, [jotting])) fails e
       and e.kind is :not_found
-    expect Marks.of([]) is none
+    expect Jottings.of([]) is none
   })
 }

@@ -18,12 +18,13 @@ import ./welcome { Welcome }
 
 const config = site.Config {}
 
-// The page never saves a mark by itself, since those would pile up on a slow line.
+// These routes are only for an earlier release's page. Each saves one note, guess or scratch order,
+// so calls to them would pile up on a slow line. Use `saving.save`.
 claim before Server.markings.set_note(_, _) { false }
 claim before Server.worksheets.set_guess(_, _) { false }
 claim before Server.worksheets.set_scratch_order(_, _) { false }
 
-// Unsent marks go ahead of each call that ends a turn of one's own, or can end the round.
+// Unsent jottings go ahead of each call that ends a turn of one's own, or can end the round.
 claim before Server.turns.finish(_, _, _) { saving.send_now called }
 claim before Server.turns.call_off(_, _) { saving.send_now called }
 claim before Server.leaving.leave(_, _) { saving.send_now called }

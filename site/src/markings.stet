@@ -5,7 +5,8 @@ import ../../share/cards { Card }
 import ../../share/flag { Flag }
 import ../../share/round_name { CardName }
 import ../../src/boards { Board, ShownCard }
-import ../../src/markings { Note }
+import ../../src/markings
+import ../../src/worksheets { Note }
 import ./punched_card { Letter }
 import ./saving
 

@@ -61,7 +61,7 @@ view RoomScreen(id: Text) at "/rooms/{id}" in Shell {
     }
     <PlayArea
       room={@room}
-      latest={@latest.map(board => saving.with_unsaved_marks(board))}
+      latest={@latest.map(board => saving.with_unsaved_jottings(board))}
       lines={@lines}
     />
   </main>

@@ -1,29 +1,29 @@
-// Saves pencil notes, guesses and the scratch order as they're made.
+// Saves jottings, which are pencil notes, guesses and the scratch order, as they're made.
 //
 // A tab's calls go one at a time, so a call for each keystroke would hold up whatever came next on
-// a slow line. Instead, the marks that are made while one call is on its way all go in the next.
+// a slow line. Instead, those that are made while one call is on its way all go in the next.
 import calls { CallError }
 import ../../share/cards
 import ../../share/round_name { RoundName }
 import ../../src/boards { Board }
-import ../../src/worksheets { Mark, Marks }
+import ../../src/worksheets { Jotting, Jottings }
 
-data Batch { name: RoundName, marks: List<Mark> }
+data Batch { name: RoundName, jottings: List<Jotting> }
 
 var unsent: Batch? = none
 
-pub fn save(board: Board, mark: Mark) {
+pub fn save(board: Board, jotting: Jotting) {
   name = board.turn.round_name()
   if @unsent?.name != name { send_now() }
-  @unsent = Batch { name, marks: merged(@unsent?.marks else [], [mark]) }
+  @unsent = Batch { name, jottings: merged(@unsent?.jottings else [], [jotting]) }
 }
 
-fn merged(older: [Mark], newer: [Mark]) -> List<Mark> {
-  older.filter(earlier => not newer.any(mark => replaces(mark, earlier))) + newer
+fn merged(older: [Jotting], newer: [Jotting]) -> List<Jotting> {
+  older.filter(earlier => not newer.any(jotting => replaces(jotting, earlier))) + newer
 }
 
-fn replaces(mark: Mark, earlier: Mark) -> Bool {
-  match (mark, earlier) {
+fn replaces(jotting: Jotting, earlier: Jotting) -> Bool {
+  match (jotting, earlier) {
     (:note(card, _), :note(other, _)) | (:guess(card, _), :guess(other, _)) => card == other
     (:scratch_order(_), :scratch_order(_)) => true
     else => false
@@ -36,33 +36,33 @@ task send_when_answered {
   send_now()
 }
 
-// Puts the unsent marks ahead of the tab's next call.
+// Puts the unsent jottings ahead of the tab's next call.
 pub action send_now() {
   overlap if running
 
   batch = @unsent.take() else return
-  await Server.worksheets.save(batch.name, Marks(copy batch.marks)) catch e {
-    // An outage or the round's end would stop the marks that are waiting too, so they go with it.
-    waiting = if @unsent?.name == batch.name { @unsent.take()?.marks else [] } else { [] }
-    lost = merged(batch.marks, waiting).map(label)
+  await Server.worksheets.save(batch.name, Jottings(copy batch.jottings)) catch e {
+    // An outage or the round's end would stop those that are waiting too, so they go with it.
+    waiting = if @unsent?.name == batch.name { @unsent.take()?.jottings else [] } else { [] }
+    lost = merged(batch.jottings, waiting).map(label)
     fail CallError { ..e, message: "While saving {lost.join("; ")}: {e.message}" }
   }
 }
 
 // A note is quoted, since it's about to go from the screen.
-fn label(mark: Mark) -> Text {
-  match mark {
+fn label(jotting: Jotting) -> Text {
+  match jotting {
     :note(card, note) => "your note on {cards.letter(card)}, “{note}”"
     :guess(card, _) => "your guess for {cards.letter(card)}"
     :scratch_order(_) => "your scratch order"
   }
 }
 
-// A mark shows at once. One that the round's end has overtaken will be refused, so it isn't shown.
-pub fn with_unsaved_marks(take board: Board) -> Board {
+// A jotting shows at once, unless the round's end has overtaken it, and so it will be refused.
+pub fn with_unsaved_jottings(take board: Board) -> Board {
   if board.outcome is not :in_play { return board }
-  for mark in unsaved_marks(board.turn.round_name()) {
-    match mark {
+  for jotting in unsaved_jottings(board.turn.round_name()) {
+    match jotting {
       :note(card, note) => board.cards[card].note = note
       :guess(card, guess) => board.cards[card].guess = guess
       :scratch_order(order) => board.scratch_order = order
@@ -73,12 +73,12 @@ pub fn with_unsaved_marks(take board: Board) -> Board {
 }
 
 // Gives the oldest first.
-fn unsaved_marks(name: RoundName) -> List<Mark> {
-  var marks = List<Mark>()
+fn unsaved_jottings(name: RoundName) -> List<Jotting> {
+  var jottings = List<Jotting>()
   for call in Server.worksheets.save.pending {
-    if call.args.name == name { marks.extend(call.args.marks) }
+    if call.args.name == name { jottings.extend(call.args.marks) }
   }
 
-  if @unsent is some(batch) and batch.name == name { marks.extend(batch.marks) }
-  marks
+  if @unsent is some(batch) and batch.name == name { jottings.extend(batch.jottings) }
+  jottings
 }
