@@ -6,10 +6,10 @@ import ../../src/rooms { ShownRoom }
 import ../../src/talk { ShownLine }
 import ../../src/turns
 import ./ending { Ending }
+import ./flags { FlagPanel }
 import ./guesses { Guesses }
 import ./jumps { JumpToStack, JumpToTalk }
 import ./layout { Shell }
-import ./markings { FlagPanel }
 import ./people { People }
 import ./printouts { OriginalPrintout, Printouts }
 import ./saving

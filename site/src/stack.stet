@@ -6,10 +6,11 @@ import ../../share/cards { Card }
 import ../../share/round_name { Turn }
 import ../../src/boards { Board, ShownCard }
 import ../../src/round { Move }
+import ./flags { FlagTag }
 import ./forecast { Forecast }
 import ./guesses { MarkedGuess }
 import ./jumps
-import ./markings { FlagTag, PencilNote }
+import ./pencil_note { PencilNote }
 import ./punched_card { PunchedCard }
 import ./turn_buttons { TurnButtons }
 

@@ -1,14 +1,11 @@
-// Flags on a player's own cards, and pencil notes on other people's.
-import calls
+// Flags on a player's own cards, which everyone sees.
 import icons { Icon }
 import ../../share/cards { Card }
 import ../../share/flag { Flag }
 import ../../share/round_name { CardName }
 import ../../src/boards { Board, ShownCard }
 import ../../src/markings
-import ../../src/worksheets { Note }
 import ./punched_card { Letter }
-import ./saving
 
 pub view FlagPanel(board: Board) {
   <section class="card flag-panel">
@@ -45,22 +42,4 @@ pub view FlagTag(flag: Flag) {
   }
 
   <span class="flag"><Icon name={icon}/>{flag.label}</span>
-}
-
-// A note is saved as it's typed, since the round can end while the cursor is still in it.
-pub view PencilNote(board: Board, shown: ShownCard) {
-  fn save(typed: Str) {
-    note = Note.of(typed) else fail calls.invalid("Keep a note to 40 characters.")
-    saving.save(board, :note(shown.card, note))
-  }
-
-  <input
-    class="pencil"
-    aria-label="Your private note on {cards.letter(shown.card)}"
-    placeholder="note…"
-    maxlength="40"
-    autocomplete="off"
-    value={shown.note}
-    on.input={save(value)}
-  />
 }

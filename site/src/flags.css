@@ -4,8 +4,6 @@
 .choice { display: flex; align-items: center; gap: 0.4rem; margin: 0 }
 .choice [aria-pressed="true"] { color: var(--primary-foreground); background: var(--primary) }
 
-.pencil::placeholder { opacity: 0.7 }
-
 .flag {
   display: inline-flex;
   flex: none;
@@ -17,18 +15,4 @@
   background: var(--seat);
   font-size: 0.75rem;
   font-weight: 600;
-}
-
-.pencil {
-  width: 32%;
-  min-width: 0;
-  padding-inline: 0.3rem;
-  border: 0;
-  border-bottom: 1px dashed var(--input);
-  border-radius: 0;
-  background: none;
-  box-shadow: none;
-  font-family: var(--font-heading);
-  font-size: 1rem;
-  font-style: italic;
 }
