@@ -16,7 +16,7 @@ pub fn is_spilled_by_host(before: State, after: State, user: Str) -> Bool {
   })
 }
 
-// A round is untouched when it's spilled, and the first turn goes round the room.
+// A round is untouched when it's spilled.
 pub fn spills_in_order(before: State, after: State, time: Moment) -> Bool {
   after.rounds.all_changes(before.rounds, ((room_id, number), old_round, new_round) => {
     (none, some(spilled)) = (old_round, new_round) else return true
@@ -24,9 +24,15 @@ pub fn spills_in_order(before: State, after: State, time: Moment) -> Bool {
       and before.rounds.get((room_id, number - 1))?.is_in_play() != true
       and spilled.runs.is_empty()
       and not spilled.is_called_off
-      and is_begun_in_turn(spilled, before.rounds.get((room_id, number - 1)))
       and spilled.turns_taken == 0
       and spilled.turn_began == time
+  })
+}
+
+pub fn passes_first_turn_on(before: State, after: State) -> Bool {
+  after.rounds.all_changes(before.rounds, ((room_id, number), old_round, new_round) => {
+    (none, some(spilled)) = (old_round, new_round) else return true
+    is_begun_in_turn(spilled, before.rounds.get((room_id, number - 1)))
   })
 }
 

@@ -181,7 +181,14 @@ test "the first turn goes to the next person, and not just to a different one" {
   spilled = Round { ..sample_round(), players, stack: [2, 0, 3, 1, 4, 5], seat_to_play: first }
   var after = copy before
   after.rounds.put(("room", 2), spilled)
-  expect fair_play.spills_in_order(before, after, Moment.epoch()) == (first == due)
+  expect fair_play.spills_in_order(before, after, Moment.epoch())
+  expect fair_play.passes_first_turn_on(before, after) == (first == due)
+
+  // If Ann began again, it would be the rule before this one that refused.
+  if first != due and players[first] != "ann" {
+    expect broken_by(players[0], before, db => spill(edit db, 2, spilled))
+      == "the first turn goes round the room"
+  }
 }
 
 test "a round starts afresh, once the one before it is over" {
@@ -410,8 +417,8 @@ test "only its owner changes a worksheet" {
   expect broken_by("ann", used, db => { db = sample_state() }) == rule
 }
 
-test "cards are only marked during their round" {
-  (rule, number) = ("cards are only marked during their round", each(1, 2))
+test "flags, notes and worksheets only change during their round" {
+  (rule, number) = ("flags, notes and worksheets only change during their round", each(1, 2))
   note = Private<Note>("bo", "doubles?")
   expect broken_by("bo", between_rounds(), db => db.flags.put(("room", 1, 2), :later)) == rule
   expect broken_by("bo", between_rounds(), db => db.notes.put(("room", number, 0, "bo"), note))
