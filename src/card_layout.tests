@@ -13,7 +13,7 @@ import ./turns
 
 with scenarios, test_tabs, Draws = QueuedDraws {}
 
-const card_parts = ".letter, .words > *, .flag, .pencil, .arrows button, .marked-guess"
+const card_parts = ".letter, .words > *, .flag, .pencil, .arrows button, .guess-result"
 
 fn is_inside(inner: BoundingBox, outer: BoundingBox) -> Bool {
   outer.x <= inner.x
@@ -77,7 +77,7 @@ fn check_at_each_width(tab: BrowserTab) {
   }
 }
 
-test "any instruction fits on its card at any width, with any flag, arrows or marked guess" {
+test "any instruction fits on its card at any width, with any flag, arrows or guess" {
   set_time_limit(3m)
   names: List<Str> = ["Ann", "Maximilian-Alexander-III"]
   (dealt, seat, is_touch_screen) = (each(comet_deals), each(0, 1), each(false, true))
@@ -106,7 +106,7 @@ test "any instruction fits on its card at any width, with any flag, arrows or ma
     }
 
     people[0].send(Server.turns.call_off(id, 1))
-    expect becomes_true(5s, () => tab.count(css(".pile .marked-guess")) == 2)
+    expect becomes_true(5s, () => tab.count(css(".pile .guess-result")) == 2)
     check_at_each_width(tab)
     tab.visit("/how-to-play")
     check_at_each_width(tab)

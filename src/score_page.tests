@@ -82,7 +82,7 @@ test "past rounds has each person's own score, and follows it from round to roun
     expect becomes_true(5s, () => tabs.all(tab => rounds_on(tab).size == 3))
     expect tabs.map(tab => scores_on(tab)[0]) == ["5 of 10", "6 of 12", "None yet", "7 of 12"]
 
-    // The page counts this one itself, from the round's cards.
+    // The page gets this one from the round's cards, and not from the record.
     tabs[3].visit("/rooms/{id}/rounds/3")
     expect tabs[3].is_visible("You guessed 2 of 6 cards right")
   })

@@ -1,7 +1,7 @@
 // What one person may know of a deal. This is the only way from a Deal to a screen.
 import ../share/cards { Card }
 import ../share/machine { Instruction }
-import ../share/score { Score }
+import ../share/score { GuessedCard, Score }
 import ./deal { Deal }
 import ./round { Round }
 
@@ -49,19 +49,12 @@ pub fn score_of(played: Round, dealt: Deal, viewer: Str, guesses: [Instruction?]
     0 <= marked.right <= marked.out_of and marked.right <= guesses.count(guess => guess is not none)
   }
 
-  if played.is_in_play() or guesses.all(guess => guess is none) { return none }
-  var marked = Score { right: 0, out_of: 0 }
-  for card, guess in guesses {
-    invariant marked.out_of == others_among(card, played, viewer).size
-    invariant marked.right
-      == others_among(card, played, viewer).count(it => is_right(guesses, dealt, it))
-
-    if played.players[cards.holder(Card(card))] == viewer { continue }
-    marked.out_of += 1
-    if guess == some(dealt.faces[card]) { marked.right += 1 }
-  }
-
-  marked
+  if played.is_in_play() { return none }
+  score.of_round(List.filled_by(guesses.size, card => GuessedCard {
+    is_own: played.players[cards.holder(Card(card))] == viewer,
+    guess: guesses[card],
+    face: dealt.faces[card],
+  }))
 }
 
 fn steps(played: Round, dealt: Deal, viewer: Str, stack: [Card]) -> List<Step> {

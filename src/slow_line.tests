@@ -126,7 +126,7 @@ test "a long note and the guess after it are kept, whoever then ends the round" 
 
     expect becomes_true(5s, () => ann.is_visible("Bo · your note “{long_note}”"))
     is_right = board_of(people[0], id).cards[2].face == some(Instruction.double)
-    expect ann.texts(css(".marked-guess > *"))
+    expect ann.texts(css(".guess-result > *"))
       == [if is_right { "Right" } else { "Wrong" }, "Your guess: Double"]
     expect not ann.screen().contains("That round is over.")
   })

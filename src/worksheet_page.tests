@@ -41,7 +41,7 @@ test "each of the others' cards has a list of all that the tray can hold" {
   })
 }
 
-test "a guess that's like an own card or another guess is marked as a repeat, and is kept" {
+test "a guess that's like an own card or another guess is shown as a repeat, and is kept" {
   play_rigged(() => {
     (id, people) = after_two_runs()
     ann = people[0].open_tab("/rooms/{id}")
@@ -268,22 +268,22 @@ test "scratch moves build on each other while they're still being saved" {
 
 // ## Once the round is over
 
-fn total_on(tab: BrowserTab) -> List<Text> { tab.texts(css(".guess-total")) }
+fn total_on(tab: BrowserTab) -> List<Text> { tab.texts(css(".round-score")) }
 
-// Each guessed card's letter, its true face, the mark and the guess, from the top of the stack.
-fn marks_on(tab: BrowserTab) -> List<Text> {
-  parts = css(".punched-card:has(.marked-guess) :is(.letter, .words strong, .marked-guess > *)")
+// Each guessed card's letter, its true face, Right or Wrong, and the guess, from the top down.
+fn results_on(tab: BrowserTab) -> List<Text> {
+  parts = css(".punched-card:has(.guess-result) :is(.letter, .words strong, .guess-result > *)")
   tab.texts(parts).chunks(4).map(card => card.join(" | "))
 }
 
-const anns_marks: List<Text> = [
+const anns_results: List<Text> = [
   "C | Add 5 | Right | Your guess: Add 5",
   "E | Subtract 2 | Wrong | Your guess: Subtract 3",
   "D | Halve, rounding down | Right | Your guess: Halve, rounding down",
   "F | Add 7 | Wrong | Your guess: Add 8",
 ]
 
-test "the end of a round marks each person's own guesses, and past rounds show the same" {
+test "the end of a round judges each person's own guesses, and past rounds show the same" {
   set_time_limit(2m)
   play_rigged(() => {
     (id, people) = after_two_runs()
@@ -293,15 +293,15 @@ test "the end of a round marks each person's own guesses, and past rounds show t
     set_scratch(people[0], id, "AEDCFB")
     pick(di, right_guesses)
     pick(di, ["B No guess"])
-    expect total_on(di).is_empty() and marks_on(di).is_empty()
+    expect total_on(di).is_empty() and results_on(di).is_empty()
 
     ann.click("Call off the round")
     ann.click("Call it off")
     expect becomes_true(5s, () => total_on(di) == ["You guessed 5 of 6 cards right"])
-    expect total_on(ann) == ["You guessed 2 of 4 cards right"] and marks_on(ann) == anns_marks
+    expect total_on(ann) == ["You guessed 2 of 4 cards right"] and results_on(ann) == anns_results
     expect bo.is_visible("This round was called off")
       and total_on(bo).is_empty()
-      and marks_on(bo).is_empty()
+      and results_on(bo).is_empty()
     expect ann.count(css(".worksheet, .scratch, .forecast, .fit, .miss, .guessed")) == 0
     expect on_printout(ann, "Run 2", ".numbers")
       == ["6→11", "11→14", "14→12", "12→6", "6→13", "13→26"]
@@ -310,7 +310,7 @@ test "the end of a round marks each person's own guesses, and past rounds show t
     expect "CDEFGH".chars.list().all(letter => ann.value("Your guess for {letter}") == "")
     expect scratch_on(ann) == stack_on(ann).join("") and total_on(ann).is_empty()
     ann.visit("/rooms/{id}/rounds/1")
-    expect total_on(ann) == ["You guessed 2 of 4 cards right"] and marks_on(ann) == anns_marks
+    expect total_on(ann) == ["You guessed 2 of 4 cards right"] and results_on(ann) == anns_results
     expect ann.count(css(".worksheet, .scratch, .forecast, .fit, .miss, .guessed")) == 0
   })
 }
@@ -327,7 +327,7 @@ test "a guess that arrives after the round has ended is never counted" {
     expect total_on(bo) == ["You guessed 0 of 4 cards right"]
     expect becomes_true(20s, () => bo.has_text(css("body"), "That round is over."))
     scenarios.wait(30s)  // for any copy that was sent again
-    expect marks_on(bo) == ["A | Add 3 | Wrong | Your guess: Add 4"]
+    expect results_on(bo) == ["A | Add 3 | Wrong | Your guess: Add 4"]
   })
 }
 
@@ -385,7 +385,7 @@ test "a full room's worksheet fits a narrow phone, with the largest numbers" {
     expect gap_between(ann, ".guesses", ".verdicts") < 20.0
 
     people[0].send(Server.turns.call_off(id, 1))
-    expect becomes_true(5s, () => marks_on(ann).size == 8)
+    expect becomes_true(5s, () => results_on(ann).size == 8)
     expect not ann.overflows_horizontally(anything)
   })
 }

@@ -1,7 +1,7 @@
 // How a round ended.
 import icons { Icon }
 import ../../src/boards { Board }
-import ./guesses { GuessTotal }
+import ./guess_results { RoundScore }
 
 pub view Ending(board: Board) {
   <section class="ending {board.outcome.name}" role="status">
@@ -9,7 +9,7 @@ pub view Ending(board: Board) {
     <div>
       <h2>{headline(board)}</h2>
       <p>{explanation(board)}</p>
-      <GuessTotal board={board}/>
+      <RoundScore board={board}/>
     </div>
   </section>
 }

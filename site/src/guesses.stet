@@ -78,31 +78,3 @@ fn repeated_by(shown: ShownCard, all: [ShownCard]) -> List<Card> {
   guess = shown.guess else return []
   all.filter(other => other.card != shown.card and believed(other) == guess).map(it => it.card)
 }
-
-// ## Once the round is over
-
-fn is_right(shown: ShownCard) -> Bool { shown.guess is not none and shown.guess == shown.face }
-
-// This goes on the card that was guessed.
-pub view MarkedGuess(shown: ShownCard) {
-  guess = shown.guess else return
-
-  <span class="marked-guess" class.right={is_right(shown)}>
-    <b>
-      if is_right(shown) {
-        <Icon name={icons.check}/> "Right"
-      } else {
-        <Icon name={icons.x}/> "Wrong"
-      }
-    </b>
-    <span>"Your guess: " <i>{guess.wording()}</i></span>
-  </span>
-}
-
-pub view GuessTotal(board: Board) {
-  others = board.cards.filter(shown => not shown.is_mine)
-
-  if others.any(shown => shown.guess is not none) {
-    <p class="guess-total">"You guessed {others.count(is_right)} of {others.size} cards right"</p>
-  }
-}

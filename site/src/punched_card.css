@@ -22,7 +22,7 @@
 .words small { min-width: 0; color: inherit; overflow-wrap: anywhere }
 .shortened { display: inline-block; max-width: 100%; overflow: hidden; text-overflow: ellipsis; vertical-align: bottom; white-space: nowrap }
 .holes { flex: 0 1000 6.2rem; min-width: 0; height: 2.4rem; fill: #4d3f1b }
-.punched-card:has(:global(.flag), :global(.marked-guess)) .holes { display: none }
+.punched-card:has(:global(.flag), :global(.guess-result)) .holes { display: none }
 .holes line { stroke: #cdb77b; stroke-width: 1.5; stroke-dasharray: 2.5 3.5 }
 
 .letter {

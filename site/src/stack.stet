@@ -8,7 +8,7 @@ import ../../src/boards { Board, ShownCard }
 import ../../src/round { Move }
 import ./flags { FlagTag }
 import ./forecast { Forecast }
-import ./guesses { MarkedGuess }
+import ./guess_results { GuessResult }
 import ./jumps
 import ./pencil_note { PencilNote }
 import ./punched_card { PunchedCard }
@@ -46,7 +46,7 @@ pub view Stack(board: Board, children: view() = view() {}) {
                 if shown.flag is some(flag) { <FlagTag flag={flag}/> }
                 if not shown.is_mine { <PencilNote board={board} shown={shown}/> }
               } else {
-                <MarkedGuess shown={shown}/>
+                <GuessResult shown={shown}/>
               }
               if may_move(shown, board.is_my_turn, @move) {
                 <Arrows card={card} order={@order} on.slide={slide(card, value)}/>
