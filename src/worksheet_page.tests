@@ -74,15 +74,15 @@ test "a guess shows at once, and is saved as it was picked whatever the network 
 // ## Checking guesses against the runs
 
 // These are beside the guesses, and each printout has to say the same.
-fn verdicts_on(tab: BrowserTab) -> List<Text> {
-  verdicts = tab.texts(css(".worksheet .verdicts b"))
-  expect tab.texts(css(".printout .fit")) == verdicts
-  verdicts
+fn fits_on(tab: BrowserTab) -> List<Text> {
+  fits = tab.texts(css(".worksheet .run-fits b"))
+  expect tab.texts(css(".printout .fit")) == fits
+  fits
 }
 
 fn misses_on(tab: BrowserTab) -> List<Text> {
   misses = tab.texts(css(".printout .miss"))
-  expect tab.texts(css(".worksheet .verdicts small")) == misses
+  expect tab.texts(css(".worksheet .run-fits small")) == misses
   misses
 }
 
@@ -111,11 +111,11 @@ test "a printout works each stretch as far as its first unguessed card" {
       == ["6→11", "11→14", "14→15", "···", "19→38", "···"]
     expect on_printout(ann, "Run 1", ".guessed") == ["6→11", "14→15"]
     expect on_printout(ann, "Run 1", ".symbol") == ["+5?", "+3", "+1?", "×2"]
-    expect verdicts_on(ann) == both_need_more and misses_on(ann).is_empty()
+    expect fits_on(ann) == both_need_more and misses_on(ann).is_empty()
 
     pick(ann, ["C Double"])
     expect repeats_on(ann) == ["Repeat of B"]
-    expect verdicts_on(ann) == ["Run 1 doesn't fit", "Run 2 doesn't fit"]
+    expect fits_on(ann) == ["Run 1 doesn't fit", "Run 2 doesn't fit"]
     expect misses_on(ann) == ["12 by your guesses, but 11 entered A"; 2]
     expect on_printout(ann, "Run 1", ".numbers")[..3] == ["6→12", "11→14", "14→15"]
 
@@ -133,12 +133,12 @@ test "one run can fit when another doesn't, and wrong guesses can fit them all" 
     (id, people) = after_two_runs()
     ann = people[0].open_tab("/rooms/{id}")
     pick(ann, ["C Add 5", "D Halve, rounding down", "E Add 1", "F Add 4"])
-    expect verdicts_on(ann) == ["Run 1 fits", "Run 2 doesn't fit"]
+    expect fits_on(ann) == ["Run 1 fits", "Run 2 doesn't fit"]
     expect on_printout(ann, "Run 2", ".guessed") == ["6→11", "14→15", "15→7", "7→11"]
     expect misses_on(ann) == ["11 by your guesses, but 13 entered B"]
 
     pick(ann, ["E Subtract 3", "F Add 8"])
-    expect verdicts_on(ann) == both_fit and misses_on(ann).is_empty() and repeats_on(ann).is_empty()
+    expect fits_on(ann) == both_fit and misses_on(ann).is_empty() and repeats_on(ann).is_empty()
   })
 }
 
@@ -158,12 +158,12 @@ test "for a watcher, the whole run is one stretch" {
     di = latecomer("Di", people[0], id).open_tab("/rooms/{id}")
     expect "ABCDEF".chars.list().all(letter => di.value("Your guess for {letter}") == "")
     pick(di, right_guesses)
-    expect verdicts_on(di) == both_fit and di.count(css(".face-up")) == 0
+    expect fits_on(di) == both_fit and di.count(css(".face-up")) == 0
     expect on_printout(di, "Run 1", ".guessed")
       == ["6→11", "11→14", "14→12", "12→19", "19→38", "38→19"]
 
     pick(di, ["E No guess"])
-    expect verdicts_on(di) == both_need_more
+    expect fits_on(di) == both_need_more
     expect on_printout(di, "Run 1", ".guessed") == ["6→11", "11→14"]
   })
 }
@@ -226,7 +226,7 @@ test "a scratch order that reaches the answer wins nothing, and is kept until it
     play_turn(people, id, spends_run: true)
     expect becomes_true(5s, () => phone.is_visible("2 runs left"))
     expect on_printout(phone, "Run 3", "footer strong") == ["30"]
-    expect verdicts_on(phone) == both_fit + ["Run 3 doesn't fit"]
+    expect fits_on(phone) == both_fit + ["Run 3 doesn't fit"]
     expect misses_on(phone) == ["16 by your guesses, but 15 entered B"]
 
     play_turn(people, id, Move { card: 4, place: 0 })
@@ -380,9 +380,9 @@ test "a full room's worksheet fits a narrow phone, with the largest numbers" {
     expect ann.count(css(".guessed")) >= 4 * 8 and repeats_on(ann).size == 8
     expect not ann.overflows_horizontally(anything)
 
-    // The turn's buttons are still with the stack, and the verdicts with the guesses.
+    // The turn's buttons are still with the stack, and the fits with the guesses.
     expect gap_between(ann, ".pile", ".turn-buttons") < 130.0
-    expect gap_between(ann, ".guesses", ".verdicts") < 20.0
+    expect gap_between(ann, ".guesses", ".run-fits") < 20.0
 
     people[0].send(Server.turns.call_off(id, 1))
     expect becomes_true(5s, () => results_on(ann).size == 8)

@@ -2,8 +2,8 @@
 import ../../share/cards { Card }
 import ../../share/wording
 import ../../src/boards { Board }
+import ./beliefs { believed }
 import ./printouts
-import ./run_checks { believed }
 import ./sums { KnownCard, Sum }
 
 pub fn sums_of(board: Board, order: [Card]) -> List<Sum?> {

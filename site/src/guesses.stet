@@ -1,13 +1,13 @@
-// The worksheet's guesses at what the others' cards say.
+// The part of the worksheet where the viewer picks a guess for each of the others' cards.
 import icons { Icon }
 import ../../share/cards { Card }
-import ../../share/score { Score }
 import ../../share/wording
 import ../../src/boards { Board, ShownCard }
-import ../../src/history
+import ./beliefs { believed }
 import ./punched_card { Letter }
-import ./run_checks { Verdicts, believed }
+import ./run_checks { RunFits }
 import ./saving
+import ./score_so_far { ScoreSoFar }
 
 pub view Guesses(board: Board) {
   <section class="card stack worksheet" aria-label="Your worksheet">
@@ -19,29 +19,8 @@ pub view Guesses(board: Board) {
     <ul class="guesses">
       for shown in board.cards if not shown.is_mine { <GuessRow board={board} shown={shown}/> }
     </ul>
-    if not board.runs.is_empty() { <Verdicts board={board}/> }
+    if not board.runs.is_empty() { <RunFits board={board}/> }
   </section>
-}
-
-// The score only changes when a round ends, and it takes the room's whole history to work out. So
-// it's asked for once in each round, and not again at every save as a live query would be.
-view ScoreSoFar(room_id: Text) {
-  var so_far: Score? = none
-
-  task ask_until_answered {
-    loop {
-      @so_far = await Server.history.my_score(room_id) catch _ {
-        await sleep(5s)
-        continue
-      }
-
-      return
-    }
-  }
-
-  if @so_far is some(total) {
-    <p class="score-so-far">"So far in this room you've guessed {total.wording()} cards right"</p>
-  }
 }
 
 view GuessRow(board: Board, shown: ShownCard) {

@@ -1,15 +1,10 @@
 // Whether each run fits the viewer's guesses.
 import icons { Icon }
 import ../../share/cards
-import ../../share/machine { Instruction }
-import ../../src/boards { Board, ShownCard }
+import ../../src/boards { Board }
 import ../../src/sight { Step }
+import ./beliefs { believed }
 import ./sums { CheckedRun, Fit, KnownCard }
-
-// What a card says if the viewer can read it, and otherwise their guess.
-pub fn believed(shown: ShownCard) -> Instruction? {
-  if shown.face is none { shown.guess } else { shown.face }
-}
 
 pub fn check(board: Board, steps: [Step], result: Int) -> CheckedRun {
   known = steps.map(step => KnownCard {
@@ -42,8 +37,9 @@ pub view FitIcon(fit: Fit) {
   />
 }
 
-pub view Verdicts(board: Board) {
-  <ul class="verdicts" aria-label="How your guesses fit the runs" aria-live="polite">
+// This goes beside the guesses, and says the same as each printout.
+pub view RunFits(board: Board) {
+  <ul class="run-fits" aria-label="How your guesses fit the runs" aria-live="polite">
     for run in board.runs {
       checked = check(board, run.steps, run.result)
       <li class.danger={checked.fit is :does_not_fit}>

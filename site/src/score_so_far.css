@@ -1,0 +1,1 @@
+.score-so-far { margin: 0; font-weight: 600 }
