@@ -2,6 +2,7 @@
 import calls { Seen }
 import test_tabs { BrowserTab, css }
 import server/scenarios
+import ../share/name_display
 import ../share/name_text
 import ../share/round_name { CardName }
 import ./leaving
@@ -157,7 +158,7 @@ test "no character lets a name out of its isolate, even in a line that was saved
   (own, number) = (strays.map(it => it.text).join(""), if is_numbered { " (12)" } else { "" })
   expected = if strays.all(it => it is :letter) { own } else { "□" }
   name: Text = "{own}{number}"
-  shown = name_text.isolated(name)
+  shown = name_display.isolated(name)
   expect outline("{shown}: 5 → 12") == "{expected}{number}: 5 → 12"
   expect name_text.visible_part(shown) == name_text.visible_part(name)
   for saved in [name, shown] {

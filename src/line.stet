@@ -1,7 +1,7 @@
 // A line in a room's log, which has both what people say and what they do. The whole room reads it,
 // so nothing from a card's face may go in one.
 import ../share/cards { Card }
-import ../share/name_text
+import ../share/name_display
 import ../share/trays { Tray }
 import ../share/wording
 
@@ -29,12 +29,12 @@ pub fn Event.words(self) -> Text {
     :said(message) => message
     :came_in => "came in."
     :left => "left."
-    :showed_out(name) => "showed {name_text.isolated(name)} out."
+    :showed_out(name) => "showed {name_display.isolated(name)} out."
     :spilled(tray, round) => "spilled the tray for round {round}: {tray.title}."
     :moved(card, from, to) => "moved {wording.slide(card, from, to)}."
     :passed => "passed."
     :ran(number, output) => "spent run {number}, and got {output}."
-    :skipped(name) => "skipped {name_text.isolated(name)}'s turn."
+    :skipped(name) => "skipped {name_display.isolated(name)}'s turn."
     :called_off => "called the round off."
     :replaced_invitation => "replaced the invitation."
   }

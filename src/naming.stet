@@ -1,6 +1,6 @@
 // What people go by in a room, so that two of the same name can be told apart.
 import server/rules
-import ../share/name_text
+import ../share/name_display { numbered }
 import ./account
 import ./given_name
 import ./state { database, State }
@@ -8,7 +8,9 @@ import ./state { database, State }
 // The name is fit to show beside any text. Someone who left before rooms gave out names has only
 // their account's.
 pub fn name_in(db: State, room_id: Str, person_id: Str) -> Text {
-  name_text.isolated(db.given_names.get((room_id, person_id)) else account.name_of(db, person_id))
+  name_display.isolated(
+    db.given_names.get((room_id, person_id)) else account.name_of(db, person_id)
+  )
 }
 
 // Someone who has been in the room before keeps the name that they had.
@@ -31,10 +33,6 @@ fn free_name(db: State, room_id: Str, own_name: Str) -> Text {
   var number = 1
   while match_count(db, room_id, numbered(own_name, number)) > 0 { number += 1 }
   numbered(own_name, number)
-}
-
-fn numbered(name: Str, number: Int) -> Text {
-  if number == 1 { name } else { "{name} ({number})" }
 }
 
 // How many of the names that the room has given out match this one.

@@ -1,7 +1,7 @@
 // A room is a group of friends who play one round after another.
 import server/store
 import ../share/limits { max_players }
-import ../share/name_text
+import ../share/name_display
 
 pub type RoomName = Text
   where not it.is_blank() and it.char_count() <= 40, "Enter a name of up to 40 characters."
@@ -13,7 +13,7 @@ pub data Room { name: RoomName, people: List<Text>, invitation: Text }
 
 pub fn Room.host(self) -> Str { @people[0] }
 
-pub fn Room.shown_name(self) -> Text { name_text.isolated(@name) }
+pub fn Room.shown_name(self) -> Text { name_display.isolated(@name) }
 
 pub fn Room.people_but(self, person_id: Str) -> List<Text> {
   // Everyone else stays, in the same order.

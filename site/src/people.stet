@@ -6,7 +6,7 @@ import router
 import widgets/dialog
 import widgets/toasts
 import ../../share/limits { max_players }
-import ../../share/name_text
+import ../../share/name_display
 import ../../src/leaving
 import ../../src/rooms { Person, ShownRoom }
 import ../../src/seating
@@ -22,10 +22,7 @@ pub view People(room: ShownRoom) {
   </section>
 }
 
-// The initials of "Ann (2)" are "A2", where they would otherwise be "A(".
-pub view Initials(name: Str) {
-  <Avatar name={name_text.without_isolate_marks(name).replace(" (", " ")}/>
-}
+pub view Initials(name: Str) {<Avatar name={name_display.for_avatar(name)}/>}
 
 view PersonRow(room: ShownRoom, person: Person) {
   <li>

@@ -1,7 +1,7 @@
 // A punched card, face up or face down.
 import ../../share/cards { Card }
 import ../../share/machine { Instruction }
-import ../../share/name_text
+import ../../share/name_display
 
 // `children` go at the card's right-hand end.
 pub view PunchedCard(card: Card, face: Instruction?, caption: Str, children: view()) {
@@ -24,7 +24,7 @@ pub view PunchedCard(card: Card, face: Instruction?, caption: Str, children: vie
 
 // A card's back has little room, so a name may be cut short there, but not its number.
 view HolderName(name: Str) {
-  (own, number) = name_text.cut_number(name)
+  (own, number) = name_display.cut_number(name)
 
   <small>
     <span class="shortened">{own}</span>
