@@ -26,11 +26,8 @@ pub view Practice() {
       <Pile order={@order} on.slide={slide(value.card, value.place)}>
         view row(card) {
           input = @inputs[@order.find(card) else 0]
-          <PunchedCard
-            card={card}
-            face={faces[card]}
-            caption="{input} → {faces[card].apply(input)}"
-          >
+          caption = "{input} → {faces[card].apply(input)}"
+          <PunchedCard card={card} side={:face(faces[card], caption)}>
             <Arrows card={card} order={@order} on.slide={slide(card, value)}/>
           </PunchedCard>
         }

@@ -3,21 +3,25 @@ import ../../share/cards { Card }
 import ../../share/machine { Instruction }
 import ../../share/name_display
 
+// A card's face has a caption under its instruction, and its back has the name of whoever holds it.
+pub type Side = face(instruction: Instruction, caption: Text) | back(holder: Text)
+
 // `children` go at the card's right-hand end.
-pub view PunchedCard(card: Card, face: Instruction?, caption: Str, children: view()) {
-  <div class="punched-card seat-{cards.holder(card)}" class.face-up={face is not none}>
+pub view PunchedCard(card: Card, side: Side, children: view()) {
+  <div class="punched-card seat-{cards.holder(card)}" class.face-up={side is :face(_, _)}>
     <Letter card={card}/>
     <div class="words">
-      if face is some(instruction) {
-        <strong>{instruction.wording()}</strong>
-        <small>{caption}</small>
-      } else {
-        <HolderName name={caption}/>
+      match side {
+        :face(instruction, caption) => {
+          <strong>{instruction.wording()}</strong>
+          <small>{caption}</small>
+        }
+        :back(holder) => <HolderName name={holder}/>
       }
     </div>
 
     // The holes spell out the instruction, so a card's back has none.
-    if face is some(instruction) { <Holes text={instruction.wording()}/> }
+    if side is :face(instruction, _) { <Holes text={instruction.wording()}/> }
     children()
   </div>
 }

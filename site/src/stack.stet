@@ -11,7 +11,7 @@ import ./forecast { Forecast }
 import ./guess_results { GuessResult }
 import ./jumps
 import ./pencil_note { PencilNote }
-import ./punched_card { PunchedCard }
+import ./punched_card { PunchedCard, Side }
 import ./turn_buttons { TurnButtons }
 
 // A plan is only for the turn that it was made in.
@@ -41,7 +41,7 @@ pub view Stack(board: Board, children: view() = view() {}) {
         <Pile order={@order} on.slide={slide(value.card, value.place)}>
           view row(card) {
             shown = board.cards[card]
-            <PunchedCard card={card} face={shown.face} caption={caption(shown)}>
+            <PunchedCard card={card} side={side_of(shown)}>
               if board.outcome is :in_play {
                 if shown.flag is some(flag) { <FlagTag flag={flag}/> }
                 if not shown.is_mine { <PencilNote board={board} shown={shown}/> }
@@ -81,10 +81,15 @@ fn may_move(shown: ShownCard, is_my_turn: Bool, move: Move?) -> Bool {
   is_my_turn and shown.is_mine and (move is none or move?.card == shown.card)
 }
 
-// Once a card is face up, its caption has the viewer's note, to compare with the truth.
+fn side_of(shown: ShownCard) -> Side {
+  instruction = shown.face else return :back(shown.holder)
+  :face(instruction, caption(shown))
+}
+
+// Once another's card is face up, its caption has the viewer's note, to compare with the truth.
 fn caption(shown: ShownCard) -> Text {
   if shown.is_mine { return "Yours" }
-  if shown.face is none or shown.note.is_empty() { return shown.holder }
+  if shown.note.is_empty() { return shown.holder }
   "{shown.holder} · your note “{shown.note}”"
 }
 
