@@ -155,36 +155,6 @@ pub fn deletes_rooms_whole(before: State, after: State, user: Str) -> Bool {
   })
 }
 
-pub fn keeps_strangers_out(before: State, after: State, user: Str) -> Bool {
-  State {
-    names: _,
-    rooms: _,
-    rounds,
-    given_names: _,
-    deals,
-    lines,
-    flags,
-    notes,
-    guesses,
-    scratch_orders,
-  } = after
-
-  rounds.all_changes(before.rounds, (key, _, _) => is_in(before, key.0, user))
-    and deals.all_changes(before.deals, (key, _, _) => is_in(before, key.0, user))
-    and flags.all_changes(before.flags, (key, _, _) => is_in(before, key.0, user))
-    and notes.all_changes(before.notes, (key, _, _) => is_in(before, key.0, user))
-    and guesses.all_changes(before.guesses, (key, _, _) => is_in(before, key.0, user))
-    and scratch_orders.all_changes(before.scratch_orders, (key, _, _) => is_in(before, key.0, user))
-    // Coming in adds a line.
-    and lines.all_changes(before.lines, (key, _, _) => {
-      is_in(before, key.0, user) or is_in(after, key.0, user)
-    })
-}
-
-fn is_in(db: State, room_id: Str, user: Str) -> Bool {
-  db.rooms.get(room_id)?.people.has(user) == true
-}
-
 // ## People's names
 
 pub fn sets_own_account_name(before: State, after: State, user: Str) -> Bool {
@@ -214,4 +184,36 @@ pub fn tells_names_apart(before: State, after: State) -> Bool {
     name = new_name else return true
     naming.match_count(after, room_id, name) <= 1
   })
+}
+
+// ## Everything in a room
+
+pub fn keeps_strangers_out(before: State, after: State, user: Str) -> Bool {
+  State {
+    names: _,
+    rooms: _,
+    rounds,
+    given_names: _,
+    deals,
+    lines,
+    flags,
+    notes,
+    guesses,
+    scratch_orders,
+  } = after
+
+  rounds.all_changes(before.rounds, (key, _, _) => is_in(before, key.0, user))
+    and deals.all_changes(before.deals, (key, _, _) => is_in(before, key.0, user))
+    and flags.all_changes(before.flags, (key, _, _) => is_in(before, key.0, user))
+    and notes.all_changes(before.notes, (key, _, _) => is_in(before, key.0, user))
+    and guesses.all_changes(before.guesses, (key, _, _) => is_in(before, key.0, user))
+    and scratch_orders.all_changes(before.scratch_orders, (key, _, _) => is_in(before, key.0, user))
+    // Coming in adds a line.
+    and lines.all_changes(before.lines, (key, _, _) => {
+      is_in(before, key.0, user) or is_in(after, key.0, user)
+    })
+}
+
+fn is_in(db: State, room_id: Str, user: Str) -> Bool {
+  db.rooms.get(room_id)?.people.has(user) == true
 }

@@ -78,6 +78,14 @@ pub State is saved_state.Stored {
     check_names(before, after, edit tx, user)
     check_spills(before, after, edit tx, user)
     check_play(before, after, edit tx, user)
+
+    // This rule spans the groups. It also has to be here for theirs to be proved, since only a
+    // function with a `proved require` of its own passes its helpers' on to each mutation.
+    kept_strangers_out = tx.keeps_rule(
+      "only the people in a room do anything in it",
+      room_rules.keeps_strangers_out(before, after, user),
+    )
+    proved require kept_strangers_out
   }
 }
 
@@ -151,12 +159,6 @@ fn check_rooms(before: State, after: State, edit tx: saved_state.Tx, user: Str) 
     room_rules.deletes_rooms_whole(before, after, user),
   )
   proved require kept_deleting
-
-  kept_strangers_out = tx.keeps_rule(
-    "only the people in a room do anything in it",
-    room_rules.keeps_strangers_out(before, after, user),
-  )
-  proved require kept_strangers_out
 }
 
 // ## People's names
