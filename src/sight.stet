@@ -45,8 +45,9 @@ pub fn score_of(played: Round, dealt: Deal, viewer: Str, guesses: [Instruction?]
   claim is_score(result, played, dealt, viewer, guesses)
 
   // Nobody is credited with more cards than they guessed, or than they could have.
-  claim if result is some(marked) {
-    0 <= marked.right <= marked.out_of and marked.right <= guesses.count(guess => guess is not none)
+  claim if result is some(counted) {
+    0 <= counted.right <= counted.out_of
+      and counted.right <= guesses.count(guess => guess is not none)
   }
 
   if played.is_in_play() { return none }
@@ -100,11 +101,11 @@ pub spec fn is_score(
   guesses: [Instruction?],
 ) -> Bool {
   has_score = not played.is_in_play() and any guess in guesses { guess is not none }
-  marked = given else return not has_score
+  counted = given else return not has_score
   others = others_among(guesses.size, played, viewer)
   has_score
-    and marked.out_of == others.size
-    and marked.right == others.count(card => is_right(guesses, dealt, card))
+    and counted.out_of == others.size
+    and counted.right == others.count(card => is_right(guesses, dealt, card))
 }
 
 // Those of the first `count` cards that aren't the viewer's.

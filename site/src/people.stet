@@ -22,7 +22,7 @@ pub view People(room: ShownRoom) {
   </section>
 }
 
-pub view Initials(name: Str) {<Avatar name={name_display.for_avatar(name)}/>}
+pub view Initials(name: Str) { <Avatar name={name_display.for_avatar(name)}/> }
 
 view PersonRow(room: ShownRoom, person: Person) {
   <li>
