@@ -55,7 +55,7 @@
 - There's no limit on turns. I may pass and still spend a run, and a move that I'm trying is private until I end the turn. The page asks before it spends the last run, or runs an order again.
 - If a turn has lasted two minutes, any other player in the round can skip it. That moves nothing and spends nothing.
 - I can flag my own cards "earlier", "stay" or "later" at any time in a round, for all to see. Moving a card takes its flag off.
-- The fifth miss loses. The host can call a round off, and it's also called off if someone who holds cards leaves or is shown out. It's then neither won nor lost.
+- The host can call a round off, and it's also called off if someone who holds cards leaves or is shown out. It's then neither won nor lost.
 - Once a round is over, the whole room sees every card, every number and the original order.
 
 **Notes and the worksheet**
